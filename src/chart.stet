@@ -1,0 +1,62 @@
+// The conversion table from depth to volume, which the trade calls a tank chart.
+import ./units { Depth, Span, Volume }
+
+pub data Point { depth: Depth, volume: Volume }
+
+// The gauge draws a straight line from each point to the next.
+pub type Chart { pub readonly points: List<Point> }
+  claim covers_a_tank(@points)
+  claim rises(@points)
+
+pub spec fn covers_a_tank(points: [Point]) -> Bool { points.size >= 2 and points[0].depth == 0 }
+
+// Of any two points, the later one is deeper and holds more fuel.
+pub spec fn rises(points: [Point]) -> Bool {
+  every high in 0..points.size {
+    every low in 0..high {
+      points[low].depth < points[high].depth and points[low].volume < points[high].volume
+    }
+  }
+}
+
+// Returns none unless the points start at depth 0 and rise from there.
+pub fn Chart.of(points: [Point]) -> Chart? {
+  claim (result is not none) == (covers_a_tank(points) and rises(points))
+  claim if result is some(chart) { chart.points == points }
+
+  if points.size < 2 or points[0].depth != 0 { return none }
+  for i in 1..points.size {
+    invariant rises(points[..i])
+
+    if points[i].depth <= points[i - 1].depth { return none }
+    if points[i].volume <= points[i - 1].volume { return none }
+  }
+
+  Chart { points }
+}
+
+// The depth of the tank when it's full.
+pub fn Chart.height(self) -> Depth { @points[@points.size - 1].depth }
+
+pub fn Chart.capacity(self) -> Volume { @points[@points.size - 1].volume }
+
+pub fn Chart.volume_at(self, depth: Depth) -> Volume {
+  require depth <= @height()
+
+  above = max(1, @points.partition_point(point => point.depth < depth))
+  interpolate(@points[above - 1], @points[above], depth)
+}
+
+pub fn Chart.volume_in(self, span: Span) -> Int {
+  require span.high <= @height()
+
+  @volume_at(span.high) - @volume_at(span.low)
+}
+
+// The volume at `depth` on the line between two points, rounded down.
+pub fn interpolate(low: Point, high: Point, depth: Depth) -> Volume {
+  require low.depth <= depth <= high.depth and low.depth < high.depth
+  require low.volume <= high.volume
+
+  low.volume + (high.volume - low.volume) * (depth - low.depth) / (high.depth - low.depth)
+}
