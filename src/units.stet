@@ -1,4 +1,5 @@
-// The gauge's units. Their ranges are those of the fields in its file.
+// The gauge's units, and how they're shown. Their ranges are those of the fields in its file.
+import time
 
 pub const max_depth = 0xffff
 pub const max_volume = 0xffff_ffff
@@ -11,3 +12,24 @@ pub type Time = Int where 0 <= it <= 0xffff_ffff   // Seconds since 1970, in UTC
 pub data Span { low: Depth, high: Depth } where low <= high
 
 pub fn Span.height(self) -> Depth { @high - @low }
+
+pub type Millimetres = Decimal(1)
+type Litres = Decimal(2)
+
+pub fn millimetres(depth: Int) -> Text { Millimetres.units(depth).text() }
+
+pub fn litres(volume: Int) -> Text { Litres.units(volume).text().with_commas() }
+
+pub fn date_and_time(at: Time) -> Text {
+  time_of_day = hours_and_minutes(at % 86_400).pad_start(5, '0')
+  "{time.date(Moment.from_seconds(at))} {time_of_day}"
+}
+
+pub fn hours_and_minutes(seconds: Int) -> Text {
+  "{seconds / 3600}:{(seconds / 60 % 60).zero_pad(2)}"
+}
+
+expect millimetres(12_345) == "1234.5"
+expect litres(-123_450) == "-1,234.50"
+expect date_and_time(1_799_485_559) == "2027-01-09 09:05"
+expect hours_and_minutes(90_060) == "25:01"
