@@ -1,5 +1,6 @@
 // Short ways to write the values that several modules' tests need.
 import ./chart { Chart, Point }
+import ./gauge { Delivery, History, PumpTotal, Reading }
 import ./units { Depth, Volume }
 
 pub fn points_of(pairs: [(Depth, Volume)]) -> List<Point> {
@@ -8,4 +9,17 @@ pub fn points_of(pairs: [(Depth, Volume)]) -> List<Point> {
 
 pub fn chart_of(pairs: [(Depth, Volume)]) -> Chart {
   Chart.of(points_of(pairs)) else panic("the test's points rise")
+}
+
+// A box 1,000 mm high, which by this table holds 10 L for each millimetre.
+pub fn box_chart() -> Chart { chart_of([(0, 0), (10_000, 1_000_000)]) }
+
+// One pump's history, from a depth and a total for every ten minutes since time 0.
+pub fn history_of(rows: [(Depth, PumpTotal?)], deliveries: List<Delivery> = []) -> History {
+  var readings = List<Reading>()
+  for i, (depth, total) in rows {
+    readings.push(Reading { time: i * 600, depth, totals: [total] })
+  }
+
+  History { pumps: 1, deliveries, readings }
 }
