@@ -5,10 +5,12 @@ import system
 import ./gauge { Gauge }
 import ./gauge_file
 import ./report
+import ./sample
 
 // Rebuilds a fuel gauge's table of depth against volume from its recorded sales.
 type Command =
-  | show(gauge: cli.File)  // print the table in a gauge file or a proposal
+  | show(gauge: cli.File)   // print the table in a gauge file or a proposal
+  | sample(file: cli.File)  // create a made-up gauge file to try
 
 Command is cli.Cli
 
@@ -27,9 +29,17 @@ fn print(text: Str) {
   }
 }
 
+// This never replaces a file, which might be a real gauge's.
+fn save_sample(file: cli.File) {
+  io.save_new(file.path(), gauge_file.encode(sample.month())) catch e {
+    fail Failure.write_failed("{e}")
+  }
+}
+
 fn run(command: Command) {
   match command {
     :show(file) => print(report.of_gauge(read_gauge(file)))
+    :sample(file) => save_sample(file)
   }
 }
 

@@ -1,5 +1,5 @@
 // These tests run the real main on a simulated machine.
-import server/scenarios { CommandResult, run_command, start_command, write_file }
+import server/scenarios { CommandResult, read_file_bytes, run_command, start_command, write_file }
 import ./gauge { History, Reading }
 import ./helpers { chart_of }
 import ./units { Span }
@@ -51,6 +51,16 @@ test "a missing or foreign file is refused" with scenarios {
     write_file("x", "depth,volume\n")
     stderr = "tankchart: can't use \"x\": it isn't a gauge file\n"
     expect run_command("show x") == CommandResult { exit_code: 2, stderr }
+  })
+}
+
+test "sample creates a gauge file, but never replaces one" with scenarios {
+  with_gauge(small_gauge(), () => {
+    expect run_command("sample new") == CommandResult {}
+    expect run_command("show new").stdout.starts_with("Log: 4,320 readings, 4 pumps")
+
+    expect run_command("sample gauge").exit_code == 3
+    expect read_file_bytes("gauge") == gauge_file.encode(small_gauge())
   })
 }
 
