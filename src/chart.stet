@@ -19,6 +19,13 @@ pub spec fn rises(points: [Point]) -> Bool {
   }
 }
 
+pub fn Chart.new(points: [Point]) -> Chart {
+  proved require covers_a_tank(points) and rises(points)
+  claim result.points == points
+
+  Chart { points }
+}
+
 // Returns none unless the points start at depth 0 and rise from there.
 pub fn Chart.of(points: [Point]) -> Chart? {
   claim (result is not none) == (covers_a_tank(points) and rises(points))
@@ -32,7 +39,7 @@ pub fn Chart.of(points: [Point]) -> Chart? {
     if points[i].volume <= points[i - 1].volume { return none }
   }
 
-  Chart { points }
+  Chart(points)
 }
 
 // The depth of the tank when it's full.

@@ -1,6 +1,7 @@
 // Short ways to write the values that several modules' tests need.
 import ./chart { Chart, Point }
 import ./gauge { Delivery, History, PumpTotal, Reading }
+import ./periods { Mark, Period }
 import ./units { Depth, Volume }
 
 pub fn points_of(pairs: [(Depth, Volume)]) -> List<Point> {
@@ -22,4 +23,9 @@ pub fn history_of(rows: [(Depth, PumpTotal?)], deliveries: List<Delivery> = []) 
   }
 
   History { pumps: 1, deliveries, readings }
+}
+
+pub fn sale(from: Depth, to: Depth, sold: Int) -> Period {
+  start = Mark { index: 0, time: 0, depth: from }
+  Period { activity: :selling, start, end: Mark { index: 1, time: 600, depth: to }, sold }
 }

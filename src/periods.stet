@@ -26,6 +26,13 @@ pub fn Period.span(self) -> Span {
   Span { low: min(@start.depth, @end.depth), high: max(@start.depth, @end.depth) }
 }
 
+// The volume sold for each unit of depth that the level fell.
+pub fn Period.rate(self) -> F64 {
+  require @fall() > 0
+
+  F64(@sold) / F64(@fall())
+}
+
 pub fn Period.seconds(self) -> Int { @end.time - @start.time }
 
 // The least sale whose effect on the level stands well clear of the gauge's noise.
