@@ -3,13 +3,10 @@ import ./bands
 import ./chart { Chart, Point, rises }
 import ./periods { Period }
 import ./settings { Passes }
-import ./units { Depth, Span, Volume }
+import ./units { Depth, Span, Volume, VolumeTooLarge, round_volume }
 
 // The chart has a point at the edge of every band.
 pub data Calibration { chart: Chart, uncalibrated: List<Span> }
-
-// The sales call for a volume that the gauge's file can't hold.
-pub data VolumeTooLarge {}
 
 // Stacks the bands up from the bottom of the tank. A band holds what the sales say if the level
 // fell through all of it often enough, and otherwise what the old table says.
@@ -75,8 +72,7 @@ fn measured_volume(band: Span, evidence: [Period]) -> Volume {
     fall += overlap
   }
 
-  volume = (sold / F64(fall) * F64(band.height())).round()
-  volume.to_int(0, units.max_volume) else fail VolumeTooLarge {}
+  round_volume(sold / F64(fall) * F64(band.height()))
 }
 
 // Spans that touch are joined.

@@ -8,6 +8,15 @@ pub type Depth = Int where 0 <= it <= max_depth    // Tenths of a millimetre.
 pub type Volume = Int where 0 <= it <= max_volume  // Hundredths of a litre.
 pub type Time = Int where 0 <= it <= 0xffff_ffff   // Seconds since 1970, in UTC.
 
+// The history calls for a volume that the gauge's file can't hold.
+pub data VolumeTooLarge {}
+
+pub fn round_volume(volume: F64) -> Volume {
+  require volume >= 0.0
+
+  volume.round().to_int(0, max_volume) else fail VolumeTooLarge {}
+}
+
 // The depths from `low` to `high`.
 pub data Span { low: Depth, high: Depth } where low <= high
 

@@ -1,0 +1,107 @@
+// Decides which quiet periods of sales can be trusted. Fuel can be stolen while the pumps are
+// running, and a float can stick, so each period is compared with the others near its depth.
+import ./bands
+import ./chart { Chart }
+import ./periods { Period, measurable_sale }
+import ./settings { Settings }
+import ./units { Span, Volume, round_volume }
+
+// Beyond the gauge's noise, a fall may disagree with its sales by this share of them.
+const tolerance = 0.05
+
+// A fall through more than this share of the tank would blur the tank's shape.
+const longest_fall = 0.05
+
+// Settling doesn't put a tank's old table out by more than this factor, either way.
+const greatest_change = 2.0
+
+pub type Verdict =
+  | trusted
+  | small_sale
+  | long_fall
+  | fell_too_little
+  | fell_too_far(missing: Volume)
+
+pub data Screened { period: Period, verdict: Verdict }
+
+// `rate` is the volume that's usually sold for each unit of depth in this span.
+data Band { span: Span, rate: F64 }
+
+pub fn screen(sales: [Period], old_chart: Chart, settings: Settings) -> List<Screened> {
+  claim if succeeds { result.map(row => row.period) == sales }
+  claim if succeeds {
+    every row in result {
+      if row.verdict == :trusted { row.period.fall() > 0 }
+    }
+  }
+
+  voters = sales.filter(period => can_vote(period, old_chart, settings))
+
+  usual = bands.up_to(old_chart.height()).map(span => {
+    Band { span, rate: median_rate(voters, span) else rate_by_chart(old_chart, span) }
+  })
+
+  sales.map(period => {
+    verdict =
+      disagreement(period, usual, settings) else verdict_by_size(period, old_chart, settings)
+    Screened { period, verdict }
+  })
+}
+
+// Whether a period helps to say what's usual. Where the level has seldom been, a large theft or a
+// jump in a pump's counter would otherwise outvote the rest.
+fn can_vote(period: Period, old_chart: Chart, settings: Settings) -> Bool {
+  if verdict_by_size(period, old_chart, settings) != :trusted { return false }
+  old_rate = rate_by_chart(old_chart, period.span())
+  old_rate / greatest_change <= period.rate() <= old_rate * greatest_change
+}
+
+fn verdict_by_size(period: Period, old_chart: Chart, settings: Settings) -> Verdict {
+  if period.sold < measurable_sale(old_chart, settings) { return :small_sale }
+  if period.fall() <= 0 { return :fell_too_little }
+  if F64(period.fall()) > longest_fall * F64(old_chart.height()) { return :long_fall }
+  :trusted
+}
+
+fn disagreement(period: Period, usual: [Band], settings: Settings) -> Verdict? {
+  rate = usual_rate(usual, period.span())
+  missing = rate * F64(period.fall()) - F64(period.sold)
+  allowed = rate * F64(settings.noise) + tolerance * F64(period.sold)
+  if missing < -allowed { return :fell_too_little }
+  if missing <= allowed { return none }
+  :fell_too_far(round_volume(missing))
+}
+
+fn rate_by_chart(chart: Chart, span: Span) -> F64 {
+  F64(chart.volume_in(span)) / F64(span.height())
+}
+
+// The median is weighted by depth, so each pass of the level counts once, however many readings it
+// took. It takes in the bands on both sides, so that even a single pass has something to be checked
+// against. A tie goes to the higher rate, because a loss can only lower one.
+fn median_rate(voters: [Period], band: Span) -> F64? {
+  around = Span {
+    low: max(0, band.low - band.height()),
+    high: min(units.max_depth, band.high + band.height()),
+  }
+
+  nearby =
+    voters.filter(period => period.span().overlap(around) > 0).sorted_by(period => period.rate())
+  total = nearby.sum(period => period.span().overlap(around))
+
+  var below = 0
+  for period in nearby {
+    below += period.span().overlap(around)
+    if 2 * below > total { return period.rate() }
+  }
+
+  none
+}
+
+fn usual_rate(usual: [Band], span: Span) -> F64 {
+  if span.height() == 0 {
+    return usual[usual.partition_point(band => band.span.high < span.low)].rate
+  }
+
+  usual.sum(band => band.rate * F64(band.span.overlap(span))) / F64(span.height())
+}

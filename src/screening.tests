@@ -1,0 +1,58 @@
+import ./helpers { box_chart, sale }
+
+// One pass from 600 down to 400 mm, in falls of 5 mm. The tank really holds 12 L a millimetre.
+fn honest_pass() -> List<Period> {
+  List.filled_by(40, i => sale(6000 - 50 * i, 5950 - 50 * i, 6000))
+}
+
+fn verdicts(sales: [Period]) -> List<Verdict> {
+  screen(sales, box_chart(), Settings {}).map(row => row.verdict)
+}
+
+// The verdict on a period that comes after two honest passes.
+fn verdict_on(period: Period) -> Verdict { verdicts(honest_pass() + honest_pass() + [period])[80] }
+
+test "periods that agree with each other are trusted, though the old table disagrees" {
+  expect verdicts(honest_pass()) == List.filled(40, :trusted)
+}
+
+test "a fall may be out by the noise and a twentieth of the sales" {
+  // 240 L is 20 mm here. The noise is another 1 mm, and so is a twentieth.
+  expect verdict_on(sale(5000, each(4781, 4819), 24_000)) == :trusted
+  expect verdict_on(sale(5000, 4779, 24_000)) == :fell_too_far(2520)
+  expect verdict_on(sale(5000, 4821, 24_000)) == :fell_too_little
+}
+
+test "sales under a level that's stuck or rising aren't trusted" {
+  expect verdict_on(sale(5000, each(5000, 5010), 24_000)) == :fell_too_little
+}
+
+test "a small sale or a long fall isn't evidence, but can still show a loss" {
+  expect verdict_on(sale(5000, 4970, 3999)) == :small_sale
+  expect verdict_on(sale(5000, 4900, 1200)) == :fell_too_far(10_800)
+  expect verdict_on(sale(5500, 5000, 60_000)) == :trusted
+  expect verdict_on(sale(5501, 5000, 60_120)) == :long_fall
+  expect verdict_on(sale(5800, 4200, 6000)) == :fell_too_far(186_000)
+}
+
+test "when two passes disagree, the one that sold less is the loss" {
+  expect verdicts([sale(5000, 4900, 12_000), sale(5000, 4900, 9000)])
+    == [:trusted, :fell_too_far(3000)]
+}
+
+test "a theft is found even if the level only passed that depth once" {
+  var small = honest_pass()
+  small[20] = sale(5000, 4950, 4100)
+  expect verdicts(small).filter(verdict => verdict != :trusted) == [:fell_too_far(1900)]
+  expect verdicts([sale(5000, 4600, 6000)]) == [:fell_too_far(34_000)]
+}
+
+test "a jump in a pump's counter doesn't make honest sales look like a loss" {
+  expect verdicts([sale(5000, 4900, 12_000), sale(5000, 4900, 9_000_000)])
+    == [:trusted, :fell_too_little]
+}
+
+test "a level that stays at the very bottom or top can be judged" {
+  depth = each(0, 10_000)
+  expect verdicts([sale(depth, depth, 100)]) == [:small_sale]
+}
