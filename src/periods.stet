@@ -44,6 +44,7 @@ pub fn measurable_sale(chart: Chart, settings: Settings) -> Int {
 // cut as soon as it's measurable. That's judged by the pumps and not by the level, because cutting
 // whenever the level looked low enough would favor readings that err on the low side.
 pub fn split(history: History, chart: Chart, settings: Settings) -> List<Period> {
+  claim are_in_order(result)
   claim every period in result {
     if period.activity == :selling { is_quiet_sale(period, history, settings.settle) }
   }
@@ -55,6 +56,7 @@ pub fn split(history: History, chart: Chart, settings: Settings) -> List<Period>
       if period.activity == :selling { is_quiet_sale(period, history, settings.settle) }
     }
 
+    invariant are_in_order(periods) and every period in periods { period.end.index < i }
     invariant if periods.last() is some(latest) { latest.end.index == i - 1 }
 
     step = step_to(i, history, chart, settings, edit last_rise)
@@ -130,6 +132,13 @@ fn sold_between(before: Reading, after: Reading) -> Int? {
   }
 
   sold
+}
+
+// No two of the periods overlap.
+pub spec fn are_in_order(periods: [Period]) -> Bool {
+  every later in 0..periods.size {
+    every earlier in 0..later { periods[earlier].end.index <= periods[later].start.index }
+  }
 }
 
 // ## What makes a period quiet

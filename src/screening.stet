@@ -2,7 +2,7 @@
 // running, and a float can stick, so each period is compared with the others near its depth.
 import ./bands
 import ./chart { Chart }
-import ./periods { Period, measurable_sale }
+import ./periods { Period, are_in_order, measurable_sale }
 import ./settings { Settings }
 import ./units { Span, Volume, round_volume }
 
@@ -46,6 +46,26 @@ pub fn screen(sales: [Period], old_chart: Chart, settings: Settings) -> List<Scr
       disagreement(period, usual, settings) else verdict_by_size(period, old_chart, settings)
     Screened { period, verdict }
   })
+}
+
+pub fn trusted_periods(sales: [Screened]) -> List<Period> {
+  claim result == sales.filter(row => row.verdict == :trusted).map(row => row.period)
+  claim if are_in_order(sales.map(row => row.period)) { are_in_order(result) }
+
+  var trusted = List<Period>()
+  for i, row in sales {
+    invariant trusted
+      == sales[..i].filter(done => done.verdict == :trusted).map(done => done.period)
+    invariant if are_in_order(sales.map(each => each.period)) {
+      are_in_order(trusted) and every period in trusted {
+        every later in i..sales.size { period.end.index <= sales[later].period.start.index }
+      }
+    }
+
+    if row.verdict == :trusted { trusted.push(row.period) }
+  }
+
+  trusted
 }
 
 // Whether a period helps to say what's usual. Where the level has seldom been, a large theft or a
