@@ -47,7 +47,7 @@ test "a band is uncalibrated only if its evidence is short" (
   fitted = fit(box_chart(), evidence, 2)
   for band in 0..100 {
     has_evidence = falls.count(((top, bottom)) => bottom <= band < top) >= 2
-    expect fitted.uncalibrated.any(span => span.covers(band * 100)) == not has_evidence
+    expect fitted.uncalibrated.any(span => span.low <= band * 100 < span.high) == not has_evidence
     expect fitted.chart.volume_in(Span { low: band * 100, high: band * 100 + 100 })
       == if has_evidence { 12_000 } else { 10_000 }
   }

@@ -1,7 +1,10 @@
 // These tests run the real main on a simulated machine.
-import server/scenarios { CommandResult, read_file_bytes, run_command, start_command, write_file }
-import ./gauge { History, Reading }
-import ./helpers { chart_of }
+import server/scenarios {
+  CommandResult, check_all_or_nothing, check_concurrent, read_file_bytes, run_command,
+  start_command, write_file,
+}
+import ./gauge { Delivery, History, Reading }
+import ./helpers { box_chart, chart_of, history_of }
 import ./units { Span }
 
 // Runs a test's commands on a machine that has this gauge's file as "gauge".
@@ -23,6 +26,92 @@ fn small_gauge() -> Gauge {
     uncalibrated: [Span { low: 0, high: 255 }],
     history: History { pumps: 1, readings },
   }
+}
+
+// From 250 down to 200 mm, the tank holds 12 L a millimetre where its table says 10.
+fn one_pass() -> Gauge {
+  history = history_of([(2500, 0), (2300, 24_000), (2000, 60_000), (1900, none)])
+  Gauge { point_limit: 4, chart: box_chart(), history }
+}
+
+test "rebuild saves a proposal and reports on it" with scenarios {
+  expected = """
+    Log: 4 readings, 1 pump, 0 deliveries, 1970-01-01 00:00 to 1970-01-01 00:30 UTC
+
+    Periods:
+      Count  Hours
+          2   0:20  Trusted
+          1   0:10  Set aside: a pump total is missing or went backward
+
+    Proposed table: 4 points, where the gauge can hold 4
+      Depth mm      Old L      New L  Change L
+           0.0       0.00       0.00      0.00  uncalibrated
+         200.0   2,000.00   2,000.00      0.00
+         250.0   2,500.00   2,600.00    100.00
+        1000.0  10,000.00  10,100.00    100.00  uncalibrated
+      Keeping to the point limit moves a volume by up to 0.00 L.
+      Sales only show how much fuel lies between two depths. Uncalibrated depths follow the
+      old table's shape, and any error in that carries into every volume above them.
+
+    Uncalibrated depths:
+      0.0 to 200.0 mm
+      250.0 to 1000.0 mm
+
+    """
+  proposal = Gauge {
+    point_limit: 4,
+    chart: chart_of([(0, 0), (2000, 200_000), (2500, 260_000), (10_000, 1_010_000)]),
+    uncalibrated: [Span { low: 0, high: 2000 }, Span { low: 2500, high: 10_000 }],
+  }
+
+  with_gauge(one_pass(), () => {
+    expect run_command("rebuild gauge --out new --passes 1") == CommandResult { stdout: expected }
+    expect read_file_bytes("new") == gauge_file.encode(proposal)
+    expect read_file_bytes("gauge") == gauge_file.encode(one_pass())
+  })
+}
+
+test "with too little evidence, there's a report but no table" with scenarios {
+  with_gauge(one_pass(), () => {
+    result = run_command("rebuild gauge --out new " + each("", "--passes 1 --noise 20.5"))
+    expect result.exit_code == 1
+    expect result.stdout.contains("Uncalibrated depths:\n  0.0 to 1000.0 mm\n")
+    expect result.stderr == "tankchart: no depth has enough evidence, so no table was written\n"
+    expect read_file_bytes("new") is none
+  })
+}
+
+test "the settling time can be chosen" with scenarios {
+  gauge = one_pass()
+  history = History { ..gauge.history, deliveries: [Delivery { start: 0, end: 0 }] }
+  with_gauge(Gauge { ..gauge, history }, () => {
+    expect run_command("rebuild gauge --out new --passes 1").exit_code == 1
+    expect run_command("rebuild gauge --out new --passes 1 --settle 9m").exit_code == 0
+  })
+}
+
+test "a setting that makes no sense is refused" with scenarios {
+  with_gauge(one_pass(), () => {
+    option = each("--passes 0", "--noise=-1", "--noise 6553.6", "--settle=-1m")
+    expect run_command("rebuild gauge --out new {option}").exit_code == 2
+  })
+}
+
+test "the gauge's own file is never the output" with scenarios {
+  with_gauge(one_pass(), () => {
+    expect run_command("rebuild gauge --out ./gauge --passes 1")
+      == CommandResult { exit_code: 2, stderr: "tankchart: --out is the gauge's own file\n" }
+    expect read_file_bytes("gauge") == gauge_file.encode(one_pass())
+  })
+}
+
+test "whatever fails, the proposal is whole or absent" with scenarios {
+  with_gauge(one_pass(), () => check_all_or_nothing("rebuild gauge --out new --passes 1"))
+}
+
+test "two commands at once act as if one ran after the other" with scenarios {
+  command = "rebuild gauge --out new --passes 1"
+  with_gauge(one_pass(), () => check_concurrent(command, each(command, "show new")))
 }
 
 test "show prints a file's table" with scenarios {

@@ -1,7 +1,11 @@
 // The text that the commands print.
 import unicode
+import ./chart { Chart }
 import ./gauge { Gauge, History }
-import ./units { Span, date_and_time, litres, millimetres }
+import ./periods { Activity, Period }
+import ./rebuild { Rebuilt }
+import ./screening { Verdict }
+import ./units { Depth, Span, date_and_time, hours_and_minutes, litres, millimetres }
 
 pub fn of_gauge(gauge: Gauge) -> Text {
   var rows = List<List<Text>>()
@@ -10,6 +14,22 @@ pub fn of_gauge(gauge: Gauge) -> Text {
     history_line(gauge.history),
     "Table: {point_count(gauge)}\n" + columns(["Depth mm", "Volume L"], rows, [:right, :right]),
     uncalibrated_section(gauge.uncalibrated),
+  ]
+  sections.join("\n")
+}
+
+pub fn of_rebuild(gauge: Gauge, rebuilt: Rebuilt) -> Text {
+  table_section = if rebuilt.is_any_depth_calibrated() {
+    proposal_section(gauge.chart, rebuilt)
+  } else {
+    "Proposed table: none, since no depth has enough evidence\n"
+  }
+
+  sections = [
+    history_line(gauge.history),
+    periods_section(rebuilt),
+    table_section,
+    uncalibrated_section(rebuilt.proposal.uncalibrated),
   ]
   sections.join("\n")
 }
@@ -23,6 +43,72 @@ fn history_line(history: History) -> Text {
     history.deliveries.size.with_noun("delivery", "deliveries"),
   ]
   "Log: {counts.join(", ")}, {date_and_time(first.time)} to {date_and_time(last.time)} UTC\n"
+}
+
+table activity_label(activity: Activity) -> Str {
+  :delivery       => "Set aside: a delivery, or settling after one"
+  :missing_totals => "Set aside: a pump total is missing or went backward"
+  :off_the_table  => "Set aside: a depth above the top of the tank"
+  :unmarked_rise  => "Set aside: a rise with no delivery marked, or settling after one"
+  :idle           => "Set aside: no sales"
+  :selling        => "Sales"
+}
+
+table verdict_label(verdict: Verdict) -> Str {
+  :trusted         => "Trusted"
+  :small_sale      => "Set aside: too little sold to measure"
+  :long_fall       => "Set aside: too long a fall between readings"
+  :fell_too_little => "Set aside: the level fell less than the sales call for"
+  :fell_too_far(_) => "Set aside: the level fell more than the sales explain"
+}
+
+fn periods_section(rebuilt: Rebuilt) -> Text {
+  var groups = Map<Text, List<Period>>()
+  groups[verdict_label(:trusted)] = []
+  for row in rebuilt.sales {
+    groups.get_or_insert(verdict_label(row.verdict), []).push(row.period)
+  }
+
+  for period in rebuilt.periods {
+    if period.activity == :selling { continue }
+    groups.get_or_insert(activity_label(period.activity), []).push(period)
+  }
+
+  var rows = List<List<Text>>()
+  for label, group in groups {
+    seconds = group.sum(period => period.seconds())
+    rows.push([group.size.with_commas(), hours_and_minutes(seconds), label])
+  }
+
+  "Periods:\n" + columns(["Count", "Hours", ""], rows, [:right, :right])
+}
+
+fn proposal_section(old_chart: Chart, rebuilt: Rebuilt) -> Text {
+  proposal = rebuilt.proposal
+  var rows = List<List<Text>>()
+  for point in proposal.chart.points {
+    was = old_chart.volume_at(point.depth)
+    is_uncalibrated = is_amid_uncalibrated(point.depth, proposal)
+    rows.push([
+      millimetres(point.depth),
+      litres(was),
+      litres(point.volume),
+      litres(point.volume - was),
+      if is_uncalibrated { "uncalibrated" } else { "" },
+    ])
+  }
+
+  "Proposed table: {point_count(proposal)}\n"
+    + columns(["Depth mm", "Old L", "New L", "Change L"], rows, [:right, :right, :right, :right])
+    + "  Keeping to the point limit moves a volume by up to {litres(rebuilt.thinning_error)} L.\n"
+    + "  Sales only show how much fuel lies between two depths. Uncalibrated depths follow the\n"
+    + "  old table's shape, and any error in that carries into every volume above them.\n"
+}
+
+// A point at the edge of a calibrated range belongs to that range.
+fn is_amid_uncalibrated(depth: Depth, gauge: Gauge) -> Bool {
+  (below, above) = (max(depth - 1, 0), min(depth + 1, gauge.chart.height()))
+  gauge.uncalibrated.any(span => span.low <= below and above <= span.high)
 }
 
 fn point_count(gauge: Gauge) -> Text {

@@ -9,3 +9,5 @@ pub data Settings {
   noise: Depth = 10,  // The most that two readings of the same level differ by.
   passes: Passes = 3,  // How many times the level has to fall through a depth to calibrate it.
 }
+
+pub const usual = Settings {}

@@ -22,9 +22,6 @@ pub data Span { low: Depth, high: Depth } where low <= high
 
 pub fn Span.height(self) -> Depth { @high - @low }
 
-// Whether the span takes in the tenth of a millimetre that's just above `depth`.
-pub fn Span.covers(self, depth: Int) -> Bool { @low <= depth < @high }
-
 pub fn Span.overlap(self, other: Span) -> Int {
   max(0, min(@high, other.high) - max(@low, other.low))
 }
