@@ -57,6 +57,8 @@ test "rebuild saves a proposal and reports on it" with scenarios {
       0.0 to 200.0 mm
       250.0 to 1000.0 mm
 
+    Unexplained losses: none found
+
     """
   proposal = Gauge {
     point_limit: 4,
@@ -78,6 +80,23 @@ test "with too little evidence, there's a report but no table" with scenarios {
     expect result.stdout.contains("Uncalibrated depths:\n  0.0 to 1000.0 mm\n")
     expect result.stderr == "tankchart: no depth has enough evidence, so no table was written\n"
     expect read_file_bytes("new") is none
+  })
+}
+
+test "losses have their own section, even when there's no table" with scenarios {
+  history =
+    history_of([(5000, 0), (4950, 0), (4700, 5000), (4692, 5000), (4682, 6000), (4674, 6000)])
+  expected = """
+
+    Unexplained losses: 266.00 L
+      From              To                Depth mm  Fall mm  Lost L
+      1970-01-01 00:00  1970-01-01 00:10     500.0      5.0   50.00  with no sales, uncertain at an uncalibrated depth
+      1970-01-01 00:10  1970-01-01 00:20     495.0     25.0  200.00  during sales, uncertain at an uncalibrated depth
+      Small falls in 0:20 hours without sales add up to 16.00 L, which may be a slow leak.
+
+    """
+  with_gauge(Gauge { ..one_pass(), history }, () => {
+    expect run_command("rebuild gauge --out new").stdout.ends_with(expected)
   })
 }
 

@@ -1,6 +1,7 @@
 // The whole job, from a gauge's history to a proposed table.
 import ./calibration { fit, is_listed, times_crossed }
 import ./gauge { Gauge }
+import ./losses { Losses }
 import ./periods { Period, are_in_order, is_quiet_sale }
 import ./screening { Screened }
 import ./settings { Settings }
@@ -13,6 +14,7 @@ pub data Rebuilt {
   periods: List<Period>,   // The whole history.
   sales: List<Screened>,   // Those periods in which the activity was `selling`.
   evidence: List<Period>,  // Those sales that were trusted.
+  losses: Losses,
 }
 
 pub fn rebuild(gauge: Gauge, settings: Settings) -> Rebuilt {
@@ -57,6 +59,7 @@ pub fn rebuild(gauge: Gauge, settings: Settings) -> Rebuilt {
     periods: all_periods,
     sales,
     evidence,
+    losses: losses.find(all_periods, sales, detailed, settings.noise),
   }
 }
 

@@ -19,11 +19,15 @@ fn error_against_the_tank(chart: Chart, span: Span) -> F64 {
 const working_depths = Span { low: 5500, high: 17_500 }
 
 test "the settled tank's true shape is recovered" {
-  gauge = sample.month(each(1, 2, 3), interval: each(2, 10, 30))
+  // Errors in readings only cancel within an unbroken run of sales, and frequent readings break the
+  // runs up. Over 60 seeds, that scatters the 26,000 L between these depths by about 23 L with a
+  // reading every 2 minutes, and by 5 L with one every 10 or 30.
+  (interval, allowed) = each((2, 70.0), (10, 20.0), (30, 20.0))
+  gauge = sample.month(each(1, 2, 3), interval)
   proposal = rebuild(gauge, Settings {}).proposal
   expect proposal.uncalibrated.all(span => span.overlap(working_depths) == 0)
   expect error_against_the_tank(gauge.chart, working_depths) > 150.0
-  expect error_against_the_tank(proposal.chart, working_depths) < 40.0
+  expect error_against_the_tank(proposal.chart, working_depths) < allowed
 }
 
 test "depths that the level never reached are uncalibrated" {

@@ -2,6 +2,7 @@
 import unicode
 import ./chart { Chart }
 import ./gauge { Gauge, History }
+import ./losses { Loss, Losses }
 import ./periods { Activity, Period }
 import ./rebuild { Rebuilt }
 import ./screening { Verdict }
@@ -30,6 +31,7 @@ pub fn of_rebuild(gauge: Gauge, rebuilt: Rebuilt) -> Text {
     periods_section(rebuilt),
     table_section,
     uncalibrated_section(rebuilt.proposal.uncalibrated),
+    losses_section(rebuilt.losses),
   ]
   sections.join("\n")
 }
@@ -119,6 +121,39 @@ fn uncalibrated_section(spans: [Span]) -> Text {
   if spans.is_empty() { return "Uncalibrated depths: none\n" }
   lines = spans.map(span => "  {millimetres(span.low)} to {millimetres(span.high)} mm\n")
   "Uncalibrated depths:\n{lines.join("")}"
+}
+
+fn losses_section(losses: Losses) -> Text {
+  if losses.events.is_empty() and losses.seepage is none {
+    return "Unexplained losses: none found\n"
+  }
+
+  total = losses.events.sum(loss => loss.volume) + (losses.seepage?.volume else 0)
+  var text = "Unexplained losses: {litres(total)} L\n"
+  if not losses.events.is_empty() {
+    headings: List<Text> = ["From", "To", "Depth mm", "Fall mm", "Lost L"]
+    text += columns(headings, losses.events.map(loss_row), [:left, :left, :right, :right, :right])
+  }
+
+  if losses.seepage is some(seepage) {
+    text += "  Small falls in {hours_and_minutes(seepage.seconds)} hours without sales add up to "
+      + "{litres(seepage.volume)} L, which may be a slow leak.\n"
+  }
+
+  text
+}
+
+fn loss_row(loss: Loss) -> List<Text> {
+  circumstances = if loss.is_during_sales { "during sales" } else { "with no sales" }
+  caveat = if loss.is_rough { ", uncertain at an uncalibrated depth" } else { "" }
+  [
+    date_and_time(loss.start.time),
+    date_and_time(loss.end.time),
+    millimetres(loss.start.depth),
+    millimetres(loss.start.depth - loss.end.depth),
+    litres(loss.volume),
+    "{circumstances}{caveat}",
+  ]
 }
 
 // An indented table with a row of headings.

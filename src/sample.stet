@@ -96,8 +96,7 @@ fn Station.run(edit self, minute: Int) {
     @deliveries.push(Delivery { start: now, end: now + 60 * @rng.between(30, 37) })
   }
 
-  is_night = minute % minutes_in_a_day < 5 * 60
-  if @rng.chance(if is_night { 0.01 } else { 0.3 }) and not is_night_theft_near(minute) {
+  if @rng.chance(chance_of_sale(minute)) {
     sale = @rng.between(1500, 9000)
     @totals[@rng.below(pumps)] += sale
     @litres -= F64(sale) / 100.0
@@ -107,8 +106,12 @@ fn Station.run(edit self, minute: Int) {
   if minute == day_theft_at { @litres -= day_theft }
 }
 
-// The night's thief waits until the forecourt is empty.
-fn is_night_theft_near(minute: Int) -> Bool { (minute - night_theft_at).abs() <= 60 }
+// The night's thief waits until the forecourt is empty, and the day's works under cover of a sale.
+fn chance_of_sale(minute: Int) -> F64 {
+  if (minute - night_theft_at).abs() <= 60 { return 0.0 }
+  if minute == day_theft_at { return 1.0 }
+  if minute % minutes_in_a_day < 5 * 60 { 0.01 } else { 0.3 }
+}
 
 fn Station.reading(edit self, minute: Int) -> Reading {
   time = time_of(minute)

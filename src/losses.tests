@@ -1,0 +1,63 @@
+import ./gauge { Delivery, Gauge, History, PumpTotal }
+import ./helpers { box_chart, history_of }
+import ./rebuild { rebuild }
+import ./sample
+import ./settings { Settings }
+
+fn losses_in(history: History) -> Losses {
+  rebuild(Gauge { point_limit: 4, chart: box_chart(), history }, Settings { passes: 1 }).losses
+}
+
+// Each loss's first and last reading, its volume, and whether there were sales.
+fn outline(history: History) -> List<(Int, Int, Int, Bool)> {
+  losses_in(history).events.map(loss => {
+    (Int(loss.start.index), Int(loss.end.index), loss.volume, loss.is_during_sales)
+  })
+}
+
+test "a fall without sales is a loss once it's beyond the noise" {
+  expect losses_in(history_of([(5000, 0), (4990, 0)])) == Losses { events: [], seepage: none }
+  expect outline(history_of([(5000, 0), (4989, 0)])) == [(0, 1, 1100, false)]
+}
+
+test "small falls add up over an idle night" {
+  expect outline(history_of(List.filled_by(31, i => (5000 - i, 0)))) == [(0, 30, 3000, false)]
+}
+
+test "a fall isn't called a loss when the sales are unknown, or the fuel is sloshing" {
+  expect outline(history_of([(5000, 0), (4000, none), (3000, none)])) == []
+  expect outline(history_of([(5000, 0), (4900, 0)], [Delivery { start: 0, end: 0 }])) == []
+}
+
+test "losses are listed in order of time, and one that runs on is listed once" {
+  history = history_of([(5000, 0), (4700, 5000), (4400, 10_000), (4300, 10_000)])
+  expect outline(history) == [(0, 2, 50_000, true), (2, 3, 10_000, false)]
+  expect losses_in(history).events.all(loss => loss.is_rough)
+}
+
+// Idle for ten minutes and then selling 50 L for ten, a hundred times over.
+fn busy_day(idle_fall: fn(Int) -> Int) -> History {
+  var rows: List<(Depth, PumpTotal?)> = [(9900, 0)], depth = 9900
+  for i in 0..100 {
+    depth -= idle_fall(i)
+    rows.push((depth, i * 5000))
+    depth -= 50
+    rows.push((depth, (i + 1) * 5000))
+  }
+
+  history_of(rows)
+}
+
+test "a leak that hides in the noise of each idle period shows in their sum" {
+  expect losses_in(busy_day(_ => 2))
+    == Losses { events: [], seepage: Seepage { volume: 20_000, seconds: 60_000 } }
+  expect losses_in(busy_day(i => if i % 2 == 0 { 10 } else { -9 })).seepage is none
+}
+
+test "the sample's two thefts are found, and nothing else is" {
+  losses = rebuild(sample.month(each(1, 2, 3), interval: each(2, 10, 30)), Settings {}).losses
+  [night, day] = losses.events else panic("expected two losses, but got {losses.events}")
+  expect not night.is_during_sales and (F64(night.volume) / 100.0 - sample.night_theft).abs() < 25.0
+  expect day.is_during_sales and (F64(day.volume) / 100.0 - sample.day_theft).abs() < 25.0
+  expect losses.seepage is none
+}
