@@ -83,14 +83,26 @@ fn verdict_by_size(period: Period, old_chart: Chart, settings: Settings) -> Verd
   :trusted
 }
 
+// Where the walls slope, the usual rate depends on just where the periods behind it fell. So a
+// period only disagrees if it would a band lower and a band higher too.
 fn disagreement(period: Period, usual: [Band], settings: Settings) -> Verdict? {
-  rate = usual_rate(usual, period.span())
-  missing = rate * F64(period.fall()) - F64(period.sold)
+  (span, band) = (period.span(), usual[0].span.height())
+  top = usual[usual.size - 1].span.high
+  rate = usual_rate(usual, span)
+  below = usual_rate(usual, span.moved(-min(band, span.low)))
+  above = usual_rate(usual, span.moved(min(band, top - span.high)))
+
   allowed = rate * F64(settings.noise) + tolerance * F64(period.sold)
-  if missing < -allowed { return :fell_too_little }
-  if missing <= allowed { return none }
-  :fell_too_far(round_volume(missing))
+  if [below, rate, above].all(near => missing_at(near, period) < -allowed) {
+    return :fell_too_little
+  }
+
+  if [below, rate, above].any(near => missing_at(near, period) <= allowed) { return none }
+  :fell_too_far(round_volume(missing_at(rate, period)))
 }
+
+// How much more fuel left the tank than was sold, if it holds `rate` for each unit of depth.
+fn missing_at(rate: F64, period: Period) -> F64 { rate * F64(period.fall()) - F64(period.sold) }
 
 fn rate_by_chart(chart: Chart, span: Span) -> F64 {
   F64(chart.volume_in(span)) / F64(span.height())

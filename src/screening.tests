@@ -1,4 +1,4 @@
-import ./helpers { box_chart, sale }
+import ./helpers { box_chart, chart_of, sale }
 
 // One pass from 600 down to 400 mm, in falls of 5 mm. The tank really holds 12 L a millimetre.
 fn honest_pass() -> List<Period> {
@@ -50,6 +50,18 @@ test "a theft is found even if the level only passed that depth once" {
 test "a jump in a pump's counter doesn't make honest sales look like a loss" {
   expect verdicts([sale(5000, 4900, 12_000), sale(5000, 4900, 9_000_000)])
     == [:trusted, :fell_too_little]
+}
+
+// Near the bottom of a cylinder on its side, the volume goes as the depth to the power of 1.5.
+fn round_bottom(depth: Int) -> Volume {
+  round_volume(F64(depth).pow(1.5)) catch _ { panic("it fits") }
+}
+
+test "a pass that goes lower into the round bottom than the others isn't mistaken for a loss" {
+  chart = chart_of(List.filled_by(101, i => (100 * i, round_bottom(100 * i))))
+  falls: List<(Int, Int)> = [(1100, 750), (1100, 750), (1100, 750), (900, 640)]
+  sales = falls.map(((top, bottom)) => sale(top, bottom, round_bottom(top) - round_bottom(bottom)))
+  expect screen(sales, chart, Settings { noise: 2 }).all(row => row.verdict == :trusted)
 }
 
 test "a level that stays at the very bottom or top can be judged" {

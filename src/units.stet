@@ -22,6 +22,8 @@ pub data Span { low: Depth, high: Depth } where low <= high
 
 pub fn Span.height(self) -> Depth { @high - @low }
 
+pub fn Span.moved(self, by: Int) -> Span { Span { low: @low + by, high: @high + by } }
+
 pub fn Span.overlap(self, other: Span) -> Int {
   max(0, min(@high, other.high) - max(@low, other.low))
 }

@@ -1,0 +1,91 @@
+#!/usr/bin/env python3
+"""Runs the built program on files that are written and read here from FORMAT.md alone.
+
+The tank isn't the sample's: it's a cylinder with a dent, and it's run almost dry.
+"""
+import bisect, math, os, random, re, struct, subprocess, zlib
+
+HEIGHT = 2400  # Millimetres.
+
+
+def litres_per_mm(depth, dented):
+    width = 2 * math.sqrt(depth * (HEIGHT - depth))
+    dent = 0.12 * math.exp(-(((depth - 900) / 200) ** 2)) if dented else 0
+    return width * 9000 / 1e6 * (1 - dent)
+
+
+def volumes(dented):
+    """The litres at each tenth of a millimetre."""
+    totals = [0.0]
+    for tenth in range(HEIGHT * 10):
+        totals.append(totals[-1] + litres_per_mm((tenth + 0.5) / 10, dented) / 10)
+    return totals
+
+
+FACTORY, TRUE = volumes(False), volumes(True)
+
+
+def write_gauge(path, days, minutes, pumps, limit, leak_per_hour=0):
+    rng = random.Random(days)
+    litres, totals, deliveries, readings = 35000, [0] * pumps, [], []
+    for step in range(days * 1440 // minutes):
+        time = 1_700_000_000 + step * minutes * 60
+        if litres < 700:
+            litres += rng.uniform(36000, 38000)
+            deliveries.append(struct.pack("<II", time - 30, time - 10))
+        for _ in range(minutes):
+            litres -= leak_per_hour / 60
+            if rng.random() < 0.4:
+                sale = rng.randrange(1000, 9000)
+                totals[rng.randrange(pumps)] += sale
+                litres -= sale / 100
+        depth = max(0, round(bisect.bisect(TRUE, litres) + rng.gauss(0, 1.2)))
+        readings.append(struct.pack(f"<IH{pumps}I", time, depth, *totals))
+
+    points = [struct.pack("<HI", d, round(FACTORY[d] * 100)) for d in range(0, len(FACTORY), 1200)]
+    body = b"TANK" + struct.pack("<BBH", 1, pumps, limit)
+    for section in (points, [], deliveries, readings):
+        body += struct.pack("<I", len(section)) + b"".join(section)
+    with open(path, "wb") as file:
+        file.write(body + struct.pack("<I", zlib.crc32(body)))
+
+
+def read_proposal(path):
+    with open(path, "rb") as file:
+        data = file.read()
+    assert data[-4:] == struct.pack("<I", zlib.crc32(data[:-4]))
+    (count,) = struct.unpack_from("<I", data, 8)
+    spans_at = 12 + 6 * count
+    points = list(struct.iter_unpack("<HI", data[12:spans_at]))
+    return points, list(struct.iter_unpack("<HH", data[spans_at + 4 : -12]))
+
+
+def check(days, minutes, pumps, limit, leak_per_hour=0):
+    """Checks the proposed table against the true tank, and returns the report."""
+    write_gauge("gauge", days, minutes, pumps, limit, leak_per_hour)
+    command = [os.environ["PROGRAM"], "rebuild", "gauge", "--out", "proposal"]
+    report = subprocess.run(command, check=True, capture_output=True, text=True).stdout
+    points, uncalibrated = read_proposal("proposal")
+
+    assert len(points) <= limit
+    assert all(a[0] < b[0] and a[1] < b[1] for a, b in zip(points, points[1:]))
+    assert all(high <= 3000 or low >= 19000 for low, high in uncalibrated), uncalibrated
+
+    # The old table is out by 890 L above the dent. A steady leak takes its share off the new one.
+    errors = [volume / 100 - TRUE[depth] for depth, volume in points if 3000 <= depth <= 19000]
+    allowed = 40 + 35000 * leak_per_hour / 1200
+    assert max(errors) - min(errors) < allowed, errors
+    return report
+
+
+NO_LOSSES = "Unexplained losses: none found"
+
+report = check(days=30, minutes=15, pumps=255, limit=21)
+assert NO_LOSSES in report, report
+
+report = check(days=60, minutes=2, pumps=1, limit=0xFFFF, leak_per_hour=5)
+assert re.search(r"which may be a slow leak", report), report
+
+# A year of readings, one a minute.
+report = check(days=365, minutes=1, pumps=12, limit=40)
+assert NO_LOSSES in report, report
