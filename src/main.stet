@@ -35,9 +35,10 @@ fn rebuild_file(file: cli.File, options: Options) {
   // All that's saved is the proposal, and never over the gauge's own file.
   claim never uses files except [files.read, io.save]
   claim before io.save(path, contents, _) {
-    io.is_same_file(_, path) returned false and any rebuild.rebuild(_, _) returned rebuilt {
-      contents == gauge_file.encode(rebuilt.proposal)
-    }
+    io.is_same_file(file.path(), path) returned false
+      and any rebuild.rebuild(_, _) returned rebuilt {
+        contents == gauge_file.encode(rebuilt.proposal)
+      }
   }
 
   gauge = read_gauge(file)

@@ -18,6 +18,28 @@ expect_text() {
   grep -qF -- "$2" "$1" || { echo "expected '$2' in $1, but got: $(cat "$1")"; exit 1; }
 }
 
+expect_exit 0 "$PROGRAM" sample station.tank
+cp station.tank original
+
+expect_exit 0 "$PROGRAM" rebuild station.tank --out proposed.tank
+expect_text out 'with no sales'
+expect_text out 'during sales'
+
+expect_exit 0 "$PROGRAM" show proposed.tank
+expect_text out 'Table: 32 points, where the gauge can hold 32'
+expect_text out '2000.0 to 2500.0 mm'
+
+ln -s station.tank link
+expect_exit 2 "$PROGRAM" rebuild station.tank --out link
+expect_exit 3 "$PROGRAM" rebuild station.tank --out nowhere/proposed.tank
+expect_exit 1 "$PROGRAM" rebuild station.tank --out unused --passes 100
+cmp original station.tank
+
+head -c 5000 station.tank > cut.tank
+expect_exit 2 "$PROGRAM" rebuild cut.tank --out unused
+expect_text err 'damaged or cut short'
+test ! -e unused
+
 expect_exit 2 "$PROGRAM" show missing
 expect_text err 'no such file or folder'
 

@@ -1,0 +1,47 @@
+import ./chart { Point }
+import ./gauge { Delivery, PointLimit, PumpTotal, Reading }
+import ./settings { Settings }
+import ./units { Volume }
+
+// What may happen between two readings, on a gauge whose parts can't be relied on.
+type Event = sell(fall: u8, sold: u16) | jump_to(Depth) | set_total(PumpTotal?) | deliver(rise: u8)
+
+fn history_from(events: [Event], height: Depth) -> History {
+  var now = Reading { time: 0, depth: height, totals: [0] }
+  var readings: List<Reading> = [now], deliveries = List<Delivery>()
+  for event in events {
+    now.time += 600
+    match event {
+      :sell(fall, sold) => {
+        now.depth = max(now.depth - fall, 0)
+        now.totals[0] = PumpTotal.of((now.totals[0] else 0) + sold)
+      }
+      :jump_to(depth) => now.depth = depth
+      :set_total(total) => now.totals[0] = total
+      :deliver(rise) => {
+        now.depth = min(now.depth + rise, units.max_depth)
+        deliveries.push(Delivery { start: now.time, end: now.time })
+      }
+    }
+
+    readings.push(now)
+  }
+
+  History { pumps: 1, deliveries, readings }
+}
+
+test "any history of any tank gets a report, or is refused as too large" (
+  events: List<Event>,
+  height: Depth,
+  capacity: Volume,
+  point_limit: PointLimit,
+  settings: Settings,
+) {
+  top = Point { depth: height, volume: capacity }
+  chart = Chart.of([Point { depth: 0, volume: 0 }, top]) else return
+  gauge = Gauge { point_limit, chart, history: history_from(events, height) }
+  rebuilt = rebuild.rebuild(gauge, settings) catch units.VolumeTooLarge(_) { return }
+  expect of_rebuild(gauge, rebuilt).contains("Unexplained losses")
+  expect rebuilt.periods.sum(period => period.seconds()) == 600 * events.size
+  expect rebuilt.losses.events.all(loss => loss.volume >= 0 and loss.end.depth < loss.start.depth)
+}
