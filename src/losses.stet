@@ -16,10 +16,16 @@ pub data Loss {
 // A loss that's too slow to show in any one idle period, but does in all of them together.
 pub data Seepage { volume: Int, seconds: Int }
 
-pub data Losses { events: List<Loss>, seepage: Seepage? }
+pub data Losses {
+  events: List<Loss>,
+  seepage: Seepage?,
+  // The time in which the level or the sales weren't known well enough.
+  unchecked_seconds: Int = 0,
+}
 
 pub fn find(periods: [Period], sales: [Screened], fitted: Calibration, noise: Depth) -> Losses {
   idle = periods.filter(period => period.activity == :idle)
+  unchecked = periods.filter(period => period.activity is not :idle | :selling)
   while_idle = idle
     .filter(period => period.fall() > noise)
     .map(period => { loss_in(period, volume_drop(period, fitted.chart), fitted) })
@@ -27,6 +33,7 @@ pub fn find(periods: [Period], sales: [Screened], fitted: Calibration, noise: De
   Losses {
     events: (while_idle + during_sales(sales, fitted)).sorted_by(loss => loss.start.time),
     seepage: find_seepage(idle.filter(period => period.fall() <= noise), fitted.chart, noise),
+    unchecked_seconds: unchecked.sum(period => period.seconds()),
   }
 }
 

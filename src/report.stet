@@ -124,12 +124,11 @@ fn uncalibrated_section(spans: [Span]) -> Text {
 }
 
 fn losses_section(losses: Losses) -> Text {
-  if losses.events.is_empty() and losses.seepage is none {
-    return "Unexplained losses: none found\n"
-  }
-
   total = losses.events.sum(loss => loss.volume) + (losses.seepage?.volume else 0)
-  var text = "Unexplained losses: {litres(total)} L\n"
+  is_clear = losses.events.is_empty() and losses.seepage is none
+  summary = if is_clear { "none found" } else { "{litres(total)} L" }
+
+  var text = "Unexplained losses: {summary}\n"
   if not losses.events.is_empty() {
     headings: List<Text> = ["From", "To", "Depth mm", "Fall mm", "Lost L"]
     text += columns(headings, losses.events.map(loss_row), [:left, :left, :right, :right, :right])
@@ -138,6 +137,11 @@ fn losses_section(losses: Losses) -> Text {
   if losses.seepage is some(seepage) {
     text += "  Small falls in {hours_and_minutes(seepage.seconds)} hours without sales add up to "
       + "{litres(seepage.volume)} L, which may be a slow leak.\n"
+  }
+
+  if losses.unchecked_seconds > 0 {
+    text += "  {hours_and_minutes(losses.unchecked_seconds)} hours couldn't be checked, because of "
+      + "deliveries or gaps in the data.\n"
   }
 
   text
