@@ -14,7 +14,7 @@ import ./units { Millimetres }
 type Command =
   | rebuild(gauge: cli.File, Options)  // propose a new table, and report losses
   | show(gauge: cli.File)              // print the table in a gauge file or a proposal
-  | sample(file: cli.File)             // create a made-up gauge file to try
+  | sample(SampleOptions)              // create a made-up gauge file to try
 
 data Options {
   out: cli.File,                               // where to write the proposed table
@@ -24,10 +24,15 @@ data Options {
   passes: Passes = settings.usual.passes,  // how many trusted falls through a depth calibrate it
 }
 
+data SampleOptions {
+  out: cli.File,  // the file to create
+}
+
 type Noise = Millimetres where 0 <= it.units <= units.max_depth, "has to be from 0 to 6553.5"
 
 Command is cli.Cli
 Options is cli.Cli { out as "-o --out", noise as "--noise MM" }
+SampleOptions is cli.Cli { out as "-o --out" }
 
 type Failure = no_evidence | bad_input(Text) | write_failed(Text)
 
@@ -74,8 +79,8 @@ fn print(text: Str) {
 }
 
 // This never replaces a file, which might be a real gauge's.
-fn save_sample(file: cli.File) {
-  io.save_new(file.path(), gauge_file.encode(sample.month())) catch e {
+fn save_sample(options: SampleOptions) {
+  io.save_new(options.out.path(), gauge_file.encode(sample.month())) catch e {
     fail Failure.write_failed("{e}")
   }
 }
@@ -84,7 +89,7 @@ fn run(command: Command) {
   match command {
     :rebuild(file, options) => rebuild_file(file, options)
     :show(file) => print(report.of_gauge(read_gauge(file)))
-    :sample(file) => save_sample(file)
+    :sample(options) => save_sample(options)
   }
 }
 

@@ -165,10 +165,10 @@ test "a missing or foreign file is refused" with scenarios {
 
 test "sample creates a gauge file, but never replaces one" with scenarios {
   with_gauge(small_gauge(), () => {
-    expect run_command("sample new") == CommandResult {}
+    expect run_command("sample --out new") == CommandResult {}
     expect run_command("show new").stdout.starts_with("Log: 4,320 readings, 4 pumps")
 
-    expect run_command("sample gauge").exit_code == 3
+    expect run_command("sample --out gauge").exit_code == 3
     expect read_file_bytes("gauge") == gauge_file.encode(small_gauge())
   })
 }

@@ -18,7 +18,7 @@ expect_text() {
   grep -qF -- "$2" "$1" || { echo "expected '$2' in $1, but got: $(cat "$1")"; exit 1; }
 }
 
-expect_exit 0 "$PROGRAM" sample station.tank
+expect_exit 0 "$PROGRAM" sample -o station.tank
 cp station.tank original
 
 expect_exit 0 "$PROGRAM" rebuild station.tank --out proposed.tank
