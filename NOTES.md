@@ -12,3 +12,18 @@
 4. A depth with too little evidence is never passed off as calibrated.
 5. Fuel that goes missing is reported to me, and isn't hidden in the table.
 6. My gauge's file is never changed, and a damaged one is refused.
+
+## Other rules that a user would notice
+- A delivery rules out every period that touches it or its settling time, even at just one end.
+- A pump total that goes backward, by a reset or by rolling over, counts as missing. One pump that's missing rules out the period for all of them.
+- A rise of more than `--noise` with no marker is treated as a delivery, and needs time to settle. A depth above the table's top rules out the periods beside it.
+- Sales are gathered until they'd lower the level by about four times `--noise`. Less than that isn't evidence, and nor is a fall of more than 5% of the tank's height between readings.
+- A period with sales is set aside if its fall is out by more than `--noise` plus 5%, compared with the median of the periods near its depth. If it fell too far, that's a loss. Periods that differ from the old table by more than a factor of two don't count toward the median, and where there's no median the old table stands in.
+- The tank is calibrated in 100 equal bands, so a proposal has at most 101 points. A band is uncalibrated if any depth in it lacks evidence.
+- A band always holds at least 0.01 L. If the sales call for a volume that the file can't hold, the file is refused.
+- The points that are kept leave the smallest worst error, and the report gives that error.
+- With no sales, a net fall of more than `--noise` is a loss. Smaller falls are reported together, as a possible slow leak, if their sum is more than `--noise` times the square root of the number of such periods.
+- A loss at an uncalibrated depth is marked as uncertain, since the tank's shape may explain it.
+- No loss is looked for during deliveries, settling, missing totals or depths above the table. The report gives those hours.
+- The uncalibrated ranges in an input file are ignored, so a proposal lists every depth that this history doesn't vouch for.
+- `rebuild` replaces its output file, and `sample` never does. Times are in UTC.
