@@ -22,6 +22,7 @@ pub fn fit(old_chart: Chart, evidence: [Period], passes: Passes) -> Calibration 
   all_bands = bands.up_to(old_chart.height())
   var points: List<Point> = [old_chart.points[0]], uncalibrated = List<Span>()
   for i, band in all_bands {
+    // The points so far rise, and reach the bottom of this band.
     invariant points.size == i + 1 and points[0].depth == 0 and rises(points)
     invariant points[i].depth == if i == 0 { 0 } else { all_bands[i - 1].high }
     invariant every depth in 0..points[i].depth {

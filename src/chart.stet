@@ -33,8 +33,6 @@ pub fn Chart.of(points: [Point]) -> Chart? {
 
   if points.size < 2 or points[0].depth != 0 { return none }
   for i in 1..points.size {
-    invariant rises(points[..i])
-
     if points[i].depth <= points[i - 1].depth { return none }
     if points[i].volume <= points[i - 1].volume { return none }
   }

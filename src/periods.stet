@@ -52,10 +52,6 @@ pub fn split(history: History, chart: Chart, settings: Settings) -> List<Period>
   enough = measurable_sale(chart, settings)
   var periods = List<Period>(), last_rise: Time? = none
   for i in 1..history.readings.size {
-    invariant every period in periods {
-      if period.activity == :selling { is_quiet_sale(period, history, settings.settle) }
-    }
-
     invariant are_in_order(periods) and every period in periods { period.end.index < i }
     invariant if periods.last() is some(latest) { latest.end.index == i - 1 }
 

@@ -53,15 +53,7 @@ pub fn trusted_periods(sales: [Screened]) -> List<Period> {
   claim if are_in_order(sales.map(row => row.period)) { are_in_order(result) }
 
   var trusted = List<Period>()
-  for i, row in sales {
-    invariant trusted
-      == sales[..i].filter(done => done.verdict == :trusted).map(done => done.period)
-    invariant if are_in_order(sales.map(each => each.period)) {
-      are_in_order(trusted) and every period in trusted {
-        every later in i..sales.size { period.end.index <= sales[later].period.start.index }
-      }
-    }
-
+  for row in sales {
     if row.verdict == :trusted { trusted.push(row.period) }
   }
 

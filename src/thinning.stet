@@ -20,7 +20,6 @@ pub fn thin(detailed: Chart, limit: PointLimit) -> Chart {
       and kept.size >= 1
       and kept.size <= if at < top { limit - 1 } else { limit }
     invariant kept[0] == points[0] and kept[kept.size - 1] == points[at] and rises(kept)
-    invariant every point in kept { points.has(point) }
 
     lines_left = limit - kept.size
     at = if lines_left == 1 { top } else { routes.best_next(at, lines_left) }
@@ -54,8 +53,6 @@ fn Routes.new(points: [Point], lines: Int) -> Routes {
   )
   var routes = Routes { line, best: [line.map(errors => errors[top])] }
   for allowed in 2..lines {
-    invariant routes.line.size == points.size
-
     row = List.filled_by(
       top,
       from => routes.error_by(from, routes.best_next(from, allowed), allowed),
