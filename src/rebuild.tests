@@ -3,8 +3,6 @@ import ./chart { Chart }
 import ./gauge { History, Reading }
 import ./sample
 
-const month = sample.month()
-
 // The most that the table is out by, in litres, about the fuel between two depths in this span.
 fn error_against_the_tank(chart: Chart, span: Span) -> F64 {
   var lowest = F64.infinity(), highest = -F64.infinity()
@@ -31,6 +29,7 @@ test "the settled tank's true shape is recovered" {
 }
 
 test "depths that the level never reached are uncalibrated" {
+  month = sample.month()
   uncalibrated = rebuild(month, Settings {}).proposal.uncalibrated
   depths = month.history.readings.map(reading => reading.depth).sorted()
   expect uncalibrated[0].low == 0 and uncalibrated[0].high >= depths[0]
@@ -46,11 +45,12 @@ fn is_ruled_out(before: Reading, after: Reading, history: History) -> Bool {
     or before.totals == after.totals
 }
 
-fn with_readings(readings: List<Reading>) -> Gauge {
-  Gauge { ..month, history: History { ..month.history, readings } }
+fn with_readings(gauge: Gauge, readings: List<Reading>) -> Gauge {
+  Gauge { ..gauge, history: History { ..gauge.history, readings } }
 }
 
 test "depths that are read amid ruled-out periods make no difference to the table" {
+  month = sample.month()
   var readings = copy month.history.readings, rng = random.new(each(1, 2, 3)), changed = 0
   for i in 1..readings.size - 1 {
     (before, after) = (month.history.readings[i - 1], month.history.readings[i + 1])
@@ -66,12 +66,14 @@ test "depths that are read amid ruled-out periods make no difference to the tabl
   }
 
   expect changed > 300
-  expect rebuild(with_readings(readings), Settings {}).proposal
+  expect rebuild(with_readings(month, readings), Settings {}).proposal
     == rebuild(month, Settings {}).proposal
 }
 
 test "a history with no sales calibrates nothing" {
+  month = sample.month()
   readings = month.history.readings.map(reading => Reading { ..reading, totals: [0, 0, 0, 0] })
-  expect not rebuild(with_readings(each([], readings)), Settings {}).is_any_depth_calibrated()
+  expect not rebuild(with_readings(month, each([], readings)), Settings {})
+    .is_any_depth_calibrated()
   expect rebuild(month, Settings {}).is_any_depth_calibrated()
 }
