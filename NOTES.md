@@ -3,6 +3,7 @@
 ## Open questions about the spec
 - **How much fuel lies below the lowest calibrated depth?** Sales only show differences in volume, so the log can't say. The new table takes that amount from the old one, and every volume above it shares any error in it. A measured fill from empty would settle it.
 - **Should a leak that shows while the pumps are idle be subtracted from the periods with sales?** It isn't, since the spec says that such periods never influence the table. So a small, steady leak makes the table read slightly low. Mend the leak, and rebuild from a fresh log.
+- **Can an unmarked delivery follow straight after a marked one?** While a marked delivery is settling, any rise is put down to sloshing, since the log can't tell the two apart. Only the comparison with nearby periods then guards the table. A longer `--settle` covers it.
 - **Does temperature matter?** The spec's file has no temperatures, so nothing is corrected for them.
 
 ## Rules that must always hold
@@ -16,7 +17,8 @@
 ## Other rules that a user would notice
 - A delivery rules out every period that touches it or its settling time, even at just one end.
 - A pump total that goes backward, by a reset or by rolling over, counts as missing. One pump that's missing rules out the period for all of them.
-- A rise of more than `--noise` with no marker is treated as a delivery, and needs time to settle. A depth above the table's top rules out the periods beside it.
+- A rise of more than `--noise` with no marker is treated as a delivery, and needs time to settle, even if totals are missing. It's measured from the lowest reading since the last rise or marked delivery, so a slow rise counts too.
+- A depth above the table's top rules out the periods beside it. A jump to one is a rise, and if the level comes back higher than it left, it settles from then.
 - Sales are gathered until they'd lower the level by about four times `--noise`. Less than that isn't evidence, and nor is a fall of more than 5% of the tank's height between readings.
 - A period with sales is set aside if its fall is out by more than `--noise` plus 5%, compared with the median of the periods near its depth. If it fell too far, that's a loss. Periods that differ from the old table by more than a factor of two don't count toward the median, and where there's no median the old table stands in.
 - The tank is calibrated in 100 equal bands, so a proposal has at most 101 points. A band is uncalibrated if any depth in it lacks evidence.

@@ -50,12 +50,12 @@ pub fn split(history: History, chart: Chart, settings: Settings) -> List<Period>
   }
 
   enough = measurable_sale(chart, settings)
-  var periods = List<Period>(), last_rise: Time? = none
+  var periods = List<Period>(), watch = RiseWatch {}
   for i in 1..history.readings.size {
     invariant are_in_order(periods) and every period in periods { period.end.index < i }
     invariant if periods.last() is some(latest) { latest.end.index == i - 1 }
 
-    step = step_to(i, history, chart, settings, edit last_rise)
+    step = step_to(i, history, chart, settings, edit watch)
     if periods.last() is some(open)
         and open.activity == step.activity
         and (open.activity != :selling or open.sold < enough) {
@@ -68,14 +68,26 @@ pub fn split(history: History, chart: Chart, settings: Settings) -> List<Period>
   periods
 }
 
-// The period from the reading before `index` to the reading at it. `last_rise` is when the level
-// last rose without a delivery marker.
+// Looks out for deliveries that weren't marked. A rise is measured from the lowest that the level
+// has been since the one before, so a slow delivery can't creep in under the noise.
+data RiseWatch { lowest: Depth = units.max_depth, last_rise: Time? = none }
+
+fn RiseWatch.follow(edit self, start: Mark, end: Mark, top: Depth, noise: Depth) {
+  @lowest = min(@lowest, start.depth)
+  if end.depth - @lowest <= noise { return }
+  @last_rise = end.time
+
+  // A depth above the top isn't the real level, so the next one is measured from the same place.
+  if end.depth <= top { @lowest = end.depth }
+}
+
+// The period from the reading before `index` to the reading at it.
 fn step_to(
   index: Size,
   history: History,
   chart: Chart,
   settings: Settings,
-  edit last_rise: Time?,
+  edit watch: RiseWatch,
 ) -> Period {
   require 1 <= index < history.readings.size
   claim result.start.index == index - 1 and result.end.index == index
@@ -88,13 +100,16 @@ fn step_to(
   step = Period { activity: :idle, start, end, sold: 0 }
 
   if meets_delivery(history, before.time, after.time, settings.settle) {
+    watch.lowest = end.depth
     return Period { ..step, activity: :delivery }
   }
 
+  // This comes first, because a rise has to settle even if its own step is set aside.
+  watch.follow(start, end, chart.height(), settings.noise)
+
   sold = sold_between(before, after) else return Period { ..step, activity: :missing_totals }
   if step.span().high > chart.height() { return Period { ..step, activity: :off_the_table } }
-  if after.depth - before.depth > settings.noise { last_rise = after.time }
-  if last_rise is some(rise) and not has_settled(rise, before.time, settings.settle) {
+  if watch.last_rise is some(rise) and not has_settled(rise, before.time, settings.settle) {
     return Period { ..step, activity: :unmarked_rise }
   }
 

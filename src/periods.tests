@@ -1,3 +1,4 @@
+import ./gauge { PumpTotal }
 import ./helpers { box_chart, history_of }
 
 // Each period's activity, and the position of the reading that it ends at.
@@ -69,7 +70,42 @@ test "a rise beyond the noise is treated as a delivery that wasn't marked" {
   expect outline(history, Settings { settle: 10m }) == [(:unmarked_rise, 3), (:selling, 4)]
 }
 
-test "a depth above the tank is set aside" {
-  history = history_of([(10_000, 0), (65_535, 5000), (9900, 10_000), (9850, 15_000)])
-  expect outline(history) == [(:off_the_table, 2), (:selling, 3)]
+test "a depth above the tank is set aside, and a jump to one is a rise like any other" {
+  (peak, next) = each((10_010, Activity.selling), (65_535, Activity.unmarked_rise))
+  history = history_of([(10_000, 0), (peak, 5000), (9900, 10_000), (9850, 15_000)])
+  expect outline(history) == [(:off_the_table, 2), (next, 3)]
+}
+
+// These depths, and then four more that are each 5 mm lower, with 50 L sold for every reading.
+fn then_sales(depths: List<Depth>, missing: List<Int> = []) -> History {
+  all = depths + List.filled_by(4, i => depths[depths.size - 1] - 50 * (i + 1))
+  history_of(List.filled_by(all.size, i => (all[i], if missing.has(i) { none } else { 5000 * i })))
+}
+
+const short_settle = Settings { settle: 10m }
+
+test "a rise needs time to settle even if a total was missing" {
+  expect outline(then_sales([3000, 9000], missing: [0]), short_settle)
+    == [(:missing_totals, 1), (:unmarked_rise, 3), (:selling, 4), (:selling, 5)]
+  expect outline(then_sales([3000, 9000], missing: [1]), short_settle)
+    == [(:missing_totals, 2), (:unmarked_rise, 3), (:selling, 4), (:selling, 5)]
+}
+
+test "a rise by way of depths above the top settles from when the level is back on the table" {
+  expect outline(then_sales([3000, 65_535, 9000]), short_settle)
+    == [(:off_the_table, 2), (:unmarked_rise, 4), (:selling, 5), (:selling, 6)]
+  expect outline(then_sales([3000, 65_535, 65_535, 65_535, 65_535, 9000]), short_settle)
+    == [(:off_the_table, 5), (:unmarked_rise, 7), (:selling, 8), (:selling, 9)]
+}
+
+test "a rise is noticed even if it's within the noise from each reading to the next" {
+  climb: List<(Depth, PumpTotal?)> = List.filled_by(601, i => (3000 + 10 * i, 0))
+  history = history_of(climb + [(8950, 5000), (8900, 10_000), (8850, 15_000)])
+  expect outline(history, short_settle) == [(:idle, 1), (:unmarked_rise, 602), (:selling, 603)]
+}
+
+test "a marked delivery accounts for a rise, and for the sloshing after it" {
+  history = then_sales([3000, 8950, 9000])
+  marked = History { ..history, deliveries: [Delivery { start: 10, end: 20 }] }
+  expect outline(marked, short_settle)[..2] == [(:delivery, 2), (:selling, 3)]
 }

@@ -57,11 +57,17 @@ test "depths that are read amid ruled-out periods make no difference to the tabl
     if not is_ruled_out(before, readings[i], month.history) { continue }
     if not is_ruled_out(readings[i], after, month.history) { continue }
 
-    // While the pumps are idle, the depth stays in line, since a rise would call for settling.
+    // While the pumps are idle, and as an outage ends, the depth stays in line, since a rise would
+    // call for settling.
     is_idle = before.totals == readings[i].totals or readings[i].totals == after.totals
     is_idle_throughout = before.totals == after.totals
-    if is_idle_throughout { readings[i].depth = after.depth }
-    if not is_idle { readings[i].depth = rng.below(65_536) }
+    is_outage_ending = readings[i].totals.has(none) and not readings[i + 4].totals.has(none)
+    if is_idle_throughout or is_outage_ending {
+      readings[i].depth = after.depth
+    } else if not is_idle {
+      readings[i].depth = rng.below(65_536)
+    }
+
     if readings[i].depth != month.history.readings[i].depth { changed += 1 }
   }
 
