@@ -1,4 +1,6 @@
 // Cuts a gauge's history into periods, by what was going on between one reading and the next.
+part proofs/periods
+
 import ./chart { Chart }
 import ./gauge { Delivery, History, Reading }
 import ./settings { Settings }
@@ -49,11 +51,34 @@ pub fn split(history: History, chart: Chart, settings: Settings) -> List<Period>
     if period.activity == :selling { is_quiet_sale(period, history, settings.settle) }
   }
 
+  // No time is left out or mislabeled, and a run isn't cut anywhere else.
+  claim covers_the_log(result, history)
+  claim every period in result { is_as_recorded(period, history, chart.height(), settings) }
+  claim are_cut_when_measurable(result, history, measurable_sale(chart, settings))
+
+  // Neither sales nor losses are measured while the fuel is still moving after a rise.
+  claim every period in result {
+    if period.activity is :idle | :selling { is_calm(period, history, chart.height(), settings) }
+  } by {
+    rises_have_settled(period, history, chart.height(), settings)
+  }
+
   enough = measurable_sale(chart, settings)
   var periods = List<Period>(), watch = RiseWatch {}
   for i in 1..history.readings.size {
     invariant are_in_order(periods) and every period in periods { period.end.index < i }
     invariant if periods.last() is some(latest) { latest.end.index == i - 1 }
+    invariant if periods.size == 0 { i == 1 } else { periods[0].start.index == 0 }
+    invariant every n in 1..periods.size { periods[n - 1].end == periods[n].start }
+    invariant every period in periods { is_as_recorded(period, history, chart.height(), settings) }
+    invariant every period in periods {
+      if period.activity == :selling { is_quiet_sale(period, history, settings.settle) }
+    }
+
+    invariant are_cut_when_measurable(periods, history, enough)
+    invariant if history.readings.size > 0 {
+      has_followed(watch, i - 1, history, chart.height(), settings)
+    }
 
     step = step_to(i, history, chart, settings, edit watch)
     if periods.last() is some(open)
@@ -90,6 +115,9 @@ fn step_to(
   edit watch: RiseWatch,
 ) -> Period {
   require 1 <= index < history.readings.size
+  proved require has_followed(watch, index - 1, history, chart.height(), settings)
+  claim has_followed(watch, index, history, chart.height(), settings)
+  claim is_as_recorded(result, history, chart.height(), settings)
   claim result.start.index == index - 1 and result.end.index == index
   claim if result.activity == :selling { is_quiet_sale(result, history, settings.settle) }
 
@@ -152,6 +180,94 @@ pub spec fn are_in_order(periods: [Period]) -> Bool {
   }
 }
 
+// The periods run from the first reading to the last, and each starts where the one before it ends.
+pub spec fn covers_the_log(periods: [Period], history: History) -> Bool {
+  if periods.size == 0 { return history.readings.size < 2 }
+  periods[0].start.index == 0
+    and periods[periods.size - 1].end.index == history.readings.size - 1
+    and every i in 1..periods.size { periods[i - 1].end == periods[i].start }
+}
+
+// A run of one activity is only cut if it's sales, and then at the first reading by which `enough`
+// has been sold.
+pub spec fn are_cut_when_measurable(periods: [Period], history: History, enough: Int) -> Bool {
+  (every i in 1..periods.size {
+    if periods[i - 1].activity == periods[i].activity {
+      periods[i - 1].activity == :selling and periods[i - 1].sold >= enough
+    }
+  })
+    and every period in periods {
+      if period.activity == :selling and period.start.index + 1 < period.end.index {
+        sales_at(period.end.index - 1, history) - sales_at(period.start.index, history) < enough
+      }
+    }
+}
+
+// ## What was going on
+
+// The period's ends are the history's own, and its activity went on from each reading to the next.
+pub spec fn is_as_recorded(period: Period, history: History, top: Int, settings: Settings) -> Bool {
+  is_from(period.start, history.readings)
+    and is_from(period.end, history.readings)
+    and period.start.index < period.end.index
+    and every i in period.start.index + 1..=period.end.index {
+      activity_at(i, history, top, settings) == period.activity
+    }
+}
+
+// What was going on from the reading before `index` to the reading at it.
+pub spec fn activity_at(index: Int, history: History, top: Int, settings: Settings) -> Activity {
+  opaque
+
+  require 1 <= index < history.readings.size
+
+  (before, after) = (history.readings[index - 1], history.readings[index])
+  if is_marked(index, history, settings.settle) { return :delivery }
+  if not has_totals(before, after) { return :missing_totals }
+  if before.depth > top or after.depth > top { return :off_the_table }
+
+  is_settling = any rise in 1..=index {
+    is_rise(rise, history, top, settings)
+      and not is_at_rest(history.readings[rise].time, before.time, settings.settle)
+  }
+
+  if is_settling { return :unmarked_rise }
+  if all_sales(before) == all_sales(after) { :idle } else { :selling }
+}
+
+// Whether a marked delivery was running or settling between this reading and the one before.
+spec fn is_marked(index: Int, history: History, settle: Duration) -> Bool {
+  opaque
+
+  require 1 <= index < history.readings.size
+
+  not every delivery in history.deliveries {
+    is_clear_of(delivery, history.readings[index - 1].time, history.readings[index].time, settle)
+  }
+}
+
+spec fn is_rise(index: Int, history: History, top: Int, settings: Settings) -> Bool {
+  require 1 <= index < history.readings.size
+
+  not is_marked(index, history, settings.settle)
+    and history.readings[index].depth - lowest_by(index - 1, history, top, settings)
+      > settings.noise
+}
+
+// The lowest depth up to this reading, since a marked delivery or a rise to a depth on the table.
+spec fn lowest_by(index: Int, history: History, top: Int, settings: Settings) -> Int {
+  require 0 <= index < history.readings.size
+
+  depth = history.readings[index].depth
+  if index == 0 or is_marked(index, history, settings.settle) { return depth }
+  lowest = lowest_by(index - 1, history, top, settings)
+  if depth - lowest > settings.noise and depth <= top { depth } else { min(lowest, depth) }
+}
+
+spec fn is_at_rest(disturbed: Int, now: Int, settle: Duration) -> Bool {
+  (now - disturbed) * 1_000_000 > settle.micros()
+}
+
 // ## What makes a period quiet
 
 // The period's numbers are the history's own. From each of its readings to the next, no delivery
@@ -172,6 +288,26 @@ pub spec fn is_quiet_sale(period: Period, history: History, settle: Duration) ->
     }
 }
 
+// Take any two readings up to the period's end, between which the level rose by more than the noise
+// with no delivery marked. The fuel had time to rest after that rise began, and if it took just one
+// step, not counting depths above the top, then also after it ended.
+pub spec fn is_calm(period: Period, history: History, top: Int, settings: Settings) -> Bool {
+  opaque
+
+  readings = history.readings
+  period.end.index < readings.size and every high in 0..=period.end.index {
+    every low in 0..high {
+      if readings[high].depth - readings[low].depth > settings.noise
+          and every i in low + 1..=high { not is_marked(i, history, settings.settle) } {
+        is_at_rest(readings[low + 1].time, period.start.time, settings.settle)
+          and if every i in low + 1..high { readings[i].depth > top } {
+            is_at_rest(readings[high].time, period.start.time, settings.settle)
+          }
+      }
+    }
+  }
+}
+
 spec fn is_from(mark: Mark, readings: [Reading]) -> Bool {
   mark.index < readings.size
     and mark.time == readings[mark.index].time
@@ -186,6 +322,10 @@ spec fn has_totals(before: Reading, after: Reading) -> Bool {
   before.totals.size == after.totals.size and every pump in 0..before.totals.size {
     before.totals[pump] is some(earlier) and after.totals[pump] is some(later) and earlier <= later
   }
+}
+
+spec fn sales_at(index: Int, history: History) -> Int {
+  if 0 <= index < history.readings.size { all_sales(history.readings[index]) } else { 0 }
 }
 
 spec fn all_sales(reading: Reading) -> Int { reading.totals.sum(total => total else 0) }

@@ -2,7 +2,7 @@
 import ./calibration { fit, is_listed, times_crossed }
 import ./gauge { Gauge }
 import ./losses { Losses }
-import ./periods { Period, are_in_order, is_quiet_sale }
+import ./periods { Period, are_in_order, is_calm, is_quiet_sale }
 import ./screening { Screened }
 import ./settings { Settings }
 import ./thinning { thin }
@@ -31,6 +31,13 @@ pub fn rebuild(gauge: Gauge, settings: Settings) -> Rebuilt {
   // The evidence has no delivery, no missing total and no fall without sales in it.
   claim if succeeds {
     every period in result.evidence { is_quiet_sale(period, gauge.history, settings.settle) }
+  }
+
+  // Nor has it a delivery that wasn't marked, or the time that one takes to settle.
+  claim if succeeds {
+    every period in result.evidence {
+      is_calm(period, gauge.history, gauge.chart.height(), settings)
+    }
   }
 
   // No stretch of the history counts as evidence twice.
