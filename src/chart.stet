@@ -47,6 +47,7 @@ pub fn Chart.capacity(self) -> Volume { @points[@points.size - 1].volume }
 
 pub fn Chart.volume_at(self, depth: Depth) -> Volume {
   require depth <= @height()
+  claim result == @reads(depth)
 
   above = max(1, @points.partition_point(point => point.depth < depth))
   interpolate(@points[above - 1], @points[above], depth)
@@ -56,6 +57,27 @@ pub fn Chart.volume_in(self, span: Span) -> Int {
   require span.high <= @height()
 
   @volume_at(span.high) - @volume_at(span.low)
+}
+
+// What the gauge shows at a depth: the line between the points on either side, rounded down.
+pub spec fn Chart.reads(self, depth: Int) -> Int {
+  opaque
+
+  above =
+    @points.find_where(point => point.depth > depth) else return @points[@points.size - 1].volume
+  if above == 0 { return @points[0].volume }
+  (low, high) = (@points[above - 1], @points[above])
+  low.volume + (high.volume - low.volume) * (depth - low.depth) / (high.depth - low.depth)
+}
+
+pub proof fn reads_its_points(chart: Chart) {
+  claim every point in chart.points { chart.reads(point.depth) == point.volume }
+}
+
+// Between the points too, a greater depth never reads as less fuel.
+pub proof fn deeper_never_reads_less(chart: Chart, low: Int, high: Int) {
+  require low <= high
+  claim chart.reads(low) <= chart.reads(high)
 }
 
 // The volume at `depth` on the line between two points, rounded down.

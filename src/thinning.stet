@@ -8,6 +8,7 @@ pub fn thin(detailed: Chart, limit: PointLimit) -> Chart {
   claim result.points[0] == detailed.points[0]
   claim result.height() == detailed.height() and result.capacity() == detailed.capacity()
   claim every point in result.points { detailed.points.has(point) }
+  claim if detailed.points.size <= limit { result == detailed }
 
   points = detailed.points
   if points.size <= limit { return detailed }
@@ -31,6 +32,12 @@ pub fn thin(detailed: Chart, limit: PointLimit) -> Chart {
 
 // The most that the thinned table differs from the detailed one at any of its points.
 pub fn worst_error(detailed: Chart, thinned: Chart) -> Int {
+  claim every point in detailed.points {
+    (thinned.reads(point.depth) - point.volume).abs() <= result
+  }
+
+  claim any point in detailed.points { (thinned.reads(point.depth) - point.volume).abs() == result }
+
   errors = detailed.points.map(point => (thinned.volume_at(point.depth) - point.volume).abs())
   errors.max() else panic("a table has points")
 }
