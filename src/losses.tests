@@ -54,6 +54,17 @@ test "a leak that hides in the noise of each idle period shows in their sum" {
   expect losses_in(busy_day(i => if i % 2 == 0 { 10 } else { -9 })).seepage is none
 }
 
+test "a leak has to be more than the noise times the root of the number of idle periods" {
+  expect losses_in(busy_day(_ => 1)).seepage is none
+  expect losses_in(busy_day(i => if i == 0 { 2 } else { 1 })).seepage?.volume == 10_100
+}
+
+test "a slow delivery that wasn't marked doesn't hide the theft before it" {
+  theft: List<(Depth, PumpTotal?)> = [(5000, 0), (4000, 0)]
+  refill: List<(Depth, PumpTotal?)> = List.filled_by(100, i => (4010 + 10 * i, 0))
+  expect outline(history_of(theft + refill)) == [(0, 2, 99_000, false)]
+}
+
 test "the sample's two thefts are found, and nothing else is" {
   losses = rebuild(sample.month(each(1, 2, 3), interval: each(2, 10, 30)), Settings {}).losses
   [night, day] = losses.events else panic("expected two losses, but got {losses.events}")

@@ -37,6 +37,9 @@ pub fn Period.rate(self) -> F64 {
 
 pub fn Period.seconds(self) -> Int { @end.time - @start.time }
 
+// Whether the time from the reading before `index` to the reading at it is in this period.
+pub spec fn Period.has_step(self, index: Int) -> Bool { @start.index < index <= @end.index }
+
 // The least sale whose effect on the level stands well clear of the gauge's noise.
 pub fn measurable_sale(chart: Chart, settings: Settings) -> Int {
   4 * settings.noise * chart.capacity() / chart.height()
@@ -52,9 +55,7 @@ pub fn split(history: History, chart: Chart, settings: Settings) -> List<Period>
   }
 
   // No time is left out or mislabeled, and a run isn't cut anywhere else.
-  claim covers_the_log(result, history)
-  claim every period in result { is_as_recorded(period, history, chart.height(), settings) }
-  claim are_cut_when_measurable(result, history, measurable_sale(chart, settings))
+  claim describe_the_log(result, history, chart, settings)
 
   // Neither sales nor losses are measured while the fuel is still moving after a rise.
   claim every period in result {
@@ -180,6 +181,17 @@ pub spec fn are_in_order(periods: [Period]) -> Bool {
   }
 }
 
+pub spec fn describe_the_log(
+  periods: [Period],
+  history: History,
+  chart: Chart,
+  settings: Settings,
+) -> Bool {
+  covers_the_log(periods, history)
+    and are_cut_when_measurable(periods, history, measurable_sale(chart, settings))
+    and every period in periods { is_as_recorded(period, history, chart.height(), settings) }
+}
+
 // The periods run from the first reading to the last, and each starts where the one before it ends.
 pub spec fn covers_the_log(periods: [Period], history: History) -> Bool {
   if periods.size == 0 { return history.readings.size < 2 }
@@ -233,6 +245,21 @@ pub spec fn activity_at(index: Int, history: History, top: Int, settings: Settin
 
   if is_settling { return :unmarked_rise }
   if all_sales(before) == all_sales(after) { :idle } else { :selling }
+}
+
+// Nothing was going on between these readings, and yet the level fell by over three times the
+// noise.
+pub spec fn is_clear_idle_fall(
+  first: Int,
+  last: Int,
+  history: History,
+  top: Int,
+  settings: Settings,
+) -> Bool {
+  require 0 <= first < last < history.readings.size
+
+  history.readings[first].depth - history.readings[last].depth > 3 * settings.noise
+    and every i in first + 1..=last { activity_at(i, history, top, settings) == :idle }
 }
 
 // Whether a marked delivery was running or settling between this reading and the one before.

@@ -1,8 +1,13 @@
 // The whole job, from a gauge's history to a proposed table.
+part proofs/rebuild
+
 import ./calibration { fit, is_listed, times_crossed }
+import ./chart { Chart }
 import ./gauge { Gauge }
-import ./losses { Losses }
-import ./periods { Period, are_in_order, is_calm, is_quiet_sale }
+import ./losses { Loss, Losses, are_all_reported }
+import ./periods {
+  Period, are_in_order, describe_the_log, is_calm, is_clear_idle_fall, is_quiet_sale,
+}
 import ./screening { Screened }
 import ./settings { Settings }
 import ./thinning { thin }
@@ -10,6 +15,7 @@ import ./units { Span }
 
 pub data Rebuilt {
   proposal: Gauge,
+  detailed: Chart,         // The table before it was cut down to the point limit.
   thinning_error: Int,     // The most that keeping to the point limit moves a volume.
   periods: List<Period>,   // The whole history.
   sales: List<Screened>,   // Those periods in which the activity was `selling`.
@@ -52,6 +58,33 @@ pub fn rebuild(gauge: Gauge, settings: Settings) -> Rebuilt {
     }
   }
 
+  // The periods account for the whole log, and all those with sales are screened.
+  claim if succeeds {
+    describe_the_log(result.periods, gauge.history, gauge.chart, settings)
+  }
+
+  claim if succeeds {
+    result.sales.map(row => row.period)
+      == result.periods.filter(period => period.activity == :selling)
+  }
+
+  // Each fall without sales is reported, and so is each period that fell too far for its sales.
+  claim if succeeds {
+    are_all_reported(result.losses, result.periods, result.sales, result.detailed, settings.noise)
+  }
+
+  // However the log was cut up, a clear fall while nothing was sold lies within a reported loss.
+  claim if succeeds {
+    include_each_clear_fall(result.losses.events, gauge, settings)
+  } by {
+    clear_falls_are_reported(result, gauge, settings)
+  }
+
+  // No part of a reported loss is evidence.
+  claim if succeeds { are_apart(result.evidence, result.losses.events) } by {
+    losses_are_not_evidence(result, settings)
+  }
+
   all_periods = periods.split(gauge.history, gauge.chart, settings)
   selling = all_periods.filter(period => period.activity == :selling)
   prove are_in_order(selling)
@@ -62,6 +95,7 @@ pub fn rebuild(gauge: Gauge, settings: Settings) -> Rebuilt {
   chart = thin(detailed.chart, gauge.point_limit)
   Rebuilt {
     proposal: Gauge { point_limit: gauge.point_limit, chart, uncalibrated: detailed.uncalibrated },
+    detailed: detailed.chart,
     thinning_error: thinning.worst_error(detailed.chart, chart),
     periods: all_periods,
     sales,
@@ -72,4 +106,28 @@ pub fn rebuild(gauge: Gauge, settings: Settings) -> Rebuilt {
 
 pub fn Rebuilt.is_any_depth_calibrated(self) -> Bool {
   @proposal.uncalibrated != [Span { low: 0, high: @proposal.chart.height() }]
+}
+
+// Take any two readings between which nothing was going on, and yet the level fell by more than
+// three times the noise. One loss runs from the first of them, or before, to the last, or after.
+spec fn include_each_clear_fall(events: [Loss], gauge: Gauge, settings: Settings) -> Bool {
+  opaque
+
+  every last in 0..gauge.history.readings.size {
+    every first in 0..last {
+      if is_clear_idle_fall(first, last, gauge.history, gauge.chart.height(), settings) {
+        any loss in events { loss.start.index <= first and last <= loss.end.index }
+      }
+    }
+  }
+}
+
+spec fn are_apart(evidence: [Period], events: [Loss]) -> Bool {
+  opaque
+
+  every period in evidence {
+    every loss in events {
+      every step: Int { not (period.has_step(step) and loss.has_step(step)) }
+    }
+  }
 }

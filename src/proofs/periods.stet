@@ -62,3 +62,69 @@ proof fn rises_have_settled(period: Period, history: History, top: Int, settings
     lowest_stays_low(low, high - 1, history, top, settings)
   }
 }
+
+proof fn period_with(step: Int, periods: [Period], count: Int) {
+  require 1 <= count <= periods.size, periods[0].start.index < step <= periods[count - 1].end.index
+  require every i in 1..periods.size { periods[i - 1].end == periods[i].start }
+  claim any i in 0..count { periods[i].has_step(step) }
+
+  if not periods[count - 1].has_step(step) { period_with(step, periods, count - 1) }
+}
+
+// The level can't rise by more than the noise in an idle period, either before a fall or after it.
+pub proof fn clear_fall_is_in_one_period(
+  first: Int,
+  last: Int,
+  periods: [Period],
+  history: History,
+  chart: Chart,
+  settings: Settings,
+) {
+  require describe_the_log(periods, history, chart, settings),
+    0 <= first < last < history.readings.size
+  require is_clear_idle_fall(first, last, history, chart.height(), settings)
+  claim any period in periods {
+    period.activity == :idle
+      and period.fall() > settings.noise
+      and period.start.index <= first
+      and last <= period.end.index
+  }
+
+  (readings, top) = (history.readings, chart.height())
+  period_with(first + 1, periods, periods.size)
+  if periods.find_where(period => period.has_step(first + 1)) is some(at) {
+    period = periods[at]
+    prove activity_at(first + 1, history, top, settings) == period.activity
+    prove period.activity == :idle
+    if period.end.index < last {
+      prove at + 1 < periods.size
+      prove activity_at(period.end.index + 1, history, top, settings) == periods[at + 1].activity
+    }
+
+    prove last <= period.end.index
+    never_rises_within(period.start.index, first, period, history, top, settings)
+    never_rises_within(last, period.end.index, period, history, top, settings)
+  }
+}
+
+proof fn never_rises_within(
+  low: Int,
+  high: Int,
+  period: Period,
+  history: History,
+  top: Int,
+  settings: Settings,
+) {
+  require is_as_recorded(period, history, top, settings), period.activity == :idle
+  require period.start.index <= low <= high <= period.end.index
+  claim history.readings[high].depth - history.readings[low].depth <= settings.noise
+
+  rises_have_settled(period, history, top, settings)
+  prove every i in low + 1..=high { not is_marked(i, history, settings.settle) } by {
+    prove activity_at(i, history, top, settings) == :idle
+  }
+
+  if low < high {
+    prove not is_at_rest(history.readings[low + 1].time, period.start.time, settings.settle)
+  }
+}

@@ -1,0 +1,57 @@
+// How the claims of the stages add up to those about the whole job.
+part of rebuild
+
+proof fn clear_falls_are_reported(rebuilt: Rebuilt, gauge: Gauge, settings: Settings) {
+  require describe_the_log(rebuilt.periods, gauge.history, gauge.chart, settings)
+  require are_all_reported(
+    rebuilt.losses, rebuilt.periods, rebuilt.sales, rebuilt.detailed, settings.noise,
+  )
+  claim include_each_clear_fall(rebuilt.losses.events, gauge, settings)
+
+  prove losses.lists_idle_falls(
+    rebuilt.losses.events, rebuilt.periods, rebuilt.detailed, settings.noise,
+  )
+  prove every last in 0..gauge.history.readings.size {
+    every first in 0..last {
+      if is_clear_idle_fall(first, last, gauge.history, gauge.chart.height(), settings) {
+        any loss in rebuilt.losses.events { loss.start.index <= first and last <= loss.end.index }
+      }
+    }
+  } by {
+    periods.clear_fall_is_in_one_period(
+      first, last, rebuilt.periods, gauge.history, gauge.chart, settings,
+    )
+  }
+}
+
+proof fn losses_are_not_evidence(rebuilt: Rebuilt, settings: Settings) {
+  require are_in_order(rebuilt.periods), are_in_order(rebuilt.sales.map(row => row.period))
+  require every period in rebuilt.evidence {
+    period.activity == :selling
+      and rebuilt.periods.has(period)
+      and any row in rebuilt.sales { row.period == period and row.verdict == :trusted }
+  }
+
+  require are_all_reported(
+    rebuilt.losses, rebuilt.periods, rebuilt.sales, rebuilt.detailed, settings.noise,
+  )
+  claim are_apart(rebuilt.evidence, rebuilt.losses.events)
+
+  prove losses.cover_just_the_losses(
+    rebuilt.losses.events, rebuilt.periods, rebuilt.sales, settings.noise,
+  )
+  prove every later in 0..rebuilt.sales.size {
+    every earlier in 0..later {
+      rebuilt.sales[earlier].period.end.index <= rebuilt.sales[later].period.start.index
+    }
+  }
+
+  prove every period in rebuilt.evidence {
+    every step: Int {
+      if period.has_step(step) {
+        not losses.fell_too_far_in(step, rebuilt.sales)
+          and not losses.fell_while_idle_in(step, rebuilt.periods, settings.noise)
+      }
+    }
+  }
+}
