@@ -3,7 +3,7 @@ import ./bands
 import ./chart { Chart, Point, rises }
 import ./periods { Period }
 import ./settings { Passes }
-import ./units { Depth, Span, Volume, VolumeTooLarge, round_volume }
+import ./units { Depth, Span, Volume, VolumeTooLarge, unscaled }
 
 // The chart has a point at the edge of every band.
 pub data Calibration { chart: Chart, uncalibrated: List<Span> }
@@ -65,15 +65,15 @@ fn count_crossings(evidence: [Period], height: Depth) -> List<Int> {
 // Each period's sales are spread evenly over its fall. Dividing total sales by total fall, and not
 // averaging each period's ratio, lets the error in a reading cancel between the periods beside it.
 fn measured_volume(band: Span, evidence: [Period]) -> Volume {
-  var sold = 0.0, fall = 0
+  var sold: i128 = 0, fall = 0
   for period in evidence {
     overlap = period.span().overlap(band)
     if overlap == 0 { continue }
-    sold += period.rate() * F64(overlap)
+    sold += i128(period.rate()) * overlap
     fall += overlap
   }
 
-  round_volume(sold / F64(fall) * F64(band.height()))
+  Volume.of(unscaled(sold * band.height() / fall)) else fail VolumeTooLarge {}
 }
 
 // Spans that touch are joined.

@@ -4,7 +4,7 @@ part proofs/periods
 import ./chart { Chart }
 import ./gauge { Delivery, History, Reading }
 import ./settings { Settings }
-import ./units { Depth, Span, Time }
+import ./units { Depth, Rate, Span, Time, rate_scale }
 
 // If several of these fit, the first one applies.
 pub type Activity =
@@ -29,10 +29,10 @@ pub fn Period.span(self) -> Span {
 }
 
 // The volume sold for each unit of depth that the level fell.
-pub fn Period.rate(self) -> F64 {
+pub fn Period.rate(self) -> Rate {
   require @fall() > 0
 
-  F64(@sold) / F64(@fall())
+  Rate(i128(@sold) * rate_scale / @fall())
 }
 
 pub fn Period.seconds(self) -> Int { @end.time - @start.time }

@@ -4,35 +4,28 @@ import ./bands
 import ./chart { Chart }
 import ./periods { Period, are_in_order, measurable_sale }
 import ./settings { Settings }
-import ./units { Span, Volume, round_volume }
+import ./units { Rate, Span, rate_scale, unscaled }
 
 // Beyond the gauge's noise, a fall may disagree with its sales by this share of them.
-const tolerance = 0.05
+const tolerance_percent = 5
 
 // A fall through more than this share of the tank would blur the tank's shape.
-const longest_fall = 0.05
+const longest_fall_percent = 5
 
 // Settling doesn't put a tank's old table out by more than this factor, either way.
-const greatest_change = 2.0
+const greatest_change = 2
 
-pub type Verdict =
-  | trusted
-  | small_sale
-  | long_fall
-  | fell_too_little
-  | fell_too_far(missing: Volume)
+pub type Verdict = trusted | small_sale | long_fall | fell_too_little | fell_too_far(missing: Int)
 
 pub data Screened { period: Period, verdict: Verdict }
 
 // `rate` is the volume that's usually sold for each unit of depth in this span.
-data Band { span: Span, rate: F64 }
+data Band { span: Span, rate: Rate }
 
 pub fn screen(sales: [Period], old_chart: Chart, settings: Settings) -> List<Screened> {
-  claim if succeeds { result.map(row => row.period) == sales }
-  claim if succeeds {
-    every row in result {
-      if row.verdict == :trusted { row.period.fall() > 0 }
-    }
+  claim result.map(row => row.period) == sales
+  claim every row in result {
+    if row.verdict == :trusted { row.period.fall() > 0 }
   }
 
   voters = sales.filter(period => can_vote(period, old_chart, settings))
@@ -65,13 +58,13 @@ pub fn trusted_periods(sales: [Screened]) -> List<Period> {
 fn can_vote(period: Period, old_chart: Chart, settings: Settings) -> Bool {
   if verdict_by_size(period, old_chart, settings) != :trusted { return false }
   old_rate = rate_by_chart(old_chart, period.span())
-  old_rate / greatest_change <= period.rate() <= old_rate * greatest_change
+  old_rate <= period.rate() * greatest_change and period.rate() <= old_rate * greatest_change
 }
 
 fn verdict_by_size(period: Period, old_chart: Chart, settings: Settings) -> Verdict {
   if period.sold < measurable_sale(old_chart, settings) { return :small_sale }
   if period.fall() <= 0 { return :fell_too_little }
-  if F64(period.fall()) > longest_fall * F64(old_chart.height()) { return :long_fall }
+  if 100 * period.fall() > longest_fall_percent * old_chart.height() { return :long_fall }
   :trusted
 }
 
@@ -84,26 +77,29 @@ fn disagreement(period: Period, usual: [Band], settings: Settings) -> Verdict? {
   below = usual_rate(usual, span.moved(-min(band, span.low)))
   above = usual_rate(usual, span.moved(min(band, top - span.high)))
 
-  allowed = rate * F64(settings.noise) + tolerance * F64(period.sold)
+  allowed = i128(rate) * settings.noise + i128(period.sold) * (rate_scale / 100 * tolerance_percent)
   if [below, rate, above].all(near => missing_at(near, period) < -allowed) {
     return :fell_too_little
   }
 
   if [below, rate, above].any(near => missing_at(near, period) <= allowed) { return none }
-  :fell_too_far(round_volume(missing_at(rate, period)))
+  :fell_too_far(Int(unscaled(missing_at(rate, period))))
 }
 
-// How much more fuel left the tank than was sold, if it holds `rate` for each unit of depth.
-fn missing_at(rate: F64, period: Period) -> F64 { rate * F64(period.fall()) - F64(period.sold) }
+// How much more fuel left the tank than was sold, if it holds `rate` for each unit of depth. Like a
+// rate, it's in millionths.
+fn missing_at(rate: Rate, period: Period) -> i128 {
+  i128(rate) * period.fall() - i128(period.sold) * rate_scale
+}
 
-fn rate_by_chart(chart: Chart, span: Span) -> F64 {
-  F64(chart.volume_in(span)) / F64(span.height())
+fn rate_by_chart(chart: Chart, span: Span) -> Rate {
+  chart.volume_in(span) * rate_scale / span.height()
 }
 
 // The median is weighted by depth, so each pass of the level counts once, however many readings it
 // took. It takes in the bands on both sides, so that even a single pass has something to be checked
 // against. A tie goes to the higher rate, because a loss can only lower one.
-fn median_rate(voters: [Period], band: Span) -> F64? {
+fn median_rate(voters: [Period], band: Span) -> Rate? {
   around = Span {
     low: max(0, band.low - band.height()),
     high: min(units.max_depth, band.high + band.height()),
@@ -122,10 +118,10 @@ fn median_rate(voters: [Period], band: Span) -> F64? {
   none
 }
 
-fn usual_rate(usual: [Band], span: Span) -> F64 {
+fn usual_rate(usual: [Band], span: Span) -> Rate {
   if span.height() == 0 {
     return usual[usual.partition_point(band => band.span.high < span.low)].rate
   }
 
-  usual.sum(band => band.rate * F64(band.span.overlap(span))) / F64(span.height())
+  Rate(usual.sum(band => i128(band.rate) * band.span.overlap(span)) / span.height())
 }

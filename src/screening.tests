@@ -1,4 +1,5 @@
 import ./helpers { box_chart, chart_of, sale }
+import ./units { Volume }
 
 // One pass from 600 down to 400 mm, in falls of 5 mm. The tank really holds 12 L a millimetre.
 fn honest_pass() -> List<Period> {
@@ -53,9 +54,7 @@ test "a jump in a pump's counter doesn't make honest sales look like a loss" {
 }
 
 // Near the bottom of a cylinder on its side, the volume goes as the depth to the power of 1.5.
-fn round_bottom(depth: Int) -> Volume {
-  round_volume(F64(depth).pow(1.5)) catch _ { panic("it fits") }
-}
+fn round_bottom(depth: Int) -> Volume { F64(depth).pow(1.5).round().to_int() else panic("it fits") }
 
 test "a pass that goes lower into the round bottom than the others isn't mistaken for a loss" {
   chart = chart_of(List.filled_by(101, i => (100 * i, round_bottom(100 * i))))

@@ -11,10 +11,15 @@ pub type Time = Int where 0 <= it <= 0xffff_ffff   // Seconds since 1970, in UTC
 // The history calls for a volume that the gauge's file can't hold.
 pub data VolumeTooLarge {}
 
-pub fn round_volume(volume: F64) -> Volume {
-  require volume >= 0.0
+// The volume in one unit of depth, in millionths. It's a whole number so that claims can be exact.
+pub type Rate = Int where it >= 0
+pub const rate_scale = 1_000_000
 
-  volume.round().to_int(0, max_volume) else fail VolumeTooLarge {}
+// Turns a rate times a depth into the nearest volume.
+pub fn unscaled(amount: i128) -> i128 {
+  require amount >= 0
+
+  (amount + rate_scale / 2) / rate_scale
 }
 
 // The depths from `low` to `high`.
