@@ -31,8 +31,19 @@ pub fn Period.span(self) -> Span {
 // The volume sold for each unit of depth that the level fell.
 pub fn Period.rate(self) -> Rate {
   require @fall() > 0
+  claim result == @exact_rate()
 
   Rate(i128(@sold) * rate_scale / @fall())
+}
+
+pub spec fn Period.exact_rate(self) -> Int {
+  fall = @start.depth - @end.depth
+  if fall > 0 { @sold * 1_000_000 / fall } else { 0 }
+}
+
+// How far the level fell between these two depths.
+pub spec fn Period.fall_between(self, low: Int, high: Int) -> Int {
+  max(0, min(@start.depth, high) - max(@end.depth, low))
 }
 
 pub fn Period.seconds(self) -> Int { @end.time - @start.time }

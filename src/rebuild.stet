@@ -1,7 +1,9 @@
 // The whole job, from a gauge's history to a proposed table.
 part proofs/rebuild
 
-import ./calibration { fit, is_listed, times_crossed }
+import ./calibration {
+  fit, is_listed, is_too_large, lists_just_the_short_bands, stacks_the_bands, times_crossed,
+}
 import ./chart { Chart }
 import ./gauge { Gauge }
 import ./losses { Loss, Losses, are_all_reported }
@@ -34,6 +36,27 @@ pub fn rebuild(gauge: Gauge, settings: Settings) -> Rebuilt {
       == thin(fit(gauge.chart, result.evidence, settings.passes).chart, gauge.point_limit)
   }
 
+  // Each point has the volume that the evidence calls for, and in between the proposal is out by no
+  // more than the error that's reported.
+  claim if succeeds {
+    stacks_the_bands(result.detailed, gauge.chart, result.evidence, settings.passes)
+  }
+
+  claim if succeeds {
+    every point in result.proposal.chart.points { result.detailed.points.has(point) }
+  }
+
+  claim if succeeds {
+    every point in result.detailed.points {
+      (result.proposal.chart.reads(point.depth) - point.volume).abs() <= result.thinning_error
+    }
+  }
+
+  // The evidence is chosen from the periods with sales alone. A history is only refused if that
+  // evidence calls for more fuel than the file can hold.
+  claim if succeeds { result.evidence == evidence_in(gauge, settings) }
+  claim fails == is_too_large(gauge.chart, evidence_in(gauge, settings), settings.passes)
+
   // The evidence has no delivery, no missing total and no fall without sales in it.
   claim if succeeds {
     every period in result.evidence { is_quiet_sale(period, gauge.history, settings.settle) }
@@ -56,6 +79,21 @@ pub fn rebuild(gauge: Gauge, settings: Settings) -> Rebuilt {
         is_listed(result.proposal.uncalibrated, depth)
       }
     }
+  }
+
+  // No other band is, and there's a table to save if any band is left.
+  claim if succeeds {
+    lists_just_the_short_bands(
+      result.proposal.uncalibrated,
+      gauge.chart.height(),
+      result.evidence,
+      settings.passes,
+    )
+  }
+
+  claim if succeeds {
+    result.is_any_depth_calibrated()
+      == any depth in 0..gauge.chart.height() { not is_listed(result.proposal.uncalibrated, depth) }
   }
 
   // The periods account for the whole log, and all those with sales are screened.
@@ -106,6 +144,14 @@ pub fn rebuild(gauge: Gauge, settings: Settings) -> Rebuilt {
 
 pub fn Rebuilt.is_any_depth_calibrated(self) -> Bool {
   @proposal.uncalibrated != [Span { low: 0, high: @proposal.chart.height() }]
+}
+
+spec fn evidence_in(gauge: Gauge, settings: Settings) -> [Period] {
+  selling = periods.split(gauge.history, gauge.chart, settings)
+    .filter(period => period.activity == :selling)
+  screening.screen(selling, gauge.chart, settings)
+    .filter(row => row.verdict == :trusted)
+    .map(row => row.period)
 }
 
 // Take any two readings between which nothing was going on, and yet the level fell by more than
