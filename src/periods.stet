@@ -53,6 +53,10 @@ pub spec fn Period.has_step(self, index: Int) -> Bool { @start.index < index <= 
 
 // The least sale whose effect on the level stands well clear of the gauge's noise.
 pub fn measurable_sale(chart: Chart, settings: Settings) -> Int {
+  claim result * chart.height()
+    <= 4 * settings.noise * chart.capacity()
+    < (result + 1) * chart.height()
+
   4 * settings.noise * chart.capacity() / chart.height()
 }
 

@@ -10,7 +10,7 @@ import ./losses { Loss, Losses, are_all_reported }
 import ./periods {
   Period, are_in_order, describe_the_log, is_calm, is_clear_idle_fall, is_quiet_sale,
 }
-import ./screening { Screened }
+import ./screening { Screened, is_judged_fairly }
 import ./settings { Settings }
 import ./thinning { thin }
 import ./units { Span }
@@ -104,6 +104,17 @@ pub fn rebuild(gauge: Gauge, settings: Settings) -> Rebuilt {
   claim if succeeds {
     result.sales.map(row => row.period)
       == result.periods.filter(period => period.activity == :selling)
+  }
+
+  // Those that agree with most of the periods near them are the evidence.
+  claim if succeeds {
+    every row in result.sales {
+      is_judged_fairly(row, result.sales.map(other => other.period), gauge.chart, settings)
+    }
+  }
+
+  claim if succeeds {
+    result.evidence == result.sales.filter(row => row.verdict == :trusted).map(row => row.period)
   }
 
   // Each fall without sales is reported, and so is each period that fell too far for its sales.

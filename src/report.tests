@@ -30,6 +30,20 @@ fn history_from(events: [Event], height: Depth) -> History {
   History { pumps: 1, deliveries, readings }
 }
 
+test "the largest sales and volumes that a file can hold don't overflow" {
+  (height, noise, fall) = (each(1, 20, 65_535), each(0, 65_535), each(0, 1))
+  top = Point { depth: height, volume: units.max_volume }
+  chart = Chart.of([Point { depth: 0, volume: 0 }, top]) else panic("it rises")
+  readings = [
+    Reading { time: 0, depth: height, totals: List.filled(255, 0) },
+    Reading { time: 1, depth: height - fall, totals: List.filled(255, 0xffff_fffe) },
+  ]
+  gauge = Gauge { point_limit: 2, chart, history: History { pumps: 255, readings } }
+  rebuilt = rebuild.rebuild(gauge, Settings { noise, passes: 1 })
+  expect rebuilt.evidence.is_empty()
+  expect of_rebuild(gauge, rebuilt).contains("Unexplained losses: none found")
+}
+
 test "any history of any tank gets a report, or is refused as too large" (
   events: List<Event>,
   height: Depth,

@@ -1,10 +1,12 @@
 // Decides which quiet periods of sales can be trusted. Fuel can be stolen while the pumps are
 // running, and a float can stick, so each period is compared with the others near its depth.
-import ./bands
+part proofs/screening
+
+import ./bands { count_in, edge }
 import ./chart { Chart }
 import ./periods { Period, are_in_order, measurable_sale }
 import ./settings { Settings }
-import ./units { Rate, Span, rate_scale, unscaled }
+import ./units { Depth, Rate, Span, rate_scale, unscaled }
 
 // Beyond the gauge's noise, a fall may disagree with its sales by this share of them.
 const tolerance_percent = 5
@@ -24,21 +26,32 @@ data Band { span: Span, rate: Rate }
 
 pub fn screen(sales: [Period], old_chart: Chart, settings: Settings) -> List<Screened> {
   claim result.map(row => row.period) == sales
-  claim every row in result {
-    if row.verdict == :trusted { row.period.fall() > 0 }
+  claim every row in result { is_judged_fairly(row, sales, old_chart, settings) }
+
+  usual = usual_rates(sales, old_chart, settings)
+  rows =
+    sales.map(period => Screened { period, verdict: judge(period, usual, old_chart, settings) })
+  prove every row in rows { is_judged_fairly(row, sales, old_chart, settings) } by {
+    verdict_is_fair(row, usual, sales, old_chart, settings)
   }
 
-  voters = sales.filter(period => can_vote(period, old_chart, settings))
+  rows
+}
 
-  usual = bands.up_to(old_chart.height()).map(span => {
+fn usual_rates(sales: [Period], old_chart: Chart, settings: Settings) -> List<Band> {
+  claim are_medians(result, voters_in(sales, old_chart, settings), old_chart.height())
+
+  voters = sales.filter(period => can_vote(period, old_chart, settings))
+  prove voters == voters_in(sales, old_chart, settings)
+  bands.up_to(old_chart.height()).map(span => {
     Band { span, rate: median_rate(voters, span) else rate_by_chart(old_chart, span) }
   })
+}
 
-  sales.map(period => {
-    verdict =
-      disagreement(period, usual, settings) else verdict_by_size(period, old_chart, settings)
-    Screened { period, verdict }
-  })
+fn judge(period: Period, usual: [Band], old_chart: Chart, settings: Settings) -> Verdict {
+  claim is_verdict(result, period, usual, old_chart, settings)
+
+  disagreement(period, usual, settings) else verdict_by_size(period, old_chart, settings)
 }
 
 pub fn trusted_periods(sales: [Screened]) -> List<Period> {
@@ -56,6 +69,8 @@ pub fn trusted_periods(sales: [Screened]) -> List<Period> {
 // Whether a period helps to say what's usual. Where the level has seldom been, a large theft or a
 // jump in a pump's counter would otherwise outvote the rest.
 fn can_vote(period: Period, old_chart: Chart, settings: Settings) -> Bool {
+  claim result == is_voter(period, old_chart, settings)
+
   if verdict_by_size(period, old_chart, settings) != :trusted { return false }
   old_rate = rate_by_chart(old_chart, period.span())
   old_rate <= period.rate() * greatest_change and period.rate() <= old_rate * greatest_change
@@ -100,6 +115,13 @@ fn rate_by_chart(chart: Chart, span: Span) -> Rate {
 // took. It takes in the bands on both sides, so that even a single pass has something to be checked
 // against. A tie goes to the higher rate, because a loss can only lower one.
 fn median_rate(voters: [Period], band: Span) -> Rate? {
+  proved require every period in voters { period.fall() > 0 }
+  claim if result is some(rate) {
+    is_median(rate, voters, band.low, band.high)
+  } else {
+    fall_around(voters, band.low, band.high, _ => true) == 0
+  }
+
   around = Span {
     low: max(0, band.low - band.height()),
     high: min(units.max_depth, band.high + band.height()),
@@ -110,18 +132,138 @@ fn median_rate(voters: [Period], band: Span) -> Rate? {
   total = nearby.sum(period => period.span().overlap(around))
 
   var below = 0
-  for period in nearby {
+  for i, period in nearby {
+    invariant below == nearby[..i].sum(earlier => earlier.span().overlap(around))
+      and 2 * below <= total
+
     below += period.span().overlap(around)
-    if 2 * below > total { return period.rate() }
+    if 2 * below > total {
+      proof middle_is_median(i, nearby, band)
+      proof only_nearby_count(nearby, voters, band, period.exact_rate())
+      return period.rate()
+    }
   }
 
+  proof only_nearby_count(nearby, voters, band, 0)
   none
 }
 
 fn usual_rate(usual: [Band], span: Span) -> Rate {
+  claim if span.height() > 0 {
+    result == weighted_rates(usual, span.low, span.high) / span.height()
+  }
+
   if span.height() == 0 {
     return usual[usual.partition_point(band => band.span.high < span.low)].rate
   }
 
   Rate(usual.sum(band => i128(band.rate) * band.span.overlap(span)) / span.height())
 }
+
+// ## What a verdict has to be
+
+// Only a fall that can be measured is trusted, and the verdict goes by the periods near it.
+pub spec fn is_judged_fairly(
+  row: Screened,
+  sales: [Period],
+  old_chart: Chart,
+  settings: Settings,
+) -> Bool {
+  opaque
+
+  voters = voters_in(sales, old_chart, settings)
+  (row.verdict != :trusted or is_measurable(row.period, old_chart, settings))
+    and every least: Rate {
+      every most: Rate {
+        follows_the_majority(row, least, most, voters, old_chart, settings)
+      }
+    }
+}
+
+// Suppose that most of the falls near this one sold from `least` to `most` for each unit of depth.
+// Then it's trusted if it agrees with both of those. If it's well outside them, it's set aside, and
+// any fuel that's missing is put at an amount between what the two call for.
+spec fn follows_the_majority(
+  row: Screened,
+  least: Int,
+  most: Int,
+  voters: [Period],
+  old_chart: Chart,
+  settings: Settings,
+) -> Bool {
+  opaque
+
+  (period, height, noise) = (row.period, old_chart.height(), settings.noise)
+  if period.fall() <= 0 or period.sold < 0 or period.start.depth > height { return true }
+
+  is_good = is_usual(least, most, period, 0, voters, height)
+    and is_measurable(period, old_chart, settings)
+    and agrees(period, least, noise)
+    and agrees(period, most, noise)
+  is_outvoted = is_usual(least, most, period, edge(1, height), voters, height)
+  (lost_at_least, lost_at_most) = (shortfall(period, least), shortfall(period, most))
+  allowed = margin(period, most, noise)
+
+  (if is_good { row.verdict == :trusted })
+    and (if is_outvoted and lost_at_most < -allowed { row.verdict == :fell_too_little })
+    and if is_outvoted and lost_at_least > allowed {
+      row.verdict is :fell_too_far(missing)
+        and lost_at_least - 500_000 <= missing * 1_000_000 <= lost_at_most + 500_000
+    }
+}
+
+// Around every band that's within `reach` of the period, most of the falling was done at a rate
+// from `least` to `most`.
+spec fn is_usual(
+  least: Int,
+  most: Int,
+  period: Period,
+  reach: Int,
+  voters: [Period],
+  height: Int,
+) -> Bool {
+  every band in 0..count_in(height) {
+    (low, high) = (edge(band, height), edge(band + 1, height))
+    if period.end.depth - reach < high and low < period.start.depth + reach {
+      2 * fall_around(voters, low, high, rate => least <= rate <= most)
+        > fall_around(voters, low, high, _ => true)
+    }
+  }
+}
+
+// How far those with certain rates fell through a band, and through as much again on each side.
+spec fn fall_around(voters: [Period], low: Int, high: Int, counts: fn(Int) -> Bool) -> Int {
+  voters.sum(period => if counts(period.exact_rate()) {
+    period.fall_between(2 * low - high, 2 * high - low)
+  } else {
+    0
+  })
+}
+
+spec fn voters_in(sales: [Period], old_chart: Chart, settings: Settings) -> [Period] {
+  sales.filter(period => is_voter(period, old_chart, settings))
+}
+
+spec fn is_voter(period: Period, old_chart: Chart, settings: Settings) -> Bool {
+  if not is_measurable(period, old_chart, settings) { return false }
+  held = old_chart.reads(period.start.depth) - old_chart.reads(period.end.depth)
+  old_rate = held * 1_000_000 / period.fall()
+  old_rate <= 2 * period.exact_rate() and period.exact_rate() <= 2 * old_rate
+}
+
+spec fn is_measurable(period: Period, old_chart: Chart, settings: Settings) -> Bool {
+  period.sold >= measurable_sale(old_chart, settings)
+    and 0 < 20 * period.fall() <= old_chart.height()
+}
+
+spec fn agrees(period: Period, rate: Int, noise: Int) -> Bool {
+  -margin(period, rate, noise) <= shortfall(period, rate) <= margin(period, rate, noise)
+}
+
+// The fuel that left the tank unsold at this rate, in millionths.
+spec fn shortfall(period: Period, rate: Int) -> Int {
+  rate * period.fall() - period.sold * 1_000_000
+}
+
+// The noise and a twentieth of the sales, in millionths.
+spec fn margin(period: Period, rate: Int, noise: Int) -> Int { rate * noise + period.sold * 50_000 }

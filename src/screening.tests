@@ -48,6 +48,14 @@ test "a theft is found even if the level only passed that depth once" {
   expect verdicts([sale(5000, 4600, 6000)]) == [:fell_too_far(34_000)]
 }
 
+test "a pass counts by how far it fell, and not by how many readings it took" {
+  // The honest pass falls as far in two readings as the robbed one does in eight.
+  robbed = List.filled_by(8, i => sale(5400 - 50 * i, 5350 - 50 * i, 4500))
+  honest = [sale(5400, 5200, 24_000), sale(5200, 5000, 24_000)]
+  expect verdicts(robbed + honest)
+    == List.filled(8, Verdict.fell_too_far(1500)) + [Verdict.trusted, :trusted]
+}
+
 test "a jump in a pump's counter doesn't make honest sales look like a loss" {
   expect verdicts([sale(5000, 4900, 12_000), sale(5000, 4900, 9_000_000)])
     == [:trusted, :fell_too_little]
