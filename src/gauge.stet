@@ -22,4 +22,4 @@ pub data Gauge {
   chart: Chart,
   uncalibrated: List<Span> = [],
   history: History = History {},
-} where chart.points.size <= point_limit
+} where chart.points.size <= point_limit, every span in uncalibrated { span.high <= chart.height() }

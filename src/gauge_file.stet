@@ -1,4 +1,6 @@
 // Reads and writes the gauge's binary file, which FORMAT.md describes.
+part gauge_layout
+
 import crc
 import cursor { Cursor }
 import ./chart { Chart, Point }
@@ -9,6 +11,7 @@ const magic = "TANK"
 const version: u8 = 1
 const missing_total: u32 = 0xffff_ffff
 const checksum_size = 4
+const max_count = 0xffff_ffff
 
 pub table Damage   | message: Str {
   not_a_gauge_file | "it isn't a gauge file"
@@ -23,61 +26,107 @@ pub table Damage   | message: Str {
 }
 
 pub fn encode(gauge: Gauge) -> List<u8> {
+  claim has_room_for(gauge) and result == file_bytes(gauge)
+
   var out = copy magic.bytes
   out.push(version)
   out.push(gauge.history.pumps)
   out.put_le16(u16(gauge.point_limit))
-
-  out.put_le32(u32(gauge.chart.points.size))
-  for point in gauge.chart.points {
-    out.put_le16(u16(point.depth))
-    out.put_le32(u32(point.volume))
-  }
-
-  out.put_le32(u32(gauge.uncalibrated.size))
-  for span in gauge.uncalibrated {
-    out.put_le16(u16(span.low))
-    out.put_le16(u16(span.high))
-  }
-
-  put_history(edit out, gauge.history)
+  put_points(edit out, gauge.chart.points)
+  put_spans(edit out, gauge.uncalibrated)
+  put_deliveries(edit out, gauge.history.deliveries)
+  put_readings(edit out, gauge.history.readings)
+  prove out == body_bytes(gauge)
   out.put_le32(crc.crc32(0, out))
   out
 }
 
-fn put_history(edit out: List<u8>, history: History) {
-  out.put_le32(u32(history.deliveries.size))
-  for delivery in history.deliveries {
+fn put_points(edit out: List<u8>, points: [Point]) {
+  claim out == old out + points_bytes(points)
+
+  out.put_le32(u32(points.size))
+  for i, point in points {
+    invariant out == old out + four_bytes(points.size) + points[..i].flat_map(point_bytes)
+
+    out.put_le16(u16(point.depth))
+    out.put_le32(u32(point.volume))
+  }
+}
+
+fn put_spans(edit out: List<u8>, spans: [Span]) {
+  claim spans.size <= max_count and out == old out + spans_bytes(spans)
+
+  out.put_le32(u32(spans.size))
+  for i, span in spans {
+    invariant out == old out + four_bytes(spans.size) + spans[..i].flat_map(span_bytes)
+
+    out.put_le16(u16(span.low))
+    out.put_le16(u16(span.high))
+  }
+}
+
+fn put_deliveries(edit out: List<u8>, deliveries: [Delivery]) {
+  claim deliveries.size <= max_count and out == old out + deliveries_bytes(deliveries)
+
+  out.put_le32(u32(deliveries.size))
+  for i, delivery in deliveries {
+    invariant out
+      == old out + four_bytes(deliveries.size) + deliveries[..i].flat_map(delivery_bytes)
+
     out.put_le32(u32(delivery.start))
     out.put_le32(u32(delivery.end))
   }
+}
 
-  out.put_le32(u32(history.readings.size))
-  for reading in history.readings {
-    out.put_le32(u32(reading.time))
-    out.put_le16(u16(reading.depth))
-    for total in reading.totals {
-      out.put_le32(total.map(known => u32(known)) else missing_total)
-    }
+fn put_readings(edit out: List<u8>, readings: [Reading]) {
+  claim readings.size <= max_count and out == old out + readings_bytes(readings)
+
+  out.put_le32(u32(readings.size))
+  for i, reading in readings {
+    invariant out == old out + four_bytes(readings.size) + readings[..i].flat_map(reading_bytes)
+
+    put_reading(edit out, reading)
+  }
+}
+
+fn put_reading(edit out: List<u8>, reading: Reading) {
+  claim out == old out + reading_bytes(reading)
+
+  out.put_le32(u32(reading.time))
+  out.put_le16(u16(reading.depth))
+  for i, total in reading.totals {
+    invariant out
+      == old out
+        + four_bytes(reading.time)
+        + two_bytes(reading.depth)
+        + reading.totals[..i].flat_map(total_bytes)
+
+    out.put_le32(total.map(known => u32(known)) else missing_total)
   }
 }
 
 pub fn decode(file: [u8]) -> Gauge {
+  // A file is refused unless it's exactly some gauge's, with its checksum.
+  claim if succeeds { file == file_bytes(result) }
+
   if not file.starts_with(magic) { fail Damage.not_a_gauge_file }
   if file.get(magic.size) is some(found) and found != version { fail Damage.unknown_version }
   body_size = file.size - checksum_size
   checksum = file.le32(body_size) else fail Damage.wrong_checksum
   if checksum != crc.crc32(0, file[..body_size]) { fail Damage.wrong_checksum }
 
+  prove file == file[..body_size] + four_bytes(checksum)
   read_body(file[..body_size]) catch cursor.Error(_) { fail Damage.wrong_size }
 }
 
 fn read_body(body: [u8]) -> Gauge {
+  claim if succeeds { body.size >= 5 and body[5..] == content_bytes(result) }
+
   var input = cursor.new(body)
   _ = input.bytes(magic.size + 1)  // `decode` has checked the magic and the version.
   pumps = input.u8()
-  point_limit = PointLimit.of(input.le16()) else fail Damage.too_many_points
-  chart = read_chart(edit input)
+  point_limit = PointLimit.of(read_two(edit input)) else fail Damage.too_many_points
+  chart = Chart.of(read_points(edit input)) else fail Damage.bad_table
   if chart.points.size > point_limit { fail Damage.too_many_points }
   uncalibrated = read_spans(edit input, chart)
   deliveries = read_deliveries(edit input)
@@ -87,19 +136,31 @@ fn read_body(body: [u8]) -> Gauge {
   Gauge { point_limit, chart, uncalibrated, history: History { pumps, deliveries, readings } }
 }
 
-fn read_chart(edit input: Cursor) -> Chart {
+fn read_points(edit input: Cursor) -> List<Point> {
+  claim if succeeds { old input.rest == points_bytes(result) + input.rest }
+
+  count = read_four(edit input)
   var points = List<Point>()
-  for _ in 0..input.le32() {
-    points.push(Point { depth: input.le16(), volume: input.le32() })
+  for i in 0..count {
+    invariant points.size == i
+      and old input.rest == four_bytes(count) + points.flat_map(point_bytes) + input.rest
+
+    points.push(Point { depth: read_two(edit input), volume: read_four(edit input) })
   }
 
-  Chart.of(points) else fail Damage.bad_table
+  points
 }
 
 fn read_spans(edit input: Cursor, chart: Chart) -> List<Span> {
+  claim if succeeds { old input.rest == spans_bytes(result) + input.rest }
+
+  count = read_four(edit input)
   var spans = List<Span>()
-  for _ in 0..input.le32() {
-    (low, high) = (input.le16(), input.le16())
+  for i in 0..count {
+    invariant spans.size == i
+      and old input.rest == four_bytes(count) + spans.flat_map(span_bytes) + input.rest
+
+    (low, high) = (read_two(edit input), read_two(edit input))
     if low > high or high > chart.height() { fail Damage.bad_span }
     spans.push(Span { low, high })
   }
@@ -108,9 +169,15 @@ fn read_spans(edit input: Cursor, chart: Chart) -> List<Span> {
 }
 
 fn read_deliveries(edit input: Cursor) -> List<Delivery> {
+  claim if succeeds { old input.rest == deliveries_bytes(result) + input.rest }
+
+  count = read_four(edit input)
   var deliveries = List<Delivery>()
-  for _ in 0..input.le32() {
-    (start, end) = (input.le32(), input.le32())
+  for i in 0..count {
+    invariant deliveries.size == i
+      and old input.rest == four_bytes(count) + deliveries.flat_map(delivery_bytes) + input.rest
+
+    (start, end) = (read_four(edit input), read_four(edit input))
     if end < start { fail Damage.bad_deliveries }
     if deliveries.last() is some(previous) and start <= previous.end { fail Damage.bad_deliveries }
     deliveries.push(Delivery { start, end })
@@ -120,13 +187,46 @@ fn read_deliveries(edit input: Cursor) -> List<Delivery> {
 }
 
 fn read_readings(edit input: Cursor, pumps: u8) -> List<Reading> {
+  claim if succeeds { old input.rest == readings_bytes(result) + input.rest }
+
+  count = read_four(edit input)
   var readings = List<Reading>()
-  for _ in 0..input.le32() {
-    (time, depth) = (input.le32(), input.le16())
+  for i in 0..count {
+    invariant readings.size == i
+      and old input.rest == four_bytes(count) + readings.flat_map(reading_bytes) + input.rest
+
+    (time, depth) = (read_four(edit input), read_two(edit input))
     if readings.last() is some(previous) and time <= previous.time { fail Damage.bad_readings }
-    totals = List.filled_by(pumps, _ => PumpTotal.of(input.le32()))
-    readings.push(Reading { time, depth, totals })
+    readings.push(Reading { time, depth, totals: read_totals(edit input, pumps) })
   }
 
   readings
+}
+
+fn read_totals(edit input: Cursor, pumps: u8) -> List<PumpTotal?> {
+  claim if succeeds {
+    result.size == pumps and old input.rest == result.flat_map(total_bytes) + input.rest
+  }
+
+  var totals = List<PumpTotal?>()
+  totals.reserve(pumps)
+  for i in 0..Int(pumps) {
+    invariant totals.size == i and old input.rest == totals.flat_map(total_bytes) + input.rest
+
+    totals.push(PumpTotal.of(read_four(edit input)))
+  }
+
+  totals
+}
+
+fn read_two(edit input: Cursor) -> u16 {
+  claim if succeeds { old input.rest == two_bytes(result) + input.rest }
+
+  input.le16()
+}
+
+fn read_four(edit input: Cursor) -> u32 {
+  claim if succeeds { old input.rest == four_bytes(result) + input.rest }
+
+  input.le32()
 }
