@@ -52,6 +52,27 @@ test "what's written reads back" (rows: List<(Time, Depth, PumpTotal?)>) {
   expect decode(encode(gauge)) == gauge
 }
 
+test "any table and ranges read back" (
+  bottom: u16,
+  steps: List<(u8, u16)>,
+  ranges: List<(Depth, Depth)>,
+  point_limit: PointLimit,
+) {
+  var points: List<Point> = [Point { depth: 0, volume: bottom }]
+  for i, (deeper, more) in steps.first_items(min(point_limit - 2, 200)) {
+    points.push(Point { depth: points[i].depth + deeper + 1, volume: points[i].volume + more + 1 })
+  }
+
+  points.push(Point { depth: units.max_depth, volume: units.max_volume })
+  gauge = Gauge {
+    point_limit,
+    chart: Chart.of(points) else panic("each step rises"),
+    uncalibrated: ranges.map(((a, b)) => Span { low: min(a, b), high: max(a, b) }),
+  }
+
+  expect decode(encode(gauge)) == gauge
+}
+
 test "each kind of damage is named" {
   expect decode("") fails :not_a_gauge_file
   expect decode("TANK") fails :wrong_checksum
