@@ -3,7 +3,7 @@ import cli
 import io
 import system
 import ./gauge { Gauge }
-import ./gauge_file
+import ./gauge_file { file_bytes }
 import ./rebuild
 import ./report
 import ./sample
@@ -36,14 +36,48 @@ SampleOptions is cli.Cli { out as "-o --out" }
 
 type Failure = no_evidence | bad_input(Text) | write_failed(Text)
 
-fn rebuild_file(file: cli.File, options: Options) {
-  // All that's saved is the proposal, and never over the gauge's own file.
-  claim never uses files except [files.read, io.save]
-  claim before io.save(path, contents, _) {
-    io.is_same_file(file.path(), path) returned false
-      and any rebuild.rebuild(_, _) returned rebuilt {
-        contents == gauge_file.encode(rebuilt.proposal)
+// A file is only ever written by saving a proposal, or by creating a sample under a free name.
+claim never uses files except [files.read, io.save, io.save_new]
+
+// What's saved is the proposal for the file and the options on the command line. It goes where
+// --out says, and never over the gauge's own file.
+claim before io.save(path, contents, _) {
+  any cli.read<Command>(_, _, _, _, _) returned command {
+    command is :rebuild(file, options)
+      and path == options.out.path()
+      and io.is_same_file(file.path(), path) returned false
+      and any io.read(from, _) returned input {
+        from == file.path() and any rebuild.rebuild(gauge, chosen) returned rebuilt {
+          input == file_bytes(gauge)
+            and are_from(chosen, options)
+            and rebuilt.is_any_depth_calibrated()
+            and contents == file_bytes(rebuilt.proposal)
+        }
       }
+  }
+}
+
+spec fn are_from(chosen: Settings, options: Options) -> Bool {
+  chosen.settle == options.settle
+    and chosen.noise == options.noise.units
+    and chosen.passes == options.passes
+}
+
+fn rebuild_file(file: cli.File, options: Options) {
+  claim never uses files except [files.read, io.save]
+
+  // Success means that a table was saved. With or without one, the report is on that same rebuild.
+  claim if succeeds { io.save returned _ }
+  claim rebuild.rebuild.calls.size <= 1
+  claim if succeeds or fails Failure.no_evidence {
+    any io.read(from, _) returned input {
+      from == file.path() and any rebuild.rebuild(gauge, chosen) returned rebuilt {
+        input == file_bytes(gauge)
+          and are_from(chosen, options)
+          and succeeds == rebuilt.is_any_depth_calibrated()
+          and io.printed() == report.of_rebuild(gauge, rebuilt)
+      }
+    }
   }
 
   gauge = read_gauge(file)
