@@ -1,7 +1,9 @@
 import random
 import ./chart { Chart }
-import ./gauge { History, Reading }
+import ./gauge { Delivery, History, PumpTotal, Reading }
+import ./helpers { box_chart, history_of }
 import ./sample
+import ./units { Depth }
 
 // The most that the table is out by, in litres, about the fuel between two depths in this span.
 fn error_against_the_tank(chart: Chart, span: Span) -> F64 {
@@ -82,4 +84,88 @@ test "a history with no sales calibrates nothing" {
   expect not rebuild(with_readings(month, each([], readings)), Settings {})
     .is_any_depth_calibrated()
   expect rebuild(month, Settings {}).is_any_depth_calibrated()
+}
+
+// A box that really holds 12 L for each millimetre, with a perfect gauge.
+type Station {
+  depth: Depth = 1000,
+  total: PumpTotal = 0,
+  rows: List<(Depth, PumpTotal?)> = [(1000, 0)],
+  deliveries: List<Delivery> = [],
+  stolen: Int = 0,
+}
+
+type Mishap = theft_at_night | theft_during_a_sale | pump_outage | stuck_float | delivery(Arrival)
+type Arrival = marked | unmarked | with_no_total | over_the_top | creeping
+type Mishaps = List<Mishap> where it.size <= 12
+
+// Sells 10 mm of fuel.
+fn Station.sell(edit self, error: Int = 0) {
+  @depth -= 100
+  @total += 12_000
+  @rows.push((@depth + error, @total))
+}
+
+fn Station.steal(edit self) {
+  @depth -= 70
+  @stolen += 70 * 120
+}
+
+// The sloshing is too slight for screening to notice, so only the settling time keeps it out.
+fn Station.deliver(edit self, arrival: Arrival) {
+  now = 600 * @rows.size
+  match arrival {
+    :marked => @deliveries.push(Delivery { start: now - 60, end: now })
+    :unmarked | :with_no_total => {}
+    :over_the_top => for _ in 0..5 { @rows.push((65_535, @total)) }
+    :creeping => for depth in @depth + 10..9000 by 10 { @rows.push((depth, @total)) }
+  }
+
+  @depth = 9000
+  @rows.push((@depth + 8, if arrival == :with_no_total { none } else { @total }))
+  for error in [6, 4, 2, 0] { @sell(error) }
+}
+
+fn Station.suffer(edit self, mishap: Mishap) {
+  match mishap {
+    :theft_at_night => {
+      @steal()
+      @rows.push((@depth, @total))
+    }
+    :theft_during_a_sale => {
+      @steal()
+      @sell()
+    }
+    :pump_outage => {
+      @depth -= 3
+      @rows.push((@depth, none))
+    }
+    :stuck_float => {
+      @total += 12_000
+      @rows.push((@depth, @total))
+    }
+    :delivery(arrival) => @deliver(arrival)
+  }
+
+  @sell()
+}
+
+test "whatever goes wrong, the table is exact and just the thefts are reported" (mishaps: Mishaps) {
+  var station = Station {}
+  for _ in 0..4 {
+    station.deliver(:marked)
+    while station.depth > 5000 { station.sell() }
+  }
+
+  station.deliver(:marked)
+  for mishap in mishaps { station.suffer(mishap) }
+
+  history = history_of(station.rows, station.deliveries)
+  rebuilt = rebuild(Gauge { point_limit: 4, chart: box_chart(), history }, Settings {})
+  expect rebuilt.proposal.chart.points.map(point => (Int(point.depth), Int(point.volume)))
+    == [(0, 0), (5000, 500_000), (8600, 932_000), (10_000, 1_072_000)]
+  expect rebuilt.losses.events.sum(loss => loss.volume) == station.stolen
+  expect rebuilt.losses.events.size
+    == mishaps.count(mishap => mishap is :theft_at_night | :theft_during_a_sale)
+  expect rebuilt.losses.seepage is none
 }

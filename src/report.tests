@@ -30,6 +30,23 @@ fn history_from(events: [Event], height: Depth) -> History {
   History { pumps: 1, deliveries, readings }
 }
 
+// The report has a line for each uncalibrated range, and then a row for each loss.
+fn expect_every_finding(report: Str, rebuilt: Rebuilt) {
+  (above, some(below)) = report.cut_text("Unexplained losses") else panic("it has that section")
+  for span in rebuilt.proposal.uncalibrated {
+    expect above.contains("\n  {millimetres(span.low)} to {millimetres(span.high)} mm\n")
+  }
+
+  rows = below.lines().filter(line => line.starts_with("  1970-"))
+  expect rows.size == rebuilt.losses.events.size
+  for i, loss in rebuilt.losses.events {
+    expect rows[i].starts_with("  {date_and_time(loss.start.time)}  {date_and_time(loss.end.time)}")
+    expect rows[i].words().get(6) == litres(loss.volume)
+  }
+
+  expect below.contains("slow leak") == (rebuilt.losses.seepage is not none)
+}
+
 test "the largest sales and volumes that a file can hold don't overflow" {
   (height, noise, fall) = (each(1, 20, 65_535), each(0, 65_535), each(0, 1))
   top = Point { depth: height, volume: units.max_volume }
@@ -55,7 +72,7 @@ test "any history of any tank gets a report, or is refused as too large" (
   chart = Chart.of([Point { depth: 0, volume: 0 }, top]) else return
   gauge = Gauge { point_limit, chart, history: history_from(events, height) }
   rebuilt = rebuild.rebuild(gauge, settings) catch units.VolumeTooLarge(_) { return }
-  expect of_rebuild(gauge, rebuilt).contains("Unexplained losses")
+  expect_every_finding(of_rebuild(gauge, rebuilt), rebuilt)
   expect rebuilt.periods.sum(period => period.seconds()) == 600 * events.size
   expect rebuilt.losses.events.all(loss => loss.volume >= 0 and loss.end.depth < loss.start.depth)
 }
