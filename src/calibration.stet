@@ -226,11 +226,4 @@ pub proof fn stays_within_the_evidence(
 
   mean_is_between(band, evidence, least, most)
   crossed_means_fell(band, evidence)
-  prove times_crossed(evidence, band.low) >= 1
-  rounds_between(
-    sold_between(band.low, band.high, evidence) * band.height(),
-    fall_between(band.low, band.high, evidence),
-    least,
-    most,
-  )
 }

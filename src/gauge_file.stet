@@ -41,7 +41,6 @@ pub fn encode(gauge: Gauge) -> List<u8> {
   put_spans(edit out, gauge.uncalibrated)
   put_deliveries(edit out, gauge.history.deliveries)
   put_readings(edit out, gauge.history.readings)
-  prove out == body_bytes(gauge)
   out.put_le32(crc.crc32(0, out))
   out
 }
@@ -119,21 +118,12 @@ pub fn decode(file: [u8]) -> Gauge {
     if has_room_for(gauge) and file == file_bytes(gauge) { succeeds and result == gauge }
   }
 
-  prove every gauge: Gauge {
-    if file == file_bytes(gauge) {
-      is_framed(file) and file[..file.size - 4][5..] == content_bytes(gauge)
-    }
-  } by {
-    frames_its_content(file, gauge)
-  }
-
   if not file.starts_with(magic) { fail Damage.not_a_gauge_file }
   if file.get(magic.size) is some(found) and found != version { fail Damage.unknown_version }
   body_size = file.size - checksum_size
   checksum = file.le32(body_size) else fail Damage.wrong_checksum
   if checksum != crc.crc32(0, file[..body_size]) { fail Damage.wrong_checksum }
 
-  prove file == file[..body_size] + four_bytes(checksum)
   read_body(file[..body_size]) catch cursor.Error(_) { fail Damage.wrong_size }
 }
 

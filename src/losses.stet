@@ -32,12 +32,7 @@ pub fn find(periods: [Period], sales: [Screened], fitted: Calibration, noise: De
   steady = periods.filter(period => period.activity == :idle and period.fall() <= noise)
   unchecked = periods.filter(period => period.activity is not :idle | :selling)
   found = while_idle(periods, fitted, noise) + during_sales(sales, fitted)
-  prove lists_idle_falls(found, periods, fitted.chart, noise)
-  prove cover_just_the_losses(found, periods, sales, noise)
-
-  spec unsorted = found
   events = found.sorted_by(loss => loss.start.time)
-  proof permutation_sum(unsorted, events, loss => loss.volume)
   prove lists_idle_falls(events, periods, fitted.chart, noise)
   prove cover_just_the_losses(events, periods, sales, noise)
   Losses {
@@ -58,10 +53,6 @@ fn while_idle(periods: [Period], fitted: Calibration, noise: Depth) -> List<Loss
   var events = List<Loss>()
   for i, period in periods {
     invariant lists_idle_falls(events, periods[..i], fitted.chart, noise)
-    invariant every step: Int {
-      (any loss in events { loss.has_step(step) }) == fell_while_idle_in(step, periods[..i], noise)
-    }
-
     invariant events.sum(loss => loss.volume) == idle_volume(periods[..i], fitted.chart, noise)
 
     if period.activity == :idle and period.fall() > noise {
@@ -82,13 +73,8 @@ fn during_sales(sales: [Screened], fitted: Calibration) -> List<Loss> {
   claim result.sum(loss => loss.volume) == sales.sum(missing_in)
 
   var events = List<Loss>()
-  for i, row in sales {
+  for row in sales {
     invariant every loss in events { loss.start.index <= loss.end.index }
-    invariant every step: Int {
-      (any loss in events { loss.has_step(step) }) == fell_too_far_in(step, sales[..i])
-    }
-
-    invariant events.sum(loss => loss.volume) == sales[..i].sum(missing_in)
 
     :fell_too_far(missing) = row.verdict else continue
     loss = loss_in(row.period, missing, fitted)
@@ -151,7 +137,7 @@ pub spec fn are_all_reported(
 }
 
 // Each idle period that fell by more than the noise is listed, with the fuel that the fall held.
-pub spec fn lists_idle_falls(events: [Loss], periods: [Period], chart: Chart, noise: Int) -> Bool {
+spec fn lists_idle_falls(events: [Loss], periods: [Period], chart: Chart, noise: Int) -> Bool {
   every period in periods {
     if is_idle_fall(period, noise) {
       any loss in events {
@@ -193,7 +179,7 @@ spec fn is_idle_fall(period: Period, noise: Int) -> Bool {
   period.activity == :idle and period.start.depth - period.end.depth > noise
 }
 
-pub spec fn fell_while_idle_in(step: Int, periods: [Period], noise: Int) -> Bool {
+spec fn fell_while_idle_in(step: Int, periods: [Period], noise: Int) -> Bool {
   any period in periods { is_idle_fall(period, noise) and period.has_step(step) }
 }
 
@@ -201,7 +187,7 @@ spec fn idle_volume(periods: [Period], chart: Chart, noise: Int) -> Int {
   periods.sum(period => if is_idle_fall(period, noise) { drop(period, chart) } else { 0 })
 }
 
-pub spec fn fell_too_far_in(step: Int, sales: [Screened]) -> Bool {
+spec fn fell_too_far_in(step: Int, sales: [Screened]) -> Bool {
   any row in sales {
     row.verdict is :fell_too_far(_) and row.period.has_step(step)
   }

@@ -82,7 +82,6 @@ pub fn split(history: History, chart: Chart, settings: Settings) -> List<Period>
   enough = measurable_sale(chart, settings)
   var periods = List<Period>(), watch = RiseWatch {}
   for i in 1..history.readings.size {
-    invariant are_in_order(periods) and every period in periods { period.end.index < i }
     invariant if periods.last() is some(latest) { latest.end.index == i - 1 }
     invariant if periods.size == 0 { i == 1 } else { periods[0].start.index == 0 }
     invariant every n in 1..periods.size { periods[n - 1].end == periods[n].start }
@@ -92,6 +91,8 @@ pub fn split(history: History, chart: Chart, settings: Settings) -> List<Period>
     }
 
     invariant are_cut_when_measurable(periods, history, enough)
+
+    // The watch stands in for a search of all the earlier readings.
     invariant if history.readings.size > 0 {
       has_followed(watch, i - 1, history, chart.height(), settings)
     }

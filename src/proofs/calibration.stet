@@ -21,10 +21,7 @@ proof fn rate_is_between(period: Period, height: Depth, least: Volume, most: Vol
   claim least * 1_000_000 - 65_535 <= period.exact_rate() * height <= most * 1_000_000
 
   (rate, fall) = (period.exact_rate(), period.fall())
-  prove period.sold >= 0
-  prove rate * fall <= period.sold * 1_000_000 < (rate + 1) * fall
   prove rate * height * fall <= most * 1_000_000 * fall
-  prove least * 1_000_000 * fall <= (rate + 1) * height * fall
 }
 
 proof fn mean_is_between(band: Span, evidence: [Period], least: Volume, most: Volume) {
@@ -43,20 +40,5 @@ proof fn mean_is_between(band: Span, evidence: [Period], least: Volume, most: Vo
     mean_is_between(band, evidence[..evidence.size - 1], least, most)
     fall = period.fall_between(band.low, band.high)
     if fall > 0 { rate_is_between(period, band.height(), least, most) }
-    prove (least * 1_000_000 - 65_535) * fall
-      <= period.exact_rate() * band.height() * fall
-      <= most * 1_000_000 * fall
-    prove fall_between(band.low, band.high, evidence)
-      == fall_between(band.low, band.high, evidence[..evidence.size - 1]) + fall
-    prove sold_between(band.low, band.high, evidence)
-      == sold_between(band.low, band.high, evidence[..evidence.size - 1])
-        + period.exact_rate() * fall
   }
-}
-
-proof fn rounds_between(sold: Int, fall: Int, least: Volume, most: Volume) {
-  require fall > 0, (least * 1_000_000 - 65_535) * fall <= sold <= most * 1_000_000 * fall
-  claim least <= (sold / fall + 500_000) / 1_000_000 <= most
-
-  prove least * 1_000_000 - 65_535 <= sold / fall <= most * 1_000_000
 }

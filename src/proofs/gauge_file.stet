@@ -28,21 +28,6 @@ spec fn is_body_of(gauge: Gauge, body: [u8]) -> Bool {
   has_room_for(gauge) and body.size >= 5 and body[5..] == content_bytes(gauge)
 }
 
-// The file has its magic, its version and its checksum.
-spec fn is_framed(file: [u8]) -> Bool {
-  file.size >= 9
-    and file.starts_with(magic)
-    and file[4] == version
-    and file.le32(file.size - 4) == crc.crc32_of(0, file[..file.size - 4])
-}
-
-proof fn frames_its_content(file: [u8], gauge: Gauge) {
-  require file == file_bytes(gauge)
-  claim is_framed(file) and file[..file.size - 4][5..] == content_bytes(gauge)
-
-  prove file[..file.size - 4] == body_bytes(gauge)
-}
-
 proof fn item_is_next<T: Exact>(
   items: [T],
   at: Int,

@@ -45,8 +45,6 @@ proof fn rises_have_settled(period: Period, history: History, top: Int, settings
     if is_rise(rise, history, top, settings) {
       is_at_rest(readings[rise].time, period.start.time, settings.settle)
     }
-  } by {
-    prove activity_at(max(rise, period.start.index + 1), history, top, settings) == period.activity
   }
 
   prove every high in 0..=period.end.index {
@@ -95,13 +93,10 @@ pub proof fn clear_fall_is_in_one_period(
   if periods.find_where(period => period.has_step(first + 1)) is some(at) {
     period = periods[at]
     prove activity_at(first + 1, history, top, settings) == period.activity
-    prove period.activity == :idle
     if period.end.index < last {
-      prove at + 1 < periods.size
       prove activity_at(period.end.index + 1, history, top, settings) == periods[at + 1].activity
     }
 
-    prove last <= period.end.index
     never_rises_within(period.start.index, first, period, history, top, settings)
     never_rises_within(last, period.end.index, period, history, top, settings)
   }
@@ -120,9 +115,7 @@ proof fn never_rises_within(
   claim history.readings[high].depth - history.readings[low].depth <= settings.noise
 
   rises_have_settled(period, history, top, settings)
-  prove every i in low + 1..=high { not is_marked(i, history, settings.settle) } by {
-    prove activity_at(i, history, top, settings) == :idle
-  }
+  prove every i in low + 1..=high { not is_marked(i, history, settings.settle) }
 
   if low < high {
     prove not is_at_rest(history.readings[low + 1].time, period.start.time, settings.settle)

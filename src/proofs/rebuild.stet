@@ -8,9 +8,6 @@ proof fn clear_falls_are_reported(rebuilt: Rebuilt, gauge: Gauge, settings: Sett
   )
   claim include_each_clear_fall(rebuilt.losses.events, gauge, settings)
 
-  prove losses.lists_idle_falls(
-    rebuilt.losses.events, rebuilt.periods, rebuilt.detailed, settings.noise,
-  )
   prove every last in 0..gauge.history.readings.size {
     every first in 0..last {
       if is_clear_idle_fall(first, last, gauge.history, gauge.chart.height(), settings) {
@@ -40,18 +37,4 @@ proof fn losses_are_not_evidence(rebuilt: Rebuilt, settings: Settings) {
   prove losses.cover_just_the_losses(
     rebuilt.losses.events, rebuilt.periods, rebuilt.sales, settings.noise,
   )
-  prove every later in 0..rebuilt.sales.size {
-    every earlier in 0..later {
-      rebuilt.sales[earlier].period.end.index <= rebuilt.sales[later].period.start.index
-    }
-  }
-
-  prove every period in rebuilt.evidence {
-    every step: Int {
-      if period.has_step(step) {
-        not losses.fell_too_far_in(step, rebuilt.sales)
-          and not losses.fell_while_idle_in(step, rebuilt.periods, settings.noise)
-      }
-    }
-  }
 }

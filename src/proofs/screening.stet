@@ -31,10 +31,8 @@ proof fn middle_is_median(at: Int, nearby: [Period], band: Span) {
   claim is_median(nearby[at].exact_rate(), nearby, band.low, band.high)
 
   (median, low, high) = (nearby[at].exact_rate(), band.low, band.high)
-  prove fall_around(nearby[at..], low, high, rate => rate < median) == 0
   prove fall_around(nearby[..at], low, high, rate => rate < median)
     <= fall_around(nearby[..at], low, high, _ => true)
-  prove fall_around(nearby[..at + 1], low, high, rate => rate > median) == 0
   prove fall_around(nearby[at + 1..], low, high, rate => rate > median)
     <= fall_around(nearby[at + 1..], low, high, _ => true)
 }
@@ -51,7 +49,6 @@ proof fn only_nearby_count(nearby: [Period], voters: [Period], band: Span, media
   claim is_median(median, nearby, band.low, band.high)
     == is_median(median, voters, band.low, band.high)
 
-  same_fall(nearby, voters, band.low, band.high, _ => true)
   same_fall(nearby, voters, band.low, band.high, rate => rate < median)
   same_fall(nearby, voters, band.low, band.high, rate => rate > median)
 }
@@ -85,16 +82,6 @@ proof fn median_follows_most(
 
   prove fall_around(voters, low, high, rate => least <= rate <= most)
     <= fall_around(voters, low, high, _ => true)
-
-  if median < least {
-    prove fall_around(voters, low, high, rate => least <= rate <= most)
-      <= fall_around(voters, low, high, rate => rate > median)
-  }
-
-  if median > most {
-    prove fall_around(voters, low, high, rate => least <= rate <= most)
-      <= fall_around(voters, low, high, rate => rate < median)
-  }
 }
 
 proof fn mean_of_bands(count: Int, usual: [Band], low: Int, high: Int, least: Int, most: Int) {
@@ -144,7 +131,6 @@ proof fn usual_rate_is_between(
 
   prove usual[usual.size - 1].span.high == height
   mean_of_bands(usual.size, usual, low, high, least, most)
-  prove least * period.fall() <= weighted_rates(usual, low, high) <= most * period.fall()
 }
 
 // The usual rate at the period's depths, if they were moved by `shift`.
@@ -231,10 +217,8 @@ proof fn verdict_follows(
     reach = edge(1, height)
     if is_usual(least, most, period, reach, voters, height) {
       (down, up) = (-min(reach, period.end.depth), min(reach, height - period.start.depth))
-      usual_rate_is_between(0, reach, period, least, most, usual, voters, height)
       usual_rate_is_between(down, reach, period, least, most, usual, voters, height)
       usual_rate_is_between(up, reach, period, least, most, usual, voters, height)
-      between_rates(period, least, rate, most, noise)
       between_rates(period, least, rate_near(period, down, usual), most, noise)
       between_rates(period, least, rate_near(period, up, usual), most, noise)
     }
@@ -248,11 +232,5 @@ proof fn between_rates(period: Period, least: Int, rate: Int, most: Int, noise: 
   claim if period.sold >= 0 { margin(period, rate, noise) >= 0 }
   claim if agrees(period, least, noise) and agrees(period, most, noise) {
     agrees(period, rate, noise)
-  }
-
-  if period.fall() >= noise {
-    prove rate * (period.fall() - noise) <= most * (period.fall() - noise)
-  } else {
-    prove rate * (period.fall() - noise) <= least * (period.fall() - noise)
   }
 }
