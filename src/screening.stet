@@ -39,6 +39,7 @@ pub fn screen(sales: [Period], old_chart: Chart, settings: Settings) -> List<Scr
 }
 
 fn usual_rates(sales: [Period], old_chart: Chart, settings: Settings) -> List<Band> {
+  claim are_stacked(result)
   claim are_medians(result, voters_in(sales, old_chart, settings), old_chart.height())
 
   voters = sales.filter(period => can_vote(period, old_chart, settings))
@@ -49,6 +50,7 @@ fn usual_rates(sales: [Period], old_chart: Chart, settings: Settings) -> List<Ba
 }
 
 fn judge(period: Period, usual: [Band], old_chart: Chart, settings: Settings) -> Verdict {
+  proved require are_stacked(usual)
   claim is_verdict(result, period, usual, old_chart, settings)
 
   disagreement(period, usual, settings) else verdict_by_size(period, old_chart, settings)
@@ -86,6 +88,8 @@ fn verdict_by_size(period: Period, old_chart: Chart, settings: Settings) -> Verd
 // Where the walls slope, the usual rate depends on just where the periods behind it fell. So a
 // period only disagrees if it would a band lower and a band higher too.
 fn disagreement(period: Period, usual: [Band], settings: Settings) -> Verdict? {
+  proved require are_stacked(usual)
+
   (span, band) = (period.span(), usual[0].span.height())
   top = usual[usual.size - 1].span.high
   rate = usual_rate(usual, span)
@@ -149,15 +153,21 @@ fn median_rate(voters: [Period], band: Span) -> Rate? {
 }
 
 fn usual_rate(usual: [Band], span: Span) -> Rate {
+  proved require are_stacked(usual)
   claim if span.height() > 0 {
     result == weighted_rates(usual, span.low, span.high) / span.height()
   }
 
-  if span.height() == 0 {
-    return usual[usual.partition_point(band => band.span.high < span.low)].rate
-  }
+  first = usual.partition_point(band => band.span.high < span.low)
+  if span.height() == 0 { return usual[first].rate }
 
-  Rate(usual.sum(band => i128(band.rate) * band.span.overlap(span)) / span.height())
+  end = usual.partition_point(band => band.span.low < span.high)
+
+  // The other bands add nothing.
+  prove every i in end..usual.size { span.high <= usual[i].span.low }
+  prove weighted_rates(usual[..first], span.low, span.high) == 0
+  prove weighted_rates(usual[end..], span.low, span.high) == 0
+  Rate(usual[first..end].sum(band => i128(band.rate) * band.span.overlap(span)) / span.height())
 }
 
 // ## What a verdict has to be

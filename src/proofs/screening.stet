@@ -17,6 +17,10 @@ spec fn are_medians(usual: [Band], voters: [Period], height: Int) -> Bool {
   }
 }
 
+spec fn are_stacked(usual: [Band]) -> Bool {
+  every i in 1..usual.size { usual[i].span.low == usual[i - 1].span.high }
+}
+
 spec fn weighted_rates(usual: [Band], low: Int, high: Int) -> Int {
   usual.sum(band => band.rate * max(0, min(band.span.high, high) - max(band.span.low, low)))
 }
@@ -86,7 +90,7 @@ proof fn median_follows_most(
 
 proof fn mean_of_bands(count: Int, usual: [Band], low: Int, high: Int, least: Int, most: Int) {
   require 1 <= count <= usual.size, 0 <= low <= high, usual[0].span.low == 0
-  require every i in 1..usual.size { usual[i].span.low == usual[i - 1].span.high }
+  require are_stacked(usual)
   require every band in usual {
     if low < band.span.high and band.span.low < high { least <= band.rate <= most }
   }
