@@ -34,17 +34,41 @@ Sales only show how much fuel lies *between* two depths. Uncalibrated depths kee
 
 ## What's proved
 
-For every history that yields a table:
-- Each point of the new table is deeper, and holds more fuel, than the one before. The table covers the whole tank, and is within the point limit.
-- The table is worked out from the old one and the trusted periods alone, and no two of those overlap.
+These hold for every history and every choice of options, unless the program crashes.
+
+**The table**
+- Each point of the new table is deeper, and holds more fuel, than the one before, and between points a greater depth never reads as less fuel. The table covers the whole tank, and is within the point limit.
+- It's worked out from the old table and the trusted periods alone, and no two of those overlap.
+- The tank is cut into 100 bands, and a band is listed as uncalibrated exactly if fewer than `--passes` trusted periods fell through some depth in it.
+- An uncalibrated band holds what the old table says. A calibrated one holds the fuel sold there for each full fall through it, which is between the least and the most that its periods say, to within 0.01 L. Either holds at least 0.01 L.
+- Each point's volume is the old table's at depth 0, plus the bands below it. At the edge of any other band, the table is out from that by no more than the error in the report.
+- A history that was read is only refused if those volumes are too large for the file.
+
+**Which periods are trusted**
+- Every step from one reading to the next is in exactly one period, and is counted as a delivery, a gap in the data, idle time or sales just as NOTES.md says.
 - From each reading of a trusted period to the next, no marked delivery was running or settling, every pump gave a total that didn't go backward, and some fuel was sold.
-- A depth that fewer than `--passes` trusted periods fell through is listed as uncalibrated in the proposal.
-- All that `rebuild` saves is that proposal's encoding, and only after checking that the output isn't the gauge's own file.
+- The level never rose by more than `--noise` during a trusted period, or in the settling time before it. That includes a slow rise, one with totals missing, and one by way of a depth above the top. The exception is a rise during a marked delivery or its settling time, which only has to wait for that delivery to settle.
+- A period that can be measured is trusted if it agrees, within `--noise` plus 5%, with most of the falls near its depth that count toward the median (see NOTES.md). If it fell further than those allow, there and a band to each side, it's a loss, and if it fell less it's set aside. Where the falls nearby are split, or there are none, the verdict is only tested.
+
+**Losses**
+- Each idle period with a net fall of more than `--noise` is listed as a loss, with the fuel that the fall held. So is each period that fell too far for its sales. Nothing else is listed, and the volumes add up.
+- Wherever the level fell by more than three times `--noise` while the station was idle, that's within a listed loss.
+- No part of a listed loss is in a trusted period.
+- Smaller idle falls are added up, and count as a slow leak just when NOTES.md says. All the time in which no loss could be looked for is counted.
+
+**Files**
+- A file is read only if it has exactly the bytes that FORMAT.md gives for some gauge, with the right checksum. Every such file is read, so a saved proposal reads back as the same table and ranges.
+- All that `rebuild` saves is the proposal for the file and the options on its command line. It goes to `--out`, after a check that this isn't the gauge's own file. No command replaces any other file.
+- `rebuild` only succeeds if it saved a table, which needs a calibrated band. With or without one, what it prints is the report on that same rebuild.
+
+The claims share a few one-line helpers with the code, such as a table's height and a period's fall, and those are only tested.
 
 ## What's only tested
 
-- That good periods are trusted, and that the volumes are right. On two simulated tanks with a reading every 10 to 30 minutes, the fuel between two well-used depths is out by less than 40 L, where the old tables are out by 150 to 900 L. More frequent readings need a longer log to do as well.
-- Finding losses, stuck floats and unmarked deliveries, and keeping them out of the table. A loss during sales that's under about 5% of them goes unnoticed.
+- That the table matches the real tank. With a perfect gauge in a box, it's exact, whatever mix of thefts, outages and deliveries is drawn. On two simulated tanks with noise and a reading every 10 to 30 minutes, the fuel between two well-used depths is out by less than 40 L, where the old tables are out by 150 to 900 L. More frequent readings need a longer log to do as well.
+- That real thefts and stuck floats stand out from the periods near them. A loss during sales that's under about 5% of them goes unnoticed, and so can one that's repeated on most passes through a depth. Either then makes the table read low.
 - That the points which are kept are the best choice.
-- Reading and writing the file, refusing a damaged one, and the report's text.
+- The report's text, including that it has a row for every loss and every uncalibrated range, and which losses it marks as uncertain.
+- That the claims' version of the format is FORMAT.md's, and which kind of damage is named.
+- That no input crashes the program. Overflows, indexes and the rules on a gauge's data, such as the order of its readings, are checked as it runs.
 - That a crash leaves a whole proposal or none.
