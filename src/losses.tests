@@ -29,6 +29,11 @@ test "a fall isn't called a loss when the sales are unknown, or the fuel is slos
   expect outline(history_of([(5000, 0), (4900, 0)], [Delivery { start: 0, end: 0 }])) == []
 }
 
+test "the time in which the float is stuck couldn't be checked" {
+  losses = losses_in(history_of([(5000, 0), (4900, 10_000), (4900, 20_000), (4900, 30_000)]))
+  expect losses == Losses { events: [], seepage: none, unchecked_seconds: 1200 }
+}
+
 test "losses are listed in order of time, and one that runs on is listed once" {
   history = history_of([(5000, 0), (4700, 5000), (4400, 10_000), (4300, 10_000)])
   expect outline(history) == [(0, 2, 50_000, true), (2, 3, 10_000, false)]
