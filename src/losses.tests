@@ -34,6 +34,47 @@ test "the time in which the float is stuck couldn't be checked" {
   expect losses == Losses { events: [], seepage: none, unchecked_seconds: 1200 }
 }
 
+// A loss of 10 mm is well beyond the noise and a twentieth of any sale here.
+type Theft = Int where 100 <= it <= 2000
+type Fall = Int where 0 <= it <= 400
+type Fault = no_fault | stuck_float | no_total | total_jumps(u16) | depth_too_high(u16)
+
+test "a theft is listed, or its time is counted as unchecked, whatever fault hides it" (
+  theft: Theft,
+  sale: Fall,
+  fault: Fault,
+) {
+  (depth, total) = (5000 - sale - theft, 100 * sale)
+  seen: (Depth, PumpTotal?) = match fault {
+    :no_fault => (depth, total)
+    :stuck_float => (5000, total)
+    :no_total => (depth, none)
+    :total_jumps(extra) => (depth, total + 100 * extra)
+    :depth_too_high(extra) => (min(depth + extra, units.max_depth), total)
+  }
+
+  // A fault that happens to cancel the theft leaves a log that an honest station could have.
+  if seen.1 is some(sold) and (100 * (5000 - seen.0) - sold).abs() <= 1000 + sold / 20 { return }
+
+  // Three honest passes say what the tank holds. Each ends in a delivery that takes 40 minutes.
+  var rows = List<(Depth, PumpTotal?)>(), deliveries = List<Delivery>(), sales = 0
+  for _ in 0..3 {
+    for i in 0..=30 { rows.push((5200 - 100 * i, sales + 10_000 * i)) }
+    sales += 300_000
+    deliveries.push(Delivery { start: 600 * rows.size - 1, end: 600 * rows.size - 1 })
+    for _ in 0..3 { rows.push((5200, sales)) }
+  }
+
+  rows += [(5200, sales), (5000, sales + 20_000)]
+  honest = losses_in(history_of(rows, deliveries))
+  rows.push((seen.0, seen.1.map(sold => sales + 20_000 + sold)))
+  robbed = losses_in(history_of(rows, deliveries))
+
+  expect honest.events.is_empty()
+  expect (robbed.events.size, robbed.unchecked_seconds - honest.unchecked_seconds) is (1, 0)
+    | (0, 600)
+}
+
 test "losses are listed in order of time, and one that runs on is listed once" {
   history = history_of([(5000, 0), (4700, 5000), (4400, 10_000), (4300, 10_000)])
   expect outline(history) == [(0, 2, 50_000, true), (2, 3, 10_000, false)]
