@@ -26,6 +26,6 @@
 - The points that are kept leave the smallest worst error, and the report gives that error.
 - With no sales, a net fall of more than `--noise` is a loss. Smaller falls are reported together, as a possible slow leak, if their sum is more than `--noise` times the square root of the number of such periods, and comes to some fuel.
 - A loss at an uncalibrated depth is marked as uncertain, since the tank's shape may explain it.
-- No loss is looked for during deliveries (marked or not), settling, missing totals or depths above the table. The report gives those hours.
+- No loss is looked for during deliveries (marked or not), settling, missing totals or depths above the table, or while the level falls less than the sales call for, as when the float is stuck. The report gives those hours.
 - The uncalibrated ranges in an input file are ignored, so a proposal lists every depth that this history doesn't vouch for.
 - `rebuild` replaces its output file, and `sample` never does. Times are in UTC.

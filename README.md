@@ -20,7 +20,7 @@ The report says how the time was used, sets the new table beside the old one, an
       From              To                Depth mm  Fall mm  Lost L
       2026-12-10 00:00  2026-12-10 04:50     681.7      7.6  172.43  with no sales
       2026-12-18 13:10  2026-12-18 13:20    1612.3     29.0  393.82  during sales
-      24:40 hours couldn't be checked, because of deliveries or gaps in the data.
+      24:40 hours couldn't be checked, because of deliveries, or gaps or faults in the data.
 
 | Option of `rebuild` | Default | Meaning |
 |-|-|-|

@@ -31,6 +31,9 @@ pub fn find(periods: [Period], sales: [Screened], fitted: Calibration, noise: De
 
   steady = periods.filter(period => period.activity == :idle and period.fall() <= noise)
   unchecked = periods.filter(period => period.activity is not :idle | :selling)
+
+  // A stuck float or a jump in a pump's total could hide a loss of any size.
+  faulty = sales.filter(row => row.verdict == :fell_too_little)
   found = while_idle(periods, fitted, noise) + during_sales(sales, fitted)
   events = found.sorted_by(loss => loss.start.time)
   prove lists_idle_falls(events, periods, fitted.chart, noise)
@@ -38,7 +41,8 @@ pub fn find(periods: [Period], sales: [Screened], fitted: Calibration, noise: De
   Losses {
     events,
     seepage: find_seepage(steady, fitted.chart, noise),
-    unchecked_seconds: unchecked.sum(period => period.seconds()),
+    unchecked_seconds: unchecked.sum(period => period.seconds())
+      + faulty.sum(row => row.period.seconds()),
   }
 }
 
@@ -127,13 +131,16 @@ pub spec fn are_all_reported(
 
   steady = periods.filter(period => period.activity == :idle and period.fall() <= noise)
   unchecked = periods.filter(period => period.activity is not :idle | :selling)
+  faulty = sales.filter(row => row.verdict == :fell_too_little)
 
   lists_idle_falls(losses.events, periods, chart, noise)
     and cover_just_the_losses(losses.events, periods, sales, noise)
     and losses.events.sum(loss => loss.volume)
       == idle_volume(periods, chart, noise) + sales.sum(missing_in)
     and is_seepage(losses.seepage, steady, chart, noise)
-    and losses.unchecked_seconds == unchecked.sum(period => period.end.time - period.start.time)
+    and losses.unchecked_seconds
+      == unchecked.sum(period => period.end.time - period.start.time)
+        + faulty.sum(row => row.period.end.time - row.period.start.time)
 }
 
 // Each idle period that fell by more than the noise is listed, with the fuel that the fall held.

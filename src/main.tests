@@ -58,7 +58,7 @@ test "rebuild saves a proposal and reports on it" with scenarios {
       250.0 to 1000.0 mm
 
     Unexplained losses: none found
-      0:10 hours couldn't be checked, because of deliveries or gaps in the data.
+      0:10 hours couldn't be checked, because of deliveries, or gaps or faults in the data.
 
     """
   proposal = Gauge {

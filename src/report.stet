@@ -141,7 +141,7 @@ fn losses_section(losses: Losses) -> Text {
 
   if losses.unchecked_seconds > 0 {
     text += "  {hours_and_minutes(losses.unchecked_seconds)} hours couldn't be checked, because of "
-      + "deliveries or gaps in the data.\n"
+      + "deliveries, or gaps or faults in the data.\n"
   }
 
   text
