@@ -25,64 +25,41 @@ pub data Losses {
   unchecked_seconds: Int = 0,
 }
 
-pub fn find(periods: [Period], sales: [Screened], fitted: Calibration, noise: Depth) -> Losses {
-  proved require every row in sales { row.period.start.index <= row.period.end.index }
-  claim are_all_reported(result, periods, sales, fitted.chart, noise)
+pub fn find(rows: [Screened], fitted: Calibration, noise: Depth) -> Losses {
+  proved require every row in rows { row.period.start.index <= row.period.end.index }
+  claim are_all_reported(result, rows, fitted.chart, noise)
 
-  steady = periods.filter(period => period.activity == :idle and period.fall() <= noise)
-  unchecked = periods.filter(period => period.activity is not :idle | :selling)
+  steady = rows.filter(row => row.verdict == :steady).map(row => row.period)
 
   // A stuck float or a jump in a pump's total could hide a loss of any size.
-  faulty = sales.filter(row => row.verdict == :fell_too_little)
-  found = while_idle(periods, fitted, noise) + during_sales(sales, fitted)
-  events = found.sorted_by(loss => loss.start.time)
-  prove lists_idle_falls(events, periods, fitted.chart, noise)
-  prove cover_just_the_losses(events, periods, sales, noise)
+  unchecked = rows.filter(row => row.verdict is :ruled_out | :fell_too_little)
   Losses {
-    events,
+    events: find_events(rows, fitted),
     seepage: find_seepage(steady, fitted.chart, noise),
-    unchecked_seconds: unchecked.sum(period => period.seconds())
-      + faulty.sum(row => row.period.seconds()),
+    unchecked_seconds: unchecked.sum(row => row.period.seconds()),
   }
 }
 
-fn while_idle(periods: [Period], fitted: Calibration, noise: Depth) -> List<Loss> {
-  claim lists_idle_falls(result, periods, fitted.chart, noise)
-  claim every step: Int {
-    (any loss in result { loss.has_step(step) }) == fell_while_idle_in(step, periods, noise)
-  }
-
-  claim result.sum(loss => loss.volume) == idle_volume(periods, fitted.chart, noise)
-
-  var events = List<Loss>()
-  for i, period in periods {
-    invariant lists_idle_falls(events, periods[..i], fitted.chart, noise)
-    invariant events.sum(loss => loss.volume) == idle_volume(periods[..i], fitted.chart, noise)
-
-    if period.activity == :idle and period.fall() > noise {
-      events.push(loss_in(period, volume_drop(period, fitted.chart), fitted))
-    }
-  }
-
-  events
-}
-
-// A loss that runs on from one period into the next is one event.
-fn during_sales(sales: [Screened], fitted: Calibration) -> List<Loss> {
-  proved require every row in sales { row.period.start.index <= row.period.end.index }
-  claim every step: Int {
-    (any loss in result { loss.has_step(step) }) == fell_too_far_in(step, sales)
-  }
-
-  claim result.sum(loss => loss.volume) == sales.sum(missing_in)
+// A loss that runs on from one period of sales into the next is one event.
+fn find_events(rows: [Screened], fitted: Calibration) -> List<Loss> {
+  proved require every row in rows { row.period.start.index <= row.period.end.index }
+  claim lists_idle_falls(result, rows, fitted.chart)
+  claim cover_just_the_losses(result, rows)
+  claim result.sum(loss => loss.volume) == rows.sum(row => missing_in(row, fitted.chart))
 
   var events = List<Loss>()
-  for row in sales {
+  for i, row in rows {
     invariant every loss in events { loss.start.index <= loss.end.index }
+    invariant lists_idle_falls(events, rows[..i], fitted.chart)
+    invariant cover_just_the_losses(events, rows[..i])
+    invariant events.sum(loss => loss.volume)
+      == rows[..i].sum(earlier => missing_in(earlier, fitted.chart))
 
-    :fell_too_far(missing) = row.verdict else continue
-    loss = loss_in(row.period, missing, fitted)
-    if edit events.last() is some(latest) and latest.end == loss.start {
+    loss = loss_in(row, fitted) else continue
+    if edit events.last() is some(latest)
+        and latest.end == loss.start
+        and latest.is_during_sales
+        and loss.is_during_sales {
       latest.end = loss.end
       latest.volume += loss.volume
       latest.is_rough = latest.is_rough or loss.is_rough
@@ -104,13 +81,19 @@ fn find_seepage(steady: [Period], chart: Chart, noise: Depth) -> Seepage? {
   Seepage { volume, seconds: steady.sum(period => period.seconds()) }
 }
 
-fn loss_in(period: Period, volume: Int, fitted: Calibration) -> Loss {
+fn loss_in(row: Screened, fitted: Calibration) -> Loss? {
+  volume = match row.verdict {
+    :fell_too_far(missing) => missing
+    :fell_while_idle => volume_drop(row.period, fitted.chart)
+    else => return none
+  }
+
   Loss {
-    start: period.start,
-    end: period.end,
+    start: row.period.start,
+    end: row.period.end,
     volume,
-    is_during_sales: period.activity == :selling,
-    is_rough: fitted.uncalibrated.any(span => span.overlap(period.span()) > 0),
+    is_during_sales: row.verdict != :fell_while_idle,
+    is_rough: fitted.uncalibrated.any(span => span.overlap(row.period.span()) > 0),
   }
 }
 
@@ -120,53 +103,39 @@ fn volume_drop(period: Period, chart: Chart) -> Int {
 
 // ## What has to be reported
 
-pub spec fn are_all_reported(
-  losses: Losses,
-  periods: [Period],
-  sales: [Screened],
-  chart: Chart,
-  noise: Int,
-) -> Bool {
+pub spec fn are_all_reported(losses: Losses, rows: [Screened], chart: Chart, noise: Int) -> Bool {
   opaque
 
-  steady = periods.filter(period => period.activity == :idle and period.fall() <= noise)
-  unchecked = periods.filter(period => period.activity is not :idle | :selling)
-  faulty = sales.filter(row => row.verdict == :fell_too_little)
+  steady = rows.filter(row => row.verdict == :steady).map(row => row.period)
+  unchecked = rows.filter(row => row.verdict is :ruled_out | :fell_too_little)
 
-  lists_idle_falls(losses.events, periods, chart, noise)
-    and cover_just_the_losses(losses.events, periods, sales, noise)
-    and losses.events.sum(loss => loss.volume)
-      == idle_volume(periods, chart, noise) + sales.sum(missing_in)
+  lists_idle_falls(losses.events, rows, chart)
+    and cover_just_the_losses(losses.events, rows)
+    and losses.events.sum(loss => loss.volume) == rows.sum(row => missing_in(row, chart))
     and is_seepage(losses.seepage, steady, chart, noise)
     and losses.unchecked_seconds
-      == unchecked.sum(period => period.end.time - period.start.time)
-        + faulty.sum(row => row.period.end.time - row.period.start.time)
+      == unchecked.sum(row => row.period.end.time - row.period.start.time)
 }
 
 // Each idle period that fell by more than the noise is listed, with the fuel that the fall held.
-spec fn lists_idle_falls(events: [Loss], periods: [Period], chart: Chart, noise: Int) -> Bool {
-  every period in periods {
-    if is_idle_fall(period, noise) {
+spec fn lists_idle_falls(events: [Loss], rows: [Screened], chart: Chart) -> Bool {
+  every row in rows {
+    if row.verdict == :fell_while_idle {
       any loss in events {
-        loss.start == period.start
-          and loss.end == period.end
+        loss.start == row.period.start
+          and loss.end == row.period.end
           and not loss.is_during_sales
-          and loss.volume == drop(period, chart)
+          and loss.volume == drop(row.period, chart)
       }
     }
   }
 }
 
 // A step from one reading to the next is in a loss exactly if its period lost fuel.
-pub spec fn cover_just_the_losses(
-  events: [Loss],
-  periods: [Period],
-  sales: [Screened],
-  noise: Int,
-) -> Bool {
+pub spec fn cover_just_the_losses(events: [Loss], rows: [Screened]) -> Bool {
   every step: Int {
     (any loss in events { loss.has_step(step) })
-      == (fell_too_far_in(step, sales) or fell_while_idle_in(step, periods, noise))
+      == any row in rows { has_lost_fuel(row) and row.period.has_step(step) }
   }
 }
 
@@ -182,26 +151,14 @@ spec fn is_seepage(seepage: Seepage?, steady: [Period], chart: Chart, noise: Int
   }
 }
 
-spec fn is_idle_fall(period: Period, noise: Int) -> Bool {
-  period.activity == :idle and period.start.depth - period.end.depth > noise
-}
+spec fn has_lost_fuel(row: Screened) -> Bool { row.verdict is :fell_too_far(_) | :fell_while_idle }
 
-spec fn fell_while_idle_in(step: Int, periods: [Period], noise: Int) -> Bool {
-  any period in periods { is_idle_fall(period, noise) and period.has_step(step) }
-}
-
-spec fn idle_volume(periods: [Period], chart: Chart, noise: Int) -> Int {
-  periods.sum(period => if is_idle_fall(period, noise) { drop(period, chart) } else { 0 })
-}
-
-spec fn fell_too_far_in(step: Int, sales: [Screened]) -> Bool {
-  any row in sales {
-    row.verdict is :fell_too_far(_) and row.period.has_step(step)
+spec fn missing_in(row: Screened, chart: Chart) -> Int {
+  match row.verdict {
+    :fell_too_far(missing) => missing
+    :fell_while_idle => drop(row.period, chart)
+    else => 0
   }
-}
-
-spec fn missing_in(row: Screened) -> Int {
-  if row.verdict is :fell_too_far(missing) { missing } else { 0 }
 }
 
 spec fn drop(period: Period, chart: Chart) -> Int {

@@ -10,7 +10,7 @@ import ./losses { Loss, Losses, are_all_reported }
 import ./periods {
   Period, are_in_order, describe_the_log, is_calm, is_clear_idle_fall, is_quiet_sale,
 }
-import ./screening { Screened, is_judged_fairly }
+import ./screening { Screened, fits_the_activity, is_judged_fairly }
 import ./settings { Settings }
 import ./thinning { thin }
 import ./units { Span }
@@ -20,8 +20,8 @@ pub data Rebuilt {
   detailed: Chart,         // The table before it was cut down to the point limit.
   thinning_error: Int,     // The most that keeping to the point limit moves a volume.
   periods: List<Period>,   // The whole history.
-  sales: List<Screened>,   // Those periods in which the activity was `selling`.
-  evidence: List<Period>,  // Those sales that were trusted.
+  rows: List<Screened>,    // Each of those periods, with the verdict on it.
+  evidence: List<Period>,  // Those that were trusted.
   losses: Losses,
 }
 
@@ -96,30 +96,32 @@ pub fn rebuild(gauge: Gauge, settings: Settings) -> Rebuilt {
       == any depth in 0..gauge.chart.height() { not is_listed(result.proposal.uncalibrated, depth) }
   }
 
-  // The periods account for the whole log, and all those with sales are screened.
+  // The periods account for the whole log, and each has a verdict.
   claim if succeeds {
     describe_the_log(result.periods, gauge.history, gauge.chart, settings)
   }
 
+  claim if succeeds { result.rows.map(row => row.period) == result.periods }
   claim if succeeds {
-    result.sales.map(row => row.period)
-      == result.periods.filter(period => period.activity == :selling)
+    every row in result.rows { fits_the_activity(row, settings.noise) }
   }
 
-  // Those that agree with most of the periods near them are the evidence.
+  // The sales that agree with most of the periods near them are the evidence.
   claim if succeeds {
-    every row in result.sales {
-      is_judged_fairly(row, result.sales.map(other => other.period), gauge.chart, settings)
+    every row in result.rows {
+      if row.period.activity == :selling {
+        is_judged_fairly(row, result.periods, gauge.chart, settings)
+      }
     }
   }
 
   claim if succeeds {
-    result.evidence == result.sales.filter(row => row.verdict == :trusted).map(row => row.period)
+    result.evidence == result.rows.filter(row => row.verdict == :trusted).map(row => row.period)
   }
 
   // Each fall without sales is reported, and so is each period that fell too far for its sales.
   claim if succeeds {
-    are_all_reported(result.losses, result.periods, result.sales, result.detailed, settings.noise)
+    are_all_reported(result.losses, result.rows, result.detailed, settings.noise)
   }
 
   // However the log was cut up, a clear fall while nothing was sold lies within a reported loss.
@@ -135,10 +137,8 @@ pub fn rebuild(gauge: Gauge, settings: Settings) -> Rebuilt {
   }
 
   all_periods = periods.split(gauge.history, gauge.chart, settings)
-  selling = all_periods.filter(period => period.activity == :selling)
-  prove are_in_order(selling)
-  sales = screening.screen(selling, gauge.chart, settings)
-  evidence = screening.trusted_periods(sales)
+  rows = screening.screen(all_periods, gauge.chart, settings)
+  evidence = screening.trusted_periods(rows)
 
   detailed = fit(gauge.chart, evidence, settings.passes)
   chart = thin(detailed.chart, gauge.point_limit)
@@ -147,9 +147,9 @@ pub fn rebuild(gauge: Gauge, settings: Settings) -> Rebuilt {
     detailed: detailed.chart,
     thinning_error: thinning.worst_error(detailed.chart, chart),
     periods: all_periods,
-    sales,
+    rows,
     evidence,
-    losses: losses.find(all_periods, sales, detailed, settings.noise),
+    losses: losses.find(rows, detailed, settings.noise),
   }
 }
 
@@ -158,9 +158,7 @@ pub fn Rebuilt.is_any_depth_calibrated(self) -> Bool {
 }
 
 spec fn evidence_in(gauge: Gauge, settings: Settings) -> [Period] {
-  selling = periods.split(gauge.history, gauge.chart, settings)
-    .filter(period => period.activity == :selling)
-  screening.screen(selling, gauge.chart, settings)
+  screening.screen(periods.split(gauge.history, gauge.chart, settings), gauge.chart, settings)
     .filter(row => row.verdict == :trusted)
     .map(row => row.period)
 }

@@ -47,33 +47,29 @@ fn history_line(history: History) -> Text {
   "Log: {counts.join(", ")}, {date_and_time(first.time)} to {date_and_time(last.time)} UTC\n"
 }
 
-table activity_label(activity: Activity) -> Str {
-  :delivery       => "Set aside: a delivery, or settling after one"
-  :missing_totals => "Set aside: a pump total is missing or went backward"
-  :off_the_table  => "Set aside: a depth above the top of the tank"
-  :unmarked_rise  => "Set aside: a rise with no delivery marked, or settling after one"
-  :idle           => "Set aside: no sales"
-  :selling        => "Sales"
-}
-
-table verdict_label(verdict: Verdict) -> Str {
-  :trusted         => "Trusted"
-  :small_sale      => "Set aside: too little sold to measure"
-  :long_fall       => "Set aside: too long a fall between readings"
-  :fell_too_little => "Set aside: the level fell less than the sales call for"
-  :fell_too_far(_) => "Set aside: the level fell more than the sales explain"
+table period_label(activity: Activity, verdict: Verdict) -> Str {
+  :delivery       | _                                         => "Set aside: a delivery, or settling after one"
+  :missing_totals | _                                         => "Set aside: a pump total is missing or went backward"
+  :off_the_table  | _                                         => "Set aside: a depth above the top of the tank"
+  :unmarked_rise  | _                                         => "Set aside: a rise with no delivery marked, or settling after one"
+  _               | :trusted                                  => "Trusted"
+  _               | :small_sale                               => "Set aside: too little sold to measure"
+  _               | :long_fall                                => "Set aside: too long a fall between readings"
+  _               | :fell_too_little                          => "Set aside: the level fell less than the sales call for"
+  _               | :fell_too_far(_)                          => "Set aside: the level fell more than the sales explain"
+  _               | :steady or :fell_while_idle or :ruled_out => "Set aside: no sales"
 }
 
 fn periods_section(rebuilt: Rebuilt) -> Text {
   var groups = Map<Text, List<Period>>()
-  groups[verdict_label(:trusted)] = []
-  for row in rebuilt.sales {
-    groups.get_or_insert(verdict_label(row.verdict), []).push(row.period)
-  }
+  groups[period_label(:selling, :trusted)] = []
 
-  for period in rebuilt.periods {
-    if period.activity == :selling { continue }
-    groups.get_or_insert(activity_label(period.activity), []).push(period)
+  // The periods with sales come first.
+  for is_selling in [true, false] {
+    for row in rebuilt.rows {
+      if (row.period.activity == :selling) != is_selling { continue }
+      groups.get_or_insert(period_label(row.period.activity, row.verdict), []).push(row.period)
+    }
   }
 
   var rows = List<List<Text>>()

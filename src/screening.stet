@@ -17,33 +17,54 @@ const longest_fall_percent = 5
 // Settling doesn't put a tank's old table out by more than this factor, either way.
 const greatest_change = 2
 
-pub type Verdict = trusted | small_sale | long_fall | fell_too_little | fell_too_far(missing: Int)
+pub type Verdict =
+  | trusted
+  | small_sale
+  | long_fall
+  | fell_too_little
+  | fell_too_far(missing: Int)
+  | steady  // Nothing was sold, and the level fell by no more than the noise.
+  | fell_while_idle
+  | ruled_out  // The level or the sales aren't known.
 
 pub data Screened { period: Period, verdict: Verdict }
 
 // `rate` is the volume that's usually sold for each unit of depth in this span.
 data Band { span: Span, rate: Rate }
 
-pub fn screen(sales: [Period], old_chart: Chart, settings: Settings) -> List<Screened> {
-  claim result.map(row => row.period) == sales
-  claim every row in result { is_judged_fairly(row, sales, old_chart, settings) }
+pub fn screen(periods: [Period], old_chart: Chart, settings: Settings) -> List<Screened> {
+  claim result.map(row => row.period) == periods
+  claim every row in result { fits_the_activity(row, settings.noise) }
+  claim every row in result {
+    if row.period.activity == :selling { is_judged_fairly(row, periods, old_chart, settings) }
+  }
 
-  usual = usual_rates(sales, old_chart, settings)
-  rows =
-    sales.map(period => Screened { period, verdict: judge(period, usual, old_chart, settings) })
-  prove every row in rows { is_judged_fairly(row, sales, old_chart, settings) } by {
-    verdict_is_fair(row, usual, sales, old_chart, settings)
+  usual = usual_rates(periods, old_chart, settings)
+  rows = periods.map(period => {
+    verdict: Verdict = match period.activity {
+      :selling => judge(period, usual, old_chart, settings)
+      :idle => if period.fall() > settings.noise { :fell_while_idle } else { :steady }
+      else => :ruled_out
+    }
+
+    Screened { period, verdict }
+  })
+
+  prove every row in rows {
+    if row.period.activity == :selling { is_judged_fairly(row, periods, old_chart, settings) }
+  } by {
+    verdict_is_fair(row, usual, periods, old_chart, settings)
   }
 
   rows
 }
 
-fn usual_rates(sales: [Period], old_chart: Chart, settings: Settings) -> List<Band> {
+fn usual_rates(periods: [Period], old_chart: Chart, settings: Settings) -> List<Band> {
   claim are_stacked(result)
-  claim are_medians(result, voters_in(sales, old_chart, settings), old_chart.height())
+  claim are_medians(result, voters_in(periods, old_chart, settings), old_chart.height())
 
-  voters = sales.filter(period => can_vote(period, old_chart, settings))
-  prove voters == voters_in(sales, old_chart, settings)
+  voters = periods.filter(period => can_vote(period, old_chart, settings))
+  prove voters == voters_in(periods, old_chart, settings)
   bands.up_to(old_chart.height()).map(span => {
     Band { span, rate: median_rate(voters, span) else rate_by_chart(old_chart, span) }
   })
@@ -52,16 +73,17 @@ fn usual_rates(sales: [Period], old_chart: Chart, settings: Settings) -> List<Ba
 fn judge(period: Period, usual: [Band], old_chart: Chart, settings: Settings) -> Verdict {
   proved require are_stacked(usual)
   claim is_verdict(result, period, usual, old_chart, settings)
+  claim result is not :steady | :fell_while_idle | :ruled_out
 
   disagreement(period, usual, settings) else verdict_by_size(period, old_chart, settings)
 }
 
-pub fn trusted_periods(sales: [Screened]) -> List<Period> {
-  claim result == sales.filter(row => row.verdict == :trusted).map(row => row.period)
-  claim if are_in_order(sales.map(row => row.period)) { are_in_order(result) }
+pub fn trusted_periods(rows: [Screened]) -> List<Period> {
+  claim result == rows.filter(row => row.verdict == :trusted).map(row => row.period)
+  claim if are_in_order(rows.map(row => row.period)) { are_in_order(result) }
 
   var trusted = List<Period>()
-  for row in sales {
+  for row in rows {
     if row.verdict == :trusted { trusted.push(row.period) }
   }
 
@@ -73,6 +95,7 @@ pub fn trusted_periods(sales: [Screened]) -> List<Period> {
 fn can_vote(period: Period, old_chart: Chart, settings: Settings) -> Bool {
   claim result == is_voter(period, old_chart, settings)
 
+  if period.activity != :selling { return false }
   if verdict_by_size(period, old_chart, settings) != :trusted { return false }
   old_rate = rate_by_chart(old_chart, period.span())
   old_rate <= period.rate() * greatest_change and period.rate() <= old_rate * greatest_change
@@ -172,16 +195,26 @@ fn usual_rate(usual: [Band], span: Span) -> Rate {
 
 // ## What a verdict has to be
 
+pub spec fn fits_the_activity(row: Screened, noise: Int) -> Bool {
+  match row.period.activity {
+    :selling => row.verdict is not :steady | :fell_while_idle | :ruled_out
+    :idle if row.period.start.depth - row.period.end.depth > noise =>
+      row.verdict == :fell_while_idle
+    :idle => row.verdict == :steady
+    else => row.verdict == :ruled_out
+  }
+}
+
 // Only a fall that can be measured is trusted, and the verdict goes by the periods near it.
 pub spec fn is_judged_fairly(
   row: Screened,
-  sales: [Period],
+  periods: [Period],
   old_chart: Chart,
   settings: Settings,
 ) -> Bool {
   opaque
 
-  voters = voters_in(sales, old_chart, settings)
+  voters = voters_in(periods, old_chart, settings)
   (row.verdict != :trusted or is_measurable(row.period, old_chart, settings))
     and every least: Rate {
       every most: Rate {
@@ -250,12 +283,12 @@ spec fn fall_around(voters: [Period], low: Int, high: Int, counts: fn(Int) -> Bo
   })
 }
 
-spec fn voters_in(sales: [Period], old_chart: Chart, settings: Settings) -> [Period] {
-  sales.filter(period => is_voter(period, old_chart, settings))
+spec fn voters_in(periods: [Period], old_chart: Chart, settings: Settings) -> [Period] {
+  periods.filter(period => is_voter(period, old_chart, settings))
 }
 
 spec fn is_voter(period: Period, old_chart: Chart, settings: Settings) -> Bool {
-  if not is_measurable(period, old_chart, settings) { return false }
+  if period.activity != :selling or not is_measurable(period, old_chart, settings) { return false }
   held = old_chart.reads(period.start.depth) - old_chart.reads(period.end.depth)
   old_rate = held * 1_000_000 / period.fall()
   old_rate <= 2 * period.exact_rate() and period.exact_rate() <= 2 * old_rate

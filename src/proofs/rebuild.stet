@@ -3,9 +3,9 @@ part of rebuild
 
 proof fn clear_falls_are_reported(rebuilt: Rebuilt, gauge: Gauge, settings: Settings) {
   require describe_the_log(rebuilt.periods, gauge.history, gauge.chart, settings)
-  require are_all_reported(
-    rebuilt.losses, rebuilt.periods, rebuilt.sales, rebuilt.detailed, settings.noise,
-  )
+  require are_all_reported(rebuilt.losses, rebuilt.rows, rebuilt.detailed, settings.noise)
+  require rebuilt.rows.map(row => row.period) == rebuilt.periods
+  require every row in rebuilt.rows { fits_the_activity(row, settings.noise) }
   claim include_each_clear_fall(rebuilt.losses.events, gauge, settings)
 
   prove every last in 0..gauge.history.readings.size {
@@ -22,19 +22,13 @@ proof fn clear_falls_are_reported(rebuilt: Rebuilt, gauge: Gauge, settings: Sett
 }
 
 proof fn losses_are_not_evidence(rebuilt: Rebuilt, settings: Settings) {
-  require are_in_order(rebuilt.periods), are_in_order(rebuilt.sales.map(row => row.period))
+  require are_in_order(rebuilt.rows.map(row => row.period))
   require every period in rebuilt.evidence {
-    period.activity == :selling
-      and rebuilt.periods.has(period)
-      and any row in rebuilt.sales { row.period == period and row.verdict == :trusted }
+    any row in rebuilt.rows { row.period == period and row.verdict == :trusted }
   }
 
-  require are_all_reported(
-    rebuilt.losses, rebuilt.periods, rebuilt.sales, rebuilt.detailed, settings.noise,
-  )
+  require are_all_reported(rebuilt.losses, rebuilt.rows, rebuilt.detailed, settings.noise)
   claim are_apart(rebuilt.evidence, rebuilt.losses.events)
 
-  prove losses.cover_just_the_losses(
-    rebuilt.losses.events, rebuilt.periods, rebuilt.sales, settings.noise,
-  )
+  prove losses.cover_just_the_losses(rebuilt.losses.events, rebuilt.rows)
 }

@@ -178,15 +178,15 @@ spec fn is_verdict(
 proof fn verdict_is_fair(
   row: Screened,
   usual: [Band],
-  sales: [Period],
+  periods: [Period],
   old_chart: Chart,
   settings: Settings,
 ) {
-  require are_medians(usual, voters_in(sales, old_chart, settings), old_chart.height())
+  require are_medians(usual, voters_in(periods, old_chart, settings), old_chart.height())
   require is_verdict(row.verdict, row.period, usual, old_chart, settings)
-  claim is_judged_fairly(row, sales, old_chart, settings)
+  claim is_judged_fairly(row, periods, old_chart, settings)
 
-  voters = voters_in(sales, old_chart, settings)
+  voters = voters_in(periods, old_chart, settings)
   prove every least: Rate {
     every most: Rate {
       follows_the_majority(row, least, most, voters, old_chart, settings)
