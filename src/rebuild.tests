@@ -150,7 +150,8 @@ fn Station.suffer(edit self, mishap: Mishap) {
   @sell()
 }
 
-test "whatever goes wrong, the table is exact and just the thefts are reported" (mishaps: Mishaps) {
+// Four honest passes from 860 down to 500 mm, and then a delivery.
+fn refilled_station() -> Station {
   var station = Station {}
   for _ in 0..4 {
     station.deliver(:marked)
@@ -158,14 +159,44 @@ test "whatever goes wrong, the table is exact and just the thefts are reported" 
   }
 
   station.deliver(:marked)
+  station
+}
+
+fn Station.rebuilt(self) -> Rebuilt {
+  history = history_of(@rows, @deliveries)
+  rebuild(Gauge { point_limit: 4, chart: box_chart(), history }, Settings {})
+}
+
+fn is_exact(chart: Chart) -> Bool {
+  chart.points.map(point => (Int(point.depth), Int(point.volume)))
+    == [(0, 0), (5000, 500_000), (8600, 932_000), (10_000, 1_072_000)]
+}
+
+test "whatever goes wrong, the table is exact and just the thefts are reported" (mishaps: Mishaps) {
+  var station = refilled_station()
   for mishap in mishaps { station.suffer(mishap) }
 
-  history = history_of(station.rows, station.deliveries)
-  rebuilt = rebuild(Gauge { point_limit: 4, chart: box_chart(), history }, Settings {})
-  expect rebuilt.proposal.chart.points.map(point => (Int(point.depth), Int(point.volume)))
-    == [(0, 0), (5000, 500_000), (8600, 932_000), (10_000, 1_072_000)]
+  rebuilt = station.rebuilt()
+  expect is_exact(rebuilt.proposal.chart)
   expect rebuilt.losses.events.sum(loss => loss.volume) == station.stolen
   expect rebuilt.losses.events.size
     == mishaps.count(mishap => mishap is :theft_at_night | :theft_during_a_sale)
   expect rebuilt.losses.seepage is none
+}
+
+// One reading's worth of sales and of siphoning, each in tenths of a millimetre.
+fn Station.drain(edit self, sale: Int, siphoned: Int) {
+  @depth -= sale + siphoned
+  @total += 120 * sale
+  @stolen += 120 * siphoned
+  @rows.push((@depth, @total))
+}
+
+test "a siphon that's within the noise in each period is reported, and isn't in the table" {
+  var station = refilled_station()
+  for _ in 0..60 { station.drain(sale: 40, siphoned: 10) }
+
+  rebuilt = station.rebuilt()
+  expect rebuilt.losses.events.map(loss => loss.volume) == [72_000]
+  expect is_exact(rebuilt.proposal.chart)
 }
