@@ -200,3 +200,26 @@ test "a siphon that's within the noise in each period is reported, and isn't in 
   expect rebuilt.losses.events.map(loss => loss.volume) == [72_000]
   expect is_exact(rebuilt.proposal.chart)
 }
+
+// What's sold between readings, over and over, as a multiple of what's siphoned. 0 is idle time.
+type Trade = List<Multiple> where it.size >= 1
+type Multiple = Int where 0 <= it <= 10
+type Trickle = Int where 1 <= it <= 30
+
+test "however a loss of a tenth of the sales or more is spread out, under 100 L of it is hidden" (
+  siphoned: Trickle,
+  trade: Trade,
+) {
+  var station = refilled_station()
+  while station.depth > 5500 {
+    station.drain(trade[station.rows.size % trade.size] * siphoned, siphoned)
+  }
+
+  rebuilt = station.rebuilt()
+  reported =
+    rebuilt.losses.events.sum(loss => loss.volume) + (rebuilt.losses.seepage?.volume else 0)
+  expect 0 <= station.stolen - reported < 10_000
+
+  // What's hidden is shared among the five passes.
+  expect 0 <= 432_000 - rebuilt.detailed.volume_in(Span { low: 5000, high: 8600 }) < 2500
+}
