@@ -44,14 +44,14 @@ pub fn find(rows: [Screened], fitted: Calibration, noise: Depth) -> Losses {
 fn find_events(rows: [Screened], fitted: Calibration) -> List<Loss> {
   proved require every row in rows { row.period.start.index <= row.period.end.index }
   claim lists_idle_falls(result, rows, fitted.chart)
-  claim cover_just_the_losses(result, rows)
+  claim cover_just_the_losses(result, rows) and keep_periods_whole(result, rows)
   claim result.sum(loss => loss.volume) == rows.sum(row => missing_in(row, fitted.chart))
 
   var events = List<Loss>()
   for i, row in rows {
     invariant every loss in events { loss.start.index <= loss.end.index }
     invariant lists_idle_falls(events, rows[..i], fitted.chart)
-    invariant cover_just_the_losses(events, rows[..i])
+    invariant cover_just_the_losses(events, rows[..i]) and keep_periods_whole(events, rows[..i])
     invariant events.sum(loss => loss.volume)
       == rows[..i].sum(earlier => missing_in(earlier, fitted.chart))
 
@@ -83,7 +83,7 @@ fn find_seepage(steady: [Period], chart: Chart, noise: Depth) -> Seepage? {
 
 fn loss_in(row: Screened, fitted: Calibration) -> Loss? {
   volume = match row.verdict {
-    :fell_too_far(missing) => missing
+    :fell_too_far(missing) | :gradual_loss(missing) => missing
     :fell_while_idle => volume_drop(row.period, fitted.chart)
     else => return none
   }
@@ -111,13 +111,15 @@ pub spec fn are_all_reported(losses: Losses, rows: [Screened], chart: Chart, noi
 
   lists_idle_falls(losses.events, rows, chart)
     and cover_just_the_losses(losses.events, rows)
+    and keep_periods_whole(losses.events, rows)
     and losses.events.sum(loss => loss.volume) == rows.sum(row => missing_in(row, chart))
     and is_seepage(losses.seepage, steady, chart, noise)
     and losses.unchecked_seconds
       == unchecked.sum(row => row.period.end.time - row.period.start.time)
 }
 
-// Each idle period that fell by more than the noise is listed, with the fuel that the fall held.
+// Each idle period that fell by more than the noise is listed, with the fuel that the fall held,
+// unless it's part of a gradual loss.
 spec fn lists_idle_falls(events: [Loss], rows: [Screened], chart: Chart) -> Bool {
   every row in rows {
     if row.verdict == :fell_while_idle {
@@ -139,6 +141,17 @@ pub spec fn cover_just_the_losses(events: [Loss], rows: [Screened]) -> Bool {
   }
 }
 
+// Each period that lost fuel is within a single loss.
+spec fn keep_periods_whole(events: [Loss], rows: [Screened]) -> Bool {
+  every row in rows {
+    if has_lost_fuel(row) {
+      any loss in events {
+        loss.start.index <= row.period.start.index and row.period.end.index <= loss.end.index
+      }
+    }
+  }
+}
+
 spec fn is_seepage(seepage: Seepage?, steady: [Period], chart: Chart, noise: Int) -> Bool {
   opaque
 
@@ -151,11 +164,13 @@ spec fn is_seepage(seepage: Seepage?, steady: [Period], chart: Chart, noise: Int
   }
 }
 
-spec fn has_lost_fuel(row: Screened) -> Bool { row.verdict is :fell_too_far(_) | :fell_while_idle }
+spec fn has_lost_fuel(row: Screened) -> Bool {
+  row.verdict is :fell_too_far(_) | :gradual_loss(_) | :fell_while_idle
+}
 
 spec fn missing_in(row: Screened, chart: Chart) -> Int {
   match row.verdict {
-    :fell_too_far(missing) => missing
+    :fell_too_far(missing) | :gradual_loss(missing) => missing
     :fell_while_idle => drop(row.period, chart)
     else => 0
   }

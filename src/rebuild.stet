@@ -5,10 +5,12 @@ import ./calibration {
   fit, is_listed, is_too_large, lists_just_the_short_bands, stacks_the_bands, times_crossed,
 }
 import ./chart { Chart }
+import ./drift { hides_no_loss }
 import ./gauge { Gauge }
 import ./losses { Loss, Losses, are_all_reported }
 import ./periods {
   Period, are_in_order, describe_the_log, is_calm, is_clear_idle_fall, is_quiet_sale,
+  measurable_sale,
 }
 import ./screening { Screened, fits_the_activity, is_judged_fairly }
 import ./settings { Settings }
@@ -106,10 +108,15 @@ pub fn rebuild(gauge: Gauge, settings: Settings) -> Rebuilt {
     every row in result.rows { fits_the_activity(row, settings.noise) }
   }
 
-  // The sales that agree with most of the periods near them are the evidence.
+  // The sales that agree with most of the periods near them are the evidence, unless they're part
+  // of a gradual loss. None of those is left among the periods that passed.
+  claim if succeeds {
+    hides_no_loss(result.rows, measurable_sale(gauge.chart, settings))
+  }
+
   claim if succeeds {
     every row in result.rows {
-      if row.period.activity == :selling {
+      if row.period.activity == :selling and row.verdict is not :gradual_loss(_) {
         is_judged_fairly(row, result.periods, gauge.chart, settings)
       }
     }
@@ -137,7 +144,8 @@ pub fn rebuild(gauge: Gauge, settings: Settings) -> Rebuilt {
   }
 
   all_periods = periods.split(gauge.history, gauge.chart, settings)
-  rows = screening.screen(all_periods, gauge.chart, settings)
+  each_alone = screening.screen(all_periods, gauge.chart, settings)
+  rows = drift.mark_losses(each_alone, measurable_sale(gauge.chart, settings))
   evidence = screening.trusted_periods(rows)
 
   detailed = fit(gauge.chart, evidence, settings.passes)
@@ -158,7 +166,9 @@ pub fn Rebuilt.is_any_depth_calibrated(self) -> Bool {
 }
 
 spec fn evidence_in(gauge: Gauge, settings: Settings) -> [Period] {
-  screening.screen(periods.split(gauge.history, gauge.chart, settings), gauge.chart, settings)
+  all_periods = periods.split(gauge.history, gauge.chart, settings)
+  each_alone = screening.screen(all_periods, gauge.chart, settings)
+  drift.mark_losses(each_alone, measurable_sale(gauge.chart, settings))
     .filter(row => row.verdict == :trusted)
     .map(row => row.period)
 }

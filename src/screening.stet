@@ -23,18 +23,28 @@ pub type Verdict =
   | long_fall
   | fell_too_little
   | fell_too_far(missing: Int)
-  | steady  // Nothing was sold, and the level fell by no more than the noise.
+  | gradual_loss(missing: Int)  // It's part of a run of periods that fell too far together.
+  | steady                      // Nothing was sold, and the level fell by no more than the noise.
   | fell_while_idle
   | ruled_out  // The level or the sales aren't known.
 
-pub data Screened { period: Period, verdict: Verdict }
+// How much more fuel left the tank in a period than was sold. `least` takes off all that the
+// tolerance and the slope of the walls could explain, but not the gauge's noise.
+pub data Balance { missing: Int, least: Int }
 
-// `rate` is the volume that's usually sold for each unit of depth in this span.
-data Band { span: Span, rate: Rate }
+// There's no balance if the period is ruled out, or too little is known of the tank at its depth.
+pub data Screened { period: Period, verdict: Verdict, balance: Balance? }
+
+// `rate` is the volume that's usually sold for each unit of depth in this span. It's well known if
+// the falls behind it add up to a whole pass.
+data Band { span: Span, rate: Rate, is_well_known: Bool }
 
 pub fn screen(periods: [Period], old_chart: Chart, settings: Settings) -> List<Screened> {
   claim result.map(row => row.period) == periods
-  claim every row in result { fits_the_activity(row, settings.noise) }
+  claim every row in result {
+    fits_the_activity(row, settings.noise) and row.verdict is not :gradual_loss(_)
+  }
+
   claim every row in result {
     if row.period.activity == :selling { is_judged_fairly(row, periods, old_chart, settings) }
   }
@@ -47,7 +57,7 @@ pub fn screen(periods: [Period], old_chart: Chart, settings: Settings) -> List<S
       else => :ruled_out
     }
 
-    Screened { period, verdict }
+    Screened { period, verdict, balance: balance_of(period, usual) }
   })
 
   prove every row in rows {
@@ -66,14 +76,19 @@ fn usual_rates(periods: [Period], old_chart: Chart, settings: Settings) -> List<
   voters = periods.filter(period => can_vote(period, old_chart, settings))
   prove voters == voters_in(periods, old_chart, settings)
   bands.up_to(old_chart.height()).map(span => {
-    Band { span, rate: median_rate(voters, span) else rate_by_chart(old_chart, span) }
+    around = with_neighbors(span)
+    Band {
+      span,
+      rate: median_rate(voters, span) else rate_by_chart(old_chart, span),
+      is_well_known: voters.sum(period => period.span().overlap(around)) >= around.height(),
+    }
   })
 }
 
 fn judge(period: Period, usual: [Band], old_chart: Chart, settings: Settings) -> Verdict {
   proved require are_stacked(usual)
   claim is_verdict(result, period, usual, old_chart, settings)
-  claim result is not :steady | :fell_while_idle | :ruled_out
+  claim result is not :gradual_loss(_) | :steady | :fell_while_idle | :ruled_out
 
   disagreement(period, usual, settings) else verdict_by_size(period, old_chart, settings)
 }
@@ -113,13 +128,8 @@ fn verdict_by_size(period: Period, old_chart: Chart, settings: Settings) -> Verd
 fn disagreement(period: Period, usual: [Band], settings: Settings) -> Verdict? {
   proved require are_stacked(usual)
 
-  (span, band) = (period.span(), usual[0].span.height())
-  top = usual[usual.size - 1].span.high
-  rate = usual_rate(usual, span)
-  below = usual_rate(usual, span.moved(-min(band, span.low)))
-  above = usual_rate(usual, span.moved(min(band, top - span.high)))
-
-  allowed = i128(rate) * settings.noise + i128(period.sold) * (rate_scale / 100 * tolerance_percent)
+  (below, rate, above) = rates_near(period.span(), usual)
+  allowed = i128(rate) * settings.noise + tolerance(period)
   if [below, rate, above].all(near => missing_at(near, period) < -allowed) {
     return :fell_too_little
   }
@@ -127,6 +137,36 @@ fn disagreement(period: Period, usual: [Band], settings: Settings) -> Verdict? {
   if [below, rate, above].any(near => missing_at(near, period) <= allowed) { return none }
   :fell_too_far(Int(unscaled(missing_at(rate, period))))
 }
+
+fn balance_of(period: Period, usual: [Band]) -> Balance? {
+  proved require are_stacked(usual)
+
+  if period.activity is not :idle | :selling { return none }
+  if usual.any(band => not band.is_well_known and band.span.overlap(period.span()) > 0) {
+    return none
+  }
+
+  (below, rate, above) = rates_near(period.span(), usual)
+  (lower, here, higher) =
+    (missing_at(below, period), missing_at(rate, period), missing_at(above, period))
+  Balance {
+    missing: Int(unscaled(here)),
+    least: Int(unscaled(min(here, min(lower, higher)) - tolerance(period))),
+  }
+}
+
+// The usual rates a band below a span, in it, and a band above it.
+fn rates_near(span: Span, usual: [Band]) -> (Rate, Rate, Rate) {
+  proved require are_stacked(usual)
+
+  (band, top) = (usual[0].span.height(), usual[usual.size - 1].span.high)
+  below = usual_rate(usual, span.moved(-min(band, span.low)))
+  above = usual_rate(usual, span.moved(min(band, top - span.high)))
+  (below, usual_rate(usual, span), above)
+}
+
+// This is in millionths.
+fn tolerance(period: Period) -> i128 { i128(period.sold) * (rate_scale / 100 * tolerance_percent) }
 
 // How much more fuel left the tank than was sold, if it holds `rate` for each unit of depth. Like a
 // rate, it's in millionths.
@@ -149,11 +189,7 @@ fn median_rate(voters: [Period], band: Span) -> Rate? {
     fall_around(voters, band.low, band.high, _ => true) == 0
   }
 
-  around = Span {
-    low: max(0, band.low - band.height()),
-    high: min(units.max_depth, band.high + band.height()),
-  }
-
+  around = with_neighbors(band)
   nearby =
     voters.filter(period => period.span().overlap(around) > 0).sorted_by(period => period.rate())
   total = nearby.sum(period => period.span().overlap(around))
@@ -173,6 +209,13 @@ fn median_rate(voters: [Period], band: Span) -> Rate? {
 
   proof only_nearby_count(nearby, voters, band, 0)
   none
+}
+
+fn with_neighbors(band: Span) -> Span {
+  Span {
+    low: max(0, band.low - band.height()),
+    high: min(units.max_depth, band.high + band.height()),
+  }
 }
 
 fn usual_rate(usual: [Band], span: Span) -> Rate {
@@ -196,6 +239,7 @@ fn usual_rate(usual: [Band], span: Span) -> Rate {
 // ## What a verdict has to be
 
 pub spec fn fits_the_activity(row: Screened, noise: Int) -> Bool {
+  if row.verdict is :gradual_loss(_) { return row.period.activity is :idle | :selling }
   match row.period.activity {
     :selling => row.verdict is not :steady | :fell_while_idle | :ruled_out
     :idle if row.period.start.depth - row.period.end.depth > noise =>

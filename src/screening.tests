@@ -24,6 +24,22 @@ test "a fall may be out by the noise and a twentieth of the sales" {
   expect verdict_on(sale(5000, 4821, 24_000)) == :fell_too_little
 }
 
+fn balance_after(earlier: [Period], period: Period) -> Balance? {
+  screen(earlier + [period], box_chart(), Settings {})[earlier.size].balance
+}
+
+test "a balance is what's missing, and what's still missing after a twentieth of the sales" {
+  expect balance_after(honest_pass(), sale(5000, 4945, 6000))
+    == Balance { missing: 600, least: 300 }
+  expect balance_after(honest_pass(), Period { ..sale(5000, 5005, 0), activity: :idle })
+    == Balance { missing: -600, least: -600 }
+}
+
+test "there's no balance for a period that's ruled out, or with less than a whole pass near it" {
+  expect balance_after(honest_pass(), Period { ..sale(5000, 4945, 0), activity: :delivery }) is none
+  expect balance_after(honest_pass()[..20], sale(5000, 4945, 6000)) is none
+}
+
 test "sales under a level that's stuck or rising aren't trusted" {
   expect verdict_on(sale(5000, each(5000, 5010), 24_000)) == :fell_too_little
 }

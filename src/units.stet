@@ -16,11 +16,7 @@ pub type Rate = Int where it >= 0
 pub const rate_scale = 1_000_000
 
 // Turns a rate times a depth into the nearest volume.
-pub fn unscaled(amount: i128) -> i128 {
-  require amount >= 0
-
-  (amount + rate_scale / 2) / rate_scale
-}
+pub fn unscaled(amount: i128) -> i128 { (amount + rate_scale / 2).floor_div(rate_scale) }
 
 // The depths from `low` to `high`.
 pub data Span { low: Depth, high: Depth } where low <= high

@@ -6,6 +6,7 @@ The tank isn't the sample's: it's a cylinder with a dent, and it's run almost dr
 import bisect, math, os, random, re, struct, subprocess, zlib
 
 HEIGHT = 2400  # Millimetres.
+SIPHON_DAY = 10
 
 
 def litres_per_mm(depth, dented):
@@ -25,7 +26,7 @@ def volumes(dented):
 FACTORY, TRUE = volumes(False), volumes(True)
 
 
-def write_gauge(path, days, minutes, pumps, limit, leak_per_hour=0):
+def write_gauge(path, days, minutes, pumps, limit, leak_per_hour, siphon_per_hour):
     rng = random.Random(days)
     litres, totals, deliveries, readings = 35000, [0] * pumps, [], []
     for step in range(days * 1440 // minutes):
@@ -35,6 +36,8 @@ def write_gauge(path, days, minutes, pumps, limit, leak_per_hour=0):
             deliveries.append(struct.pack("<II", time - 30, time - 10))
         for _ in range(minutes):
             litres -= leak_per_hour / 60
+            if step * minutes // 1440 == SIPHON_DAY:
+                litres -= siphon_per_hour / 60
             if rng.random() < 0.4:
                 sale = rng.randrange(1000, 9000)
                 totals[rng.randrange(pumps)] += sale
@@ -60,9 +63,9 @@ def read_proposal(path):
     return points, list(struct.iter_unpack("<HH", data[spans_at + 4 : -12]))
 
 
-def check(days, minutes, pumps, limit, leak_per_hour=0):
+def check(days, minutes, pumps, limit, leak_per_hour=0, siphon_per_hour=0):
     """Checks the proposed table against the true tank, and returns the report."""
-    write_gauge("gauge", days, minutes, pumps, limit, leak_per_hour)
+    write_gauge("gauge", days, minutes, pumps, limit, leak_per_hour, siphon_per_hour)
     command = [os.environ["PROGRAM"], "rebuild", "gauge", "--out", "proposal"]
     report = subprocess.run(command, check=True, capture_output=True, text=True).stdout
     points, uncalibrated = read_proposal("proposal")
@@ -85,6 +88,11 @@ assert NO_LOSSES in report, report
 
 report = check(days=60, minutes=2, pumps=1, limit=0xFFFF, leak_per_hour=5)
 assert re.search(r"which may be a slow leak", report), report
+
+# A siphon takes 3,600 L in a day, which is 11% of the sales, and within the noise at each reading.
+report = check(days=60, minutes=2, pumps=4, limit=40, siphon_per_hour=150)
+lost = float(re.search(r"Unexplained losses: ([\d,.]+) L", report)[1].replace(",", ""))
+assert 0.9 * 3600 < lost < 3700, report
 
 # A year of readings, one a minute.
 report = check(days=365, minutes=1, pumps=12, limit=40)

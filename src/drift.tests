@@ -1,0 +1,36 @@
+import ./helpers { sale }
+import ./screening { Balance, Verdict }
+
+fn runs_in(amounts: [Int?]) -> List<(Int, Int)> {
+  find_runs(amounts, 10).map(run => (Int(run.from), Int(run.to)))
+}
+
+test "a run goes from the low before a climb to the high after it" {
+  expect runs_in([-5, 4, 6]) == []
+  expect runs_in([-5, 4, 7, -10, 11, -3]) == [(1, 5)]
+}
+
+test "a drop or a gap ends a run" {
+  expect runs_in([11, each(-11, none), 6, 6]) == [(0, 1), (2, 4)]
+  expect runs_in([6, none, 6]) == []
+}
+
+// Each row is short by the given amount, with nothing taken off it.
+fn rows_of(pairs: [(Verdict, Int)]) -> List<Screened> {
+  pairs.map(((verdict, missing)) => {
+    Screened { period: sale(100, 0, 1), verdict, balance: Balance { missing, least: missing } }
+  })
+}
+
+test "a sudden loss doesn't start a gradual one, but is taken into one" {
+  sudden = rows_of([(:trusted, 5), (:fell_too_far(900), 900), (:steady, 5)])
+  expect mark_losses(sudden, 10) == sudden
+  expect mark_losses(sudden, 9).map(row => row.verdict)
+    == [:gradual_loss(5), :gradual_loss(900), :gradual_loss(5)]
+}
+
+test "a jump in a pump's total is never set against a gradual loss" {
+  rows = rows_of([(:trusted, 11), (:fell_too_little, -900), (:trusted, 11)])
+  expect mark_losses(rows, 10).map(row => row.verdict)
+    == [:gradual_loss(11), :fell_too_little, :gradual_loss(11)]
+}
