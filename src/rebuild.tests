@@ -223,3 +223,10 @@ test "however a loss of a tenth of the sales or more is spread out, under 100 L 
   // What's hidden is shared among the five passes.
   expect 0 <= 432_000 - rebuilt.detailed.volume_in(Span { low: 5000, high: 8600 }) < 2500
 }
+
+test "fuel that trickles in under cover of the sales isn't in the table" {
+  var station = refilled_station()
+  for _ in 0..60 { station.drain(sale: 50, siphoned: -10) }
+
+  expect is_exact(station.rebuilt().proposal.chart)
+}
