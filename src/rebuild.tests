@@ -230,3 +230,18 @@ test "fuel that trickles in under cover of the sales isn't in the table" {
 
   expect is_exact(station.rebuilt().proposal.chart)
 }
+
+test "however an inflow of a tenth of the sales or more is spread out, little is in the table" (
+  inflow: Trickle,
+  trade: Trade,
+) {
+  var station = refilled_station()
+  for step in 0..1000 {
+    if not (5500 < station.depth < 9000) { break }
+    station.drain(trade[step % trade.size] * inflow, -inflow)
+  }
+
+  rebuilt = station.rebuilt()
+  expect rebuilt.losses.events.is_empty() and rebuilt.losses.seepage is none
+  expect 0 <= rebuilt.detailed.volume_in(Span { low: 5000, high: 8600 }) - 432_000 < 2500
+}
