@@ -22,7 +22,8 @@
 - Sales are gathered until they'd lower the level by about four times `--noise`. Less than that isn't evidence, and nor is a fall of more than 5% of the tank's height between readings.
 - A period with sales is set aside if its fall is out by more than `--noise` plus 5%, compared with the median of the periods near its depth. If it fell too far, that's a loss. Periods that differ from the old table by more than a factor of two don't count toward the median, and where there's no median the old table stands in.
 - Periods that follow each other, idle or not, are also added up. If together they're short by more than 5% of their sales plus the fuel in about four times `--noise`, that's one gradual loss, listed as "during sales", and none of them is evidence. A sudden loss doesn't count toward that sum, but is included if it's inside the run.
-- A gradual loss is only looked for at depths where the falls behind the median add up to a whole pass, and not across a period that couldn't be checked.
+- A run that's over by as much, as when fuel trickles in or a pump counts too much, isn't evidence either, and its hours count as unchecked.
+- A gradual loss or gain is only looked for at depths where the falls behind the median add up to a whole pass, and not across a period that couldn't be checked, except that a gain carries on across an unmarked rise.
 - The tank is calibrated in 100 equal bands, so a proposal has at most 101 points. A band is uncalibrated if any depth in it lacks evidence.
 - A band always holds at least 0.01 L. If the sales call for a volume that the file can't hold, the file is refused.
 - The points that are kept leave the smallest worst error, and the report gives that error.

@@ -1,75 +1,105 @@
-// Finds losses that are too gradual to show in any one period. A period alone has to be allowed all
-// of the gauge's noise, but along a run of them only the first and last readings' errors count.
+// Finds losses and gains that are too gradual to show in any one period. A period alone has to be
+// allowed all of the gauge's noise, but along a run only the first and last readings' errors count.
 part proofs/drift
 
-import ./screening { Screened }
+import ./screening { Screened, Verdict }
+
+pub type Drift = loss | gain
 
 // The positions `from..to` in a list.
 data Run { from: Size, to: Size }
 
-// Changes the verdict on each run of periods that's short by more than `allowed` in all.
-pub fn mark_losses(rows: [Screened], allowed: Int) -> List<Screened> {
+// Changes the verdict on each run of periods that's out by more than `allowed` in all.
+pub fn mark(rows: [Screened], allowed: Int) -> List<Screened> {
+  require allowed >= 0
+  claim hide_no(:loss, result, allowed) and hide_no(:gain, result, allowed)
+
+  with_losses = mark_each(:loss, rows, allowed)
+  marked = mark_each(:gain, with_losses, allowed)
+  proof still_hide_no(:loss, with_losses, marked, allowed)
+  marked
+}
+
+fn mark_each(drift: Drift, rows: [Screened], allowed: Int) -> List<Screened> {
   require allowed >= 0
   claim result.size == rows.size
-  claim hides_no_loss(result, allowed)
+  claim hide_no(drift, result, allowed)
 
-  // A verdict only changes within a run that really is that short.
+  // A verdict only changes within a run that really is that far out.
   claim every i, row in result {
     row == rows[i]
-      or is_lost(row, rows[i]) and any run: Run {
+      or is_marked(drift, row, rows[i]) and any run: Run {
         run.from <= i < run.to <= rows.size
-          and rows[run.from..run.to].sum(short_by) > allowed
-          and every other in run.from..run.to { is_lost(result[other], rows[other]) }
+          and rows[run.from..run.to].sum(other => out_by(drift, other)) > allowed
+          and every at in run.from..run.to { is_marked(drift, result[at], rows[at]) }
       }
   }
 
-  amounts = rows.map(shortage)
+  amounts = rows.map(row => if drift == :loss { toward_a_loss(row) } else { toward_a_gain(row) })
   runs = find_runs(amounts, allowed)
   var marked = copy rows
   for n, run in runs {
     invariant marked.size == rows.size
     invariant every i, row in marked {
-      if is_in_a_run(i, runs[..n]) { is_lost(row, rows[i]) } else { row == rows[i] }
+      if is_in_a_run(i, runs[..n]) { is_marked(drift, row, rows[i]) } else { row == rows[i] }
     }
 
     for at in run.from..run.to {
       invariant marked.size == rows.size
       invariant every i, row in marked {
         if is_in_a_run(i, runs[..n]) or run.from <= i < at {
-          is_lost(row, rows[i])
+          is_marked(drift, row, rows[i])
         } else {
           row == rows[i]
         }
       }
 
-      balance = rows[at].balance else panic("each row in a run has a balance")
-      marked[at].verdict = :gradual_loss(balance.missing)
+      marked[at].verdict = verdict_in(drift, rows[at])
     }
   }
 
   prove every to in 0..=marked.size {
     every from in 0..to {
-      if every i in from..to { has_passed(marked[i]) } { marked[from..to].sum(short_by) <= allowed }
+      if every i in from..to { has_passed(marked[i]) } {
+        marked[from..to].sum(other => out_by(drift, other)) <= allowed
+      }
     }
   } by {
     prove is_left_out(from, to, runs, amounts)
-    adds_up(from, to, marked, amounts)
+    adds_up(drift, from, to, marked, amounts)
   }
 
-  prove every run in runs { rows[run.from..run.to].sum(short_by) > allowed } by {
-    adds_up(run.from, run.to, rows, amounts)
+  prove every run in runs {
+    rows[run.from..run.to].sum(other => out_by(drift, other)) > allowed
+  } by {
+    adds_up(drift, run.from, run.to, rows, amounts)
   }
 
   marked
 }
 
+fn verdict_in(drift: Drift, row: Screened) -> Verdict {
+  if drift == :gain { return :gradual_gain }
+  balance = row.balance else panic("each period in a gradual loss has a balance")
+  :gradual_loss(balance.missing)
+}
+
 // What a period adds to a gradual loss, or none if it can't be part of one. A loss that shows by
 // itself adds nothing, so that a sudden theft doesn't draw in the honest periods around it.
-fn shortage(row: Screened) -> Int? {
-  balance = try row.balance
+fn toward_a_loss(row: Screened) -> Int? {
   match row.verdict {
-    :trusted | :small_sale | :long_fall | :steady => balance.least
-    :fell_too_far(_) | :fell_while_idle => 0
+    :trusted | :small_sale | :long_fall | :steady => (try row.balance).least
+    :fell_too_far(_) | :fell_while_idle if row.balance is not none => 0
+    else => none
+  }
+}
+
+// The same for a gain. An inflow raises the level whenever sales pause, so a rise doesn't end one.
+// A stuck float counts in full, which draws in the idle periods between its sales.
+fn toward_a_gain(row: Screened) -> Int? {
+  match row.verdict {
+    :trusted | :small_sale | :long_fall | :steady | :fell_too_little => -(try row.balance).most
+    :ruled_out if row.period.activity == :unmarked_rise => 0
     else => none
   }
 }
@@ -115,13 +145,15 @@ fn find_runs(amounts: [Int?], allowed: Int) -> List<Run> {
 
 // ## What has to be found
 
-// No run of periods that have all passed is short by more than `allowed`.
-pub spec fn hides_no_loss(rows: [Screened], allowed: Int) -> Bool {
+// No run of periods that have all passed is out by more than `allowed`.
+pub spec fn hide_no(drift: Drift, rows: [Screened], allowed: Int) -> Bool {
   opaque
 
   every to in 0..=rows.size {
     every from in 0..to {
-      if every i in from..to { has_passed(rows[i]) } { rows[from..to].sum(short_by) <= allowed }
+      if every i in from..to { has_passed(rows[i]) } {
+        rows[from..to].sum(other => out_by(drift, other)) <= allowed
+      }
     }
   }
 }
@@ -130,13 +162,24 @@ spec fn has_passed(row: Screened) -> Bool {
   row.balance is not none and row.verdict is :trusted | :small_sale | :long_fall | :steady
 }
 
-spec fn short_by(row: Screened) -> Int {
-  if has_passed(row) and row.balance is some(balance) { balance.least } else { 0 }
+spec fn out_by(drift: Drift, row: Screened) -> Int {
+  balance = row.balance else return 0
+  match drift {
+    :loss => if has_passed(row) { balance.least } else { 0 }
+    :gain => if row.verdict == :ruled_out { 0 } else { -balance.most }
+  }
 }
 
-// The row is as it was, but is now part of a gradual loss, with all the fuel that it's missing.
-spec fn is_lost(row: Screened, was: Screened) -> Bool {
-  was.verdict != :ruled_out
-    and was.balance is some(balance)
-    and row == Screened { ..was, verdict: :gradual_loss(balance.missing) }
+// The row is as it was, but is now part of a drift. No loss is ever taken into a gain.
+spec fn is_marked(drift: Drift, row: Screened, was: Screened) -> Bool {
+  if row != Screened { ..was, verdict: row.verdict } { return false }
+  match drift {
+    :loss => was.verdict != :ruled_out
+      and was.balance is some(balance)
+      and row.verdict == :gradual_loss(balance.missing)
+    :gain => row.verdict == :gradual_gain
+      and (has_passed(was)
+        or was.verdict == :fell_too_little
+        or was.verdict == :ruled_out and was.period.activity == :unmarked_rise)
+  }
 }

@@ -18,19 +18,31 @@ test "a drop or a gap ends a run" {
 // Each row is short by the given amount, with nothing taken off it.
 fn rows_of(pairs: [(Verdict, Int)]) -> List<Screened> {
   pairs.map(((verdict, missing)) => {
-    Screened { period: sale(100, 0, 1), verdict, balance: Balance { missing, least: missing } }
+    Screened {
+      period: sale(100, 0, 1),
+      verdict,
+      balance: Balance { missing, least: missing, most: missing },
+    }
   })
 }
 
 test "a sudden loss doesn't start a gradual one, but is taken into one" {
   sudden = rows_of([(:trusted, 5), (:fell_too_far(900), 900), (:steady, 5)])
-  expect mark_losses(sudden, 10) == sudden
-  expect mark_losses(sudden, 9).map(row => row.verdict)
+  expect mark(sudden, 10) == sudden
+  expect mark(sudden, 9).map(row => row.verdict)
     == [:gradual_loss(5), :gradual_loss(900), :gradual_loss(5)]
 }
 
 test "a jump in a pump's total is never set against a gradual loss" {
   rows = rows_of([(:trusted, 11), (:fell_too_little, -900), (:trusted, 11)])
-  expect mark_losses(rows, 10).map(row => row.verdict)
-    == [:gradual_loss(11), :fell_too_little, :gradual_loss(11)]
+  expect mark(rows, 10).map(row => row.verdict)
+    == [:gradual_loss(11), :gradual_gain, :gradual_loss(11)]
+}
+
+test "a gain takes in the idle time while a float is stuck, but never a loss" {
+  stuck = rows_of([(:fell_too_little, -50), (:steady, 0), (:fell_too_little, -50)])
+  expect mark(stuck + rows_of([(:fell_too_far(5), 5)]) + stuck, 10).map(row => row.verdict)
+    == List.filled(3, Verdict.gradual_gain)
+      + [Verdict.fell_too_far(5)]
+      + List.filled(3, Verdict.gradual_gain)
 }

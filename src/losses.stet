@@ -32,7 +32,7 @@ pub fn find(rows: [Screened], fitted: Calibration, noise: Depth) -> Losses {
   steady = rows.filter(row => row.verdict == :steady).map(row => row.period)
 
   // A stuck float or a jump in a pump's total could hide a loss of any size.
-  unchecked = rows.filter(row => row.verdict is :ruled_out | :fell_too_little)
+  unchecked = rows.filter(row => row.verdict is :ruled_out | :fell_too_little | :gradual_gain)
   Losses {
     events: find_events(rows, fitted),
     seepage: find_seepage(steady, fitted.chart, noise),
@@ -107,7 +107,7 @@ pub spec fn are_all_reported(losses: Losses, rows: [Screened], chart: Chart, noi
   opaque
 
   steady = rows.filter(row => row.verdict == :steady).map(row => row.period)
-  unchecked = rows.filter(row => row.verdict is :ruled_out | :fell_too_little)
+  unchecked = rows.filter(row => row.verdict is :ruled_out | :fell_too_little | :gradual_gain)
 
   lists_idle_falls(losses.events, rows, chart)
     and cover_just_the_losses(losses.events, rows)

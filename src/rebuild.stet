@@ -5,14 +5,14 @@ import ./calibration {
   fit, is_listed, is_too_large, lists_just_the_short_bands, stacks_the_bands, times_crossed,
 }
 import ./chart { Chart }
-import ./drift { hides_no_loss }
+import ./drift { hide_no }
 import ./gauge { Gauge }
 import ./losses { Loss, Losses, are_all_reported }
 import ./periods {
   Period, are_in_order, describe_the_log, is_calm, is_clear_idle_fall, is_quiet_sale,
   measurable_sale,
 }
-import ./screening { Screened, fits_the_activity, is_judged_fairly }
+import ./screening { Screened, fits_the_activity, is_gradual, is_judged_fairly }
 import ./settings { Settings }
 import ./thinning { thin }
 import ./units { Span }
@@ -109,14 +109,15 @@ pub fn rebuild(gauge: Gauge, settings: Settings) -> Rebuilt {
   }
 
   // The sales that agree with most of the periods near them are the evidence, unless they're part
-  // of a gradual loss. None of those is left among the periods that passed.
+  // of a gradual loss or gain. None of those is left among the periods that passed.
   claim if succeeds {
-    hides_no_loss(result.rows, measurable_sale(gauge.chart, settings))
+    allowed = measurable_sale(gauge.chart, settings)
+    hide_no(:loss, result.rows, allowed) and hide_no(:gain, result.rows, allowed)
   }
 
   claim if succeeds {
     every row in result.rows {
-      if row.period.activity == :selling and row.verdict is not :gradual_loss(_) {
+      if row.period.activity == :selling and not is_gradual(row.verdict) {
         is_judged_fairly(row, result.periods, gauge.chart, settings)
       }
     }
@@ -145,7 +146,7 @@ pub fn rebuild(gauge: Gauge, settings: Settings) -> Rebuilt {
 
   all_periods = periods.split(gauge.history, gauge.chart, settings)
   each_alone = screening.screen(all_periods, gauge.chart, settings)
-  rows = drift.mark_losses(each_alone, measurable_sale(gauge.chart, settings))
+  rows = drift.mark(each_alone, measurable_sale(gauge.chart, settings))
   evidence = screening.trusted_periods(rows)
 
   detailed = fit(gauge.chart, evidence, settings.passes)
@@ -168,7 +169,7 @@ pub fn Rebuilt.is_any_depth_calibrated(self) -> Bool {
 spec fn evidence_in(gauge: Gauge, settings: Settings) -> [Period] {
   all_periods = periods.split(gauge.history, gauge.chart, settings)
   each_alone = screening.screen(all_periods, gauge.chart, settings)
-  drift.mark_losses(each_alone, measurable_sale(gauge.chart, settings))
+  drift.mark(each_alone, measurable_sale(gauge.chart, settings))
     .filter(row => row.verdict == :trusted)
     .map(row => row.period)
 }

@@ -231,6 +231,15 @@ test "fuel that trickles in under cover of the sales isn't in the table" {
   expect is_exact(station.rebuilt().proposal.chart)
 }
 
+test "an inflow isn't in the table even if the rises that it causes keep breaking up the sales" {
+  var station = refilled_station()
+  while station.depth > 5500 {
+    for sale in [0, 0, 0, 6, 6, 6, 36] { station.drain(sale, siphoned: -6) }
+  }
+
+  expect is_exact(station.rebuilt().proposal.chart)
+}
+
 test "however an inflow of a tenth of the sales or more is spread out, little is in the table" (
   inflow: Trickle,
   trade: Trade,

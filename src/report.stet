@@ -55,7 +55,7 @@ table period_label(activity: Activity, verdict: Verdict) -> Str {
   _               | :trusted                                  => "Trusted"
   _               | :small_sale                               => "Set aside: too little sold to measure"
   _               | :long_fall                                => "Set aside: too long a fall between readings"
-  _               | :fell_too_little                          => "Set aside: the level fell less than the sales call for"
+  _               | :fell_too_little or :gradual_gain         => "Set aside: the level fell less than the sales call for"
   _               | :fell_too_far(_)                          => "Set aside: the level fell more than the sales explain"
   _               | :gradual_loss(_)                          => "Set aside: part of a gradual loss"
   _               | :steady or :fell_while_idle or :ruled_out => "Set aside: no sales"

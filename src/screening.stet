@@ -24,13 +24,14 @@ pub type Verdict =
   | fell_too_little
   | fell_too_far(missing: Int)
   | gradual_loss(missing: Int)  // It's part of a run of periods that fell too far together.
+  | gradual_gain                // The same, for a run that fell too little.
   | steady                      // Nothing was sold, and the level fell by no more than the noise.
   | fell_while_idle
   | ruled_out  // The level or the sales aren't known.
 
-// How much more fuel left the tank in a period than was sold. `least` takes off all that the
-// tolerance and the slope of the walls could explain, but not the gauge's noise.
-pub data Balance { missing: Int, least: Int }
+// How much more fuel left the tank in a period than was sold. `least` and `most` allow for the
+// tolerance and the slope of the walls, but not for the gauge's noise.
+pub data Balance { missing: Int, least: Int, most: Int }
 
 // There's no balance if the period is ruled out, or too little is known of the tank at its depth.
 pub data Screened { period: Period, verdict: Verdict, balance: Balance? }
@@ -42,7 +43,7 @@ data Band { span: Span, rate: Rate, is_well_known: Bool }
 pub fn screen(periods: [Period], old_chart: Chart, settings: Settings) -> List<Screened> {
   claim result.map(row => row.period) == periods
   claim every row in result {
-    fits_the_activity(row, settings.noise) and row.verdict is not :gradual_loss(_)
+    fits_the_activity(row, settings.noise) and not is_gradual(row.verdict)
   }
 
   claim every row in result {
@@ -88,7 +89,7 @@ fn usual_rates(periods: [Period], old_chart: Chart, settings: Settings) -> List<
 fn judge(period: Period, usual: [Band], old_chart: Chart, settings: Settings) -> Verdict {
   proved require are_stacked(usual)
   claim is_verdict(result, period, usual, old_chart, settings)
-  claim result is not :gradual_loss(_) | :steady | :fell_while_idle | :ruled_out
+  claim not is_gradual(result) and result is not :steady | :fell_while_idle | :ruled_out
 
   disagreement(period, usual, settings) else verdict_by_size(period, old_chart, settings)
 }
@@ -152,6 +153,7 @@ fn balance_of(period: Period, usual: [Band]) -> Balance? {
   Balance {
     missing: Int(unscaled(here)),
     least: Int(unscaled(min(here, min(lower, higher)) - tolerance(period))),
+    most: Int(unscaled(max(here, max(lower, higher)) + tolerance(period))),
   }
 }
 
@@ -239,15 +241,17 @@ fn usual_rate(usual: [Band], span: Span) -> Rate {
 // ## What a verdict has to be
 
 pub spec fn fits_the_activity(row: Screened, noise: Int) -> Bool {
-  if row.verdict is :gradual_loss(_) { return row.period.activity is :idle | :selling }
   match row.period.activity {
     :selling => row.verdict is not :steady | :fell_while_idle | :ruled_out
     :idle if row.period.start.depth - row.period.end.depth > noise =>
-      row.verdict == :fell_while_idle
-    :idle => row.verdict == :steady
+      row.verdict is :fell_while_idle | :gradual_loss(_)
+    :idle => row.verdict == :steady or is_gradual(row.verdict)
+    :unmarked_rise => row.verdict is :ruled_out | :gradual_gain
     else => row.verdict == :ruled_out
   }
 }
+
+pub spec fn is_gradual(verdict: Verdict) -> Bool { verdict is :gradual_loss(_) | :gradual_gain }
 
 // Only a fall that can be measured is trusted, and the verdict goes by the periods near it.
 pub spec fn is_judged_fairly(

@@ -28,11 +28,11 @@ fn balance_after(earlier: [Period], period: Period) -> Balance? {
   screen(earlier + [period], box_chart(), Settings {})[earlier.size].balance
 }
 
-test "a balance is what's missing, and what's still missing after a twentieth of the sales" {
+test "a balance is what's missing, give or take a twentieth of the sales" {
   expect balance_after(honest_pass(), sale(5000, 4945, 6000))
-    == Balance { missing: 600, least: 300 }
+    == Balance { missing: 600, least: 300, most: 900 }
   expect balance_after(honest_pass(), Period { ..sale(5000, 5005, 0), activity: :idle })
-    == Balance { missing: -600, least: -600 }
+    == Balance { missing: -600, least: -600, most: -600 }
 }
 
 test "there's no balance for a period that's ruled out, or with less than a whole pass near it" {

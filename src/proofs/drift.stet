@@ -36,10 +36,24 @@ spec fn total_to(end: Int, amounts: [Int?]) -> Int {
   amounts[..end].sum(amount => amount else 0)
 }
 
-proof fn adds_up(from: Int, to: Int, rows: [Screened], amounts: [Int?]) {
+proof fn adds_up(drift: Drift, from: Int, to: Int, rows: [Screened], amounts: [Int?]) {
   require 0 <= from <= to <= rows.size == amounts.size
-  require every i in from..to { (amounts[i] else 0) == short_by(rows[i]) }
-  claim rows[from..to].sum(short_by) == total_to(to, amounts) - total_to(from, amounts)
+  require every i in from..to { (amounts[i] else 0) == out_by(drift, rows[i]) }
+  claim rows[from..to].sum(row => out_by(drift, row))
+    == total_to(to, amounts) - total_to(from, amounts)
 
-  if from < to { adds_up(from, to - 1, rows, amounts) }
+  if from < to { adds_up(drift, from, to - 1, rows, amounts) }
+}
+
+// Marking more rows leaves fewer runs that have passed.
+proof fn still_hide_no(drift: Drift, before: [Screened], after: [Screened], allowed: Int) {
+  require hide_no(drift, before, allowed), before.size == after.size
+  require every i, row in after { row == before[i] or not has_passed(row) }
+  claim hide_no(drift, after, allowed)
+
+  prove every to in 0..=after.size {
+    every from in 0..to {
+      if every i in from..to { has_passed(after[i]) } { after[from..to] == before[from..to] }
+    }
+  }
 }
