@@ -127,6 +127,8 @@ fn find_runs(amounts: [Int?], allowed: Int) -> List<Run> {
     }
 
     invariant every run in runs { run.to <= since and is_too_much(run, amounts, allowed) }
+
+    // The totals since `since` are within `allowed` of each other, so nothing has been missed.
     invariant miss_nothing(runs, i, amounts, allowed)
 
     total += entry else 0

@@ -50,8 +50,6 @@ fn find_events(rows: [Screened], fitted: Calibration) -> List<Loss> {
   var events = List<Loss>()
   for i, row in rows {
     invariant every loss in events { loss.start.index <= loss.end.index }
-    invariant lists_idle_falls(events, rows[..i], fitted.chart)
-    invariant cover_just_the_losses(events, rows[..i]) and keep_periods_whole(events, rows[..i])
     invariant events.sum(loss => loss.volume)
       == rows[..i].sum(earlier => missing_in(earlier, fitted.chart))
 

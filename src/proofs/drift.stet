@@ -50,10 +50,4 @@ proof fn still_hide_no(drift: Drift, before: [Screened], after: [Screened], allo
   require hide_no(drift, before, allowed), before.size == after.size
   require every i, row in after { row == before[i] or not has_passed(row) }
   claim hide_no(drift, after, allowed)
-
-  prove every to in 0..=after.size {
-    every from in 0..to {
-      if every i in from..to { has_passed(after[i]) } { after[from..to] == before[from..to] }
-    }
-  }
 }

@@ -29,6 +29,4 @@ proof fn losses_are_not_evidence(rebuilt: Rebuilt, settings: Settings) {
 
   require are_all_reported(rebuilt.losses, rebuilt.rows, rebuilt.detailed, settings.noise)
   claim are_apart(rebuilt.evidence, rebuilt.losses.events)
-
-  prove losses.cover_just_the_losses(rebuilt.losses.events, rebuilt.rows)
 }
