@@ -54,8 +54,8 @@ pub fn rebuild(gauge: Gauge, settings: Settings) -> Rebuilt {
     }
   }
 
-  // The evidence is chosen from the periods with sales alone. A history is only refused if that
-  // evidence calls for more fuel than the file can hold.
+  // The evidence is the periods that are still trusted once gradual losses and gains are set aside.
+  // A history is only refused if that evidence calls for more fuel than the file can hold.
   claim if succeeds { result.evidence == evidence_in(gauge, settings) }
   claim fails == is_too_large(gauge.chart, evidence_in(gauge, settings), settings.passes)
 
