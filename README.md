@@ -49,7 +49,7 @@ These hold for every history and every choice of options, unless the program cra
 - From each reading of a trusted period to the next, no marked delivery was running or settling, every pump gave a total that didn't go backward, and some fuel was sold.
 - The level never rose by more than `--noise` during a trusted period, or in the settling time before it. That includes a slow rise, one with totals missing, and one by way of a depth above the top. The exception is a rise during a marked delivery or its settling time, which only has to wait for that delivery to settle.
 - Unless it's part of a gradual loss or gain, a period that can be measured is trusted if it agrees, within `--noise` plus 5%, with most of the falls near its depth that count toward the median (see NOTES.md). If it fell further than those allow, there and a band to each side, it's a loss, and if it fell less it's set aside. Where the falls nearby are split, or there are none, the verdict is only tested.
-- No unbroken run of trusted and idle periods is short, or over, by more than 5% of its sales plus the fuel in about four times `--noise`. A period is only set aside as a gradual loss or gain within a run that is out by that much. This takes each period's shortage as given: working it out, and leaving out depths with less than a whole pass near them, is only tested.
+- No unbroken run of trusted and idle periods is short, or over, by more than 5% of its sales plus the fuel in about four times `--noise`. A period is only set aside as a gradual loss or gain within a run that is out by that much. This takes each period's shortage as given: working it out, with an allowance for sloping walls, is only tested, and so is skipping depths with less than a whole pass near them.
 
 **Losses**
 - Each idle period with a net fall of more than `--noise` is listed as a loss, with the fuel that the fall held, or else is within a gradual loss. Each period that fell too far for its sales is listed, and so is each gradual loss. Nothing else is listed, and the volumes add up.
