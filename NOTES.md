@@ -4,29 +4,28 @@
 - **How much fuel lies below the lowest calibrated depth?** Sales only show differences in volume, so the log can't say. The new table takes that amount from the old one, and every volume above it shares any error in it. A measured fill from empty would settle it.
 - **Should a leak that shows while the pumps are idle be subtracted from the periods with sales?** It isn't, since the spec says that such periods never influence the table. So the report gives only what leaked while idle, and the table reads low by the leak's share of the sales. In a simulated month at a busy station, a leak of 20 L an hour (14,400 L) was reported as 397 L, and put the table out by 560 L. Mend the leak, and rebuild from a fresh log.
 - **Is there a second measure of the tank, such as the volumes on delivery notes?** A loss that takes the same share of the sales on most passes looks just like a narrower tank. With 10% taken all month, nothing was reported, and the table was out by 2,500 L. The gauge's file has nothing that could show it.
-- **May a fall without sales set aside the sales around it?** It does when both are part of one gradual loss, since most of a siphon's work can be done between sales. Its own numbers never go into the table.
 - **Should a pump outage, or the settling after a small rise, be checked for losses by the readings on either side?** It isn't, and only its hours are given. So 2,000 L that's taken in such a gap isn't listed. And a pump that misses an answer every hour cuts a siphon into runs too short to show: 82 L of 6,600 L was reported, and the table was out by 250 L. Checking across a gap would find both, but would let a period with missing totals decide which others are trusted.
 - **Should a fall be left out of the losses if the next or the previous readings undo it?** It's listed, since a thief who jams the float or tops the tank up leaves the same trace. So a float that sticks for two hours and then drops shows all the fuel sold meanwhile as lost, and one false reading of 0 shows the whole tank as lost. Look at the readings around a loss before acting on it.
-- **Should a rise during a marked delivery's settling time start that time again?** It doesn't, however large it is, since sloshing makes rises too and the spec gives no size for them. So if a marker ends early, or an unmarked delivery follows straight on, the fuel is measured while it still moves. With markers that ended 25 minutes early, a month had 1,100 L of false losses, though the table was unharmed. `--settle 1h` cured it.
 - **Should `rebuild` refuse an `--out` that holds another gauge's log?** It only refuses the file that it's reading, so a slip of the name replaces the other log.
-- **Does temperature matter?** The spec's file has no temperatures, so nothing is corrected for them.
 
 ## Rules that must always hold
 1. In the new table, more depth always means more fuel.
 2. The new table never has more points than the gauge can hold.
-3. A period with a delivery, a missing pump total, or a falling level without sales never influences the table.
+3. A period with a delivery or a missing pump total never influences the table, and no number from a period without sales goes into its volumes.
 4. A depth with too little evidence is never passed off as calibrated.
 5. Fuel that goes missing is reported to me, and isn't hidden in the table.
 6. My gauge's file is never changed, and a damaged one is refused.
 
 ## Other rules that a user would notice
 - A delivery rules out every period that touches it or its settling time, even at just one end.
+- A rise doesn't restart a marked delivery's settling, however large it is. If markers end early, fuel that's still moving can be listed as lost, so raise `--settle`.
 - A pump total that goes backward, by a reset or by rolling over, counts as missing. One pump that's missing rules out the period for all of them.
 - A rise of more than `--noise` with no marker is treated as a delivery, and needs time to settle, even if totals are missing. It's measured from the lowest reading since the last rise or marked delivery, so a slow rise counts too.
 - A depth above the table's top rules out the periods beside it. A jump to one is a rise, and if the level comes back higher than it left, it settles from then.
 - Sales are gathered until they'd lower the level by about four times `--noise`, but never across an idle reading, so a quiet station that's read often may calibrate little. Less than that isn't evidence, and nor is a fall of more than 5% of the tank's height between readings.
 - A period with sales is set aside if its fall is out by more than `--noise` plus 5%, compared with the median of the periods near its depth. If it fell too far, that's a loss. Periods that differ from the old table by more than a factor of two don't count toward the median, and where there's no median the old table stands in.
 - Periods that follow each other, idle or not, are also added up. If together they're short by more than 5% of their sales plus the fuel in about four times `--noise`, that's one gradual loss, listed as "during sales", and none of them is evidence. A sudden loss doesn't count toward that sum, but is included if it's inside the run.
+- So a fall without sales may set aside the sales around it, when both are part of one gradual loss.
 - A run that's over by as much, as when fuel trickles in or a pump counts too much, isn't evidence either, and its hours count as unchecked.
 - A gradual loss or gain is only looked for at depths where the falls behind the median add up to a whole pass, and not across a period that couldn't be checked, except that a gain carries on across an unmarked rise.
 - The tank is calibrated in 100 equal bands, so a proposal has at most 101 points. A band is uncalibrated if any depth in it lacks evidence.
@@ -36,4 +35,5 @@
 - A loss at an uncalibrated depth is marked as uncertain, since the tank's shape may explain it.
 - No loss is looked for during deliveries (marked or not), settling, missing totals or depths above the table, or while the level falls less than the sales call for, as when the float is stuck. The report gives those hours.
 - The uncalibrated ranges in an input file are ignored, so a proposal lists every depth that this history doesn't vouch for.
+- Temperature is ignored.
 - `rebuild` replaces its output file, and `sample` never does. Times are in UTC.
