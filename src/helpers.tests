@@ -2,7 +2,7 @@
 import ./chart { Chart, Point }
 import ./gauge { Delivery, History, PumpTotal, Reading }
 import ./periods { Mark, Period }
-import ./units { Depth, Volume }
+import ./units { Depth, Time, Volume }
 
 pub fn points_of(pairs: [(Depth, Volume)]) -> List<Point> {
   pairs.map(((depth, volume)) => Point { depth, volume })
@@ -28,4 +28,20 @@ pub fn history_of(rows: [(Depth, PumpTotal?)], deliveries: List<Delivery> = []) 
 pub fn sale(from: Depth, to: Depth, sold: Int) -> Period {
   start = Mark { index: 0, time: 0, depth: from }
   Period { activity: :selling, start, end: Mark { index: 1, time: 600, depth: to }, sold }
+}
+
+// A history from a depth and each pump's total, for every hour since `start`.
+pub fn hourly(start: Time, rows: [(Depth, List<PumpTotal?>)]) -> History {
+  var readings = List<Reading>()
+  for i, (depth, totals) in rows {
+    readings.push(Reading { time: start + i * 3600, depth, totals })
+  }
+
+  History { pumps: u8(rows[0].1.size), readings }
+}
+
+// A trough 1,000 mm high, whose volume goes as the square of the depth.
+pub fn trough_chart() -> Chart {
+  depths = [0, 800, 1300, 2600, 5200, 6000, 10_000]
+  chart_of(depths.map(depth => (depth, depth * depth / 100)))
 }

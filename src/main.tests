@@ -3,8 +3,9 @@ import server/scenarios {
   CommandResult, check_all_or_nothing, check_concurrent, read_file_bytes, run_command,
   start_command, write_file,
 }
+import ./chart { Chart }
 import ./gauge { Delivery, History, Reading }
-import ./helpers { box_chart, chart_of, history_of }
+import ./helpers { box_chart, chart_of, history_of, hourly, trough_chart }
 import ./units { Span }
 
 // Runs a test's commands on a machine that has this gauge's file as "gauge".
@@ -179,4 +180,101 @@ test "a reader that goes away ends the tool with 141" with scenarios {
     process.close_output()
     expect process.wait_for_exit(1m) == 141
   })
+}
+
+// ## Whole reports
+
+// The gauge has no room for more points than its table has.
+fn expect_report(chart: Chart, history: History, options: Str, exit_code: Int, report: Str) {
+  with_gauge(Gauge { point_limit: chart.points.size, chart, history }, () => {
+    result = run_command("rebuild gauge --out new {options}")
+    expect result.stdout == report
+    expect result.exit_code == exit_code
+  })
+}
+
+test "sloping walls aren't a gradual loss" with scenarios {
+  history = hourly(1_798_963_200, [
+    (1570, [0, 0]),
+    (1320, [3345, 3880]),
+    (820, [12035, 5890]),
+    (1070, [12035, 5890]),
+    (1070, [12035, 5890]),
+    (600, [16689, 9085]),
+    (380, [17671, 10259]),
+    (320, [17752, 10598]),
+  ])
+  expected = """
+    Log: 8 readings, 2 pumps, 0 deliveries, 2027-01-03 08:00 to 2027-01-03 15:00 UTC
+
+    Periods:
+      Count  Hours
+          5   5:00  Trusted
+          1   2:00  Set aside: a rise with no delivery marked, or settling after one
+
+    Proposed table: 7 points, where the gauge can hold 7
+      Depth mm      Old L     New L  Change L
+           0.0       0.00      0.00      0.00  uncalibrated
+          70.0      56.00     68.30     12.30
+         140.0     208.00    212.50      4.50
+         260.0     676.00    670.40     -5.60  uncalibrated
+         520.0   2,704.00  2,698.40     -5.60  uncalibrated
+         600.0   3,600.00  3,594.40     -5.60  uncalibrated
+        1000.0  10,000.00  9,994.40     -5.60  uncalibrated
+      Keeping to the point limit moves a volume by up to 9.25 L.
+      Sales only show how much fuel lies between two depths. Uncalibrated depths follow the
+      old table's shape, and any error in that carries into every volume above them.
+
+    Uncalibrated depths:
+      0.0 to 40.0 mm
+      150.0 to 1000.0 mm
+
+    Unexplained losses: none found
+      2:00 hours couldn't be checked, because of deliveries, or gaps or faults in the data.
+
+    """
+  expect_report(trough_chart(), history, "--passes 1 --noise 0.1", 0, expected)
+}
+
+test "sloping walls aren't a gradual gain" with scenarios {
+  history = hourly(1_798_963_200, [
+    (550, [0, 0]),
+    (50, [2377, 623]),
+    (1630, [2377, 623]),
+    (1630, [2377, 623]),
+    (1330, [3329, 8551]),
+    (860, [11585, 10588]),
+    (370, [13331, 14869]),
+    (310, [13649, 14959]),
+  ])
+  expected = """
+    Log: 8 readings, 2 pumps, 0 deliveries, 2027-01-03 08:00 to 2027-01-03 15:00 UTC
+
+    Periods:
+      Count  Hours
+          5   5:00  Trusted
+          1   2:00  Set aside: a rise with no delivery marked, or settling after one
+
+    Proposed table: 7 points, where the gauge can hold 7
+      Depth mm      Old L     New L  Change L
+           0.0       0.00      0.00      0.00  uncalibrated
+          80.0      64.00     71.20      7.20
+         150.0     247.00    231.83    -15.17
+         260.0     676.00    651.43    -24.57  uncalibrated
+         520.0   2,704.00  2,679.43    -24.57  uncalibrated
+         600.0   3,600.00  3,575.43    -24.57  uncalibrated
+        1000.0  10,000.00  9,975.43    -24.57  uncalibrated
+      Keeping to the point limit moves a volume by up to 10.99 L.
+      Sales only show how much fuel lies between two depths. Uncalibrated depths follow the
+      old table's shape, and any error in that carries into every volume above them.
+
+    Uncalibrated depths:
+      0.0 to 10.0 mm
+      160.0 to 1000.0 mm
+
+    Unexplained losses: none found
+      2:00 hours couldn't be checked, because of deliveries, or gaps or faults in the data.
+
+    """
+  expect_report(trough_chart(), history, "--passes 1 --noise 0.1", 0, expected)
 }

@@ -35,6 +35,18 @@ test "a balance is what's missing, give or take a twentieth of the sales" {
     == Balance { missing: -600, least: -600, most: -600 }
 }
 
+test "a balance allows for the walls a band lower and a band higher, whichever way they slope" {
+  // The tank holds 12 L a millimetre from 490 to 510 mm, and 9 L on one side and 15 L on the other.
+  (below, above) = each((4500, 7500), (7500, 4500))
+  pass = List.filled_by(40, i => {
+    sold = if i < 18 { above } else if i < 22 { 6000 } else { below }
+    sale(6000 - 50 * i, 5950 - 50 * i, sold)
+  })
+
+  expect balance_after(pass + pass, sale(5100, 4900, 24_000))
+    == Balance { missing: 0, least: -3000 - 1200, most: 3000 + 1200 }
+}
+
 test "there's no balance for a period that's ruled out, or with less than a whole pass near it" {
   expect balance_after(honest_pass(), Period { ..sale(5000, 4945, 0), activity: :delivery }) is none
   expect balance_after(honest_pass()[..20], sale(5000, 4945, 6000)) is none
