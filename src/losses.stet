@@ -3,7 +3,7 @@ import ./calibration { Calibration }
 import ./chart { Chart }
 import ./periods { Mark, Period }
 import ./screening { Screened }
-import ./units { Depth }
+import ./units { Depth, Span }
 
 pub data Loss {
   start: Mark,
@@ -28,6 +28,7 @@ pub data Losses {
 pub fn find(rows: [Screened], fitted: Calibration, noise: Depth) -> Losses {
   proved require every row in rows { row.period.start.index <= row.period.end.index }
   claim are_all_reported(result, rows, fitted.chart, noise)
+  claim mark_rough_periods(result.events, rows, fitted.uncalibrated)
 
   steady = rows.filter(row => row.verdict == :steady).map(row => row.period)
 
@@ -45,6 +46,7 @@ fn find_events(rows: [Screened], fitted: Calibration) -> List<Loss> {
   proved require every row in rows { row.period.start.index <= row.period.end.index }
   claim lists_idle_falls(result, rows, fitted.chart)
   claim cover_just_the_losses(result, rows) and keep_periods_whole(result, rows)
+  claim mark_rough_periods(result, rows, fitted.uncalibrated)
   claim result.sum(loss => loss.volume) == rows.sum(row => missing_in(row, fitted.chart))
 
   var events = List<Loss>()
@@ -145,6 +147,20 @@ spec fn keep_periods_whole(events: [Loss], rows: [Screened]) -> Bool {
     if has_lost_fuel(row) {
       any loss in events {
         loss.start.index <= row.period.start.index and row.period.end.index <= loss.end.index
+      }
+    }
+  }
+}
+
+// A loss is uncertain if any period in it fell through an uncalibrated depth.
+spec fn mark_rough_periods(events: [Loss], rows: [Screened], uncalibrated: [Span]) -> Bool {
+  every row in rows {
+    if has_lost_fuel(row)
+        and any span in uncalibrated { row.period.fall_between(span.low, span.high) > 0 } {
+      any loss in events {
+        loss.is_rough
+          and loss.start.index <= row.period.start.index
+          and row.period.end.index <= loss.end.index
       }
     }
   }

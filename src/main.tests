@@ -278,3 +278,43 @@ test "sloping walls aren't a gradual gain" with scenarios {
     """
   expect_report(trough_chart(), history, "--passes 1 --noise 0.1", 0, expected)
 }
+
+test "a loss that begins at an uncalibrated depth is uncertain" with scenarios {
+  history = hourly(1_798_905_600, [
+    (4400, [0, 0, 0]),
+    (4200, [1608, 16486, 1906]),
+    (3900, [11589, 20491, 17920]),
+    (4700, [11589, 20491, 17920]),
+    (4700, [11589, 20491, 17920]),
+    (4400, [15927, 20853, 18220]),
+    (4200, [18944, 22348, 18708]),
+  ])
+  expected = """
+    Log: 7 readings, 3 pumps, 0 deliveries, 2027-01-02 16:00 to 2027-01-02 22:00 UTC
+
+    Periods:
+      Count  Hours
+          2   2:00  Trusted
+          2   2:00  Set aside: the level fell more than the sales explain
+          1   2:00  Set aside: a rise with no delivery marked, or settling after one
+
+    Proposed table: 2 points, where the gauge can hold 2
+      Depth mm      Old L      New L  Change L
+           0.0       0.00       0.00      0.00  uncalibrated
+        1000.0  10,000.00  10,000.00      0.00  uncalibrated
+      Keeping to the point limit moves a volume by up to 0.00 L.
+      Sales only show how much fuel lies between two depths. Uncalibrated depths follow the
+      old table's shape, and any error in that carries into every volume above them.
+
+    Uncalibrated depths:
+      0.0 to 390.0 mm
+      440.0 to 1000.0 mm
+
+    Unexplained losses: 400.00 L
+      From              To                Depth mm  Fall mm  Lost L
+      2027-01-02 20:00  2027-01-02 22:00     470.0     50.0  400.00  during sales, uncertain at an uncalibrated depth
+      2:00 hours couldn't be checked, because of deliveries, or gaps or faults in the data.
+
+    """
+  expect_report(box_chart(), history, "--passes 1", 0, expected)
+}
