@@ -126,6 +126,22 @@ test "the gauge's own file is never the output" with scenarios {
   })
 }
 
+const not_a_proposal = CommandResult {
+  exit_code: 2,
+  stderr: "tankchart: --out is a gauge file, and not a proposal\n",
+}
+
+test "another gauge's log isn't replaced" with scenarios {
+  mine = hourly(1_798_790_400, [(4900, [0, 0]), (4700, [20_337, 3663]), (4400, [31_815, 28_185])])
+  theirs = hourly(1_798_790_400, [(3900, [0, 0]), (3700, [2067, 17_933])])
+  other = gauge_file.encode(Gauge { point_limit: 2, chart: box_chart(), history: theirs })
+  with_gauge(Gauge { point_limit: 2, chart: box_chart(), history: mine }, () => {
+    write_file("other", other)
+    expect run_command("rebuild gauge --out other --passes 1") == not_a_proposal
+    expect read_file_bytes("other") == other
+  })
+}
+
 test "whatever fails, the proposal is whole or absent" with scenarios {
   with_gauge(one_pass(), () => check_all_or_nothing("rebuild gauge --out new --passes 1"))
 }
