@@ -2,7 +2,7 @@
 import cli
 import io
 import system
-import ./gauge { Gauge }
+import ./gauge { Gauge, History }
 import ./gauge_file { file_bytes }
 import ./rebuild
 import ./report
@@ -54,6 +54,20 @@ claim before io.save(path, contents, _) {
             and contents == file_bytes(rebuilt.proposal)
         }
       }
+  }
+}
+
+// Nor is any other gauge's log replaced, even a damaged one.
+claim before io.save(path, _, _) {
+  (any io.stat(at) returned found { at == path and found?.kind != :file })
+    or every contents: List<u8> {
+      if io.holds(path.display(), contents) { not may_be_a_log(contents) }
+    }
+}
+
+spec fn may_be_a_log(contents: [u8]) -> Bool {
+  contents.starts_with("TANK") and not any gauge: Gauge {
+    contents == file_bytes(gauge) and gauge.history == History {}
   }
 }
 

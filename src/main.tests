@@ -4,7 +4,7 @@ import server/scenarios {
   start_command, write_file,
 }
 import ./chart { Chart }
-import ./gauge { Delivery, History, Reading }
+import ./gauge { Delivery, History, PumpTotal, Reading }
 import ./helpers { box_chart, chart_of, history_of, hourly, trough_chart }
 import ./units { Span }
 
@@ -139,6 +139,50 @@ test "another gauge's log isn't replaced" with scenarios {
     write_file("other", other)
     expect run_command("rebuild gauge --out other --passes 1") == not_a_proposal
     expect read_file_bytes("other") == other
+  })
+}
+
+type Spoiling = intact | cut_short(u8) | flipped(at: u8, bits: u8)
+
+test "a file is replaced just if it's a sound proposal, or isn't a gauge file at all" (
+  has_pumps: Bool,
+  has_deliveries: Bool,
+  has_readings: Bool,
+  spoiling: Spoiling,
+  is_evidence_enough: Bool,
+) with scenarios {
+  totals: List<PumpTotal?> = if has_pumps { [0] } else { [] }
+  history = History {
+    pumps: u8(totals.size),
+    deliveries: if has_deliveries { [Delivery { start: 0, end: 0 }] } else { [] },
+    readings: if has_readings { [Reading { time: 0, depth: 0, totals }] } else { [] },
+  }
+
+  sound = gauge_file.encode(Gauge { ..small_gauge(), history })
+  var other = copy sound
+  match spoiling {
+    :intact => {}
+    :cut_short(size) => other.truncate(size % sound.size)
+    :flipped(at, bits) => other[at % sound.size] ^= bits
+  }
+
+  with_gauge(one_pass(), () => {
+    write_file("other", other)
+    result =
+      run_command("rebuild gauge --out other --passes {if is_evidence_enough { 1 } else { 9 }}")
+    if other.starts_with("TANK") and (other != sound or history != History {}) {
+      expect result == not_a_proposal
+    } else {
+      expect result.exit_code == if is_evidence_enough { 0 } else { 1 }
+    }
+
+    expect (read_file_bytes("other") == other) == (result.exit_code != 0)
+  })
+}
+
+test "a log that's created while a rebuild runs isn't replaced" with scenarios {
+  with_gauge(one_pass(), () => {
+    check_concurrent("rebuild gauge --out new --passes 1", "sample --out new")
   })
 }
 
