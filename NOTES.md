@@ -6,7 +6,6 @@
 - **Is there a second measure of the tank, such as the volumes on delivery notes?** A loss that takes the same share of the sales on most passes looks just like a narrower tank. With 10% taken all month, nothing was reported, and the table was out by 2,500 L. The gauge's file has nothing that could show it.
 - **Should a pump outage, or the settling after a small rise, be checked for losses by the readings on either side?** It isn't, and only its hours are given. So 2,000 L that's taken in such a gap isn't listed. And a pump that misses an answer every hour cuts a siphon into runs too short to show: 82 L of 6,600 L was reported, and the table was out by 250 L. Checking across a gap would find both, but would let a period with missing totals decide which others are trusted.
 - **Should a fall be left out of the losses if the next or the previous readings undo it?** It's listed, since a thief who jams the float or tops the tank up leaves the same trace. So a float that sticks for two hours and then drops shows all the fuel sold meanwhile as lost, and one false reading of 0 shows the whole tank as lost. Look at the readings around a loss before acting on it.
-- **Should `rebuild` refuse an `--out` that holds another gauge's log?** It only refuses the file that it's reading, so a slip of the name replaces the other log.
 
 ## Rules that must always hold
 1. In the new table, more depth always means more fuel.
@@ -14,7 +13,7 @@
 3. A period with a delivery or a missing pump total never influences the table, and no number from a period without sales goes into its volumes.
 4. A depth with too little evidence is never passed off as calibrated.
 5. Fuel that goes missing is reported to me, and isn't hidden in the table.
-6. My gauge's file is never changed, and a damaged one is refused.
+6. No gauge's log is ever changed or replaced, and a damaged one is refused.
 
 ## Other rules that a user would notice
 - A delivery rules out every period that touches it or its settling time, even at just one end.
@@ -36,4 +35,5 @@
 - No loss is looked for during deliveries (marked or not), settling, missing totals or depths above the table, or while the level falls less than the sales call for, as when the float is stuck. The report gives those hours.
 - The uncalibrated ranges in an input file are ignored, so a proposal lists every depth that this history doesn't vouch for.
 - Temperature is ignored.
-- `rebuild` replaces its output file, and `sample` never does. Times are in UTC.
+- `rebuild` checks `--out` even if it has no table to write. If a file there can't be read, it may be a log, so it's left alone and the exit code is 3.
+- `sample` never replaces a file. Times are in UTC.

@@ -28,7 +28,7 @@ The report says how the time was used, sets the new table beside the old one, an
 | `--noise MM` | `1.0` | The most that two readings of the same level differ by. Raise it if you see many tiny losses or unmarked rises |
 | `--passes N` | `3` | How many trusted periods have to fall through a depth to calibrate it |
 
-It exits with 0 if it wrote a table, whether or not there are losses. It exits with 1 if no depth had enough evidence, and then prints the report but writes nothing. 2 means a bad file or option, and 3 that output couldn't be written. A year of readings, one a minute from 12 pumps, takes under a second and about 190 MB.
+It exits with 0 if it wrote a table, whether or not there are losses. It exits with 1 if no depth had enough evidence, and then prints the report but writes nothing. 2 means a bad file or option, and 3 that output couldn't be written. `--out` is replaced, unless it begins with `TANK` and isn't a sound proposal: then `rebuild` exits with 2, and prints no report. A year of readings, one a minute from 12 pumps, takes under a second and about 190 MB.
 
 Sales only show how much fuel lies *between* two depths. Uncalibrated depths keep the old table's shape, so any error in it below the lowest calibrated depth shifts every volume above by the same amount. NOTES.md has the finer rules.
 
@@ -60,6 +60,7 @@ These hold for every history and every choice of options, unless the program cra
 **Files**
 - A file is read only if it has exactly the bytes that FORMAT.md gives for some gauge, with the right checksum. Every such file is read, so a saved proposal reads back as the same table and ranges.
 - All that `rebuild` saves is the proposal for the file and the options on its command line. It goes to `--out`, after a check that this isn't the gauge's own file. No command replaces any other file.
+- A plain file that begins with `TANK` is only replaced if it's a sound proposal. That goes by a look just before the save, so it can't stop another program from putting a log over an existing file in that instant.
 - `rebuild` only succeeds if it saved a table, which needs a calibrated band. With or without one, what it prints is the report on that same rebuild.
 
 The claims share a few one-line helpers with the code, such as a table's height and a period's fall, and those are only tested.

@@ -7,7 +7,7 @@ import ./chart { Chart, Point }
 import ./gauge { Delivery, Gauge, History, PointLimit, PumpTotal, Reading }
 import ./units { Span }
 
-const magic = "TANK"
+pub const magic = "TANK"
 const version: u8 = 1
 const missing_total: u32 = 0xffff_ffff
 const checksum_size = 4

@@ -37,11 +37,11 @@ SampleOptions is cli.Cli { out as "-o --out" }
 type Failure = no_evidence | bad_input(Text) | write_failed(Text)
 
 // A file is only ever written by saving a proposal, or by creating a sample under a free name.
-claim never uses files except [files.read, io.save, io.save_new]
+claim never uses files except [files.read, save_proposal, io.save_new]
 
 // What's saved is the proposal for the file and the options on the command line. It goes where
 // --out says, and never over the gauge's own file.
-claim before io.save(path, contents, _) {
+claim before save_proposal(path, contents) {
   any cli.read<Command>(_, _, _, _, _) returned command {
     command is :rebuild(file, options)
       and path == options.out.path()
@@ -78,10 +78,10 @@ spec fn are_from(chosen: Settings, options: Options) -> Bool {
 }
 
 fn rebuild_file(file: cli.File, options: Options) {
-  claim never uses files except [files.read, io.save]
+  claim never uses files except [files.read, save_proposal]
 
   // Success means that a table was saved. With or without one, the report is on that same rebuild.
-  claim if succeeds { io.save returned _ }
+  claim if succeeds { save_proposal returned _ }
   claim rebuild.rebuild.calls.size <= 1
   claim if succeeds or fails Failure.no_evidence {
     any io.read(from, _) returned input {
@@ -105,12 +105,51 @@ fn rebuild_file(file: cli.File, options: Options) {
   }
 
   has_table = rebuilt.is_any_depth_calibrated()
-  if has_table {
-    io.save(out, gauge_file.encode(rebuilt.proposal)) catch e { fail Failure.write_failed("{e}") }
+  {
+    if has_table {
+      save_proposal(out, gauge_file.encode(rebuilt.proposal))
+    } else {
+      refuse_a_log(out)
+    }
+  } catch io.Error(e) {
+    fail Failure.write_failed("{e}")
   }
 
   print(report.of_rebuild(gauge, rebuilt))
   if not has_table { fail Failure.no_evidence }
+}
+
+fn save_proposal(out: Path, contents: [u8]) {
+  claim never uses files except [files.read, io.save, io.save_new]
+  claim before io.save(path, saved, _) { path == out and saved == contents }
+  claim before io.save_new(path, saved, _) { path == out and saved == contents }
+  claim if succeeds { io.save returned _ or io.save_new returned _ }
+
+  // A log may take a free name at any moment, so that's never saved over without a look.
+  if not io.exists(out) {
+    {
+      io.save_new(out, contents)
+      return
+    } catch io.Error { reason: :exists, .. } {}
+  }
+
+  refuse_a_log(out)
+  io.save(out, contents)
+}
+
+// Only a plain file is read, since a pipe or a terminal could keep the command waiting.
+fn refuse_a_log(out: Path) {
+  if io.stat(out)?.kind != :file { return }
+  file = io.open(out)
+  start = file.read_exact(0, gauge_file.magic.size) else return
+  if start == gauge_file.magic.bytes and not is_proposal(file.read_all()) {
+    fail Failure.bad_input("--out is a gauge file, and not a proposal")
+  }
+}
+
+fn is_proposal(contents: [u8]) -> Bool {
+  gauge = gauge_file.decode(contents) catch _ { return false }
+  gauge.history == History {}
 }
 
 fn read_gauge(file: cli.File) -> Gauge {

@@ -35,6 +35,16 @@ expect_exit 3 "$PROGRAM" rebuild station.tank --out nowhere/proposed.tank
 expect_exit 1 "$PROGRAM" rebuild station.tank --out unused --passes 100
 cmp original station.tank
 
+ln -s original other
+expect_exit 2 "$PROGRAM" rebuild station.tank --out other
+expect_text err 'a gauge file, and not a proposal'
+cmp original station.tank
+expect_exit 0 "$PROGRAM" rebuild station.tank --out proposed.tank
+
+# Nobody writes to this pipe, so a look at what it holds would never end.
+mkfifo pipe
+expect_exit 3 "$PROGRAM" rebuild station.tank --out pipe
+
 head -c 5000 station.tank > cut.tank
 expect_exit 2 "$PROGRAM" rebuild cut.tank --out unused
 expect_text err 'damaged or cut short'
