@@ -1,6 +1,6 @@
 import ./gauge { Delivery, Gauge, History, PumpTotal }
-import ./helpers { box_chart, history_of }
-import ./rebuild { rebuild }
+import ./helpers { box_chart, history_of, hourly }
+import ./rebuild { Rebuilt, rebuild }
 import ./sample
 import ./settings { Settings }
 
@@ -27,6 +27,30 @@ test "small falls add up over an idle night" {
 test "a fall isn't called a loss when the sales are unknown, or the fuel is sloshing" {
   expect outline(history_of([(5000, 0), (4000, none), (3000, none)])) == []
   expect outline(history_of([(5000, 0), (4900, 0)], [Delivery { start: 0, end: 0 }])) == []
+}
+
+// Two hours, with no total for the reading in the middle.
+fn outage(first_total: PumpTotal?, last_depth: Depth) -> Rebuilt {
+  history = hourly(0, [(5000, [first_total]), (4900, [none]), (last_depth, [20_000])])
+  rebuild(Gauge { point_limit: 4, chart: box_chart(), history }, Settings { passes: 1 })
+}
+
+test "a theft while a pump isn't answering is listed" {
+  rebuilt = outage(0, 2800)
+  [loss] = rebuilt.losses.events else panic("expected one loss, but got {rebuilt.losses.events}")
+  expect (loss.start.time, loss.end.time, loss.volume) == (0, 7200, 200_000)
+  expect loss.is_during_sales and loss.is_rough
+  expect rebuilt.losses.unchecked_seconds == 0 and rebuilt.evidence.is_empty()
+}
+
+test "an outage whose sales explain its fall is checked, but isn't evidence" {
+  rebuilt = outage(0, 4800)
+  expect rebuilt.losses == Losses { events: [], seepage: none } and rebuilt.evidence.is_empty()
+}
+
+test "an outage is unchecked if its first total is missing, or is above its last" {
+  expect outage(each(30_000, none), each(2800, 4800)).losses
+    == Losses { events: [], seepage: none, unchecked_seconds: 7200 }
 }
 
 test "the time in which the float is stuck couldn't be checked" {

@@ -201,6 +201,24 @@ test "a siphon that's within the noise in each period is reported, and isn't in 
   expect is_exact(rebuilt.proposal.chart)
 }
 
+// Loses the total at every `interval`th reading after the one at `start`, except the last reading.
+fn Station.miss_answers(edit self, start: Int, interval: Int) {
+  for i in start + 1..@rows.size - 1 {
+    if (i - start) % interval == 0 { @rows[i].1 = none }
+  }
+}
+
+test "a pump that keeps missing an answer doesn't hide a siphon" {
+  var station = refilled_station()
+  start = station.rows.size - 1
+  for _ in 0..60 { station.drain(sale: 40, siphoned: 10) }
+  station.miss_answers(start, interval: 6)
+
+  rebuilt = station.rebuilt()
+  expect rebuilt.losses.events.map(loss => loss.volume) == [72_000]
+  expect is_exact(rebuilt.proposal.chart)
+}
+
 // What's sold between readings, over and over, as a multiple of what's siphoned. 0 is idle time.
 type Trade = List<Multiple> where it.size >= 1
 type Multiple = Int where 0 <= it <= 10
