@@ -53,6 +53,56 @@ test "an outage is unchecked if its first total is missing, or is above its last
     == Losses { events: [], seepage: none, unchecked_seconds: 7200 }
 }
 
+type Sales = List<Fall> where 4 <= it.size <= 8
+
+type Trouble =
+  | no_trouble
+  | first_total_missing
+  | last_total_missing
+  | total_goes_back
+  | total_goes_back_over_a_gap
+  | rise
+  | rise_just_before
+  | over_the_top
+
+test "a theft in any outage is listed in full, or else the whole outage is unchecked" (
+  sales: Sales,
+  is_idle: Bool,
+  theft: Theft,
+  at: u8,
+  trouble: Trouble,
+) {
+  // The first pump sells, and answers only at the ends. The second is idle.
+  var rows: List<(Depth, List<PumpTotal?>)> = [(9000, [0, 500])], depth = 9000, sold = 0
+  for i, sale in sales {
+    if not is_idle { (depth, sold) = (depth - sale, sold + 100 * sale) }
+    if i == at % sales.size { depth -= theft }
+    rows.push((depth, [if i == sales.size - 1 { sold } else { none }, 500]))
+  }
+
+  inside = 2 + at % (sales.size - 2)
+  match trouble {
+    :no_trouble => {}
+    :first_total_missing => rows[0].1[1] = none
+    :last_total_missing => rows[sales.size].1[1] = none
+    :total_goes_back => rows[inside].1[1] = 499
+    :total_goes_back_over_a_gap => (rows[inside - 1].1[1], rows[inside].1[1]) = (none, 499)
+    :rise => rows[inside].0 = rows[inside - 1].0 + 11
+    :rise_just_before => rows.insert(0, (8989, [0, 500]))
+    :over_the_top => rows[0].0 = 10_001
+  }
+
+  losses = losses_in(hourly(0, rows))
+  found = losses.events.map(loss => (Int(loss.end.index), loss.volume, loss.is_during_sales))
+  if trouble != :no_trouble {
+    expect found == [] and losses.unchecked_seconds == 3600 * (rows.size - 1)
+  } else {
+    is_allowed = 100 * theft <= 1000 + sold / 20
+    expect found == if is_allowed { [] } else { [(sales.size, 100 * theft, sold > 0)] }
+    expect losses.unchecked_seconds == 0
+  }
+}
+
 test "the time in which the float is stuck couldn't be checked" {
   losses = losses_in(history_of([(5000, 0), (4900, 10_000), (4900, 20_000), (4900, 30_000)]))
   expect losses == Losses { events: [], seepage: none, unchecked_seconds: 1200 }

@@ -242,6 +242,30 @@ test "however a loss of a tenth of the sales or more is spread out, under 100 L 
   expect 0 <= 432_000 - rebuilt.detailed.volume_in(Span { low: 5000, high: 8600 }) < 2500
 }
 
+type Interval = Int where 2 <= it <= 12
+
+test "however often a pump misses an answer, little of a gradual loss or gain is hidden" (
+  trickle: Trickle,
+  is_loss: Bool,
+  sale: Multiple,
+  interval: Interval,
+) {
+  if not is_loss and sale < 2 { return }  // The level has to fall.
+  var station = refilled_station()
+  start = station.rows.size - 1
+  while station.depth > 5500 {
+    station.drain(sale * trickle, if is_loss { trickle } else { -trickle })
+  }
+
+  station.miss_answers(start, interval)
+
+  rebuilt = station.rebuilt()
+  reported =
+    rebuilt.losses.events.sum(loss => loss.volume) + (rebuilt.losses.seepage?.volume else 0)
+  expect if is_loss { 0 <= station.stolen - reported < 10_000 } else { reported == 0 }
+  expect (rebuilt.detailed.volume_in(Span { low: 5000, high: 8600 }) - 432_000).abs() < 2500
+}
+
 test "fuel that trickles in under cover of the sales isn't in the table" {
   var station = refilled_station()
   for _ in 0..60 { station.drain(sale: 50, siphoned: -10) }
