@@ -4,21 +4,22 @@
 - **How much fuel lies below the lowest calibrated depth?** Sales only show differences in volume, so the log can't say. The new table takes that amount from the old one, and every volume above it shares any error in it. A measured fill from empty would settle it.
 - **Should a leak that shows while the pumps are idle be subtracted from the periods with sales?** It isn't, since the spec says that such periods never influence the table. So the report gives only what leaked while idle, and the table reads low by the leak's share of the sales. In a simulated month at a busy station, a leak of 20 L an hour (14,400 L) was reported as 397 L, and put the table out by 560 L. Mend the leak, and rebuild from a fresh log.
 - **Is there a second measure of the tank, such as the volumes on delivery notes?** A loss that takes the same share of the sales on most passes looks just like a narrower tank. With 10% taken all month, nothing was reported, and the table was out by 2,500 L. The gauge's file has nothing that could show it.
-- **Should a pump outage, or the settling after a small rise, be checked for losses by the readings on either side?** It isn't, and only its hours are given. So 2,000 L that's taken in such a gap isn't listed. And a pump that misses an answer every hour cuts a siphon into runs too short to show: 82 L of 6,600 L was reported, and the table was out by 250 L. Checking across a gap would find both, but would let a period with missing totals decide which others are trusted.
 - **Should a fall be left out of the losses if the next or the previous readings undo it?** It's listed, since a thief who jams the float or tops the tank up leaves the same trace. So a float that sticks for two hours and then drops shows all the fuel sold meanwhile as lost, and one false reading of 0 shows the whole tank as lost. Look at the readings around a loss before acting on it.
 
 ## Rules that must always hold
 1. In the new table, more depth always means more fuel.
 2. The new table never has more points than the gauge can hold.
-3. A period with a delivery or a missing pump total never influences the table, and no number from a period without sales goes into its volumes.
+3. A period with a delivery never influences the table. No number from a period with missing totals, or without sales, goes into the table's volumes.
 4. A depth with too little evidence is never passed off as calibrated.
 5. Fuel that goes missing is reported to me, and isn't hidden in the table.
 6. No gauge's log is ever changed or replaced, and a damaged one is refused.
+7. A loss beyond the usual allowances during a pump outage is reported, or its hours are unchecked.
 
 ## Other rules that a user would notice
 - A delivery rules out every period that touches it or its settling time, even at just one end.
 - A rise doesn't restart a marked delivery's settling, however large it is. If markers end early, fuel that's still moving can be listed as lost, so raise `--settle`.
 - A pump total that goes backward, by a reset or by rolling over, counts as missing. One pump that's missing rules out the period for all of them.
+- A period of missing totals is checked by its first and last readings, as one period of sales or idle time. It stays unchecked if either reading lacks a total, a pump's total goes backward anywhere in it (even across missed answers), or it meets a rise, settling or a depth above the top. It keeps its label under Periods, and never counts as evidence, toward a median, or toward a slow leak.
 - A rise of more than `--noise` with no marker is treated as a delivery, and needs time to settle, even if totals are missing. It's measured from the lowest reading since the last rise or marked delivery, so a slow rise counts too.
 - A depth above the table's top rules out the periods beside it. A jump to one is a rise, and if the level comes back higher than it left, it settles from then.
 - Sales are gathered until they'd lower the level by about four times `--noise`, but never across an idle reading, so a quiet station that's read often may calibrate little. Less than that isn't evidence, and nor is a fall of more than 5% of the tank's height between readings.
@@ -27,12 +28,13 @@
 - So a fall without sales may set aside the sales around it, when both are part of one gradual loss.
 - A run that's over by as much, as when fuel trickles in or a pump counts too much, isn't evidence either, and its hours count as unchecked.
 - A gradual loss or gain is only looked for at depths where the falls behind the median add up to a whole pass, and not across a period that couldn't be checked, except that a gain carries on across an unmarked rise.
+- A gradual loss or gain carries on across a checked period of missing totals, which adds nothing to the sum, but is included if it's inside the run. As with any other period, one that fell too little ends a gradual loss, and one that's a loss ends a gradual gain.
 - The tank is calibrated in 100 equal bands, so a proposal has at most 101 points. A band is uncalibrated if any depth in it lacks evidence.
 - A band always holds at least 0.01 L. If the sales call for a volume that the file can't hold, the file is refused.
 - The points that are kept leave the smallest worst error, and the report gives that error.
 - With no sales, a net fall of more than `--noise` is a loss. Smaller falls are reported together, as a possible slow leak, if their sum is more than `--noise` times the square root of the number of such periods, and comes to some fuel.
 - A loss at an uncalibrated depth is marked as uncertain, since the tank's shape may explain it.
-- No loss is looked for during deliveries (marked or not), settling, missing totals or depths above the table, or while the level falls less than the sales call for, as when the float is stuck. The report gives those hours.
+- No loss is looked for during deliveries (marked or not), settling, missing totals that can't be checked or depths above the table, or while the level falls less than the sales call for, as when the float is stuck. The report gives those hours.
 - The uncalibrated ranges in an input file are ignored, so a proposal lists every depth that this history doesn't vouch for.
 - Temperature is ignored.
 - `rebuild` checks `--out` even if it has no table to write. If a file there can't be read, it may be a log, so it's left alone and the exit code is 3.

@@ -45,17 +45,18 @@ These hold for every history and every choice of options, unless the program cra
 - A history that was read is only refused if those volumes are too large for the file.
 
 **Which periods are trusted**
-- Every step from one reading to the next is in exactly one period, and is counted as a delivery, a gap in the data, idle time or sales just as NOTES.md says.
+- Every step from one reading to the next is in exactly one period, and is counted as a delivery, a gap in the data, idle time or sales just as NOTES.md says. A period of missing totals is checked just when NOTES.md says, against the sales from its first reading to its last, and is never trusted.
 - From each reading of a trusted period to the next, no marked delivery was running or settling, every pump gave a total that didn't go backward, and some fuel was sold.
 - The level never rose by more than `--noise` during a trusted period, or in the settling time before it. That includes a slow rise, one with totals missing, and one by way of a depth above the top. The exception is a rise during a marked delivery or its settling time, which only has to wait for that delivery to settle.
 - Unless it's part of a gradual loss or gain, a period that can be measured is trusted if it agrees, within `--noise` plus 5%, with most of the falls near its depth that count toward the median (see NOTES.md). If it fell further than those allow, there and a band to each side, it's a loss, and if it fell less it's set aside. Where the falls nearby are split, or there are none, the verdict is only tested.
-- No unbroken run of trusted and idle periods is short, or over, by more than 5% of its sales plus the fuel in about four times `--noise`. A period is only set aside as a gradual loss or gain within a run that is out by that much. This takes each period's shortage as given: working it out, with an allowance for sloping walls, is only tested, and so is skipping depths with less than a whole pass near them.
+- No run of trusted and idle periods, unbroken but for checked outages, is short, or over, by more than 5% of its sales plus the fuel in about four times `--noise`. The outages add nothing to that sum. A period is only set aside as a gradual loss or gain within a run that is out by that much. This takes each period's shortage as given: working it out, with an allowance for sloping walls, is only tested, and so is skipping depths with less than a whole pass near them.
 
 **Losses**
 - Each idle period with a net fall of more than `--noise` is listed as a loss, with the fuel that the fall held, or else is within a gradual loss. Each period that fell too far for its sales is listed, and so is each gradual loss. Nothing else is listed, and the volumes add up.
+- A checked outage with no sales is listed in the same way. One with sales is a loss if it fell further than most of the falls near it allow, as above, and none counts toward a median or a slow leak.
 - Wherever the level fell by more than three times `--noise` while the station was idle, that's within a listed loss.
 - No part of a listed loss is in a trusted period.
-- The other idle falls are added up, and count as a slow leak just when NOTES.md says. The time that's reported as unchecked is all of the deliveries, settling and gaps in the data, and the periods that fell too little for their sales.
+- The other idle falls are added up, and count as a slow leak just when NOTES.md says. The time that's reported as unchecked is all of the deliveries, settling and gaps in the data that can't be checked, and the periods that fell too little for their sales.
 
 **Files**
 - A file is read only if it has exactly the bytes that FORMAT.md gives for some gauge, with the right checksum. Every such file is read, so a saved proposal reads back as the same table and ranges.
@@ -68,7 +69,7 @@ The claims share a few one-line helpers with the code, such as a table's height 
 ## What's only tested
 
 - That the table matches the real tank. With a perfect gauge in a box, it's exact, whatever mix of thefts, outages and deliveries is drawn. On two simulated tanks with noise and a reading every 10 to 30 minutes, the fuel between two well-used depths is out by less than 40 L, where the old tables are out by 150 to 900 L. More frequent readings need a longer log to do as well.
-- That real thefts, siphons and stuck floats stand out from the periods near them. A loss during sales goes unnoticed if it's under about 7% of them, and can if it's repeated on most passes through a depth, or is gradual and cut up by frequent gaps in the data. It then makes the table read low.
+- That real thefts, siphons and stuck floats stand out from the periods near them. A loss during sales goes unnoticed if it's under about 7% of them, and can if it's repeated on most passes through a depth, or is gradual and cut up by frequent gaps that can't be checked. It then makes the table read low.
 - How much a loss held. A gradual one of 10% of the sales comes out about a tenth too low. A faulty reading can be listed as a loss (see NOTES.md).
 - That the points which are kept are the best choice.
 - The report's text, including that it has a row for every loss and every uncalibrated range, and which losses it marks as uncertain.

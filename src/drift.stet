@@ -85,11 +85,12 @@ fn verdict_in(drift: Drift, row: Screened) -> Verdict {
 }
 
 // What a period adds to a gradual loss, or none if it can't be part of one. A loss that shows by
-// itself adds nothing, so that a sudden theft doesn't draw in the honest periods around it.
+// itself adds nothing, so that a sudden theft doesn't draw in the honest periods around it. Nor
+// does a period with missing totals.
 fn toward_a_loss(row: Screened) -> Int? {
   match row.verdict {
     :trusted | :small_sale | :long_fall | :steady => (try row.balance).least
-    :fell_too_far(_) | :fell_while_idle if row.balance is not none => 0
+    :fell_too_far(_) | :fell_while_idle | :explained if row.balance is not none => 0
     else => none
   }
 }
@@ -98,7 +99,10 @@ fn toward_a_loss(row: Screened) -> Int? {
 // A stuck float counts in full, which draws in the idle periods between its sales.
 fn toward_a_gain(row: Screened) -> Int? {
   match row.verdict {
-    :trusted | :small_sale | :long_fall | :steady | :fell_too_little => -(try row.balance).most
+    :trusted | :small_sale | :long_fall | :steady | :fell_too_little | :explained => {
+      balance = try row.balance
+      if row.period.is_bridged { 0 } else { -balance.most }
+    }
     :ruled_out if row.period.activity == :unmarked_rise => 0
     else => none
   }
@@ -161,14 +165,15 @@ pub spec fn hide_no(drift: Drift, rows: [Screened], allowed: Int) -> Bool {
 }
 
 spec fn has_passed(row: Screened) -> Bool {
-  row.balance is not none and row.verdict is :trusted | :small_sale | :long_fall | :steady
+  row.balance is not none
+    and row.verdict is :trusted | :small_sale | :long_fall | :steady | :explained
 }
 
 spec fn out_by(drift: Drift, row: Screened) -> Int {
   balance = row.balance else return 0
   match drift {
-    :loss => if has_passed(row) { balance.least } else { 0 }
-    :gain => if row.verdict == :ruled_out { 0 } else { -balance.most }
+    :loss => if has_passed(row) and row.verdict != :explained { balance.least } else { 0 }
+    :gain => if row.verdict == :ruled_out or row.period.is_bridged { 0 } else { -balance.most }
   }
 }
 

@@ -1,4 +1,5 @@
 import ./helpers { sale }
+import ./periods { Period }
 import ./screening { Balance, Verdict }
 
 fn runs_in(amounts: [Int?]) -> List<(Int, Int)> {
@@ -45,4 +46,28 @@ test "a gain takes in the idle time while a float is stuck, but never a loss" {
     == List.filled(3, Verdict.gradual_gain)
       + [Verdict.fell_too_far(5)]
       + List.filled(3, Verdict.gradual_gain)
+}
+
+fn outage(verdict: Verdict, missing: Int) -> List<Screened> {
+  rows_of([(verdict, missing)]).map(row => {
+    Screened { ..row, period: Period { ..row.period, activity: :missing_totals, is_bridged: true } }
+  })
+}
+
+test "a checked outage adds nothing to a gradual loss, but is taken into one" {
+  (verdict, missing) = each((Verdict.explained, 3), (:explained, -3), (:fell_too_far(900), 900))
+  rows = rows_of([(:trusted, 5)]) + outage(verdict, missing) + rows_of([(:trusted, 5)])
+  expect mark(rows, 10) == rows
+  expect mark(rows, 9).map(row => row.verdict)
+    == [:gradual_loss(5), :gradual_loss(missing), :gradual_loss(5)]
+}
+
+test "it adds nothing to a gradual gain, but is taken into one unless it's a loss" {
+  over = rows_of([(:trusted, -5)])
+  rows = over + outage(each(Verdict.explained, :fell_too_little), -900) + over
+  expect mark(rows, 10) == rows
+  expect mark(rows, 9).all(row => row.verdict == :gradual_gain)
+
+  robbed = over + outage(:fell_too_far(900), 900) + over
+  expect mark(robbed, 9) == robbed
 }

@@ -53,6 +53,10 @@ test "an outage is unchecked if its first total is missing, or is above its last
     == Losses { events: [], seepage: none, unchecked_seconds: 7200 }
 }
 
+test "an outage in which the float is stuck is unchecked" {
+  expect outage(0, 4900).losses == Losses { events: [], seepage: none, unchecked_seconds: 7200 }
+}
+
 type Sales = List<Fall> where 4 <= it.size <= 8
 
 type Trouble =
@@ -172,6 +176,17 @@ test "a leak that hides in the noise of each idle period shows in their sum" {
   expect losses_in(busy_day(_ => 2))
     == Losses { events: [], seepage: Seepage { volume: 20_000, seconds: 60_000 } }
   expect losses_in(busy_day(i => if i % 2 == 0 { 10 } else { -9 })).seepage is none
+}
+
+test "small falls while totals are missing don't count toward a leak" {
+  // The totals don't move in each outage, and 50 L is sold between one and the next.
+  var rows = List<(Depth, PumpTotal?)>()
+  for i in 0..100 {
+    depth = 9900 - 52 * i
+    rows += [(depth, i * 5000), (depth - 1, none), (depth - 2, i * 5000)]
+  }
+
+  expect losses_in(history_of(rows)) == Losses { events: [], seepage: none }
 }
 
 test "a leak has to be more than the noise times the root of the number of idle periods" {

@@ -18,8 +18,20 @@ pub type Activity =
 // One end of a period: a reading, and its position in the history.
 pub data Mark { index: Size, time: Time, depth: Depth }
 
-// `sold` is in hundredths of a litre, and is only counted while the activity is `selling`.
-pub data Period { activity: Activity, start: Mark, end: Mark, sold: Int }
+pub data Period {
+  activity: Activity,
+  start: Mark,
+  end: Mark,
+  sold: Int,  // In hundredths of a litre. It's only counted if the period is selling or bridged.
+  // Totals are missing, but the period can be checked by its first and last readings.
+  is_bridged: Bool = false,
+}
+
+// A bridged period is checked as if it were one of sales or idle time.
+pub fn Period.checked_as(self) -> Activity {
+  if @activity != :missing_totals or not @is_bridged { return @activity }
+  if @sold == 0 { :idle } else { :selling }
+}
 
 // This is negative if the level rose.
 pub fn Period.fall(self) -> Int { @start.depth - @end.depth }
@@ -79,6 +91,10 @@ pub fn split(history: History, chart: Chart, settings: Settings) -> List<Period>
     rises_have_settled(period, history, chart.height(), settings)
   }
 
+  claim every period in result {
+    is_bridged_if_it_can_be(period, history, chart.height(), settings)
+  }
+
   enough = measurable_sale(chart, settings)
   var periods = List<Period>(), watch = RiseWatch {}
   for i in 1..history.readings.size {
@@ -91,6 +107,9 @@ pub fn split(history: History, chart: Chart, settings: Settings) -> List<Period>
     }
 
     invariant are_cut_when_measurable(periods, history, enough)
+    invariant every period in periods {
+      period.is_bridged == is_still_outage(period, history, chart.height(), settings)
+    }
 
     // The watch stands in for a search of all the earlier readings.
     invariant if history.readings.size > 0 {
@@ -101,13 +120,51 @@ pub fn split(history: History, chart: Chart, settings: Settings) -> List<Period>
     if periods.last() is some(open)
         and open.activity == step.activity
         and (open.activity != :selling or open.sold < enough) {
-      periods[periods.size - 1] = Period { ..open, end: step.end, sold: open.sold + step.sold }
+      periods[periods.size - 1] = Period {
+        ..open,
+        end: step.end,
+        sold: open.sold + step.sold,
+        is_bridged: open.is_bridged and step.is_bridged,
+      }
     } else {
       periods.push(step)
     }
   }
 
-  periods
+  // So far, only the level has had a say in which periods are bridged.
+  periods.map(period => if period.is_bridged { bridge(period, history) } else { period })
+}
+
+// Counts the sales from a period's first reading to its last, or else leaves it unbridged.
+fn bridge(period: Period, history: History) -> Period {
+  (first, last) = (period.start.index, period.end.index)
+  if sold_between(history.readings[first], history.readings[last]) is some(sold)
+      and not goes_backward(first, last, history) {
+    Period { ..period, sold }
+  } else {
+    Period { ..period, is_bridged: false }
+  }
+}
+
+// Whether any pump's total is below one that it gave earlier, however many it missed in between.
+fn goes_backward(first: Size, last: Size, history: History) -> Bool {
+  require first <= last < history.readings.size
+  claim result == not every pump in 0..history.pumps { only_goes_up(pump, first, last, history) }
+
+  for pump in 0..Int(history.pumps) {
+    var highest = 0
+    for i in first..last + 1 {
+      invariant only_goes_up(pump, first, i - 1, history)
+      invariant every at in first..i { (history.readings[at].totals[pump] else 0) <= highest }
+      invariant highest == 0 or any at in first..i { history.readings[at].totals[pump] == highest }
+
+      total = history.readings[i].totals[pump] else continue
+      if total < highest { return true }
+      highest = total
+    }
+  }
+
+  false
 }
 
 // Looks out for deliveries that weren't marked. A rise is measured from the lowest that the level
@@ -137,6 +194,7 @@ fn step_to(
   claim is_as_recorded(result, history, chart.height(), settings)
   claim result.start.index == index - 1 and result.end.index == index
   claim if result.activity == :selling { is_quiet_sale(result, history, settings.settle) }
+  claim result.is_bridged == is_still_outage(result, history, chart.height(), settings)
 
   before = history.readings[index - 1]
   after = history.readings[index]
@@ -152,12 +210,17 @@ fn step_to(
   // This comes first, because a rise has to settle even if its own step is set aside.
   watch.follow(start, end, chart.height(), settings.noise)
 
-  sold = sold_between(before, after) else return Period { ..step, activity: :missing_totals }
-  if step.span().high > chart.height() { return Period { ..step, activity: :off_the_table } }
-  if watch.last_rise is some(rise) and not has_settled(rise, before.time, settings.settle) {
-    return Period { ..step, activity: :unmarked_rise }
+  is_too_high = step.span().high > chart.height()
+  is_settling =
+    watch.last_rise is some(rise) and not has_settled(rise, before.time, settings.settle)
+  sold = sold_between(before, after) else return Period {
+    ..step,
+    activity: :missing_totals,
+    is_bridged: not (is_too_high or is_settling),
   }
 
+  if is_too_high { return Period { ..step, activity: :off_the_table } }
+  if is_settling { return Period { ..step, activity: :unmarked_rise } }
   if sold == 0 { step } else { Period { ..step, activity: :selling, sold } }
 }
 
@@ -253,14 +316,23 @@ pub spec fn activity_at(index: Int, history: History, top: Int, settings: Settin
   if is_marked(index, history, settings.settle) { return :delivery }
   if not has_totals(before, after) { return :missing_totals }
   if before.depth > top or after.depth > top { return :off_the_table }
-
-  is_settling = any rise in 1..=index {
-    is_rise(rise, history, top, settings)
-      and not is_at_rest(history.readings[rise].time, before.time, settings.settle)
-  }
-
-  if is_settling { return :unmarked_rise }
+  if is_unsettled(index, history, top, settings) { return :unmarked_rise }
   if all_sales(before) == all_sales(after) { :idle } else { :selling }
+}
+
+// Between this reading and the one before, the level rose with no marker, or was settling after
+// that.
+spec fn is_unsettled(index: Int, history: History, top: Int, settings: Settings) -> Bool {
+  require 1 <= index < history.readings.size
+
+  any rise in 1..=index {
+    is_rise(rise, history, top, settings)
+      and not is_at_rest(
+        history.readings[rise].time,
+        history.readings[index - 1].time,
+        settings.settle,
+      )
+  }
 }
 
 // Nothing was going on between these readings, and yet the level fell by over three times the
@@ -309,6 +381,54 @@ spec fn lowest_by(index: Int, history: History, top: Int, settings: Settings) ->
 
 spec fn is_at_rest(disturbed: Int, now: Int, settle: Duration) -> Bool {
   (now - disturbed) * 1_000_000 > settle.micros()
+}
+
+// ## When missing totals can be bridged
+
+// A period of missing totals is bridged unless its first or last reading lacks a total, a total
+// goes backward anywhere in it, or the level can't be used. Its sales are then the history's own.
+pub spec fn is_bridged_if_it_can_be(
+  period: Period,
+  history: History,
+  top: Int,
+  settings: Settings,
+) -> Bool {
+  opaque
+
+  (first, last) = (period.start.index, period.end.index)
+  if not (first < last < history.readings.size) { return false }
+  can_be = is_still_outage(period, history, top, settings)
+    and has_totals(history.readings[first], history.readings[last])
+    and every pump in 0..history.pumps { only_goes_up(pump, first, last, history) }
+
+  period.is_bridged == can_be
+    and if can_be {
+      period.sold == sales_at(last, history) - sales_at(first, history)
+    }
+}
+
+// Totals are missing, but the period meets no rise, no settling and no depth above the top.
+spec fn is_still_outage(period: Period, history: History, top: Int, settings: Settings) -> Bool {
+  period.activity == :missing_totals
+    and period.end.index < history.readings.size
+    and every i in period.start.index + 1..=period.end.index {
+      history.readings[i - 1].depth <= top
+        and history.readings[i].depth <= top
+        and not is_unsettled(i, history, top, settings)
+    }
+}
+
+spec fn only_goes_up(pump: Int, first: Int, last: Int, history: History) -> Bool {
+  require 0 <= pump < history.pumps, 0 <= first, last < history.readings.size
+
+  every later in first..=last {
+    every earlier in first..later {
+      if history.readings[earlier].totals[pump] is some(before)
+          and history.readings[later].totals[pump] is some(after) {
+        before <= after
+      }
+    }
+  }
 }
 
 // ## What makes a period quiet

@@ -9,8 +9,8 @@ import ./drift { hide_no }
 import ./gauge { Gauge }
 import ./losses { Loss, Losses, are_all_reported }
 import ./periods {
-  Period, are_in_order, describe_the_log, is_calm, is_clear_idle_fall, is_quiet_sale,
-  measurable_sale,
+  Period, are_in_order, describe_the_log, is_bridged_if_it_can_be, is_calm, is_clear_idle_fall,
+  is_quiet_sale, measurable_sale,
 }
 import ./screening { Screened, fits_the_activity, is_gradual, is_judged_fairly }
 import ./settings { Settings }
@@ -103,6 +103,12 @@ pub fn rebuild(gauge: Gauge, settings: Settings) -> Rebuilt {
     describe_the_log(result.periods, gauge.history, gauge.chart, settings)
   }
 
+  claim if succeeds {
+    every period in result.periods {
+      is_bridged_if_it_can_be(period, gauge.history, gauge.chart.height(), settings)
+    }
+  }
+
   claim if succeeds { result.rows.map(row => row.period) == result.periods }
   claim if succeeds {
     every row in result.rows { fits_the_activity(row, settings.noise) }
@@ -117,7 +123,7 @@ pub fn rebuild(gauge: Gauge, settings: Settings) -> Rebuilt {
 
   claim if succeeds {
     every row in result.rows {
-      if row.period.activity == :selling and not is_gradual(row.verdict) {
+      if row.period.checked_as() == :selling and not is_gradual(row.verdict) {
         is_judged_fairly(row, result.periods, gauge.chart, settings)
       }
     }

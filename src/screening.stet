@@ -27,6 +27,7 @@ pub type Verdict =
   | gradual_gain                // The same, for a run that fell too little.
   | steady                      // Nothing was sold, and the level fell by no more than the noise.
   | fell_while_idle
+  | explained  // Totals are missing, but the first and last readings agree with each other.
   | ruled_out  // The level or the sales aren't known.
 
 // How much more fuel left the tank in a period than was sold. `least` and `most` allow for the
@@ -47,14 +48,18 @@ pub fn screen(periods: [Period], old_chart: Chart, settings: Settings) -> List<S
   }
 
   claim every row in result {
-    if row.period.activity == :selling { is_judged_fairly(row, periods, old_chart, settings) }
+    if row.period.checked_as() == :selling { is_judged_fairly(row, periods, old_chart, settings) }
   }
 
   usual = usual_rates(periods, old_chart, settings)
   rows = periods.map(period => {
-    verdict: Verdict = match period.activity {
+    verdict: Verdict = match period.checked_as() {
       :selling => judge(period, usual, old_chart, settings)
-      :idle => if period.fall() > settings.noise { :fell_while_idle } else { :steady }
+      :idle => if period.fall() > settings.noise {
+        :fell_while_idle
+      } else {
+        passing(period, :steady)
+      }
       else => :ruled_out
     }
 
@@ -62,7 +67,7 @@ pub fn screen(periods: [Period], old_chart: Chart, settings: Settings) -> List<S
   })
 
   prove every row in rows {
-    if row.period.activity == :selling { is_judged_fairly(row, periods, old_chart, settings) }
+    if row.period.checked_as() == :selling { is_judged_fairly(row, periods, old_chart, settings) }
   } by {
     verdict_is_fair(row, usual, periods, old_chart, settings)
   }
@@ -90,8 +95,20 @@ fn judge(period: Period, usual: [Band], old_chart: Chart, settings: Settings) ->
   proved require are_stacked(usual)
   claim is_verdict(result, period, usual, old_chart, settings)
   claim not is_gradual(result) and result is not :steady | :fell_while_idle | :ruled_out
+  claim if period.activity == :missing_totals {
+    result is not :trusted | :small_sale | :long_fall
+  } else {
+    result != :explained
+  }
 
-  disagreement(period, usual, settings) else verdict_by_size(period, old_chart, settings)
+  if disagreement(period, usual, settings) is some(verdict) { return verdict }
+  by_size = verdict_by_size(period, old_chart, settings)
+  if by_size == :fell_too_little { by_size } else { passing(period, by_size) }
+}
+
+// A period with missing totals that passes is never evidence, nor part of a slow leak.
+fn passing(period: Period, with_totals: Verdict) -> Verdict {
+  if period.activity == :missing_totals { :explained } else { with_totals }
 }
 
 pub fn trusted_periods(rows: [Screened]) -> List<Period> {
@@ -142,7 +159,7 @@ fn disagreement(period: Period, usual: [Band], settings: Settings) -> Verdict? {
 fn balance_of(period: Period, usual: [Band]) -> Balance? {
   proved require are_stacked(usual)
 
-  if period.activity is not :idle | :selling { return none }
+  if period.checked_as() is not :idle | :selling { return none }
   if usual.any(band => not band.is_well_known and band.span.overlap(period.span()) > 0) {
     return none
   }
@@ -242,10 +259,17 @@ fn usual_rate(usual: [Band], span: Span) -> Rate {
 
 pub spec fn fits_the_activity(row: Screened, noise: Int) -> Bool {
   match row.period.activity {
-    :selling => row.verdict is not :steady | :fell_while_idle | :ruled_out
+    :selling => row.verdict is not :steady | :fell_while_idle | :explained | :ruled_out
     :idle if row.period.start.depth - row.period.end.depth > noise =>
       row.verdict is :fell_while_idle | :gradual_loss(_)
     :idle => row.verdict == :steady or is_gradual(row.verdict)
+    :missing_totals if row.period.is_bridged => if row.period.sold != 0 {
+      row.verdict is :explained | :fell_too_little | :fell_too_far(_) or is_gradual(row.verdict)
+    } else if row.period.start.depth - row.period.end.depth > noise {
+      row.verdict is :fell_while_idle | :gradual_loss(_)
+    } else {
+      row.verdict == :explained or is_gradual(row.verdict)
+    }
     :unmarked_rise => row.verdict is :ruled_out | :gradual_gain
     else => row.verdict == :ruled_out
   }
@@ -295,7 +319,9 @@ spec fn follows_the_majority(
   (lost_at_least, lost_at_most) = (shortfall(period, least), shortfall(period, most))
   allowed = margin(period, most, noise)
 
-  (if is_good { row.verdict == :trusted })
+  (if is_good {
+    row.verdict == if period.activity == :missing_totals { :explained } else { :trusted }
+  })
     and (if is_outvoted and lost_at_most < -allowed { row.verdict == :fell_too_little })
     and if is_outvoted and lost_at_least > allowed {
       row.verdict is :fell_too_far(missing)

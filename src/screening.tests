@@ -84,6 +84,12 @@ test "a pass counts by how far it fell, and not by how many readings it took" {
     == List.filled(8, Verdict.fell_too_far(1500)) + [Verdict.trusted, :trusted]
 }
 
+test "periods with missing totals are judged by the median, but have no say in it" {
+  outage = Period { ..sale(5000, 4900, 9000), activity: :missing_totals, is_bridged: true }
+  expect verdicts([sale(5000, 4900, 12_000), outage, outage, Period { ..outage, sold: 12_000 }])
+    == [:trusted, :fell_too_far(3000), :fell_too_far(3000), :explained]
+}
+
 test "a jump in a pump's counter doesn't make honest sales look like a loss" {
   expect verdicts([sale(5000, 4900, 12_000), sale(5000, 4900, 9_000_000)])
     == [:trusted, :fell_too_little]

@@ -172,7 +172,8 @@ spec fn is_verdict(
       and here - 500_000 <= missing * 1_000_000 <= here + 500_000
   }
 
-  verdict == :trusted or not is_measurable(period, old_chart, settings)
+  verdict == (if period.activity == :missing_totals { :explained } else { :trusted })
+    or not is_measurable(period, old_chart, settings)
 }
 
 proof fn verdict_is_fair(
