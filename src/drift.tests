@@ -71,3 +71,13 @@ test "it adds nothing to a gradual gain, but is taken into one unless it's a los
   robbed = over + outage(:fell_too_far(900), 900) + over
   expect mark(robbed, 9) == robbed
 }
+
+test "whatever outages it takes in, a gradual loss comes to some fuel" (periods: List<(Bool, i8)>) {
+  rows = periods.flat_map(((is_outage, missing)) => {
+    if is_outage { outage(:explained, missing) } else { rows_of([(:trusted, missing)]) }
+  })
+
+  for run in mark(rows, 10).split_where(row => row.verdict is not :gradual_loss(_)) {
+    expect run.is_empty() or run.sum(row => row.balance?.missing else 0) > 0
+  }
+}

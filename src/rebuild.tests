@@ -242,6 +242,29 @@ test "however a loss of a tenth of the sales or more is spread out, under 100 L 
   expect 0 <= 432_000 - rebuilt.detailed.volume_in(Span { low: 5000, high: 8600 }) < 2500
 }
 
+test "errors in the readings around outages don't add up to a loss of nothing" {
+  var station = refilled_station()
+  for _ in 0..10 { station.sell() }
+
+  // The level never moves, but reads 0.9 mm high as each outage ends.
+  (depth, total) = (station.depth, station.total)
+  for _ in 0..6 {
+    station.rows += [(depth, none), (depth + 9, total), (depth, total)]
+  }
+
+  expect station.rebuilt().losses.events == []
+}
+
+test "an outage that's a little over doesn't cancel the siphon beside it" {
+  var station = refilled_station()
+  for _ in 0..10 { station.sell() }
+  station.rows.push((station.depth, none))
+  station.drain(sale: 2000, siphoned: -100)
+  for _ in 0..8 { station.drain(sale: 40, siphoned: 10) }
+
+  expect station.rebuilt().losses.events.map(loss => loss.volume) == [9600]
+}
+
 type Interval = Int where 2 <= it <= 12
 
 test "however often a pump misses an answer, little of a gradual loss or gain is hidden" (
