@@ -29,6 +29,7 @@
 - A run that's over by as much, as when fuel trickles in or a pump counts too much, isn't evidence either, and its hours count as unchecked.
 - A gradual loss or gain is only looked for at depths where the falls behind the median add up to a whole pass, and not across a period that couldn't be checked, except that a gain carries on across an unmarked rise.
 - A gradual loss or gain carries on across a checked period of missing totals, which adds nothing to the sum, but is included if it's inside the run. As with any other period, one that fell too little ends a gradual loss, and one that's a loss ends a gradual gain.
+- A gradual loss always comes to some fuel. If its outages would cancel it, those that fell less than their sales call for are left unchecked, and end the run.
 - The tank is calibrated in 100 equal bands, so a proposal has at most 101 points. A band is uncalibrated if any depth in it lacks evidence.
 - A band always holds at least 0.01 L. If the sales call for a volume that the file can't hold, the file is refused.
 - The points that are kept leave the smallest worst error, and the report gives that error.

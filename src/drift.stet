@@ -14,10 +14,34 @@ pub fn mark(rows: [Screened], allowed: Int) -> List<Screened> {
   require allowed >= 0
   claim hide_no(:loss, result, allowed) and hide_no(:gain, result, allowed)
 
-  with_losses = mark_each(:loss, rows, allowed)
+  with_losses = mark_each(:loss, doubt_outages(rows, allowed), allowed)
   marked = mark_each(:gain, with_losses, allowed)
   proof still_hide_no(:loss, with_losses, marked, allowed)
   marked
+}
+
+// An outage adds nothing to a run's sum, but is part of its volume, and so could cancel a loss. If
+// a run would come to no fuel, the outages in it that fell too little are left unchecked instead.
+// They then end the run, and the parts between them are judged by themselves.
+fn doubt_outages(rows: [Screened], allowed: Int) -> List<Screened> {
+  require allowed >= 0
+  claim result.size == rows.size
+  claim every i, row in result {
+    row == rows[i]
+      or rows[i].verdict == :explained and row == Screened { ..rows[i], verdict: :fell_too_little }
+  }
+
+  var doubted = copy rows
+  for run in find_runs(rows.map(toward_a_loss), allowed) {
+    if rows[run.from..run.to].sum(missing_in) > 0 { continue }
+    for at in run.from..run.to {
+      if rows[at].verdict == :explained and missing_in(rows[at]) < 0 {
+        doubted[at].verdict = :fell_too_little
+      }
+    }
+  }
+
+  doubted
 }
 
 fn mark_each(drift: Drift, rows: [Screened], allowed: Int) -> List<Screened> {
@@ -79,9 +103,12 @@ fn mark_each(drift: Drift, rows: [Screened], allowed: Int) -> List<Screened> {
 }
 
 fn verdict_in(drift: Drift, row: Screened) -> Verdict {
-  if drift == :gain { return :gradual_gain }
+  if drift == :gain { :gradual_gain } else { :gradual_loss(missing_in(row)) }
+}
+
+fn missing_in(row: Screened) -> Int {
   balance = row.balance else panic("each period in a gradual loss has a balance")
-  :gradual_loss(balance.missing)
+  balance.missing
 }
 
 // What a period adds to a gradual loss, or none if it can't be part of one. A loss that shows by

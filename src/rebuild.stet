@@ -123,7 +123,18 @@ pub fn rebuild(gauge: Gauge, settings: Settings) -> Rebuilt {
 
   claim if succeeds {
     every row in result.rows {
-      if row.period.checked_as() == :selling and not is_gradual(row.verdict) {
+      if row.period.activity == :selling and not is_gradual(row.verdict) {
+        is_judged_fairly(row, result.periods, gauge.chart, settings)
+      }
+    }
+  }
+
+  // Sales with missing totals are judged in the same way, or else their hours are unchecked.
+  claim if succeeds {
+    every row in result.rows {
+      if row.period.checked_as() == :selling
+          and not is_gradual(row.verdict)
+          and row.verdict != :fell_too_little {
         is_judged_fairly(row, result.periods, gauge.chart, settings)
       }
     }

@@ -268,7 +268,7 @@ pub spec fn fits_the_activity(row: Screened, noise: Int) -> Bool {
     } else if row.period.start.depth - row.period.end.depth > noise {
       row.verdict is :fell_while_idle | :gradual_loss(_)
     } else {
-      row.verdict == :explained or is_gradual(row.verdict)
+      row.verdict is :explained | :fell_too_little or is_gradual(row.verdict)
     }
     :unmarked_rise => row.verdict is :ruled_out | :gradual_gain
     else => row.verdict == :ruled_out
