@@ -378,3 +378,97 @@ test "a loss that begins at an uncalibrated depth is uncertain" with scenarios {
     """
   expect_report(box_chart(), history, "--passes 1", 0, expected)
 }
+
+test "a false reading of 0 is listed, but marked" with scenarios {
+  history = hourly(1_798_848_000, [
+    (4900, [0, 0, 0]),
+    (4700, [69, 19835, 96]),
+    (0, [15129, 29709, 5162]),
+    (4200, [28960, 32514, 8526]),
+  ])
+  expected = """
+    Log: 4 readings, 3 pumps, 0 deliveries, 2027-01-02 00:00 to 2027-01-02 03:00 UTC
+
+    Periods:
+      Count  Hours
+          1   1:00  Trusted
+          1   1:00  Set aside: the level fell more than the sales explain
+          1   1:00  Set aside: a rise with no delivery marked, or settling after one
+
+    Proposed table: none, since no depth has enough evidence
+
+    Uncalibrated depths:
+      0.0 to 1000.0 mm
+
+    Unexplained losses: 4,400.00 L
+      From              To                Depth mm  Fall mm    Lost L
+      2027-01-02 01:00  2027-01-02 02:00     470.0    470.0  4,400.00  during sales, uncertain at an uncalibrated depth, may be a faulty reading
+      Of this, 4,400.00 L may be faulty readings.
+      1:00 hours couldn't be checked, because of deliveries, or gaps or faults in the data.
+
+    """
+  expect_report(box_chart(), history, "", 1, expected)
+}
+
+test "the drop of a float that was stuck is listed, but marked" with scenarios {
+  history = hourly(1_798_848_000, [
+    (4900, [0, 0, 0]),
+    (4900, [614, 8520, 10866]),
+    (4900, [1806, 16134, 32060]),
+    (4200, [14626, 23099, 32275]),
+  ])
+  expected = """
+    Log: 4 readings, 3 pumps, 0 deliveries, 2027-01-02 00:00 to 2027-01-02 03:00 UTC
+
+    Periods:
+      Count  Hours
+          0   0:00  Trusted
+          2   2:00  Set aside: the level fell less than the sales call for
+          1   1:00  Set aside: the level fell more than the sales explain
+
+    Proposed table: none, since no depth has enough evidence
+
+    Uncalibrated depths:
+      0.0 to 1000.0 mm
+
+    Unexplained losses: 500.00 L
+      From              To                Depth mm  Fall mm  Lost L
+      2027-01-02 02:00  2027-01-02 03:00     490.0     70.0  500.00  during sales, uncertain at an uncalibrated depth, may be a faulty reading
+      Of this, 500.00 L may be faulty readings.
+      2:00 hours couldn't be checked, because of deliveries, or gaps or faults in the data.
+
+    """
+  expect_report(box_chart(), history, "", 1, expected)
+}
+
+test "winning back just half of a fall doesn't mark it, and half the idle time isn't a leak"
+    with scenarios {
+  history = hourly(1_798_848_000, [
+    (4900, [0, 0]),
+    (4900, [0, 0]),
+    (4700, [12572, 7428]),
+    (4100, [12572, 7428]),
+    (4400, [12572, 7428]),
+  ])
+  expected = """
+    Log: 5 readings, 2 pumps, 0 deliveries, 2027-01-02 00:00 to 2027-01-02 04:00 UTC
+
+    Periods:
+      Count  Hours
+          1   1:00  Trusted
+          2   2:00  Set aside: no sales
+          1   1:00  Set aside: a rise with no delivery marked, or settling after one
+
+    Proposed table: none, since no depth has enough evidence
+
+    Uncalibrated depths:
+      0.0 to 1000.0 mm
+
+    Unexplained losses: 600.00 L
+      From              To                Depth mm  Fall mm  Lost L
+      2027-01-02 02:00  2027-01-02 03:00     470.0     60.0  600.00  with no sales, uncertain at an uncalibrated depth
+      1:00 hours couldn't be checked, because of deliveries, or gaps or faults in the data.
+
+    """
+  expect_report(box_chart(), history, "", 1, expected)
+}
