@@ -2,6 +2,7 @@ import random
 import ./chart { Chart }
 import ./gauge { Delivery, History, PumpTotal, Reading }
 import ./helpers { box_chart, history_of }
+import ./report
 import ./sample
 import ./units { Depth }
 
@@ -162,10 +163,13 @@ fn refilled_station() -> Station {
   station
 }
 
-fn Station.rebuilt(self) -> Rebuilt {
-  history = history_of(@rows, @deliveries)
-  rebuild(Gauge { point_limit: 4, chart: box_chart(), history }, Settings {})
+fn Station.gauge(self) -> Gauge {
+  Gauge { point_limit: 4, chart: box_chart(), history: history_of(@rows, @deliveries) }
 }
+
+fn Station.rebuilt(self) -> Rebuilt { rebuild(@gauge(), Settings {}) }
+
+fn Station.report(self) -> Text { report.of_rebuild(@gauge(), @rebuilt()) }
 
 fn is_exact(chart: Chart) -> Bool {
   chart.points.map(point => (Int(point.depth), Int(point.volume)))
@@ -182,6 +186,37 @@ test "whatever goes wrong, the table is exact and just the thefts are reported" 
   expect rebuilt.losses.events.size
     == mishaps.count(mishap => mishap is :theft_at_night | :theft_during_a_sale)
   expect rebuilt.losses.seepage is none
+}
+
+// The sales that follow a false reading hide 10 mm of its recovery, so it has to be out by over 30.
+type Dip = Int where 301 <= it <= 5000
+type Spell = Int where 1 <= it <= 4
+type Cause = theft(is_in_a_sale: Bool) | false_reading(Dip) | stuck(Spell, has_totals: Bool)
+type Causes = List<Cause> where it.size <= 8
+
+test "each loss that a faulty probe made up is marked, and no theft is" (causes: Causes) {
+  var station = refilled_station()
+  for cause in causes {
+    match cause {
+      :theft(is_in_a_sale) =>
+        station.suffer(if is_in_a_sale { :theft_during_a_sale } else { :theft_at_night })
+      :false_reading(dip) => station.sell(error: -dip)
+      :stuck(spell, has_totals) => {
+        for i in 1..=spell {
+          station.sell(error: 100 * i)
+          if i < spell and not has_totals { station.rows[station.rows.size - 1].1 = none }
+        }
+      }
+    }
+
+    station.sell()
+    station.sell()
+    station.deliver(:marked)
+  }
+
+  rows = station.report().lines().filter(line => line.starts_with("  1970-"))
+  expect rows.map(row => row.ends_with(", may be a faulty reading"))
+    == causes.map(cause => cause is not :theft(_))
 }
 
 // One reading's worth of sales and of siphoning, each in tenths of a millimetre.
