@@ -32,6 +32,10 @@ It exits with 0 if it wrote a table, whether or not there are losses. It exits w
 
 Sales only show how much fuel lies *between* two depths. Uncalibrated depths keep the old table's shape, so any error in it below the lowest calibrated depth shifts every volume above by the same amount. NOTES.md has the finer rules.
 
+### Limits of the report
+
+**"May be a faulty reading"** ends a loss's row if the level came straight back, or was stuck during the sales just before. The log can't settle which it was, so the loss is still counted, and the marked ones are added up below the rows. A thief who tops the tank up or jams the float gets the same mark, and so does a real loss just before an unmarked delivery. A fault goes unmarked if the level comes back by degrees or wavers first, if the next sales hide half of its recovery, or if a marked delivery or the end of the log comes first. A reading that's falsely high can also leave an unmarked loss as it drops back.
+
 ## What's proved
 
 These hold for every history and every choice of options, unless the program crashes.
@@ -70,7 +74,8 @@ The claims share a few one-line helpers with the code, such as a table's height 
 
 - That the table matches the real tank. With a perfect gauge in a box, it's exact, whatever mix of thefts, outages and deliveries is drawn. On two simulated tanks with noise and a reading every 10 to 30 minutes, the fuel between two well-used depths is out by less than 40 L, where the old tables are out by 150 to 900 L. More frequent readings need a longer log to do as well.
 - That real thefts, siphons and stuck floats stand out from the periods near them. A loss during sales goes unnoticed if it's under about 7% of them, and can if it's repeated on most passes through a depth, or is gradual and cut up by frequent gaps that can't be checked. It then makes the table read low.
-- How much a loss held. A gradual one of 10% of the sales comes out about a tenth too low. A faulty reading can be listed as a loss (see NOTES.md).
+- How much a loss held. A gradual one of 10% of the sales comes out about a tenth too low.
+- Which losses may be faulty readings.
 - That the points which are kept are the best choice.
 - The report's text, including that it has a row for every loss and every uncalibrated range, and which losses it marks as uncertain.
 - That the claims' version of the format is FORMAT.md's, and which kind of damage is named.

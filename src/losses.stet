@@ -1,8 +1,11 @@
 // Finds the fuel that left the tank without being sold. Nothing here feeds back into the table.
 import ./calibration { Calibration }
 import ./chart { Chart }
+import ./gauge { History }
 import ./periods { Mark, Period }
+import ./probe
 import ./screening { Screened }
+import ./settings { Settings }
 import ./units { Depth, Span }
 
 pub data Loss {
@@ -10,7 +13,8 @@ pub data Loss {
   end: Mark,
   volume: Int,
   is_during_sales: Bool,
-  is_rough: Bool,  // It's at an uncalibrated depth, so the volume is only a guide.
+  is_rough: Bool,               // It's at an uncalibrated depth, so the volume is only a guide.
+  may_be_faulty: Bool = false,  // The readings around it suggest that the probe made it up.
 }
 
 pub spec fn Loss.has_step(self, index: Int) -> Bool { @start.index < index <= @end.index }
@@ -25,18 +29,23 @@ pub data Losses {
   unchecked_seconds: Int = 0,
 }
 
-pub fn find(rows: [Screened], fitted: Calibration, noise: Depth) -> Losses {
+pub fn find(rows: [Screened], fitted: Calibration, history: History, settings: Settings) -> Losses {
   proved require every row in rows { row.period.start.index <= row.period.end.index }
-  claim are_all_reported(result, rows, fitted.chart, noise)
+  claim are_all_reported(result, rows, fitted.chart, settings.noise)
   claim mark_rough_periods(result.events, rows, fitted.uncalibrated)
+
+  events = find_events(rows, fitted).map(loss => {
+    may_be_faulty = probe.may_be_at_fault(loss.start, loss.end, loss.volume, history, settings)
+    Loss { ..loss, may_be_faulty }
+  })
 
   steady = rows.filter(row => row.verdict == :steady).map(row => row.period)
 
   // A stuck float or a jump in a pump's total could hide a loss of any size.
   unchecked = rows.filter(row => row.verdict is :ruled_out | :fell_too_little | :gradual_gain)
   Losses {
-    events: find_events(rows, fitted),
-    seepage: find_seepage(steady, fitted.chart, noise),
+    events,
+    seepage: find_seepage(steady, fitted.chart, settings.noise),
     unchecked_seconds: unchecked.sum(row => row.period.seconds()),
   }
 }

@@ -229,7 +229,7 @@ fn has_settled(disturbed: Time, now: Time, settle: Duration) -> Bool {
 }
 
 // Whether any moment from `start` to `end` is in a delivery, or too soon after one.
-fn meets_delivery(history: History, start: Time, end: Time, settle: Duration) -> Bool {
+pub fn meets_delivery(history: History, start: Time, end: Time, settle: Duration) -> Bool {
   claim result
     == not every delivery in history.deliveries { is_clear_of(delivery, start, end, settle) }
 

@@ -175,7 +175,7 @@ pub fn rebuild(gauge: Gauge, settings: Settings) -> Rebuilt {
     periods: all_periods,
     rows,
     evidence,
-    losses: losses.find(rows, detailed, settings.noise),
+    losses: losses.find(rows, detailed, gauge.history, settings),
   }
 }
 

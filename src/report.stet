@@ -131,6 +131,11 @@ fn losses_section(losses: Losses) -> Text {
     text += columns(headings, losses.events.map(loss_row), [:left, :left, :right, :right, :right])
   }
 
+  doubtful = losses.events.filter(loss => loss.may_be_faulty)
+  if not doubtful.is_empty() {
+    text += "  Of this, {litres(doubtful.sum(loss => loss.volume))} L may be faulty readings.\n"
+  }
+
   if losses.seepage is some(seepage) {
     text += "  Small falls in {hours_and_minutes(seepage.seconds)} hours without sales add up to "
       + "{litres(seepage.volume)} L, which may be a slow leak.\n"
@@ -147,13 +152,14 @@ fn losses_section(losses: Losses) -> Text {
 fn loss_row(loss: Loss) -> List<Text> {
   circumstances = if loss.is_during_sales { "during sales" } else { "with no sales" }
   caveat = if loss.is_rough { ", uncertain at an uncalibrated depth" } else { "" }
+  doubt = if loss.may_be_faulty { ", may be a faulty reading" } else { "" }
   [
     date_and_time(loss.start.time),
     date_and_time(loss.end.time),
     millimetres(loss.start.depth),
     millimetres(loss.start.depth - loss.end.depth),
     litres(loss.volume),
-    "{circumstances}{caveat}",
+    "{circumstances}{caveat}{doubt}",
   ]
 }
 

@@ -42,6 +42,16 @@ fn expect_every_finding(report: Str, rebuilt: Rebuilt) {
   for i, loss in rebuilt.losses.events {
     expect rows[i].starts_with("  {date_and_time(loss.start.time)}  {date_and_time(loss.end.time)}")
     expect rows[i].words().get(6) == litres(loss.volume)
+    expect rows[i].ends_with(", may be a faulty reading") == loss.may_be_faulty
+  }
+
+  // The sum of the marked ones comes straight after the rows.
+  doubtful = rebuilt.losses.events.filter(loss => loss.may_be_faulty)
+  if doubtful.is_empty() {
+    expect not below.contains("faulty")
+  } else {
+    sum = litres(doubtful.sum(loss => loss.volume))
+    expect below.lines()[rows.size + 2] == "  Of this, {sum} L may be faulty readings."
   }
 
   expect below.contains("slow leak") == (rebuilt.losses.seepage is not none)
