@@ -472,3 +472,34 @@ test "winning back just half of a fall doesn't mark it, and half the idle time i
     """
   expect_report(box_chart(), history, "", 1, expected)
 }
+
+test "a leak is given by the hour, and over the whole log" with scenarios {
+  history = hourly(1_798_848_000, [
+    (4900, [0, 0]),
+    (4880, [0, 0]),
+    (4660, [11266, 8734]),
+    (4640, [11266, 8734]),
+    (4620, [11266, 8734]),
+  ])
+  expected = """
+    Log: 5 readings, 2 pumps, 0 deliveries, 2027-01-02 00:00 to 2027-01-02 04:00 UTC
+
+    Periods:
+      Count  Hours
+          1   1:00  Trusted
+          2   3:00  Set aside: no sales
+
+    Proposed table: none, since no depth has enough evidence
+
+    Uncalibrated depths:
+      0.0 to 1000.0 mm
+
+    Unexplained losses: 60.00 L
+      From              To                Depth mm  Fall mm  Lost L
+      2027-01-02 00:00  2027-01-02 01:00     490.0      2.0   20.00  with no sales, uncertain at an uncalibrated depth
+      2027-01-02 02:00  2027-01-02 04:00     466.0      4.0   40.00  with no sales, uncertain at an uncalibrated depth
+      With no sales, the tank lost 20.00 L an hour. If that's a leak, it comes to 80.00 L over the log, and the table reads low.
+
+    """
+  expect_report(box_chart(), history, "", 1, expected)
+}
