@@ -324,6 +324,31 @@ test "however often a pump misses an answer, little of a gradual loss or gain is
   expect (rebuilt.detailed.volume_in(Span { low: 5000, high: 8600 }) - 432_000).abs() < 2500
 }
 
+// The number that follows these words in a report, in hundredths.
+fn figure_after(words: Str, report: Str) -> Int? {
+  (_, rest) = report.cut_text(words)
+  (try (try rest).words().first()).replace(",", "").replace(".", "").to_int()
+}
+
+test "however a steady leak is spread among the sales, its true rate is reported" (
+  leak: Trickle,
+  trade: Trade,
+) {
+  var station = refilled_station()
+  cycle = [0] + trade.first_items(10)
+  while station.depth > 5500 {
+    station.drain(cycle[station.rows.size % cycle.size] * leak, leak)
+  }
+
+  // There are six readings an hour. The table, which gives the volumes, may be out by under 1%.
+  (hourly, in_all) = (120 * leak * 6, 120 * leak * (station.rows.size - 1))
+  report = station.report()
+  expect figure_after("the tank lost ", report) is some(rate)
+    and 100 * (rate - hourly).abs() < hourly
+  expect figure_after("it comes to ", report) is some(volume)
+    and 100 * (volume - in_all).abs() < in_all
+}
+
 test "fuel that trickles in under cover of the sales isn't in the table" {
   var station = refilled_station()
   for _ in 0..60 { station.drain(sale: 50, siphoned: -10) }

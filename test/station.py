@@ -88,6 +88,8 @@ assert NO_LOSSES in report, report
 
 report = check(days=60, minutes=2, pumps=1, limit=0xFFFF, leak_per_hour=5)
 assert re.search(r"which may be a slow leak", report), report
+leaked = float(re.search(r"it comes to ([\d,.]+) L over the log", report)[1].replace(",", ""))
+assert abs(leaked - 5 * 24 * 60) < 0.1 * 5 * 24 * 60, report
 
 # A siphon takes 3,600 L in a day, which is 11% of the sales, and within the noise at each reading.
 report = check(days=60, minutes=2, pumps=4, limit=40, siphon_per_hour=150)
