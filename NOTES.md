@@ -2,7 +2,6 @@
 
 ## Open questions about the spec
 - **How much fuel lies below the lowest calibrated depth?** Sales only show differences in volume, so the log can't say. The new table takes that amount from the old one, and every volume above it shares any error in it. A measured fill from empty would settle it.
-- **Should a leak that shows while the pumps are idle be subtracted from the periods with sales?** It isn't, since the spec says that such periods never influence the table. So the report gives only what leaked while idle, and the table reads low by the leak's share of the sales. In a simulated month at a busy station, a leak of 20 L an hour (14,400 L) was reported as 397 L, and put the table out by 560 L. Mend the leak, and rebuild from a fresh log.
 - **Is there a second measure of the tank, such as the volumes on delivery notes?** A loss that takes the same share of the sales on most passes looks just like a narrower tank. With 10% taken all month, nothing was reported, and the table was out by 2,500 L. The gauge's file has nothing that could show it.
 
 ## Rules that must always hold
@@ -33,7 +32,8 @@
 - A band always holds at least 0.01 L. If the sales call for a volume that the file can't hold, the file is refused.
 - The points that are kept leave the smallest worst error, and the report gives that error.
 - With no sales, a net fall of more than `--noise` is a loss. Smaller falls are reported together, as a possible slow leak, if their sum is more than `--noise` times the square root of the number of such periods, and comes to some fuel.
-- A loss at an uncalibrated depth is marked as uncertain, since the tank's shape may explain it.
+- If there's such a slow leak, or over half the idle time is in listed losses, the report gives the net fuel lost in all idle periods for each of their hours, and that rate, unrounded, times the log's length. Both are to the nearest 0.01 L, and the line is left out unless the rounded rate is above zero. Periods of missing totals aren't idle time here. A leak is never subtracted from the sales, nor is this estimate added to the losses.
+- A loss that's even partly at an uncalibrated depth is marked as uncertain, since the tank's shape may explain it.
 - A loss is marked as a possible faulty reading, but still listed and counted, if the next different depth wins back more than half its fall with no marked delivery or its settling up to then, or if the readings just before it stayed within `--noise` of its first depth while more than half its volume was sold. For that, each pump's sales count from one answer to its next, unless its total went backward.
 - No loss is looked for during deliveries (marked or not), settling, missing totals that can't be checked or depths above the table, or while the level falls less than the sales call for, as when the float is stuck. The report gives those hours.
 - The uncalibrated ranges in an input file are ignored, so a proposal lists every depth that this history doesn't vouch for.

@@ -36,6 +36,8 @@ Sales only show how much fuel lies *between* two depths. Uncalibrated depths kee
 
 **"May be a faulty reading"** ends a loss's row if the level came straight back, or was stuck during the sales just before. The log can't settle which it was, so the loss is still counted, and the marked ones are added up below the rows. A thief who tops the tank up or jams the float gets the same mark, and so does a real loss just before an unmarked delivery. A fault goes unmarked if the level comes back by degrees or wavers first, if the next sales hide half of its recovery, or if a marked delivery or the end of the log comes first. A reading that's falsely high can also leave an unmarked loss as it drops back.
 
+**"If that's a leak"** gives what the tank lost for each idle hour, and what that rate comes to over the whole log. It's an estimate, and isn't part of the total. It assumes a steady leak, so a theft or a faulty reading while idle makes it too high, and one that began late is averaged over the whole log. Noise makes it rough if the idle periods are short or few. A leak gets no line if the pumps are never idle, if it's lost in the noise, or if it's only in the outages. The leak isn't subtracted, so the table reads low by its share of the sales: mend it, and rebuild from a fresh log.
+
 ## What's proved
 
 These hold for every history and every choice of options, unless the program crashes.
@@ -60,7 +62,7 @@ These hold for every history and every choice of options, unless the program cra
 - A checked outage with no sales is listed in the same way. One with sales is a loss if it fell further than most of the falls near it allow, as above, and none counts toward a median or a slow leak.
 - Wherever the level fell by more than three times `--noise` while the station was idle, that's within a listed loss.
 - No part of a listed loss is in a trusted period.
-- The other idle falls are added up, and count as a slow leak just when NOTES.md says. The time that's reported as unchecked is all of the deliveries, settling and gaps in the data that can't be checked, and the periods that fell too little for their sales.
+- The other idle falls are added up, and count as a slow leak just when NOTES.md says. A leak's rate and volume are given just when it says too, and are right to the nearest 0.01 L, going by the new table. The time that's reported as unchecked is all of the deliveries, settling and gaps in the data that can't be checked, and the periods that fell too little for their sales.
 
 **Files**
 - A file is read only if it has exactly the bytes that FORMAT.md gives for some gauge, with the right checksum. Every such file is read, so a saved proposal reads back as the same table and ranges.

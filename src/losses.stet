@@ -22,9 +22,14 @@ pub spec fn Loss.has_step(self, index: Int) -> Bool { @start.index < index <= @e
 // A loss that's too slow to show in any one idle period, but does in all of them together.
 pub data Seepage { volume: Int, seconds: Int }
 
+// What the tank lost for each idle hour, and what that comes to over the whole log. A steep fall in
+// a long log can make that too large for an Int.
+pub data Leak { per_hour: i128, in_all: i128 }
+
 pub data Losses {
   events: List<Loss>,
   seepage: Seepage?,
+  leak: Leak? = none,
   // The time in which the level or the sales weren't known well enough.
   unchecked_seconds: Int = 0,
 }
@@ -40,12 +45,14 @@ pub fn find(rows: [Screened], fitted: Calibration, history: History, settings: S
   })
 
   steady = rows.filter(row => row.verdict == :steady).map(row => row.period)
+  seepage = find_seepage(steady, fitted.chart, settings.noise)
 
   // A stuck float or a jump in a pump's total could hide a loss of any size.
   unchecked = rows.filter(row => row.verdict is :ruled_out | :fell_too_little | :gradual_gain)
   Losses {
     events,
-    seepage: find_seepage(steady, fitted.chart, settings.noise),
+    seepage,
+    leak: find_leak(rows, fitted.chart, has_seepage: seepage is not none),
     unchecked_seconds: unchecked.sum(row => row.period.seconds()),
   }
 }
@@ -90,6 +97,35 @@ fn find_seepage(steady: [Period], chart: Chart, noise: Depth) -> Seepage? {
   Seepage { volume, seconds: steady.sum(period => period.seconds()) }
 }
 
+// A leak goes on during the sales too, but can only be measured between them.
+fn find_leak(rows: [Screened], chart: Chart, has_seepage: Bool) -> Leak? {
+  claim is_leak(result, rows, chart, has_seepage)
+
+  idle = rows.filter(row => row.period.activity == :idle)
+  listed = idle.filter(row => row.verdict is :fell_while_idle | :gradual_loss(_))
+  idle_seconds = seconds_in(idle)
+  if not has_seepage and 2 * seconds_in(listed) <= idle_seconds { return none }
+
+  lost = idle.sum(row => volume_drop(row.period, chart))
+  per_hour = prorated(lost, idle_seconds, 3600)
+  if per_hour <= 0 { return none }
+  Leak { per_hour, in_all: prorated(lost, idle_seconds, seconds_in(rows)) }
+}
+
+fn seconds_in(rows: [Screened]) -> Int {
+  claim result == time_in(rows)
+
+  rows.sum(row => row.period.seconds())
+}
+
+// The nearest volume to what's lost in `wanted` seconds, if `lost` is lost in `seconds`.
+fn prorated(lost: Int, seconds: Int, wanted: Int) -> i128 {
+  require seconds > 0
+  claim is_nearest(result, lost, seconds, wanted)
+
+  (i128(lost) * wanted).div_round(seconds, :half_up) else never
+}
+
 fn loss_in(row: Screened, fitted: Calibration) -> Loss? {
   volume = match row.verdict {
     :fell_too_far(missing) | :gradual_loss(missing) => missing
@@ -123,6 +159,7 @@ pub spec fn are_all_reported(losses: Losses, rows: [Screened], chart: Chart, noi
     and keep_periods_whole(losses.events, rows)
     and losses.events.sum(loss => loss.volume) == rows.sum(row => missing_in(row, chart))
     and is_seepage(losses.seepage, steady, chart, noise)
+    and is_leak(losses.leak, rows, chart, losses.seepage is not none)
     and losses.unchecked_seconds
       == unchecked.sum(row => row.period.end.time - row.period.start.time)
 }
@@ -185,6 +222,29 @@ spec fn is_seepage(seepage: Seepage?, steady: [Period], chart: Chart, noise: Int
   } else {
     seepage is none
   }
+}
+
+// A leak is given if there's seepage or over half of the idle time is in losses, unless its rate
+// rounds to nothing.
+spec fn is_leak(leak: Leak?, rows: [Screened], chart: Chart, has_seepage: Bool) -> Bool {
+  opaque
+
+  idle = rows.filter(row => row.period.activity == :idle)
+  listed = idle.filter(row => row.verdict is :fell_while_idle | :gradual_loss(_))
+  (lost, seconds) = (idle.sum(row => drop(row.period, chart)), time_in(idle))
+  has_signs = has_seepage or 2 * time_in(listed) > seconds
+  if not has_signs or 2 * 3600 * lost < seconds { return leak is none }
+  leak is some(found)
+    and is_nearest(found.per_hour, lost, seconds, 3600)
+    and is_nearest(found.in_all, lost, seconds, time_in(rows))
+}
+
+spec fn is_nearest(volume: Int, lost: Int, seconds: Int, wanted: Int) -> Bool {
+  -seconds <= 2 * (volume * seconds - lost * wanted) <= seconds
+}
+
+spec fn time_in(rows: [Screened]) -> Int {
+  rows.sum(row => row.period.end.time - row.period.start.time)
 }
 
 spec fn has_lost_fuel(row: Screened) -> Bool {

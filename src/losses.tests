@@ -1,8 +1,9 @@
-import ./gauge { Delivery, Gauge, History, PumpTotal }
+import ./gauge { Delivery, Gauge, History, PumpTotal, Reading }
 import ./helpers { box_chart, history_of, hourly }
 import ./rebuild { Rebuilt, rebuild }
 import ./sample
 import ./settings { Settings }
+import ./units { Time }
 
 fn losses_in(history: History) -> Losses {
   rebuild(Gauge { point_limit: 4, chart: box_chart(), history }, Settings { passes: 1 }).losses
@@ -173,8 +174,9 @@ fn busy_day(idle_fall: fn(Int) -> Int) -> History {
 }
 
 test "a leak that hides in the noise of each idle period shows in their sum" {
-  expect losses_in(busy_day(_ => 2))
-    == Losses { events: [], seepage: Seepage { volume: 20_000, seconds: 60_000 } }
+  seepage = Seepage { volume: 20_000, seconds: 60_000 }
+  leak = Leak { per_hour: 1200, in_all: 40_000 }
+  expect losses_in(busy_day(_ => 2)) == Losses { events: [], seepage, leak }
   expect losses_in(busy_day(i => if i % 2 == 0 { 10 } else { -9 })).seepage is none
 }
 
@@ -192,6 +194,42 @@ test "small falls while totals are missing don't count toward a leak" {
 test "a leak has to be more than the noise times the root of the number of idle periods" {
   expect losses_in(busy_day(_ => 1)).seepage is none
   expect losses_in(busy_day(i => if i == 0 { 2 } else { 1 })).seepage?.volume == 10_100
+}
+
+// One pump's history, from a time, a depth and a total for each reading.
+fn leak_in(rows: [(Time, Depth, PumpTotal?)]) -> Leak? {
+  readings = rows.map(((time, depth, total)) => Reading { time, depth, totals: [total] })
+  losses_in(History { pumps: 1, readings }).leak
+}
+
+test "a leak needs over half of the idle time to be in losses, and is the net of all of it" {
+  (end, leak) = each((10_800, none), (10_799, some(Leak { per_hour: 1000, in_all: 3000 })))
+  expect leak_in([(0, 5000, 0), (3600, 4975, 0), (7200, 4875, 10_000), (end, 4880, 10_000)]) == leak
+}
+
+test "a leak's volume comes from its rate before that's rounded" {
+  // 20 L in 7 hours is 2.857 L an hour.
+  expect leak_in([(0, 5000, 0), (7 * 3600, 4980, 0), (1000 * 3600, 4880, 10_000)])
+    == Leak { per_hour: 286, in_all: 285_714 }
+}
+
+test "there's no leak if the level rose as much while idle, or the rate rounds to nothing" {
+  expect leak_in([
+    (0, 5000, 0),
+    (9000, 4989, 0),
+    (9001, 4889, 10_000),
+    (9002, 4899, 10_000),
+    (9003, 4799, 20_000),
+    (9004, 4809, 20_000),
+  ]) is none
+  expect leak_in([(0, 5000, 0), (2200 * 3600 + 1, 4989, 0)]) is none
+  expect leak_in([(0, 5000, 0), (2200 * 3600, 4989, 0)]) == Leak { per_hour: 1, in_all: 1100 }
+}
+
+test "an outage isn't idle time, but is part of the log's length" {
+  outage: List<(Time, Depth, PumpTotal?)> = [(0, 5000, 0), (3600, 4900, none), (7200, 4800, 0)]
+  expect leak_in(outage) is none
+  expect leak_in(outage + [(10_800, 4780, some(0))]) == Leak { per_hour: 2000, in_all: 6000 }
 }
 
 test "a slow delivery that wasn't marked doesn't hide the theft before it" {

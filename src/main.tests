@@ -95,6 +95,7 @@ test "losses have their own section, even when there's no table" with scenarios 
       1970-01-01 00:00  1970-01-01 00:10     500.0      5.0   50.00  with no sales, uncertain at an uncalibrated depth
       1970-01-01 00:10  1970-01-01 00:20     495.0     25.0  200.00  during sales, uncertain at an uncalibrated depth
       Small falls in 0:20 hours without sales add up to 16.00 L, which may be a slow leak.
+      With no sales, the tank lost 132.00 L an hour. If that's a leak, it comes to 110.00 L over the log, and the table reads low.
 
     """
   with_gauge(Gauge { ..one_pass(), history }, () => {

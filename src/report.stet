@@ -141,6 +141,11 @@ fn losses_section(losses: Losses) -> Text {
       + "{litres(seepage.volume)} L, which may be a slow leak.\n"
   }
 
+  if losses.leak is some(leak) {
+    text += "  With no sales, the tank lost {litres(leak.per_hour)} L an hour. If that's a leak, it "
+      + "comes to {litres(leak.in_all)} L over the log, and the table reads low.\n"
+  }
+
   if losses.unchecked_seconds > 0 {
     text += "  {hours_and_minutes(losses.unchecked_seconds)} hours couldn't be checked, because of "
       + "deliveries, or gaps or faults in the data.\n"

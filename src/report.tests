@@ -55,6 +55,7 @@ fn expect_every_finding(report: Str, rebuilt: Rebuilt) {
   }
 
   expect below.contains("slow leak") == (rebuilt.losses.seepage is not none)
+  expect below.contains("If that's a leak") == (rebuilt.losses.leak is not none)
 }
 
 test "the largest sales and volumes that a file can hold don't overflow" {
@@ -69,6 +70,19 @@ test "the largest sales and volumes that a file can hold don't overflow" {
   rebuilt = rebuild.rebuild(gauge, Settings { noise, passes: 1 })
   expect rebuilt.evidence.is_empty()
   expect of_rebuild(gauge, rebuilt).contains("Unexplained losses: none found")
+}
+
+test "nor does the fastest leak, over the longest log" {
+  chart = Chart.of([Point { depth: 0, volume: 0 }, Point { depth: 100, volume: units.max_volume }])
+    else panic("it rises")
+  readings = [
+    Reading { time: 0, depth: 100, totals: [0] },
+    Reading { time: 1, depth: 0, totals: [0] },
+    Reading { time: 0xffff_ffff, depth: 0, totals: [none] },
+  ]
+  gauge = Gauge { point_limit: 2, chart, history: History { pumps: 1, readings } }
+  expect of_rebuild(gauge, rebuild.rebuild(gauge, Settings {}))
+    .contains("it comes to 184,467,440,651,196,170.25 L")
 }
 
 test "any history of any tank gets a report, or is refused as too large" (

@@ -30,11 +30,13 @@ pub fn Span.overlap(self, other: Span) -> Int {
 }
 
 pub type Millimetres = Decimal(1)
-type Litres = Decimal(2)
 
 pub fn millimetres(depth: Int) -> Text { Millimetres.units(depth).text() }
 
-pub fn litres(volume: Int) -> Text { Litres.units(volume).text().with_commas() }
+pub fn litres(volume: i128) -> Text {
+  sign = if volume < 0 { "-" } else { "" }
+  "{sign}{Int(volume.abs() / 100).with_commas()}.{Int(volume.abs() % 100).zero_pad(2)}"
+}
 
 pub fn date_and_time(at: Time) -> Text {
   time_of_day = hours_and_minutes(at % 86_400).pad_start(5, '0')
@@ -47,5 +49,6 @@ pub fn hours_and_minutes(seconds: Int) -> Text {
 
 expect millimetres(12_345) == "1234.5"
 expect litres(-123_450) == "-1,234.50"
+expect litres(-5) == "-0.05"
 expect date_and_time(1_799_485_559) == "2027-01-09 09:05"
 expect hours_and_minutes(90_060) == "25:01"

@@ -86,10 +86,12 @@ NO_LOSSES = "Unexplained losses: none found"
 report = check(days=30, minutes=15, pumps=255, limit=21)
 assert NO_LOSSES in report, report
 
-report = check(days=60, minutes=2, pumps=1, limit=0xFFFF, leak_per_hour=5)
-assert re.search(r"which may be a slow leak", report), report
-leaked = float(re.search(r"it comes to ([\d,.]+) L over the log", report)[1].replace(",", ""))
-assert abs(leaked - 5 * 24 * 60) < 0.1 * 5 * 24 * 60, report
+# The noise in 10,000 short idle periods scatters a leak's rate by 0.6 L an hour, whatever its size.
+for rate in (5, 20):
+    report = check(days=60, minutes=2, pumps=1, limit=0xFFFF, leak_per_hour=rate)
+    assert re.search(r"which may be a slow leak", report), report
+    leaked = float(re.search(r"it comes to ([\d,.]+) L over the log", report)[1].replace(",", ""))
+    assert abs(leaked / (60 * 24) - rate) < 1.5, report
 
 # A siphon takes 3,600 L in a day, which is 11% of the sales, and within the noise at each reading.
 report = check(days=60, minutes=2, pumps=4, limit=40, siphon_per_hour=150)
