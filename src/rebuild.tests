@@ -196,7 +196,9 @@ type Causes = List<Cause> where it.size <= 8
 
 test "each loss that a faulty probe made up is marked, and no theft is" (causes: Causes) {
   var station = refilled_station()
-  for cause in causes {
+  for n, cause in causes {
+    // Each is at its own depth, since what happens on most passes looks like the tank's shape.
+    for _ in 0..4 * n { station.sell() }
     match cause {
       :theft(is_in_a_sale) =>
         station.suffer(if is_in_a_sale { :theft_during_a_sale } else { :theft_at_night })
@@ -300,6 +302,31 @@ test "an outage that's a little over doesn't cancel the siphon beside it" {
   expect station.rebuilt().losses.events.map(loss => loss.volume) == [9600]
 }
 
+// Neither a sudden loss nor an outage adds to a run's sum. So an outage that follows one, and is
+// within the allowances, may be in no gradual loss.
+fn steps_let_off(rows: [Screened]) -> Int {
+  var steps = 0
+  for i in 1..rows.size {
+    if rows[i].verdict == :explained
+        and rows[i - 1].verdict is :fell_while_idle | :fell_too_far(_) {
+      steps += rows[i].period.end.index - rows[i].period.start.index
+    }
+  }
+
+  steps
+}
+
+test "a leak's share in short outages between sudden losses isn't listed, but is in its estimate" {
+  var station = refilled_station()
+  start = station.rows.size - 1
+  for _ in 0..800 { station.drain(sale: 0, siphoned: 2) }
+  station.miss_answers(start, interval: 8)
+
+  losses = station.rebuilt().losses
+  expect losses.events.sum(loss => loss.volume) == station.stolen - 99 * 2 * 240
+  expect losses.leak?.per_hour == 6 * 240
+}
+
 type Interval = Int where 2 <= it <= 12
 
 test "however often a pump misses an answer, little of a gradual loss or gain is hidden" (
@@ -320,7 +347,8 @@ test "however often a pump misses an answer, little of a gradual loss or gain is
   rebuilt = station.rebuilt()
   reported =
     rebuilt.losses.events.sum(loss => loss.volume) + (rebuilt.losses.seepage?.volume else 0)
-  expect if is_loss { 0 <= station.stolen - reported < 10_000 } else { reported == 0 }
+  hidden = station.stolen - reported - 120 * trickle * steps_let_off(rebuilt.rows)
+  expect if is_loss { 0 <= hidden < 10_000 } else { reported == 0 }
   expect (rebuilt.detailed.volume_in(Span { low: 5000, high: 8600 }) - 432_000).abs() < 2500
 }
 
