@@ -3,6 +3,7 @@
 ## Open questions about the spec
 - **How much fuel lies below the lowest calibrated depth?** Sales only show differences in volume, so the log can't say. The new table takes that amount from the old one, and every volume above it shares any error in it. A measured fill from empty would settle it.
 - **Is there a second measure of the tank, such as the volumes on delivery notes?** A loss that takes the same share of the sales on most passes looks just like a narrower tank. With 10% taken all month, nothing was reported, and the table was out by 2,500 L. The gauge's file has nothing that could show it.
+- **Should a checked outage add to a run's sum after all?** It adds nothing, as you asked, and that shows in two ways if a pump misses answers very often. A steady loss that's listed period by period loses its share in the short outages between them: with one answer in eight missed, a quarter of an idle leak wasn't listed, though the leak's line had its true rate. And errors in readings no longer cancel along a run: with one answer in five missed, and noise right at `--noise`, honest simulated months had up to seven false gradual losses, of about 75 L in all.
 
 ## Rules that must always hold
 1. In the new table, more depth always means more fuel.

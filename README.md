@@ -59,9 +59,9 @@ These hold for every history and every choice of options, unless the program cra
 
 **Losses**
 - Each idle period with a net fall of more than `--noise` is listed as a loss, with the fuel that the fall held, or else is within a gradual loss. Each period that fell too far for its sales is listed, and so is each gradual loss. Nothing else is listed, and the volumes add up.
-- A checked outage with no sales is listed in the same way. One with sales is a loss if it fell further than most of the falls near it allow, as above, and none counts toward a median or a slow leak.
+- A checked outage with no sales is listed in the same way. If one with sales fell further than most of the falls near it allow, as above, it's listed or its hours are unchecked. No outage counts toward a median or a slow leak.
 - Wherever the level fell by more than three times `--noise` while the station was idle, that's within a listed loss.
-- No part of a listed loss is in a trusted period.
+- No part of a listed loss is in a trusted period. A loss is uncertain if any period in it fell through an uncalibrated depth.
 - The other idle falls are added up, and count as a slow leak just when NOTES.md says. A leak's rate and volume are given just when it says too, and are right to the nearest 0.01 L, going by the new table. The time that's reported as unchecked is all of the deliveries, settling and gaps in the data that can't be checked, and the periods that fell too little for their sales.
 
 **Files**
@@ -70,16 +70,16 @@ These hold for every history and every choice of options, unless the program cra
 - A plain file that begins with `TANK` is only replaced if it's a sound proposal. That goes by a look just before the save, so it can't stop another program from putting a log over an existing file in that instant.
 - `rebuild` only succeeds if it saved a table, which needs a calibrated band. With or without one, what it prints is the report on that same rebuild.
 
-The claims share a few one-line helpers with the code, such as a table's height and a period's fall, and those are only tested.
+The claims share a few one-line helpers with the code, such as a table's height, a period's fall and whether a checked outage counts as sales, and those are only tested.
 
 ## What's only tested
 
 - That the table matches the real tank. With a perfect gauge in a box, it's exact, whatever mix of thefts, outages and deliveries is drawn. On two simulated tanks with noise and a reading every 10 to 30 minutes, the fuel between two well-used depths is out by less than 40 L, where the old tables are out by 150 to 900 L. More frequent readings need a longer log to do as well.
 - That real thefts, siphons and stuck floats stand out from the periods near them. A loss during sales goes unnoticed if it's under about 7% of them, and can if it's repeated on most passes through a depth, or is gradual and cut up by frequent gaps that can't be checked. It then makes the table read low.
-- How much a loss held. A gradual one of 10% of the sales comes out about a tenth too low.
+- How much a loss held, and that a gradual one always comes to some fuel. A gradual one of 10% of the sales comes out about a tenth too low.
 - Which losses may be faulty readings.
 - That the points which are kept are the best choice.
-- The report's text, including that it has a row for every loss and every uncalibrated range, and which losses it marks as uncertain.
+- The report's text, including that it has a row for every loss and every uncalibrated range, and that no other loss is marked as uncertain.
 - That the claims' version of the format is FORMAT.md's, and which kind of damage is named.
 - That no input crashes the program. Overflows, indexes and the rules on a gauge's data, such as the order of its readings, are checked as it runs.
 - That a crash leaves a whole proposal or none.

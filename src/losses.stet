@@ -199,7 +199,7 @@ spec fn keep_periods_whole(events: [Loss], rows: [Screened]) -> Bool {
 }
 
 // A loss is uncertain if any period in it fell through an uncalibrated depth.
-spec fn mark_rough_periods(events: [Loss], rows: [Screened], uncalibrated: [Span]) -> Bool {
+pub spec fn mark_rough_periods(events: [Loss], rows: [Screened], uncalibrated: [Span]) -> Bool {
   every row in rows {
     if has_lost_fuel(row)
         and any span in uncalibrated { row.period.fall_between(span.low, span.high) > 0 } {

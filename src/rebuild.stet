@@ -7,7 +7,7 @@ import ./calibration {
 import ./chart { Chart }
 import ./drift { hide_no }
 import ./gauge { Gauge }
-import ./losses { Loss, Losses, are_all_reported }
+import ./losses { Loss, Losses, are_all_reported, mark_rough_periods }
 import ./periods {
   Period, are_in_order, describe_the_log, is_bridged_if_it_can_be, is_calm, is_clear_idle_fall,
   is_quiet_sale, measurable_sale,
@@ -147,6 +147,10 @@ pub fn rebuild(gauge: Gauge, settings: Settings) -> Rebuilt {
   // Each fall without sales is reported, and so is each period that fell too far for its sales.
   claim if succeeds {
     are_all_reported(result.losses, result.rows, result.detailed, settings.noise)
+  }
+
+  claim if succeeds {
+    mark_rough_periods(result.losses.events, result.rows, result.proposal.uncalibrated)
   }
 
   // However the log was cut up, a clear fall while nothing was sold lies within a reported loss.
