@@ -154,7 +154,6 @@ fn goes_backward(first: Size, last: Size, history: History) -> Bool {
   for pump in 0..Int(history.pumps) {
     var highest = 0
     for i in first..last + 1 {
-      invariant only_goes_up(pump, first, i - 1, history)
       invariant every at in first..i { (history.readings[at].totals[pump] else 0) <= highest }
       invariant highest == 0 or any at in first..i { history.readings[at].totals[pump] == highest }
 
