@@ -67,7 +67,7 @@ These hold for every history and every choice of options, unless the program cra
 **Files**
 - A file is read only if it has exactly the bytes that FORMAT.md gives for some gauge, with the right checksum. Every such file is read, so a saved proposal reads back as the same table and ranges.
 - All that `rebuild` saves is the proposal for the file and the options on its command line. It goes to `--out`, after a check that this isn't the gauge's own file. No command replaces any other file.
-- A plain file that begins with `TANK` is only replaced if it's a sound proposal. That goes by a look just before the save, so it can't stop another program from putting a log over an existing file in that instant.
+- A plain file that begins with `TANK` is only replaced if it's a sound proposal. That's if nothing else changes it during the run.
 - `rebuild` only succeeds if it saved a table, which needs a calibrated band. With or without one, what it prints is the report on that same rebuild.
 
 The claims share a few one-line helpers with the code, such as a table's height, a period's fall and whether a checked outage counts as sales, and those are only tested.
@@ -82,4 +82,5 @@ The claims share a few one-line helpers with the code, such as a table's height,
 - The report's text, including that it has a row for every loss and every uncalibrated range, and that no other loss is marked as uncertain.
 - That the claims' version of the format is FORMAT.md's, and which kind of damage is named.
 - That no input crashes the program. Overflows, indexes and the rules on a gauge's data, such as the order of its readings, are checked as it runs.
+- That a log which appears at `--out` during the run is refused too. It can only be lost if another program puts it over an existing file just as that's being replaced.
 - That a crash leaves a whole proposal or none.

@@ -13,6 +13,7 @@ data Run { from: Size, to: Size }
 pub fn mark(rows: [Screened], allowed: Int) -> List<Screened> {
   require allowed >= 0
   claim hide_no(:loss, result, allowed) and hide_no(:gain, result, allowed)
+  claim result.map(row => row.period) == rows.map(row => row.period)
 
   with_losses = mark_each(:loss, doubt_outages(rows, allowed), allowed)
   marked = mark_each(:gain, with_losses, allowed)

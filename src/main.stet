@@ -98,6 +98,7 @@ fn rebuild_file(file: cli.File, options: Options) {
   out = options.out.path()
   is_input = io.is_same_file(file.path(), out) catch e { fail Failure.write_failed("{e}") }
   if is_input { fail Failure.bad_input("--out is the gauge's own file") }
+  refuse_a_log(out) catch io.Error(e) { fail Failure.write_failed("{e}") }
 
   chosen = Settings { settle: options.settle, noise: options.noise.units, passes: options.passes }
   rebuilt = rebuild.rebuild(gauge, chosen) catch units.VolumeTooLarge(_) {
@@ -105,14 +106,10 @@ fn rebuild_file(file: cli.File, options: Options) {
   }
 
   has_table = rebuilt.is_any_depth_calibrated()
-  {
-    if has_table {
-      save_proposal(out, gauge_file.encode(rebuilt.proposal))
-    } else {
-      refuse_a_log(out)
+  if has_table {
+    save_proposal(out, gauge_file.encode(rebuilt.proposal)) catch io.Error(e) {
+      fail Failure.write_failed("{e}")
     }
-  } catch io.Error(e) {
-    fail Failure.write_failed("{e}")
   }
 
   print(report.of_rebuild(gauge, rebuilt))
@@ -124,8 +121,9 @@ fn save_proposal(out: Path, contents: [u8]) {
   claim before io.save(path, saved, _) { path == out and saved == contents }
   claim before io.save_new(path, saved, _) { path == out and saved == contents }
   claim if succeeds { io.save returned _ or io.save_new returned _ }
+  claim never fails Failure.no_evidence
 
-  // A log may take a free name at any moment, so that's never saved over without a look.
+  // A log may have appeared since the first check, and may take a free name at any moment.
   if not io.exists(out) {
     {
       io.save_new(out, contents)
@@ -139,6 +137,8 @@ fn save_proposal(out: Path, contents: [u8]) {
 
 // Only a plain file is read, since a pipe or a terminal could keep the command waiting.
 fn refuse_a_log(out: Path) {
+  claim never fails Failure.no_evidence
+
   if io.stat(out)?.kind != :file { return }
   file = io.open(out)
   start = file.read_exact(0, gauge_file.magic.size) else return

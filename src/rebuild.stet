@@ -168,6 +168,9 @@ pub fn rebuild(gauge: Gauge, settings: Settings) -> Rebuilt {
   all_periods = periods.split(gauge.history, gauge.chart, settings)
   each_alone = screening.screen(all_periods, gauge.chart, settings)
   rows = drift.mark(each_alone, measurable_sale(gauge.chart, settings))
+
+  // Several claims need this, and are slow to find it.
+  prove every row in rows { fits_the_activity(row, settings.noise) }
   evidence = screening.trusted_periods(rows)
 
   detailed = fit(gauge.chart, evidence, settings.passes)
