@@ -58,7 +58,7 @@ table period_label(activity: Activity, verdict: Verdict) -> Str {
   _               | :fell_too_little or :gradual_gain => "Set aside: the level fell less than the sales call for"
   _               | :fell_too_far(_)                  => "Set aside: the level fell more than the sales explain"
   _               | :gradual_loss(_)                  => "Set aside: part of a gradual loss"
-  _               | _                                 => "Set aside: no sales"
+  _               | :steady or :fell_while_idle or :explained or :ruled_out => "Set aside: no sales"
 }
 
 fn periods_section(rebuilt: Rebuilt) -> Text {
