@@ -1,9 +1,8 @@
 # Notes
 
 ## Open questions about the spec
-- **How much fuel lies below the lowest calibrated depth?** Sales only show differences in volume, so the log can't say. The new table takes that amount from the old one, and every volume above it shares any error in it. A measured fill from empty would settle it.
-- **Is there a second measure of the tank, such as the volumes on delivery notes?** A loss that takes the same share of the sales on most passes looks just like a narrower tank. With 10% taken all month, nothing was reported, and the table was out by 2,500 L. The gauge's file has nothing that could show it.
-- **Should a checked outage add to a run's sum after all?** It adds nothing, as you asked, and that shows in two ways if a pump misses answers very often. A steady loss that's listed period by period loses its share in the short outages between them: with one answer in eight missed, a quarter of an idle leak wasn't listed, though the leak's line had its true rate. And errors in readings no longer cancel along a run: with one answer in five missed, and noise right at `--noise`, honest simulated months had up to seven false gradual losses, of about 75 L in all.
+- **Should the stock allow for a table that reads low?** It's balanced by the new table, as you asked, so rule 9 holds for the fuel that's missing by that table. A steady loss narrows the table, and so hides its share of whatever the level fell from opening to closing. Its share of the delivered litres does show. With no delivery in the log, nothing can tell it from a narrower tank, and the stock agrees.
+- **Should an unmarked rise with no note stop the stock from being balanced?** It isn't a delivery as you define one, so it doesn't. The fuel that came in then counts as over, and can cancel a loss.
 
 ## Rules that must always hold
 1. In the new table, more depth always means more fuel.
@@ -13,6 +12,9 @@
 5. Fuel that goes missing is reported to me, and isn't hidden in the table.
 6. No gauge's log is ever changed or replaced, and a damaged one is refused.
 7. A loss beyond the usual allowances during a pump outage is reported, or its hours are unchecked.
+8. My notes never change the table or the listed losses.
+9. When the stock is balanced, fuel that's missing beyond the allowance shows as short, however steadily it went.
+10. A delivery with no note, or that can't be measured, never agrees.
 
 ## Other rules that a user would notice
 - A delivery rules out every period that touches it or its settling time, even at just one end.
@@ -40,4 +42,14 @@
 - The uncalibrated ranges in an input file are ignored, so a proposal lists every depth that this history doesn't vouch for.
 - Temperature is ignored.
 - `rebuild` checks `--out` even if it has no table to write. If a file there can't be read, it may be a log, so it's left alone and the exit code is 3.
+- A note's time is written just as `2027-01-02 03:00` is, in any year. Its litres have digits on both sides of any point, and no sign, exponent or commas. A comment's `#` comes first on its line, and the rest may be in any encoding. A tab isn't a space, except on a blank line.
+- `--notes` is read and checked against `--out` even if there's no table to write. Lines are numbered from 1, counting blank lines and comments.
+- A delivery is an unbroken run of periods set aside for deliveries or unmarked rises, with at least one marked. So two tankers that come within the settling time are one delivery.
+- A note belongs to the nearest delivery, the earlier on a tie, if it's inside it or at most two hours away, even from outside the log. A delivery's notes are added together. Any other note has its own row if it's within the log, ends included, and else is only counted. Rows go by time, and then by the file's order.
+- What arrived is the rise in volume from a delivery's first reading to its last, plus the sales between them. It can't be measured if it includes the log's first or last reading, either end lacks a total or is above the top, or a total goes backward in it (even across missed answers). `no note` outranks that.
+- Deliveries and the stock go by the new table before it's cut to the point limit. If no depth is calibrated, that has the old table's volume at the edge of each band.
+- A delivery is short by what was noted, less what arrived. It's allowed 0.5% of the noted litres, 10% of the fuel at uncalibrated depths between its two readings, and four times `--noise` times the old table's capacity over its height, each rounded down to 0.01 L. Beyond that it's `short` or `over`, and else it `agrees`. That's uncertain if over half the fuel between the two readings is uncalibrated.
+- The stock is balanced from the start of the first period of sales, idle time or checked missing totals to the end of the last. It's short by the opening volume, plus notes, less sales, less the closing volume, and is judged like a delivery, but with 0.5% of the sales. It counts the notes of each delivery in that stretch, measured or not, and each note with its own row whose time is in it, ends included.
+- The stock isn't balanced if there's no such period, a total goes backward in the stretch, or a delivery in it has no note. The first of those that applies is named.
+- If the stock is still short beyond its allowance once the unexplained losses are taken off, the report says how much is left. Those include the small falls that may be a slow leak, but not the possible faulty readings, or a leak's estimate.
 - `sample` never replaces a file. Times are in UTC.

@@ -30,13 +30,17 @@ The report says how the time was used, sets the new table beside the old one, an
 
 It exits with 0 if it wrote a table, whether or not there are losses. It exits with 1 if no depth had enough evidence, and then prints the report but writes nothing. 2 means a bad file or option, and 3 that output couldn't be written. `--out` is replaced, unless it begins with `TANK` and isn't a sound proposal: then `rebuild` exits with 2, and prints no report. A year of readings, one a minute from 12 pumps, takes under a second and about 190 MB.
 
-Sales only show how much fuel lies *between* two depths. Uncalibrated depths keep the old table's shape, so any error in it below the lowest calibrated depth shifts every volume above by the same amount. NOTES.md has the finer rules.
+Sales only show how much fuel lies *between* two depths, so uncalibrated depths keep the old table's shape. NOTES.md has the finer rules.
 
 ### Limits of the report
 
 **"May be a faulty reading"** ends a loss's row if the level came straight back, or was stuck during the sales just before. The log can't settle which it was, so the loss is still counted, and the marked ones are added up below the rows. A thief who tops the tank up or jams the float gets the same mark, and so does a real loss just before an unmarked delivery. A fault goes unmarked if the level comes back by degrees or wavers first, if the next sales hide half of its recovery, or if a marked delivery or the end of the log comes first. A reading that's falsely high can also leave an unmarked loss as it drops back.
 
 **"If that's a leak"** gives what the tank lost for each idle hour, and what that rate comes to over the whole log. It's an estimate, and isn't part of the total. It assumes a steady leak, so a theft or a faulty reading while idle makes it too high, and one that began late is averaged over the whole log. Noise makes it rough if the idle periods are short or few. A leak gets no line if the pumps are never idle, if it's lost in the noise, or if it's only in the outages. The leak isn't subtracted, so the table reads low by its share of the sales: mend it, and rebuild from a fresh log.
+
+**A checked outage adds nothing to a run's sum,** which shows if a pump misses answers very often. With one answer in eight missed, a quarter of an idle leak wasn't listed, though the leak's line had its true rate. With one in five missed, and noise right at `--noise`, honest simulated months had up to seven false gradual losses, of about 75 L in all.
+
+**The fuel below the calibrated depths** comes from the old table, and every volume above shares any error in it. Only a measured fill from empty would settle it.
 
 ## What's proved
 
