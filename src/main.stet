@@ -4,6 +4,7 @@ import io
 import system
 import ./gauge { Gauge, History }
 import ./gauge_file { file_bytes }
+import ./notes { Note }
 import ./rebuild
 import ./report
 import ./sample
@@ -22,6 +23,7 @@ data Options {
   // how far readings of one level may differ
   noise: Noise = Millimetres.units(settings.usual.noise),
   passes: Passes = settings.usual.passes,  // how many trusted falls through a depth calibrate it
+  notes: cli.File?,  // delivery notes, to check the deliveries and the stock against
 }
 
 data SampleOptions {
@@ -96,8 +98,12 @@ fn rebuild_file(file: cli.File, options: Options) {
 
   gauge = read_gauge(file)
   out = options.out.path()
-  is_input = io.is_same_file(file.path(), out) catch e { fail Failure.write_failed("{e}") }
-  if is_input { fail Failure.bad_input("--out is the gauge's own file") }
+  if options.notes is some(notes_file) {
+    _ = read_notes(notes_file)
+    refuse_an_input(notes_file, out, "--out is the notes file")
+  }
+
+  refuse_an_input(file, out, "--out is the gauge's own file")
   refuse_a_log(out) catch io.Error(e) { fail Failure.write_failed("{e}") }
 
   chosen = Settings { settle: options.settle, noise: options.noise.units, passes: options.passes }
@@ -135,6 +141,11 @@ fn save_proposal(out: Path, contents: [u8]) {
   io.save(out, contents)
 }
 
+fn refuse_an_input(input: cli.File, out: Path, message: Str) {
+  is_input = io.is_same_file(input.path(), out) catch e { fail Failure.write_failed("{e}") }
+  if is_input { fail Failure.bad_input(message) }
+}
+
 // Only a plain file is read, since a pipe or a terminal could keep the command waiting.
 fn refuse_a_log(out: Path) {
   claim never fails Failure.no_evidence
@@ -156,6 +167,15 @@ fn read_gauge(file: cli.File) -> Gauge {
   contents = io.read(file.path()) catch e { fail Failure.bad_input("{e}") }
   gauge_file.decode(contents) catch damage {
     fail Failure.bad_input("can't use \"{file.text()}\": {damage.message}")
+  }
+}
+
+fn read_notes(file: cli.File) -> List<Note> {
+  contents = io.read(file.path()) catch e { fail Failure.bad_input("{e}") }
+  notes.parse(contents) catch bad {
+    fail Failure.bad_input(
+      "can't use \"{file.text()}\": line {bad.number} isn't a note like 2027-01-02 03:00,12000.5"
+    )
   }
 }
 

@@ -5,8 +5,8 @@ import server/scenarios {
 }
 import ./chart { Chart }
 import ./gauge { Delivery, History, PumpTotal, Reading }
-import ./helpers { box_chart, chart_of, history_of, hourly, trough_chart }
-import ./units { Span }
+import ./helpers { box_chart, chart_of, history_of, hourly, timed, trough_chart }
+import ./units { Depth, Span }
 
 // Runs a test's commands on a machine that has this gauge's file as "gauge".
 fn with_gauge(gauge: Gauge, scene: fn()) {
@@ -503,4 +503,61 @@ test "a leak is given by the hour, and over the whole log" with scenarios {
 
     """
   expect_report(box_chart(), history, "", 1, expected)
+}
+
+// ## Delivery notes
+
+// A gauge from 08:00 on 1 January 2027. Deliveries are in seconds since then, and rows in minutes.
+fn new_year(marked: [(Int, Int)], rows: [(Int, Depth, List<PumpTotal?>)]) -> Gauge {
+  since = 1_798_790_400
+  deliveries = marked.map(((start, end)) => Delivery { start: since + start, end: since + end })
+  Gauge { point_limit: 2, chart: box_chart(), history: timed(since, rows, deliveries) }
+}
+
+// The tank holds 11 L a millimetre, and takes in 1,310 L at 19:41.
+fn one_delivery() -> Gauge {
+  new_year(
+    [(42060, 42600)],
+    [
+      (0, 5200, [47, 90, 6, 72, 47, 28, 52, 113]),
+      (60, 4900, [523, 13159, 26, 1882, 2933, 2420, 10871, 1641]),
+      (120, 4400, [4424, 14673, 9741, 3623, 12821, 4185, 30535, 8453]),
+      (700, 4100, [6687, 20339, 15219, 4153, 13898, 15168, 32112, 13879]),
+      (760, 5200, [8203, 23166, 15995, 4939, 15938, 16712, 32328, 14174]),
+      (820, 4900, [12355, 27467, 23607, 10335, 23133, 20083, 32619, 14856]),
+    ],
+  )
+}
+
+const two_compartments =
+  "\u{feff}# Two compartments\r\n2027-01-01 19:50,810.5\r\n\r\n 2027-01-01 19:50 , 499.50\r\n"
+
+test "a bad line in the notes is named, and nothing is printed or written" with scenarios {
+  stderr = "tankchart: can't use \"notes\": line 3 isn't a note like 2027-01-02 03:00,12000.5\n"
+  with_gauge(one_delivery(), () => {
+    write_file(
+      "notes",
+      "# January\n2027-01-02 03:00,810.50\n2027-01-02 03:00,12,000\n2027-02-30 03:00,500\n",
+    )
+    expect run_command("rebuild gauge --out new --passes {each(1, 9)} --notes notes")
+      == CommandResult { exit_code: 2, stderr }
+    expect read_file_bytes("new") is none
+  })
+}
+
+test "notes that can't be read are refused in the same way" with scenarios {
+  with_gauge(one_delivery(), () => {
+    expect run_command("rebuild gauge --out new --passes 1 --notes {each("x", "new")}")
+      is CommandResult { exit_code: 2, stdout: "", .. }
+    expect read_file_bytes("new") is none
+  })
+}
+
+test "the notes file is never the output" with scenarios {
+  with_gauge(one_delivery(), () => {
+    write_file("notes", two_compartments)
+    expect run_command("rebuild gauge --out ./notes --passes {each(1, 9)} --notes notes")
+      == CommandResult { exit_code: 2, stderr: "tankchart: --out is the notes file\n" }
+    expect read_file_bytes("notes") == two_compartments.bytes
+  })
 }

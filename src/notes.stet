@@ -1,0 +1,47 @@
+// The owner's file of delivery notes, which has a line such as "2027-01-02 03:00,12000.5" for each.
+import time
+import ./units { max_volume }
+
+// Hundredths of a litre. It's never 0, so notes only add up to 0 if there are none.
+pub type NotedVolume = Int where 1 <= it <= max_volume
+
+// The time is in seconds since 1970, like the gauge's, but may be one that its file can't hold.
+pub data Note { time: Int, volume: NotedVolume }
+
+pub data BadLine { number: Int }
+
+// This works on bytes, since a spreadsheet may not write its comments as UTF-8.
+pub fn parse(contents: [u8]) -> List<Note> {
+  text = contents.strip_prefix("\u{feff}") else contents
+  var notes = List<Note>(), number = 0
+  for line in text.split('\n') {
+    number += 1
+    if line.trim().is_empty() or line.starts_with("#") { continue }
+    note = parse_note(line.strip_suffix("\r") else line) else fail BadLine { number }
+    notes.push(note)
+  }
+
+  notes
+}
+
+fn parse_note(line: [u8]) -> Note? {
+  (when, some(amount)) = line.cut(',') else return none
+  Note {
+    time: try parse_time(when.trim_chars(" ")),
+    volume: try parse_litres(amount.trim_chars(" ")),
+  }
+}
+
+fn parse_time(field: [u8]) -> Int? {
+  (date, some(clock)) = field.cut(' ') else return none
+  if clock.size != "03:00".size { return none }
+  (try time.Date.parse(date)).at(try time.TimeOfDay.parse(clock)).seconds()
+}
+
+fn parse_litres(field: [u8]) -> NotedVolume? {
+  (whole, decimals) = field.cut('.')
+  fraction = decimals else "00".bytes
+  if fraction.size > 2 { return none }
+  hundredths = (try fraction.parse_digits(10)) * if fraction.size == 1 { 10 } else { 1 }
+  NotedVolume.of(i128(try whole.parse_digits(10)) * 100 + hundredths)
+}
