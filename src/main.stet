@@ -2,6 +2,7 @@
 import cli
 import io
 import system
+import ./audit
 import ./gauge { Gauge, History }
 import ./gauge_file { file_bytes }
 import ./notes { Note }
@@ -98,8 +99,9 @@ fn rebuild_file(file: cli.File, options: Options) {
 
   gauge = read_gauge(file)
   out = options.out.path()
+  var noted: List<Note>? = none
   if options.notes is some(notes_file) {
-    _ = read_notes(notes_file)
+    noted = read_notes(notes_file)
     refuse_an_input(notes_file, out, "--out is the notes file")
   }
 
@@ -118,7 +120,8 @@ fn rebuild_file(file: cli.File, options: Options) {
     }
   }
 
-  print(report.of_rebuild(gauge, rebuilt))
+  audited = noted.map(all => audit.check(all, gauge, rebuilt, chosen))
+  print(report.in_full(gauge, rebuilt, audited))
   if not has_table { fail Failure.no_evidence }
 }
 

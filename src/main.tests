@@ -561,3 +561,175 @@ test "the notes file is never the output" with scenarios {
     expect read_file_bytes("notes") == two_compartments.bytes
   })
 }
+
+// The notes add these sections to the report, and change nothing else that the command does.
+fn expect_sections(gauge: Gauge, options: Str, noted: Str, exit_code: Int, sections: Str) {
+  with_gauge(gauge, () => {
+    write_file("notes", noted)
+    without = run_command("rebuild gauge --out plain {options}")
+    result = run_command("rebuild gauge --out new {options} --notes notes")
+    expect result == CommandResult { ..without, stdout: "{without.stdout}\n{sections}" }
+    expect result.exit_code == exit_code
+    expect read_file_bytes("new") == read_file_bytes("plain")
+  })
+}
+
+test "a delivery's notes are added, and it's measured by the table before that's cut down"
+    with scenarios {
+  expected = """
+    Deliveries:
+      From              To                 Noted L  By old L  By new L  Short L  Allowed L
+      2027-01-01 19:40  2027-01-01 20:40  1,310.00  1,200.00  1,310.00     0.00      46.55  agrees
+
+    """
+  expect_sections(one_delivery(), "--passes 1", two_compartments, 0, expected)
+}
+
+test "just the allowance agrees, and more is short or over, even with no table" with scenarios {
+  gauge = new_year(
+    [(3660, 4200), (42060, 42600), (49260, 49920)],
+    [
+      (0, 3100, [81, 83, 83, 17, 115, 71, 122, 116]),
+      (60, 3100, [81, 83, 83, 17, 115, 71, 122, 116]),
+      (120, 4100, [81, 83, 83, 17, 115, 71, 122, 116]),
+      (700, 4100, [81, 83, 83, 17, 115, 71, 122, 116]),
+      (760, 4900, [81, 83, 83, 17, 115, 71, 122, 116]),
+      (820, 4900, [81, 83, 83, 17, 115, 71, 122, 116]),
+      (880, 5900, [81, 83, 83, 17, 115, 71, 122, 116]),
+      (940, 5900, [81, 83, 83, 17, 115, 71, 122, 116]),
+    ],
+  )
+  noted = "2027-01-01 21:40,855.00\n2027-01-01 09:00,1145.72\n2027-01-01 19:40,924.63\n"
+  expected = """
+    Deliveries:
+      From              To                 Noted L  By old L  By new L  Short L  Allowed L
+      2027-01-01 09:00  2027-01-01 10:00  1,145.72  1,000.00  1,000.00   145.72     145.72  agrees, uncertain at an uncalibrated depth
+      2027-01-01 19:40  2027-01-01 20:40    924.63    800.00    800.00   124.63     124.62  short, uncertain at an uncalibrated depth
+      2027-01-01 21:40  2027-01-01 22:40    855.00  1,000.00  1,000.00  -145.00     144.27  over, uncertain at an uncalibrated depth
+
+    """
+  expect_sections(gauge, "", noted, 1, expected)
+}
+
+test "a short delivery isn't explained by the listed losses" with scenarios {
+  gauge = new_year(
+    [(42060, 42600)],
+    [
+      (0, 5200, [121, 37, 31, 108, 95, 30, 92, 60]),
+      (60, 4900, [778, 5474, 4629, 6238, 1132, 1834, 283, 7206]),
+      (120, 4400, [9026, 6190, 10855, 7249, 6711, 12803, 2820, 16920]),
+      (700, 4100, [11030, 6949, 12120, 13123, 15959, 18233, 4633, 17527]),
+      (760, 5200, [11030, 6949, 12120, 13123, 15959, 18233, 4633, 17527]),
+      (820, 5200, [11030, 6949, 12120, 13123, 15959, 18233, 4633, 17527]),
+      (880, 4900, [15397, 9598, 12605, 14617, 15996, 18298, 15945, 24118]),
+      (940, 4900, [15397, 9598, 12605, 14617, 15996, 18298, 15945, 24118]),
+      (1000, 4880, [15397, 9598, 12605, 14617, 15996, 18298, 15945, 24118]),
+    ],
+  )
+  noted = "2027-01-01 19:45,1100.00\n"
+  expected = """
+    Deliveries:
+      From              To                 Noted L  By old L  By new L  Short L  Allowed L
+      2027-01-01 19:40  2027-01-01 20:40  1,100.00  1,100.00    990.00   110.00      45.50  short
+
+    """
+  expect_sections(gauge, "--passes 1", noted, 0, expected)
+}
+
+test "each note goes to the nearest delivery, to its own row or outside the log" with scenarios {
+  gauge = new_year(
+    [(42060, 42600), (49260, 49920), (63744, 64256)],
+    [
+      (0, 3100, [33, 31, 68, 117, 50, 14, 92, 116]),
+      (60, 3100, [33, 31, 68, 117, 50, 14, 92, 116]),
+      (120, 3100, [33, 31, 68, 117, 50, 14, 92, 116]),
+      (700, 3100, [33, 31, 68, 117, 50, 14, 92, 116]),
+      (760, 4100, [33, 31, 68, 117, 50, 14, 92, 116]),
+      (820, 4100, [33, 31, 68, 117, 50, 14, 92, 116]),
+      (880, 4900, [33, 31, 68, 117, 50, 14, 92, 116]),
+      (940, 4900, [33, 31, 68, 117, 50, 14, 92, 116]),
+      (1000, 4900, [33, 31, 68, 117, 50, 14, 92, 116]),
+      (1060, 4900, [33, 31, 68, 117, 50, 14, 92, 116]),
+      (1140, 5900, [33, 31, 68, 117, 50, 14, 92, 116]),
+      (1200, 5900, [33, 31, 68, 117, 50, 14, 92, 116]),
+    ],
+  )
+  noted = """
+    2027-01-02 05:00,1000.00
+    2027-01-02 05:01,50.00
+    2027-01-01 21:10,600.00
+    2027-01-01 17:40,400.00
+    2027-01-01 17:39,25.00
+    2026-12-31 08:00,3000.00
+
+    """
+  expected = """
+    Deliveries:
+      From              To                 Noted L  By old L  By new L  Short L  Allowed L
+      2027-01-01 17:39  -                    25.00         -         -        -          -  no delivery marked
+      2027-01-01 19:40  2027-01-01 20:40  1,000.00  1,000.00  1,000.00     0.00     145.00  agrees, uncertain at an uncalibrated depth
+      2027-01-01 21:40  2027-01-01 22:40         -    800.00    800.00        -          -  no note
+      2027-01-02 01:40  2027-01-02 03:00  1,000.00  1,000.00  1,000.00     0.00     145.00  agrees, uncertain at an uncalibrated depth
+      Notes outside the log: 2
+
+    """
+  expect_sections(gauge, "", noted, 1, expected)
+}
+
+test "a rise is part of a delivery only if it touches a marked one" with scenarios {
+  gauge = new_year(
+    [(7260, 7800)],
+    [
+      (0, 3100, [115, 77, 33, 113, 35, 41, 64, 2]),
+      (60, 3100, [115, 77, 33, 113, 35, 41, 64, 2]),
+      (120, 3600, [115, 77, 33, 113, 35, 41, 64, 2]),
+      (700, 4900, [115, 77, 33, 113, 35, 41, 64, 2]),
+      (760, 4900, [115, 77, 33, 113, 35, 41, 64, 2]),
+      (820, 4900, [115, 77, 33, 113, 35, 41, 64, 2]),
+      (880, 4900, [115, 77, 33, 113, 35, 41, 64, 2]),
+      (940, 4900, [115, 77, 33, 113, 35, 41, 64, 2]),
+      (1000, 5900, [115, 77, 33, 113, 35, 41, 64, 2]),
+      (1060, 5900, [115, 77, 33, 113, 35, 41, 64, 2]),
+      (1140, 5900, [115, 77, 33, 113, 35, 41, 64, 2]),
+    ],
+  )
+  noted = "2027-01-01 09:00,1800.00\n2027-01-01 23:50,1000.00\n"
+  expected = """
+    Deliveries:
+      From              To                 Noted L  By old L  By new L  Short L  Allowed L
+      2027-01-01 09:00  2027-01-01 19:40  1,800.00  1,800.00  1,800.00     0.00     229.00  agrees, uncertain at an uncalibrated depth
+      2027-01-01 23:50  -                 1,000.00         -         -        -          -  no delivery marked
+
+    """
+  expect_sections(gauge, "", noted, 1, expected)
+}
+
+test "a delivery at either end of the log, or with a reset pump, can't be measured" with scenarios {
+  gauge = new_year(
+    [(60, 600), (7260, 7800), (45660, 46200)],
+    [
+      (0, 3100, [80, 126, 5, 116, 103, 38, 111, 86]),
+      (60, 4100, [80, 126, 5, 116, 103, 38, 111, 86]),
+      (120, 3900, [4654, 534, 48, 7687, 2422, 530, 1613, 3177]),
+      (700, 4900, [0, 0, 0, 0, 0, 0, 0, 0]),
+      (760, 4700, [1329, 551, 42, 6657, 1807, 1856, 782, 6976]),
+      (820, 5900, [1329, 551, 42, 6657, 1807, 1856, 782, 6976]),
+    ],
+  )
+  noted = "2027-01-01 08:00,1000.00\n2027-01-01 10:10,1000.00\n"
+  expected = """
+    Deliveries:
+      From              To                 Noted L  By old L  By new L  Short L  Allowed L
+      2027-01-01 08:00  2027-01-01 09:00  1,000.00         -         -        -          -  can't be measured
+      2027-01-01 10:00  2027-01-01 19:40  1,000.00         -         -        -          -  can't be measured
+      2027-01-01 20:40  2027-01-01 21:40         -         -         -        -          -  no note
+
+    """
+  expect_sections(gauge, "", noted, 1, expected)
+}
+
+test "with no rows, the notes outside the log are still counted" with scenarios {
+  (noted, count) = each(("", ""), ("1969-12-31 23:59,5", "  Notes outside the log: 1\n"))
+  gauge = Gauge { point_limit: 2, chart: box_chart() }
+  expect_sections(gauge, "", noted, 1, "Deliveries: none\n{count}")
+}

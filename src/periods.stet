@@ -147,7 +147,7 @@ fn bridge(period: Period, history: History) -> Period {
 }
 
 // Whether any pump's total is below one that it gave earlier, however many it missed in between.
-fn goes_backward(first: Size, last: Size, history: History) -> Bool {
+pub fn goes_backward(first: Size, last: Size, history: History) -> Bool {
   require first <= last < history.readings.size
   claim result == not every pump in 0..history.pumps { only_goes_up(pump, first, last, history) }
 
@@ -237,7 +237,7 @@ pub fn meets_delivery(history: History, start: Time, end: Time, settle: Duration
 }
 
 // Returns none if a total is missing or went backward, as it does when a pump's counter is reset.
-fn sold_between(before: Reading, after: Reading) -> Int? {
+pub fn sold_between(before: Reading, after: Reading) -> Int? {
   require before.totals.size == after.totals.size
   claim (result is not none) == has_totals(before, after)
   claim if result is some(sold) { sold == all_sales(after) - all_sales(before) and sold >= 0 }

@@ -1,12 +1,18 @@
 // The text that the commands print.
 import unicode
+import ./allowance { Comparison }
+import ./audit { Audit }
 import ./chart { Chart }
+import ./deliveries { Checked }
 import ./gauge { Gauge, History }
 import ./losses { Loss, Losses }
+import ./notes { Note }
 import ./periods { Activity, Period }
 import ./rebuild { Rebuilt }
 import ./screening { Verdict }
 import ./units { Depth, Span, date_and_time, hours_and_minutes, litres, millimetres }
+
+const uncertain = ", uncertain at an uncalibrated depth"
 
 pub fn of_gauge(gauge: Gauge) -> Text {
   var rows = List<List<Text>>()
@@ -35,6 +41,13 @@ pub fn of_rebuild(gauge: Gauge, rebuilt: Rebuilt) -> Text {
   ]
   sections.join("\n")
 }
+
+// The report on a rebuild, and then on its delivery notes if there were any to check.
+pub fn in_full(gauge: Gauge, rebuilt: Rebuilt, audited: Audit?) -> Text {
+  of_rebuild(gauge, rebuilt) + (audited.map(found => of_audit(found)) else "")
+}
+
+fn of_audit(audited: Audit) -> Text { "\n{deliveries_section(audited)}" }
 
 fn history_line(history: History) -> Text {
   [first, ..] = history.readings else return "Log: no readings\n"
@@ -156,7 +169,7 @@ fn losses_section(losses: Losses) -> Text {
 
 fn loss_row(loss: Loss) -> List<Text> {
   circumstances = if loss.is_during_sales { "during sales" } else { "with no sales" }
-  caveat = if loss.is_rough { ", uncertain at an uncalibrated depth" } else { "" }
+  caveat = if loss.is_rough { uncertain } else { "" }
   doubt = if loss.may_be_faulty { ", may be a faulty reading" } else { "" }
   [
     date_and_time(loss.start.time),
@@ -166,6 +179,49 @@ fn loss_row(loss: Loss) -> List<Text> {
     litres(loss.volume),
     "{circumstances}{caveat}{doubt}",
   ]
+}
+
+fn deliveries_section(audited: Audit) -> Text {
+  timed = audited.deliveries.map(found => (Int(found.stretch.start.time), delivery_row(found)))
+    + audited.unmarked.map(note => (note.time, unmarked_row(note)))
+  rows = timed.sorted_by(((time, _)) => time).map(((_, row)) => row)
+
+  var text = "Deliveries: none\n"
+  if not rows.is_empty() {
+    headings: List<Text> = ["From", "To", "Noted L", "By old L", "By new L", "Short L", "Allowed L"]
+    text = "Deliveries:\n"
+      + columns(headings, rows, [:left, :left, :right, :right, :right, :right, :right])
+  }
+
+  if audited.outside > 0 {
+    text += "  Notes outside the log: {audited.outside.with_commas()}\n"
+  }
+
+  text
+}
+
+fn delivery_row(delivery: Checked) -> List<Text> {
+  figures: List<Text> = [
+    date_and_time(delivery.stretch.start.time),
+    date_and_time(delivery.stretch.end.time),
+    if delivery.noted > 0 { litres(delivery.noted) } else { "-" },
+    delivery.arrived.map(fuel => litres(fuel.by_old)) else "-",
+    delivery.arrived.map(fuel => litres(fuel.by_new)) else "-",
+  ]
+  figures + match delivery.finding {
+    :no_note => ["-", "-", "no note"]
+    :unmeasured => ["-", "-", "can't be measured"]
+    :judged(comparison) => comparison_cells(comparison)
+  }
+}
+
+fn unmarked_row(note: Note) -> List<Text> {
+  [date_and_time(note.time), "-", litres(note.volume), "-", "-", "-", "-", "no delivery marked"]
+}
+
+fn comparison_cells(comparison: Comparison) -> List<Text> {
+  caveat = if comparison.is_uncertain { uncertain } else { "" }
+  [litres(comparison.short), litres(comparison.allowed), "{comparison.outcome.name}{caveat}"]
 }
 
 // An indented table with a row of headings.

@@ -1,0 +1,38 @@
+// Decides whether a difference from the delivery notes is more than measuring can explain.
+import ./chart { Chart }
+import ./matching { Stretch }
+import ./units { Span }
+
+// A tanker's meter or the pumps may be out by one part in this many.
+const meter_parts = 200
+
+// The same, for the table at uncalibrated depths.
+const uncalibrated_parts = 10
+
+// The new table before it's cut to the point limit. `noise` is the fuel in four times --noise.
+pub data Tank { chart: Chart, uncalibrated: List<Span>, noise: Int }
+
+pub type Outcome = agrees | short | over
+
+// `short` is negative if there's more fuel than there should be.
+pub data Comparison { short: Int, allowed: Int, outcome: Outcome, is_uncertain: Bool }
+
+// Judges a shortage over a stretch of the log, in which a meter counted `metered`.
+pub fn judge(short: Int, metered: Int, stretch: Stretch, tank: Tank) -> Comparison {
+  require metered >= 0
+
+  between = stretch.span()
+  uncalibrated = tank.uncalibrated.sum(span => fuel_in_both(span, between, tank.chart))
+  allowed = metered / meter_parts + uncalibrated / uncalibrated_parts + tank.noise
+  Comparison {
+    short,
+    allowed,
+    outcome: if short > allowed { :short } else if short < -allowed { :over } else { :agrees },
+    is_uncertain: 2 * uncalibrated > tank.chart.volume_in(between),
+  }
+}
+
+fn fuel_in_both(one: Span, other: Span, chart: Chart) -> Int {
+  (low, high) = (max(one.low, other.low), min(one.high, other.high))
+  if low < high { chart.volume_in(Span { low, high }) } else { 0 }
+}
