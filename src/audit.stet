@@ -7,11 +7,13 @@ import ./notes { Note }
 import ./periods { measurable_sale }
 import ./rebuild { Rebuilt }
 import ./settings { Settings }
+import ./stock { Stock }
 
 pub data Audit {
   deliveries: List<Checked>,
   unmarked: List<Note>,  // The notes within the log that belong to no delivery.
   outside: Int,          // How many other notes belong to none.
+  stock: Stock,
 }
 
 pub fn check(notes: [Note], gauge: Gauge, rebuilt: Rebuilt, settings: Settings) -> Audit {
@@ -27,6 +29,7 @@ pub fn check(notes: [Note], gauge: Gauge, rebuilt: Rebuilt, settings: Settings) 
     deliveries: matched.deliveries.map(delivery => deliveries.check(delivery, gauge, tank)),
     unmarked,
     outside: matched.strays.size - unmarked.size,
+    stock: stock.balance(rebuilt.periods, matched, rebuilt.losses, gauge.history, tank),
   }
 }
 

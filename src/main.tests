@@ -581,6 +581,10 @@ test "a delivery's notes are added, and it's measured by the table before that's
       From              To                 Noted L  By old L  By new L  Short L  Allowed L
       2027-01-01 19:40  2027-01-01 20:40  1,310.00  1,200.00  1,310.00     0.00      46.55  agrees
 
+    Stock: 2027-01-01 08:00 to 2027-01-01 21:40
+      Opening L   Noted L    Sold L  Closing L  Short L  Allowed L
+       5,310.00  1,310.00  1,640.00   4,980.00     0.00      48.20  agrees
+
     """
   expect_sections(one_delivery(), "--passes 1", two_compartments, 0, expected)
 }
@@ -607,6 +611,10 @@ test "just the allowance agrees, and more is short or over, even with no table" 
       2027-01-01 19:40  2027-01-01 20:40    924.63    800.00    800.00   124.63     124.62  short, uncertain at an uncalibrated depth
       2027-01-01 21:40  2027-01-01 22:40    855.00  1,000.00  1,000.00  -145.00     144.27  over, uncertain at an uncalibrated depth
 
+    Stock: 2027-01-01 08:00 to 2027-01-01 23:40
+      Opening L   Noted L  Sold L  Closing L  Short L  Allowed L
+       3,100.00  2,925.35    0.00   5,900.00   125.35     320.00  agrees, uncertain at an uncalibrated depth
+
     """
   expect_sections(gauge, "", noted, 1, expected)
 }
@@ -631,6 +639,11 @@ test "a short delivery isn't explained by the listed losses" with scenarios {
     Deliveries:
       From              To                 Noted L  By old L  By new L  Short L  Allowed L
       2027-01-01 19:40  2027-01-01 20:40  1,100.00  1,100.00    990.00   110.00      45.50  short
+
+    Stock: 2027-01-01 08:00 to 2027-01-02 00:40
+      Opening L   Noted L    Sold L  Closing L  Short L  Allowed L
+       5,090.00  1,100.00  1,260.00   4,802.00   128.00      46.30  short
+      Listed losses leave 110.00 L unexplained. Deliveries may be short, or a steady loss may make the table read low.
 
     """
   expect_sections(gauge, "--passes 1", noted, 0, expected)
@@ -672,6 +685,8 @@ test "each note goes to the nearest delivery, to its own row or outside the log"
       2027-01-02 01:40  2027-01-02 03:00  1,000.00  1,000.00  1,000.00     0.00     145.00  agrees, uncertain at an uncalibrated depth
       Notes outside the log: 2
 
+    Stock: can't be balanced, since a delivery has no note
+
     """
   expect_sections(gauge, "", noted, 1, expected)
 }
@@ -700,6 +715,10 @@ test "a rise is part of a delivery only if it touches a marked one" with scenari
       2027-01-01 09:00  2027-01-01 19:40  1,800.00  1,800.00  1,800.00     0.00     229.00  agrees, uncertain at an uncalibrated depth
       2027-01-01 23:50  -                 1,000.00         -         -        -          -  no delivery marked
 
+    Stock: 2027-01-01 08:00 to 2027-01-02 03:00
+      Opening L   Noted L  Sold L  Closing L  Short L  Allowed L
+       3,100.00  2,800.00    0.00   5,900.00     0.00     320.00  agrees, uncertain at an uncalibrated depth
+
     """
   expect_sections(gauge, "", noted, 1, expected)
 }
@@ -724,6 +743,8 @@ test "a delivery at either end of the log, or with a reset pump, can't be measur
       2027-01-01 10:00  2027-01-01 19:40  1,000.00         -         -        -          -  can't be measured
       2027-01-01 20:40  2027-01-01 21:40         -         -         -        -          -  no note
 
+    Stock: can't be balanced, since a pump total went backward
+
     """
   expect_sections(gauge, "", noted, 1, expected)
 }
@@ -731,5 +752,6 @@ test "a delivery at either end of the log, or with a reset pump, can't be measur
 test "with no rows, the notes outside the log are still counted" with scenarios {
   (noted, count) = each(("", ""), ("1969-12-31 23:59,5", "  Notes outside the log: 1\n"))
   gauge = Gauge { point_limit: 2, chart: box_chart() }
-  expect_sections(gauge, "", noted, 1, "Deliveries: none\n{count}")
+  expected = "Deliveries: none\n{count}\nStock: can't be balanced, since no period can be checked\n"
+  expect_sections(gauge, "", noted, 1, expected)
 }

@@ -10,6 +10,7 @@ import ./notes { Note }
 import ./periods { Activity, Period }
 import ./rebuild { Rebuilt }
 import ./screening { Verdict }
+import ./stock { Account, Stock }
 import ./units { Depth, Span, date_and_time, hours_and_minutes, litres, millimetres }
 
 const uncertain = ", uncertain at an uncalibrated depth"
@@ -47,7 +48,9 @@ pub fn in_full(gauge: Gauge, rebuilt: Rebuilt, audited: Audit?) -> Text {
   of_rebuild(gauge, rebuilt) + (audited.map(found => of_audit(found)) else "")
 }
 
-fn of_audit(audited: Audit) -> Text { "\n{deliveries_section(audited)}" }
+fn of_audit(audited: Audit) -> Text {
+  "\n{deliveries_section(audited)}\n{stock_section(audited.stock)}"
+}
 
 fn history_line(history: History) -> Text {
   [first, ..] = history.readings else return "Log: no readings\n"
@@ -217,6 +220,33 @@ fn delivery_row(delivery: Checked) -> List<Text> {
 
 fn unmarked_row(note: Note) -> List<Text> {
   [date_and_time(note.time), "-", litres(note.volume), "-", "-", "-", "-", "no delivery marked"]
+}
+
+fn stock_section(found: Stock) -> Text {
+  reason = match found {
+    :balanced(account) => return account_section(account)
+    :nothing_checked => "no period can be checked"
+    :went_backward => "a pump total went backward"
+    :lacks_a_note => "a delivery has no note"
+  }
+
+  "Stock: can't be balanced, since {reason}\n"
+}
+
+fn account_section(account: Account) -> Text {
+  (start, end) = (account.stretch.start, account.stretch.end)
+  headings: List<Text> = ["Opening L", "Noted L", "Sold L", "Closing L", "Short L", "Allowed L"]
+  volumes = [account.opening, account.noted, account.sold, account.closing]
+  row = volumes.map(volume => litres(volume)) + comparison_cells(account.comparison)
+
+  var text = "Stock: {date_and_time(start.time)} to {date_and_time(end.time)}\n"
+    + columns(headings, [row], [:right, :right, :right, :right, :right, :right])
+  if account.unexplained is some(left) {
+    text += "  Listed losses leave {litres(left)} L unexplained. Deliveries may be short, or a "
+      + "steady loss may make the table read low.\n"
+  }
+
+  text
 }
 
 fn comparison_cells(comparison: Comparison) -> List<Text> {
