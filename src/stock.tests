@@ -1,4 +1,4 @@
-import ./audit
+import ./audit { Audit }
 import ./gauge { Delivery, Gauge, PumpTotal }
 import ./helpers { box_chart, history_of }
 import ./notes { Note }
@@ -78,4 +78,69 @@ test "a possible faulty reading explains nothing" {
 
   // If the log ends before the level has settled again, the stock closes on the false reading.
   expect stock_of(rows[..4], noted: [(0, 50_000)]).account().unexplained == 450_000
+}
+
+// A box that holds just what its table says, and loses `share` percent as much as it sells. It's
+// run from 900 down to 400 mm and refilled, `refills` times, and then down to `closing`. The notes
+// are true. Returns the audit and the fuel that went missing.
+fn with_steady_loss(share: Int, refills: Int, closing: Depth) -> (Audit, Int) {
+  var rows: List<(Depth, PumpTotal?)> = [(9000, 0)], depth = 9000, total = 0, missing = 0
+  var marked = List<Delivery>(), notes = List<Note>()
+  for pass in 0..=refills {
+    while depth > if pass < refills { 4000 } else { closing } {
+      sale = 10_000 * 100 / (100 + share)
+      (depth, total, missing) = (depth - 100, total + sale, missing + 10_000 - sale)
+      rows.push((depth, total))
+    }
+
+    if pass < refills {
+      time = 600 * rows.size - 60
+      marked.push(Delivery { start: time, end: time })
+      notes.push(Note { time, volume: 500_000 })
+      depth = 9000
+      rows.push((depth, total))
+    }
+  }
+
+  gauge = Gauge { point_limit: 2, chart: box_chart(), history: history_of(rows, marked) }
+  settings = Settings { settle: 0s, passes: 1 }
+  rebuilt = rebuild.rebuild(gauge, settings)
+  expect rebuilt.losses.events.is_empty()
+  (audit.check(notes, gauge, rebuilt, settings), missing)
+}
+
+type Share = Int where 2 <= it <= 90
+type Refills = Int where 1 <= it <= 6
+type Closing = Int where 4000 <= it <= 8900
+
+test "a steady loss that passes for a narrower tank shows as short" (
+  share: Share,
+  refills: Refills,
+  closing: Closing,
+) {
+  (audited, missing) = with_steady_loss(share, refills, closing)
+  account = audited.stock.account()
+  expect account.comparison.outcome == :short
+  expect account.unexplained == account.comparison.short
+
+  // All that's hidden is the table's error between the opening and closing depths.
+  fell = 100 * (account.stretch.start.depth - account.stretch.end.depth)
+  expect missing - account.comparison.short == fell - (account.opening - account.closing)
+  expect account.comparison.short >= refills * 500_000 * share / (100 + share)
+}
+
+test "with no loss, the stock and every delivery agree" (refills: Refills, closing: Closing) {
+  (audited, _) = with_steady_loss(0, refills, closing)
+  expect audited.stock.account().comparison is Comparison { short: 0, outcome: :agrees, .. }
+  expect audited.deliveries.size == refills
+  expect audited.deliveries.all(delivery => {
+    delivery.finding is :judged(Comparison { short: 0, outcome: :agrees, .. })
+  })
+}
+
+// The log is the very one that a narrower tank would give. NOTES.md puts this to the owner.
+test "with no delivery, a steady loss can't be seen" {
+  (audited, missing) = with_steady_loss(25, refills: 0, closing: 4000)
+  expect missing == 100_000
+  expect audited.stock.account().comparison is Comparison { short: 0, outcome: :agrees, .. }
 }

@@ -41,6 +41,17 @@ expect_text err 'a gauge file, and not a proposal'
 cmp original station.tank
 expect_exit 0 "$PROGRAM" rebuild station.tank --out proposed.tank
 
+echo '2026-12-03 12:00,30000' > notes.csv
+ln -s notes.csv notes-link
+ln notes.csv notes-twin
+for name in notes-link notes-twin; do
+  expect_exit 2 "$PROGRAM" rebuild station.tank --out "$name" --notes notes.csv
+  expect_text err '--out is the notes file'
+done
+expect_text notes.csv '12:00,30000'
+expect_exit 2 "$PROGRAM" rebuild station.tank --out unused --notes .
+expect_exit 3 "$PROGRAM" rebuild station.tank --out nowhere/proposed.tank --notes notes.csv
+
 # Nobody writes to this pipe, so a look at what it holds would never end.
 mkfifo pipe
 expect_exit 3 "$PROGRAM" rebuild station.tank --out pipe

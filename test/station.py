@@ -3,7 +3,7 @@
 
 The tank isn't the sample's: it's a cylinder with a dent, and it's run almost dry.
 """
-import bisect, math, os, random, re, struct, subprocess, zlib
+import bisect, datetime, math, os, random, re, struct, subprocess, zlib
 
 HEIGHT = 2400  # Millimetres.
 SIPHON_DAY = 10
@@ -27,12 +27,14 @@ FACTORY, TRUE = volumes(False), volumes(True)
 
 
 def write_gauge(path, days, minutes, pumps, limit, leak_per_hour, siphon_per_hour):
+    """Returns the time and the true litres of each delivery."""
     rng = random.Random(days)
-    litres, totals, deliveries, readings = 35000, [0] * pumps, [], []
+    litres, totals, deliveries, readings, loads = 35000, [0] * pumps, [], [], []
     for step in range(days * 1440 // minutes):
         time = 1_700_000_000 + step * minutes * 60
         if litres < 700:
-            litres += rng.uniform(36000, 38000)
+            loads.append((time, rng.uniform(36000, 38000)))
+            litres += loads[-1][1]
             deliveries.append(struct.pack("<II", time - 30, time - 10))
         for _ in range(minutes):
             litres -= leak_per_hour / 60
@@ -51,6 +53,14 @@ def write_gauge(path, days, minutes, pumps, limit, leak_per_hour, siphon_per_hou
         body += struct.pack("<I", len(section)) + b"".join(section)
     with open(path, "wb") as file:
         file.write(body + struct.pack("<I", zlib.crc32(body)))
+    return loads
+
+
+def write_notes(path, loads):
+    with open(path, "w") as file:
+        for time, litres in reversed(loads):
+            when = datetime.datetime.fromtimestamp(time, datetime.timezone.utc)
+            file.write(f"{when:%Y-%m-%d %H:%M},{litres:.2f}\n")
 
 
 def read_proposal(path):
@@ -101,3 +111,25 @@ assert 0.9 * 3600 < lost < 3700, report
 # A year of readings, one a minute.
 report = check(days=365, minutes=1, pumps=12, limit=40)
 assert NO_LOSSES in report, report
+
+
+def audit(loads):
+    """Checks the last gauge against these notes, and returns the report's last three sections."""
+    write_notes("notes", loads)
+    command = [os.environ["PROGRAM"], "rebuild", "gauge", "--out", "proposal", "--notes", "notes"]
+    report = subprocess.run(command, check=True, capture_output=True, text=True).stdout
+    return [section.replace(",", "").splitlines() for section in report.split("\n\n")[-3:]]
+
+
+# In an honest year everything agrees, except the one load whose notes say 1,000 L too much.
+loads = write_gauge("gauge", 365, 1, 12, 40, leak_per_hour=0, siphon_per_hour=0)
+_, deliveries, stock = audit([(loads[0][0], 1000)] + loads)
+verdicts = [row.split()[-1] for row in deliveries[2:]]
+assert verdicts == ["short"] + ["agrees"] * (len(loads) - 1), deliveries
+assert stock[-1].endswith("  agrees"), stock
+
+# A leak of 14,400 L is too steady to list, but nearly all of it is missing from the stock.
+losses, _, stock = audit(write_gauge("gauge", 30, 15, 4, 40, leak_per_hour=20, siphon_per_hour=0))
+listed, short, left = losses[0].split()[2], stock[2].split()[4], stock[3].split()[3]
+assert stock[2].endswith("  short") and abs(float(left) - 14400) < 600, stock
+assert f"{float(short) - float(listed):.2f}" == left, (losses, stock)
