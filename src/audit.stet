@@ -1,13 +1,13 @@
 // Checks a finished rebuild against the delivery notes. Nothing here feeds back into it.
 import ./allowance { Tank }
-import ./deliveries { Checked }
+import ./deliveries { Checked, can_be_measured, is_checked }
 import ./gauge { Gauge, History }
-import ./matching { match_up }
+import ./matching { Matched, has_a_note_near, is_matched, match_up }
 import ./notes { Note }
-import ./periods { measurable_sale }
+import ./periods { describe_the_log, measurable_sale, sales_at }
 import ./rebuild { Rebuilt }
 import ./settings { Settings }
-import ./stock { Stock }
+import ./stock { Stock, is_balanced }
 
 pub data Audit {
   deliveries: List<Checked>,
@@ -17,6 +17,42 @@ pub data Audit {
 }
 
 pub fn check(notes: [Note], gauge: Gauge, rebuilt: Rebuilt, settings: Settings) -> Audit {
+  proved require describe_the_log(rebuilt.periods, gauge.history, gauge.chart, settings)
+  claim any matched: Matched {
+    is_matched(matched, rebuilt.periods, notes)
+      and has_a_row_for_each(result, matched, gauge.history)
+      and is_balanced(
+        result.stock,
+        rebuilt.periods,
+        matched,
+        rebuilt.losses,
+        gauge.history,
+        tank_of(gauge, rebuilt, settings),
+      )
+  }
+
+  claim every delivery in result.deliveries {
+    is_checked(delivery, gauge, tank_of(gauge, rebuilt, settings))
+  }
+
+  // A delivery with no note, or that can't be measured, never agrees.
+  claim every delivery in result.deliveries {
+    if delivery.finding is :judged(_) {
+      can_be_measured(delivery.stretch, gauge) and has_a_note_near(delivery.stretch, notes)
+    }
+  }
+
+  // However the periods were judged, and whatever was listed, fuel that's missing from the stock
+  // shows as short. Only the table's error between the two depths can hide any of it.
+  claim if result.stock is :balanced(account) {
+    (start, end) = (account.stretch.start, account.stretch.end)
+    sold = sales_at(end.index, gauge.history) - sales_at(start.index, gauge.history)
+    drawn = rebuilt.detailed.reads(start.depth) - rebuilt.detailed.reads(end.depth)
+    if drawn + account.noted - sold > account.comparison.allowed {
+      account.comparison.outcome == :short
+    }
+  }
+
   tank = Tank {
     chart: rebuilt.detailed,
     uncalibrated: rebuilt.proposal.uncalibrated,
@@ -37,4 +73,24 @@ fn is_within(time: Int, history: History) -> Bool {
   history.readings.first() is some(first)
     and history.readings.last() is some(last)
     and first.time <= time <= last.time
+}
+
+spec fn tank_of(gauge: Gauge, rebuilt: Rebuilt, settings: Settings) -> Tank {
+  noise = 4 * settings.noise * gauge.chart.capacity() / gauge.chart.height()
+  Tank { chart: rebuilt.detailed, uncalibrated: rebuilt.proposal.uncalibrated, noise }
+}
+
+// Each delivery has a row, and so does each other note that's within the log. The rest are counted.
+spec fn has_a_row_for_each(audited: Audit, matched: Matched, history: History) -> Bool {
+  audited.deliveries.size == matched.deliveries.size
+    and (every i, row in audited.deliveries {
+      row.stretch == matched.deliveries[i].stretch and row.noted == matched.deliveries[i].noted
+    })
+    and audited.unmarked == matched.strays.filter(note => is_in_the_log(note.time, history))
+    and audited.unmarked.size + audited.outside == matched.strays.size
+}
+
+spec fn is_in_the_log(time: Int, history: History) -> Bool {
+  readings = history.readings
+  readings.size > 0 and readings[0].time <= time <= readings[readings.size - 1].time
 }

@@ -6,7 +6,8 @@ import ./audit
 import ./gauge { Gauge, History }
 import ./gauge_file { file_bytes }
 import ./notes { Note }
-import ./rebuild
+import ./periods { describe_the_log }
+import ./rebuild { Rebuilt }
 import ./report
 import ./sample
 import ./settings { Passes, SettleTime, Settings }
@@ -60,6 +61,16 @@ claim before save_proposal(path, contents) {
   }
 }
 
+// Nothing is saved unless any notes were read without a fault, and never over them.
+claim before save_proposal(path, _) {
+  any cli.read<Command>(_, _, _, _, _) returned command {
+    command is :rebuild(_, options)
+      and if options.notes is some(file) {
+        read_notes(options.notes) returned _ and io.is_same_file(file.path(), path) returned false
+      }
+  }
+}
+
 // Nor is any other gauge's log replaced, even a damaged one.
 claim before io.save(path, _, _) {
   (any io.stat(at) returned found { at == path and found?.kind != :file })
@@ -92,19 +103,17 @@ fn rebuild_file(file: cli.File, options: Options) {
         input == file_bytes(gauge)
           and are_from(chosen, options)
           and succeeds == rebuilt.is_any_depth_calibrated()
-          and io.printed() == report.of_rebuild(gauge, rebuilt)
+          and any read_notes(given) returned noted {
+            given == options.notes and io.printed() == report_on(gauge, rebuilt, noted, chosen)
+          }
       }
     }
   }
 
   gauge = read_gauge(file)
+  noted = read_notes(options.notes)
   out = options.out.path()
-  var noted: List<Note>? = none
-  if options.notes is some(notes_file) {
-    noted = read_notes(notes_file)
-    refuse_an_input(notes_file, out, "--out is the notes file")
-  }
-
+  if options.notes is some(input) { refuse_an_input(input, out, "--out is the notes file") }
   refuse_an_input(file, out, "--out is the gauge's own file")
   refuse_a_log(out) catch io.Error(e) { fail Failure.write_failed("{e}") }
 
@@ -120,9 +129,18 @@ fn rebuild_file(file: cli.File, options: Options) {
     }
   }
 
-  audited = noted.map(all => audit.check(all, gauge, rebuilt, chosen))
-  print(report.in_full(gauge, rebuilt, audited))
+  print(report_on(gauge, rebuilt, noted, chosen))
   if not has_table { fail Failure.no_evidence }
+}
+
+// Notes can only add to the end of the report.
+fn report_on(gauge: Gauge, rebuilt: Rebuilt, noted: List<Note>?, chosen: Settings) -> Text {
+  proved require describe_the_log(rebuilt.periods, gauge.history, gauge.chart, chosen)
+  claim result.starts_with(report.of_rebuild(gauge, rebuilt))
+  claim if noted is none { result == report.of_rebuild(gauge, rebuilt) }
+
+  audited = noted.map(all => audit.check(all, gauge, rebuilt, chosen))
+  report.in_full(gauge, rebuilt, audited)
 }
 
 fn save_proposal(out: Path, contents: [u8]) {
@@ -173,7 +191,13 @@ fn read_gauge(file: cli.File) -> Gauge {
   }
 }
 
-fn read_notes(file: cli.File) -> List<Note> {
+fn read_notes(given: cli.File?) -> List<Note>? {
+  claim if succeeds and given is none { result is none }
+  claim if succeeds and given is some(file) {
+    any io.read(from, _) returned input { from == file.path() and result == notes.parse(input) }
+  }
+
+  file = try given
   contents = io.read(file.path()) catch e { fail Failure.bad_input("{e}") }
   notes.parse(contents) catch bad {
     fail Failure.bad_input(

@@ -417,6 +417,11 @@ spec fn is_still_outage(period: Period, history: History, top: Int, settings: Se
     }
 }
 
+pub spec fn never_goes_back(first: Int, last: Int, history: History) -> Bool {
+  0 <= first <= last < history.readings.size
+    and every pump in 0..history.pumps { only_goes_up(pump, first, last, history) }
+}
+
 spec fn only_goes_up(pump: Int, first: Int, last: Int, history: History) -> Bool {
   require 0 <= pump < history.pumps, 0 <= first, last < history.readings.size
 
@@ -486,7 +491,7 @@ spec fn has_totals(before: Reading, after: Reading) -> Bool {
   }
 }
 
-spec fn sales_at(index: Int, history: History) -> Int {
+pub spec fn sales_at(index: Int, history: History) -> Int {
   if 0 <= index < history.readings.size { all_sales(history.readings[index]) } else { 0 }
 }
 

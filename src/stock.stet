@@ -1,10 +1,10 @@
 // Balances the stock against the delivery notes. A steady loss can pass for a narrower tank, but it
 // can't change what was delivered or sold.
-import ./allowance { Comparison, Tank, judge }
+import ./allowance { Comparison, Tank, is_judged, judge }
 import ./gauge { History }
 import ./losses { Losses }
 import ./matching { Matched, Stretch }
-import ./periods { Period, goes_backward, sold_between }
+import ./periods { Period, goes_backward, never_goes_back, sales_at, sold_between }
 
 pub data Account {
   stretch: Stretch,
@@ -26,7 +26,21 @@ pub fn balance(
   history: History,
   tank: Tank,
 ) -> Stock {
+  claim is_balanced(result, periods, matched, losses, history, tank)
+
   stretch = checked_stretch(periods) else return :nothing_checked
+  balance_over(stretch, matched, losses, history, tank)
+}
+
+fn balance_over(
+  stretch: Stretch,
+  matched: Matched,
+  losses: Losses,
+  history: History,
+  tank: Tank,
+) -> Stock {
+  claim is_balanced_over(result, stretch, matched, losses, history, tank)
+
   (start, end) = (stretch.start, stretch.end)
   if goes_backward(start.index, end.index, history) { return :went_backward }
 
@@ -49,6 +63,12 @@ pub fn balance(
 
 // From the first period whose level and sales are known to the last.
 fn checked_stretch(periods: [Period]) -> Stretch? {
+  claim if result is some(stretch) {
+    spans_the_checked(stretch, periods)
+  } else {
+    every period in periods { not is_checkable(period) }
+  }
+
   first = try periods.find_where(can_be_checked)
   last = try periods.find_last_where(can_be_checked)
   Stretch { start: periods[first].start, end: periods[last].end }
@@ -60,4 +80,92 @@ fn can_be_checked(period: Period) -> Bool { period.checked_as() is :idle | :sell
 fn believed(losses: Losses) -> Int {
   losses.events.filter(loss => not loss.may_be_faulty).sum(loss => loss.volume)
     + (losses.seepage?.volume else 0)
+}
+
+// ## What the balance has to be
+
+pub spec fn is_balanced(
+  stock: Stock,
+  periods: [Period],
+  matched: Matched,
+  losses: Losses,
+  history: History,
+  tank: Tank,
+) -> Bool {
+  if every period in periods { not is_checkable(period) } { return stock == :nothing_checked }
+  any stretch: Stretch {
+    spans_the_checked(stretch, periods)
+      and is_balanced_over(stock, stretch, matched, losses, history, tank)
+  }
+}
+
+spec fn is_balanced_over(
+  stock: Stock,
+  stretch: Stretch,
+  matched: Matched,
+  losses: Losses,
+  history: History,
+  tank: Tank,
+) -> Bool {
+  opaque
+
+  if not never_goes_back(stretch.start.index, stretch.end.index, history) {
+    return stock == :went_backward
+  }
+
+  if any delivery in matched.deliveries {
+    is_in(delivery.stretch, stretch) and delivery.noted == 0
+  } {
+    return stock == :lacks_a_note
+  }
+
+  stock is :balanced(account)
+    and account.stretch == stretch
+    and adds_up(account, matched, history, tank)
+    and leaves_the_rest(account, losses)
+}
+
+spec fn spans_the_checked(stretch: Stretch, periods: [Period]) -> Bool {
+  (any first, period in periods {
+    stretch.start == period.start
+      and is_checkable(period)
+      and every i in 0..first { not is_checkable(periods[i]) }
+  })
+    and any last, period in periods {
+      stretch.end == period.end
+        and is_checkable(period)
+        and every i in last + 1..periods.size { not is_checkable(periods[i]) }
+    }
+}
+
+spec fn is_checkable(period: Period) -> Bool {
+  period.activity is :selling | :idle or (period.activity == :missing_totals and period.is_bridged)
+}
+
+spec fn is_in(inner: Stretch, outer: Stretch) -> Bool {
+  outer.start.index <= inner.start.index and inner.end.index <= outer.end.index
+}
+
+spec fn adds_up(account: Account, matched: Matched, history: History, tank: Tank) -> Bool {
+  (start, end) = (account.stretch.start, account.stretch.end)
+  delivered = matched.deliveries.filter(delivery => is_in(delivery.stretch, account.stretch))
+  unmarked = matched.strays.filter(note => start.time <= note.time <= end.time)
+  short = account.opening + account.noted - account.sold - account.closing
+
+  account.opening == tank.chart.reads(start.depth)
+    and account.closing == tank.chart.reads(end.depth)
+    and account.noted
+      == delivered.sum(delivery => delivery.noted) + unmarked.sum(note => note.volume)
+    and account.sold == sales_at(end.index, history) - sales_at(start.index, history)
+    and is_judged(account.comparison, short, account.sold, account.stretch, tank)
+}
+
+spec fn leaves_the_rest(account: Account, losses: Losses) -> Bool {
+  listed = losses.events.filter(loss => not loss.may_be_faulty).sum(loss => loss.volume)
+  left = account.comparison.short - listed - (losses.seepage?.volume else 0)
+  if left > account.comparison.allowed {
+    account.unexplained == left
+  } else {
+    account.unexplained is none
+  }
 }
