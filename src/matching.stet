@@ -64,11 +64,6 @@ fn find_deliveries(periods: [Period]) -> List<Stretch> {
     invariant 0 <= first <= i and not is_set_aside(first - 1, periods)
     invariant every n in first..i { is_set_aside(n, periods) }
     invariant are_the_deliveries(found, periods, i) and are_apart(found)
-    invariant every stretch in found {
-      i > 0
-        and stretch.end.time <= periods[i - 1].end.time
-        and if is_set_aside(i, periods) { stretch.end.time < periods[first].start.time }
-    }
 
     if not is_filling(period) {
       first = i + 1
