@@ -1,6 +1,6 @@
 # tankchart
 
-When an underground tank settles, its gauge turns fuel depth into the wrong volume. `tankchart` reads the gauge's file, picks the quiet periods between deliveries, and compares each fall in depth with the fuel sold. It writes a proposed table within the gauge's point limit, lists the depths that it couldn't calibrate, and reports unexplained losses separately. FORMAT.md describes the file.
+When an underground tank settles, its gauge turns fuel depth into the wrong volume. `tankchart` reads the gauge's file, picks the quiet periods between deliveries, and compares each fall in depth with the fuel sold. It writes a proposed table within the gauge's point limit, lists the depths that it couldn't calibrate, and reports unexplained losses separately. Given the delivery notes, it also checks each delivery and balances the stock. FORMAT.md describes the file.
 
 ## Running it
 
@@ -27,8 +27,9 @@ The report says how the time was used, sets the new table beside the old one, an
 | `--settle TIME` | `30m` | How long the fuel takes to come to rest after a delivery |
 | `--noise MM` | `1.0` | The most that two readings of the same level differ by. Raise it if you see many tiny losses or unmarked rises |
 | `--passes N` | `3` | How many trusted periods have to fall through a depth to calibrate it |
+| `--notes FILE` | none | Delivery notes, to check the deliveries and the stock against |
 
-It exits with 0 if it wrote a table, whether or not there are losses. It exits with 1 if no depth had enough evidence, and then prints the report but writes nothing. 2 means a bad file or option, and 3 that output couldn't be written. `--out` is replaced, unless it begins with `TANK` and isn't a sound proposal: then `rebuild` exits with 2, and prints no report. A year of readings, one a minute from 12 pumps, takes under a second and about 190 MB.
+It exits with 0 if it wrote a table, whether or not there are losses or shortages. It exits with 1 if no depth had enough evidence, and then prints the report but writes nothing. 2 means a bad file or option, and 3 that output couldn't be written. `--out` is replaced, unless it begins with `TANK` and isn't a sound proposal, or is the notes file: then `rebuild` exits with 2, and prints no report. A year of readings, one a minute from 12 pumps, takes under a second and about 190 MB.
 
 Sales only show how much fuel lies *between* two depths, so uncalibrated depths keep the old table's shape. NOTES.md has the finer rules.
 
@@ -41,6 +42,36 @@ Sales only show how much fuel lies *between* two depths, so uncalibrated depths 
 **A checked outage adds nothing to a run's sum,** which shows if a pump misses answers very often. With one answer in eight missed, a quarter of an idle leak wasn't listed, though the leak's line had its true rate. With one in five missed, and noise right at `--noise`, honest simulated months had up to seven false gradual losses, of about 75 L in all.
 
 **The fuel below the calibrated depths** comes from the old table, and every volume above shares any error in it. Only a measured fill from empty would settle it.
+
+## Checking against delivery notes
+
+Each line of the `--notes` file is a UTC time and the litres delivered, from 0.01 to 42949672.95, with two decimals at most:
+
+    # Two compartments
+    2027-01-01 19:50,810.5
+    2027-01-01 19:50,499.50
+
+The notes may be in any order, with blank lines, lines that start with `#`, spaces around a field, CRLF and a byte-order mark. For any other line, or an unreadable file, `rebuild` exits with 2, prints no report and writes nothing. It names the first bad line. Otherwise the report gains two sections, even if there's no table:
+
+    Deliveries:
+      From              To                 Noted L  By old L  By new L  Short L  Allowed L
+      2027-01-01 19:40  2027-01-01 20:40  1,310.00  1,200.00  1,310.00     0.00      46.55  agrees
+
+    Stock: 2027-01-01 08:00 to 2027-01-01 21:40
+      Opening L   Noted L    Sold L  Closing L  Short L  Allowed L
+       5,310.00  1,310.00  1,640.00   4,980.00     0.00      48.20  agrees
+
+A note belongs to the nearest marked delivery within two hours. What arrived is the rise in volume plus the sales meanwhile, and Short L is the notes less that, by the new table. For the stock, it's Opening + Noted - Sold - Closing. Allowed L is 0.5% of the notes (for the stock, of the sales), plus 10% of the uncalibrated fuel between the two readings, plus the fuel in about four times `--noise`. Beyond that either way, a row is `short` or `over`. If the listed losses don't explain a short stock, a last line says how much is left. NOTES.md has the finer rules.
+
+### Limits of these checks
+
+- **Temperature is ignored.** Fuel changes in volume by about 0.1% for each °C, so a load that cools by 5 °C in the tank uses up the whole 0.5%. So can notes that are corrected to 15 °C. Use the litres as delivered, if the note gives both.
+- **A shortage doesn't name its cause.** A steady loss, or pumps that count too little, make the table read low, and then honest deliveries all look short by about the same share. A supplier who's always short looks the same. One short row among rows that agree points to that delivery.
+- **The stock's allowance grows with the log.** At 10 million litres a year it's over 50,000 L, and a loss of under 0.5% of the sales agrees however long it lasts. A gain in one month can cancel a loss in another.
+- **The stock goes by the new table.** A steady loss narrows that, which hides its share of the fall from opening to closing, or adds its share of a rise. In a simulated month, a 14,400 L leak was 13,914 L short. With no delivery in the log, it can't be seen at all.
+- **Each figure rests on two readings.** A faulty one at either end of a delivery or of the stock goes straight into Short L. So does a theft during a delivery, or fuel that's still moving after `--settle`.
+- **The notes are taken as true.** One that's entered twice, or is for another tank, shows as short. One in local time may miss its delivery. An unmarked delivery with no note has no row, and counts as over in the stock, where it can cancel a loss.
+- **One missing note or one reset pump** within the stretch stops the whole stock from being balanced.
 
 ## What's proved
 
@@ -68,9 +99,16 @@ These hold for every history and every choice of options, unless the program cra
 - No part of a listed loss is in a trusted period. A loss is uncertain if any period in it fell through an uncalibrated depth.
 - The other idle falls are added up, and count as a slow leak just when NOTES.md says. A leak's rate and volume are given just when it says too, and are right to the nearest 0.01 L, going by the new table. The time that's reported as unchecked is all of the deliveries, settling and gaps in the data that can't be checked, and the periods that fell too little for their sales.
 
+**Delivery notes**, once they've been read
+- They never change the saved table, and only add to the end of the report, so the listed losses are the same.
+- The deliveries are just the runs that NOTES.md describes, and each note goes to the one that it says, or has its own row, or is counted as outside the log. No litre is left out of that or counted twice.
+- A delivery is measured just when NOTES.md says. What arrived, Short L, Allowed L, the verdict and whether it's uncertain are as it says too. A delivery is never judged, and so never agrees, unless it can be measured and has a note within two hours.
+- The stock is balanced just when NOTES.md says, or else has the first reason that applies. Its stretch, figures and verdict are as it says, and so is what the listed losses leave.
+- If the stock is balanced, and more than the allowance is missing by the new table, it's short, whatever losses were listed. That the table is near enough to the real tank is only tested.
+
 **Files**
 - A file is read only if it has exactly the bytes that FORMAT.md gives for some gauge, with the right checksum. Every such file is read, so a saved proposal reads back as the same table and ranges.
-- All that `rebuild` saves is the proposal for the file and the options on its command line. It goes to `--out`, after a check that this isn't the gauge's own file. No command replaces any other file.
+- All that `rebuild` saves is the proposal for the file and the options on its command line. It goes to `--out`, after a check that this isn't the gauge's own file or the notes file, and only if any notes were read without a fault. No command replaces any other file.
 - A plain file that begins with `TANK` is only replaced if it's a sound proposal. That's if nothing else changes it during the run.
 - `rebuild` only succeeds if it saved a table, which needs a calibrated band. With or without one, what it prints is the report on that same rebuild.
 
@@ -82,6 +120,9 @@ The claims share a few one-line helpers with the code, such as a table's height,
 - That real thefts, siphons and stuck floats stand out from the periods near them. A loss during sales goes unnoticed if it's under about 7% of them, and can if it's repeated on most passes through a depth, or is gradual and cut up by frequent gaps that can't be checked. It then makes the table read low.
 - How much a loss held, and that a gradual one always comes to some fuel. A gradual one of 10% of the sales comes out about a tenth too low.
 - Which losses may be faulty readings.
+- Which lines of a notes file are accepted, what's read from them, and which bad line is named.
+- That a steady loss shows as short in the real stock. In a box with a perfect gauge, any from 2% to 90% of the sales does, given one refill.
+- The text of the Deliveries and Stock sections, that it shows what was worked out, and the order of the rows. They're compared with a slow model on drawn logs and notes.
 - That the points which are kept are the best choice.
 - The report's text, including that it has a row for every loss and every uncalibrated range, and that no other loss is marked as uncertain.
 - That the claims' version of the format is FORMAT.md's, and which kind of damage is named.
