@@ -121,6 +121,7 @@ The claims share a few one-line helpers with the code, such as a table's height,
 - How much a loss held, and that a gradual one always comes to some fuel. A gradual one of 10% of the sales comes out about a tenth too low.
 - Which losses may be faulty readings.
 - Which lines of a notes file are accepted, what's read from them, and which bad line is named.
+- That no two uncalibrated ranges overlap, which would count their fuel twice in an allowance.
 - That a steady loss shows as short in the real stock. In a box with a perfect gauge, any from 2% to 90% of the sales does, given one refill.
 - The text of the Deliveries and Stock sections, that it shows what was worked out, and the order of the rows. They're compared with a slow model on drawn logs and notes.
 - That the points which are kept are the best choice.
