@@ -1,8 +1,8 @@
 # Notes
 
 ## Open questions about the spec
-- **Should the stock allow for a table that reads low?** It's balanced by the new table, as you asked, so rule 9 holds for the fuel that's missing by that table. A steady loss narrows the table, and so hides its share of whatever the level fell from opening to closing. Its share of the delivered litres does show. With no delivery in the log, nothing can tell it from a narrower tank, and the stock agrees.
-- **Should an unmarked rise with no note stop the stock from being balanced?** It isn't a delivery as you define one, so it doesn't. The fuel that came in then counts as over, and can cancel a loss.
+- **Is 0.01 L near enough to "bottoms out at zero"?** If `--known` moves more than the first point to zero or below, a flat bottom would break rule 1, and the gauge's file can't hold one. So the bottom rises by 0.01 L. For the same reason, 0 L at a depth above 0 is refused. Give 0.01 L there instead.
+- **Should Opening L and Closing L bottom out too?** They move by the whole amount, as you asked, so that the row still adds up to Short L. At a depth where the table has bottomed out, they can be negative.
 
 ## Rules that must always hold
 1. In the new table, more depth always means more fuel.
@@ -13,8 +13,10 @@
 6. No gauge's log is ever changed or replaced, and a damaged one is refused.
 7. A loss beyond the usual allowances during a pump outage is reported, or its hours are unchecked.
 8. My notes never change the table or the listed losses.
-9. When the stock is balanced, fuel that's missing beyond the allowance shows as short, however steadily it went.
+9. When the stock is balanced, fuel that's missing by the new table, beyond the allowance, shows as short, however steadily it went.
 10. A delivery with no note, or that can't be measured, never agrees.
+11. Whenever a table is written with `--known`, it read exactly my litres at my depth before it was cut.
+12. My known volume never changes the listed losses, or any Short L, Allowed L or verdict.
 
 ## Other rules that a user would notice
 - A delivery rules out every period that touches it or its settling time, even at just one end.
@@ -31,9 +33,13 @@
 - A gradual loss or gain is only looked for at depths where the falls behind the median add up to a whole pass, and not across a period that couldn't be checked, except that a gain carries on across an unmarked rise.
 - A gradual loss or gain carries on across a checked period of missing totals, which adds nothing to the sum, but is included if it's inside the run. As with any other period, one that fell too little ends a gradual loss, and one that's a loss ends a gradual gain.
 - A gradual loss always comes to some fuel. If its outages would cancel it, those that fell less than their sales call for are left unchecked, and end the run.
-- The tank is calibrated in 100 equal bands, so a proposal has at most 101 points. A band is uncalibrated if any depth in it lacks evidence.
-- A band always holds at least 0.01 L. If the sales call for a volume that the file can't hold, the file is refused.
-- The points that are kept leave the smallest worst error, and the report gives that error.
+- The tank is calibrated in 100 equal bands, so a proposal has at most 101 points, or 102 with `--known`. A band is uncalibrated if any depth in it lacks evidence.
+- A band always holds at least 0.01 L. If the sales call for a volume that the file can't hold, the file is refused, even if `--known` would move it down.
+- `--known` moves every volume by its litres, less what the table read at its depth, rounded down to 0.01 L. That's before the table is cut. It calibrates no depth, and with no table to write it moves nothing.
+- Both numbers in `--known` are written like a note's litres, with no spaces. Trailing zeros count as decimals, so `450.00` is a bad depth. A bad value, or a depth above the top, is refused even with no table, and before `--notes` and `--out` are looked at.
+- If the move takes depth 0 below zero, it holds 0 L. Any other points that reach zero or below are dropped, except that the highest of them holds 0.01 L if the next point holds more.
+- Bottoming out bends the line up to the first point above zero. If that line then misses the known volume, the known volume becomes a point too. If it's 0 L, it can't, and is refused like a moved volume that's too large.
+- The points that are kept leave the smallest worst error, and the report gives that error. With `--known` it's measured from the moved table, and the known depth gets no special place.
 - With no sales, a net fall of more than `--noise` is a loss. Smaller falls are reported together, as a possible slow leak, if their sum is more than `--noise` times the square root of the number of such periods, and comes to some fuel.
 - If there's such a slow leak, or over half the idle time is in listed losses, the report gives the net fuel lost in all idle periods for each of their hours, and that rate, unrounded, times the log's length. Both are to the nearest 0.01 L, and the line is left out unless the rounded rate is above zero. Periods of missing totals aren't idle time here. A leak is never subtracted from the sales, nor is this estimate added to the losses.
 - A loss that's even partly at an uncalibrated depth is marked as uncertain, since the tank's shape may explain it.
@@ -47,7 +53,7 @@
 - A delivery is an unbroken run of periods set aside for deliveries or unmarked rises, with at least one marked. So two tankers that come within the settling time are one delivery.
 - A note belongs to the nearest delivery, the earlier on a tie, if it's inside it or at most two hours away, even from outside the log. A delivery's notes are added together. Any other note has its own row if it's within the log, ends included, and else is only counted. Rows go by time, and then by the file's order.
 - What arrived is the rise in volume from a delivery's first reading to its last, plus the sales between them. It can't be measured if it includes the log's first or last reading, either end lacks a total or is above the top, or a total goes backward in it (even across missed answers). `no note` outranks that.
-- Deliveries and the stock go by the new table before it's cut to the point limit. If no depth is calibrated, that has the old table's volume at the edge of each band.
+- Deliveries and the stock go by the new table before it's moved or cut to the point limit. If no depth is calibrated, that has the old table's volume at the edge of each band. `--known` then adds its one amount to Opening L and Closing L.
 - A delivery is short by what was noted, less what arrived. It's allowed 0.5% of the noted litres, 10% of the fuel at uncalibrated depths between its two readings, and four times `--noise` times the old table's capacity over its height, each rounded down to 0.01 L. Beyond that it's `short` or `over`, and else it `agrees`. That's uncertain if over half the fuel between the two readings is uncalibrated.
 - The stock is balanced from the start of the first period of sales, idle time or checked missing totals to the end of the last. It's short by the opening volume, plus notes, less sales, less the closing volume, and is judged like a delivery, but with 0.5% of the sales. It counts the notes of each delivery in that stretch, measured or not, and each note with its own row whose time is in it, ends included.
 - The stock isn't balanced if there's no such period, a total goes backward in the stretch, or a delivery in it has no note. The first of those that applies is named.
