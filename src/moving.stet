@@ -1,9 +1,26 @@
 // Moves a detailed table up or down, so that it holds a volume that the owner knows.
 import ./chart { Chart, Point }
-import ./units { Depth, Volume, max_volume }
+import ./units { Depth, Volume, litres, max_volume, millimetres, parse_decimal }
 
 // The true volume at one depth.
 pub data Known { depth: Depth, volume: Volume }
+
+// It's written as MM,LITRES.
+pub Known is Shown {
+  fn text(self) -> Text { "{millimetres(@depth)},{litres(@volume).replace(",", "")}" }
+}
+
+pub Known is FromText {
+  misfit = "must be MM,LITRES, as in 455.5,5008.25, with 42949672.95 L at most"
+
+  fn read(text: Str) -> Known? {
+    (depth, some(volume)) = text.bytes.cut(',') else return none
+    Known {
+      depth: try Depth.of(try parse_decimal(depth, places: 1)),
+      volume: try Volume.of(try parse_decimal(volume, places: 2)),
+    }
+  }
+}
 
 // `by` is negative if the table went down.
 pub data Moved { known: Known, by: Int, chart: Chart }

@@ -44,7 +44,7 @@ test "any table reads the known volume, and is what the model says" (
   start: u8,
   steps: Steps,
   at: u16,
-  litres: u16,
+  amount: u16,
   scale: u8,
 ) {
   var points: List<Point> = [Point { depth: 0, volume: start }]
@@ -53,7 +53,7 @@ test "any table reads the known volume, and is what the model says" (
   }
 
   detailed = Chart.of(points) else panic("each step rises")
-  known = Known { depth: at % (detailed.height() + 1), volume: litres >> (scale % 16) }
+  known = Known { depth: at % (detailed.height() + 1), volume: amount >> (scale % 16) }
   by = known.volume - detailed.volume_at(known.depth)
   moved = move_to(known, detailed) catch misfit {
     expect misfit == :empty and known.volume == 0 and known.depth > 0
@@ -75,4 +75,23 @@ test "any table reads the known volume, and is what the model says" (
   if plain is some(chart) and chart.volume_at(known.depth) == known.volume {
     expect moved.chart == chart
   }
+}
+
+test "a known volume is read to a tenth of a millimetre and a hundredth of a litre" {
+  expect Known.read("455.5,5008.25") == Known { depth: 4555, volume: 500_825 }
+  expect Known.read("1000,10250.5") == Known { depth: 10_000, volume: 1_025_050 }
+  expect Known.read("007,0.05") == Known { depth: 70, volume: 5 }
+  expect Known.read("0,0") == Known { depth: 0, volume: 0 }
+  expect Known.read("6553.5,42949672.95") == Known { depth: 65_535, volume: max_volume }
+}
+
+test "anything else is a bad value" {
+  bad = each("", "-1", "-0", "+1", "1.", ".5", "1e2", " 1", "1 ", "1,000", "1.2.3", "1.000", "x")
+  expect Known.read("{bad},5") is none and Known.read("5,{bad}") is none
+  expect Known.read(each("", "450", "450.00,5", "6553.6,5", "5,42949672.96")) is none
+  expect Known.read("5,{Int.max_value()}") is none and Known.read("5,{"9".repeat(40)}") is none
+}
+
+test "any known volume reads back from its text" (known: Known) {
+  expect Known.read("{known}") == known
 }

@@ -1,6 +1,6 @@
 // The owner's file of delivery notes, which has a line such as "2027-01-02 03:00,12000.5" for each.
 import time
-import ./units { max_volume }
+import ./units { max_volume, parse_decimal }
 
 // Hundredths of a litre. It's never 0, so notes only add up to 0 if there are none.
 pub type NotedVolume = Int where 1 <= it <= max_volume
@@ -28,7 +28,7 @@ fn parse_note(line: [u8]) -> Note? {
   (when, some(amount)) = line.cut(',') else return none
   Note {
     time: try parse_time(when.trim_chars(" ")),
-    volume: try parse_litres(amount.trim_chars(" ")),
+    volume: try NotedVolume.of(try parse_decimal(amount.trim_chars(" "), places: 2)),
   }
 }
 
@@ -36,12 +36,4 @@ fn parse_time(field: [u8]) -> Int? {
   (date, some(clock)) = field.cut(' ') else return none
   if clock.size != "03:00".size { return none }
   (try time.Date.parse(date)).at(try time.TimeOfDay.parse(clock)).seconds()
-}
-
-fn parse_litres(field: [u8]) -> NotedVolume? {
-  (whole, decimals) = field.cut('.')
-  fraction = decimals else "00".bytes
-  if fraction.size > 2 { return none }
-  hundredths = (try fraction.parse_digits(10)) * if fraction.size == 1 { 10 } else { 1 }
-  NotedVolume.of(i128(try whole.parse_digits(10)) * 100 + hundredths)
 }

@@ -38,6 +38,16 @@ pub fn litres(volume: i128) -> Text {
   "{sign}{Int(volume.abs() / 100).with_commas()}.{Int(volume.abs() % 100).zero_pad(2)}"
 }
 
+// Reads digits with at most this many decimals, in units of the last place. Unlike a Decimal, it
+// takes no sign, exponent, bare point or extra zeros after the point.
+pub fn parse_decimal(field: [u8], places: Int) -> i128? {
+  (whole, decimals) = field.cut('.')
+  fraction = decimals else "0".bytes
+  if fraction.size > places { return none }
+  i128(try whole.parse_digits(10)) * 10.pow(places)
+    + (try fraction.parse_digits(10)) * 10.pow(places - fraction.size)
+}
+
 pub fn date_and_time(at: Time) -> Text {
   time_of_day = hours_and_minutes(at % 86_400).pad_start(5, '0')
   "{time.date(Moment.from_seconds(at))} {time_of_day}"
