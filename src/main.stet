@@ -5,13 +5,14 @@ import system
 import ./audit
 import ./gauge { Gauge, History }
 import ./gauge_file { file_bytes }
+import ./moving { Known }
 import ./notes { Note }
 import ./periods { describe_the_log }
 import ./rebuild { Rebuilt }
 import ./report
 import ./sample
 import ./settings { Passes, SettleTime, Settings }
-import ./units { Millimetres }
+import ./units { Millimetres, millimetres }
 
 // Rebuilds a fuel gauge's table of depth against volume from its recorded sales.
 type Command =
@@ -26,6 +27,7 @@ data Options {
   noise: Noise = Millimetres.units(settings.usual.noise),
   passes: Passes = settings.usual.passes,  // how many trusted falls through a depth calibrate it
   notes: cli.File?,  // delivery notes, to check the deliveries and the stock against
+  known: Known?,  // the true volume at one depth, to move the table to
 }
 
 data SampleOptions {
@@ -35,7 +37,11 @@ data SampleOptions {
 type Noise = Millimetres where 0 <= it.units <= units.max_depth, "has to be from 0 to 6553.5"
 
 Command is cli.Cli
-Options is cli.Cli { out as "-o --out", noise as "--noise MM" }
+
+Options is cli.Cli {
+  out as "-o --out", noise as "--noise MM", known as "--known MM,LITRES"
+}
+
 SampleOptions is cli.Cli { out as "-o --out" }
 
 type Failure = no_evidence | bad_input(Text) | write_failed(Text)
@@ -51,9 +57,10 @@ claim before save_proposal(path, contents) {
       and path == options.out.path()
       and io.is_same_file(file.path(), path) returned false
       and any io.read(from, _) returned input {
-        from == file.path() and any rebuild.rebuild(gauge, chosen) returned rebuilt {
+        from == file.path() and any rebuild.rebuild(gauge, chosen, known) returned rebuilt {
           input == file_bytes(gauge)
             and are_from(chosen, options)
+            and known == options.known
             and rebuilt.is_any_depth_calibrated()
             and contents == file_bytes(rebuilt.proposal)
         }
@@ -99,9 +106,10 @@ fn rebuild_file(file: cli.File, options: Options) {
   claim rebuild.rebuild.calls.size <= 1
   claim if succeeds or fails Failure.no_evidence {
     any io.read(from, _) returned input {
-      from == file.path() and any rebuild.rebuild(gauge, chosen) returned rebuilt {
+      from == file.path() and any rebuild.rebuild(gauge, chosen, known) returned rebuilt {
         input == file_bytes(gauge)
           and are_from(chosen, options)
+          and known == options.known
           and succeeds == rebuilt.is_any_depth_calibrated()
           and any read_notes(given) returned noted {
             given == options.notes and io.printed() == report_on(gauge, rebuilt, noted, chosen)
@@ -111,6 +119,13 @@ fn rebuild_file(file: cli.File, options: Options) {
   }
 
   gauge = read_gauge(file)
+  top = gauge.chart.height()
+  if options.known is some(known) and known.depth > top {
+    fail Failure.bad_input(
+      "--known is above the top of the tank, which is at {millimetres(top)} mm"
+    )
+  }
+
   noted = read_notes(options.notes)
   out = options.out.path()
   if options.notes is some(input) { refuse_an_input(input, out, "--out is the notes file") }
@@ -118,8 +133,11 @@ fn rebuild_file(file: cli.File, options: Options) {
   refuse_a_log(out) catch io.Error(e) { fail Failure.write_failed("{e}") }
 
   chosen = Settings { settle: options.settle, noise: options.noise.units, passes: options.passes }
-  rebuilt = rebuild.rebuild(gauge, chosen) catch units.VolumeTooLarge(_) {
-    fail Failure.bad_input("the sales call for a volume that's too large for the gauge's file")
+  rebuilt = rebuild.rebuild(gauge, chosen, options.known) catch e {
+    fail Failure.bad_input(match e {
+      units.VolumeTooLarge(_) => "the sales call for a volume that's too large for the gauge's file"
+      moving.Misfit(misfit) => "--known {misfit.message}"
+    })
   }
 
   has_table = rebuilt.is_any_depth_calibrated()

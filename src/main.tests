@@ -755,3 +755,241 @@ test "with no rows, the notes outside the log are still counted" with scenarios 
   expected = "Deliveries: none\n{count}\nStock: can't be balanced, since no period can be checked\n"
   expect_sections(gauge, "", noted, 1, expected)
 }
+
+// ## A known volume
+
+// The saved proposal has just the points that the report shows.
+fn expect_moved(gauge: Gauge, options: Str, report: Str) {
+  with_gauge(gauge, () => {
+    expect run_command("rebuild gauge --out new --passes 1 {options}")
+      == CommandResult { stdout: report }
+
+    saved = gauge_file.decode(read_file_bytes("new") else panic("it was saved"))
+    rows = report.split_text("\n\n").list()[2].lines()[2..].map(line => line.words().list())
+    expect rows[..rows.size - 4].map(cells => "{cells[0]} {cells[2]}")
+      == saved.chart.points.map(point => "{millimetres(point.depth)} {units.litres(point.volume)}")
+  })
+}
+
+test "the table moves up to a known volume" with scenarios {
+  gauge = new_year(
+    [],
+    [
+      (0, 5200, [34, 16, 65, 30, 126, 115, 120, 97]),
+      (60, 4900, [4377, 1029, 2565, 586, 5382, 5733, 2371, 11560]),
+      (120, 4400, [13830, 3333, 12143, 1555, 7692, 9758, 23111, 17181]),
+      (700, 4100, [15383, 11828, 12595, 10355, 8731, 10853, 31523, 20335]),
+    ],
+  )
+  expected = """
+    Log: 4 readings, 8 pumps, 0 deliveries, 2027-01-01 08:00 to 2027-01-01 19:40 UTC
+
+    Periods:
+      Count  Hours
+          3  11:40  Trusted
+
+    Proposed table: 4 points, where the gauge can hold 4
+      Depth mm      Old L      New L  Change L
+           0.0       0.00     200.00    200.00  uncalibrated
+         410.0   4,100.00   4,300.00    200.00
+         520.0   5,200.00   5,510.00    310.00
+        1000.0  10,000.00  10,310.00    310.00  uncalibrated
+      Keeping to the point limit moves a volume by up to 0.00 L.
+      Moved by 200.00 L, to hold 4,740.00 L at 450.0 mm.
+      Uncalibrated depths follow the old table's shape, and any error in that carries into
+      the volumes beyond them, counting from that depth.
+
+    Uncalibrated depths:
+      0.0 to 410.0 mm
+      520.0 to 1000.0 mm
+
+    Unexplained losses: none found
+
+    """
+  expect_moved(Gauge { ..gauge, point_limit: 4 }, "--known 450,4740", expected)
+}
+
+test "the table moves down to a known volume between two points" with scenarios {
+  gauge = new_year(
+    [],
+    [
+      (0, 5200, [107, 113, 8, 64, 61, 28, 100, 116]),
+      (60, 4900, [815, 4097, 626, 3888, 2395, 94, 4475, 17207]),
+      (120, 4400, [14639, 11601, 2908, 6203, 17964, 9801, 6225, 19256]),
+      (700, 4100, [16195, 15362, 4707, 17225, 19259, 11613, 14899, 22337]),
+    ],
+  )
+  expected = """
+    Log: 4 readings, 8 pumps, 0 deliveries, 2027-01-01 08:00 to 2027-01-01 19:40 UTC
+
+    Periods:
+      Count  Hours
+          3  11:40  Trusted
+
+    Proposed table: 4 points, where the gauge can hold 4
+      Depth mm      Old L      New L  Change L
+           0.0     658.00     407.75   -250.25  uncalibrated
+         410.0   4,758.00   4,507.75   -250.25
+         520.0   5,858.00   5,717.75   -140.25
+        1000.0  10,658.00  10,517.75   -140.25  uncalibrated
+      Keeping to the point limit moves a volume by up to 0.00 L.
+      Moved by -250.25 L, to hold 5,008.25 L at 455.5 mm.
+      Uncalibrated depths follow the old table's shape, and any error in that carries into
+      the volumes beyond them, counting from that depth.
+
+    Uncalibrated depths:
+      0.0 to 410.0 mm
+      520.0 to 1000.0 mm
+
+    Unexplained losses: none found
+
+    """
+  chart = chart_of([(0, 65_800), (10_000, 1_065_800)])
+  expect_moved(Gauge { ..gauge, chart, point_limit: 4 }, "--known 455.5,5008.25", expected)
+}
+
+test "the table bottoms out at zero" with scenarios {
+  gauge = new_year(
+    [],
+    [
+      (0, 5200, [66, 101, 38, 58, 25, 110, 90, 101]),
+      (60, 4900, [10331, 604, 587, 1874, 8217, 8055, 2598, 1323]),
+      (120, 4400, [17259, 7429, 7448, 19839, 8506, 10100, 8990, 9018]),
+      (700, 4100, [26662, 10755, 8774, 23129, 17505, 10810, 11541, 12413]),
+    ],
+  )
+  expected = """
+    Log: 4 readings, 8 pumps, 0 deliveries, 2027-01-01 08:00 to 2027-01-01 19:40 UTC
+
+    Periods:
+      Count  Hours
+          3  11:40  Trusted
+
+    Proposed table: 5 points, where the gauge can hold 5
+      Depth mm      Old L      New L  Change L
+           0.0       0.00       0.00      0.00  uncalibrated
+          10.0     100.00      60.00    -40.00  uncalibrated
+         410.0   4,100.00   4,060.00    -40.00
+         520.0   5,200.00   5,270.00     70.00
+        1000.0  10,000.00  10,070.00     70.00  uncalibrated
+      Keeping to the point limit moves a volume by up to 0.00 L.
+      Moved by -40.00 L, to hold 4,500.00 L at 450.0 mm.
+      Uncalibrated depths follow the old table's shape, and any error in that carries into
+      the volumes beyond them, counting from that depth.
+
+    Uncalibrated depths:
+      0.0 to 410.0 mm
+      520.0 to 1000.0 mm
+
+    Unexplained losses: none found
+
+    """
+  expect_moved(Gauge { ..gauge, point_limit: 5 }, "--known 450.0,4500", expected)
+}
+
+test "a known volume at the top calibrates nothing, and changes no loss" with scenarios {
+  gauge = new_year(
+    [],
+    [
+      (0, 5200, [101, 24, 32, 105, 22, 113, 116, 1]),
+      (60, 4900, [874, 92, 12619, 549, 9742, 4401, 3110, 2127]),
+      (120, 4400, [3191, 3446, 19038, 11345, 18264, 17454, 3651, 12125]),
+      (700, 4100, [4368, 8238, 21313, 11361, 18714, 32308, 12136, 13076]),
+      (760, 3900, [4368, 8238, 21313, 11361, 18714, 32308, 12136, 13076]),
+    ],
+  )
+  expected = """
+    Log: 5 readings, 8 pumps, 0 deliveries, 2027-01-01 08:00 to 2027-01-01 20:40 UTC
+
+    Periods:
+      Count  Hours
+          3  11:40  Trusted
+          1   1:00  Set aside: no sales
+
+    Proposed table: 2 points, where the gauge can hold 2
+      Depth mm      Old L      New L  Change L
+           0.0       0.00     140.50    140.50  uncalibrated
+        1000.0  10,000.00  10,250.50    250.50  uncalibrated
+      Keeping to the point limit moves a volume by up to 52.80 L.
+      Moved by 140.50 L, to hold 10,250.50 L at 1000.0 mm.
+      Uncalibrated depths follow the old table's shape, and any error in that carries into
+      the volumes beyond them, counting from that depth.
+
+    Uncalibrated depths:
+      0.0 to 410.0 mm
+      520.0 to 1000.0 mm
+
+    Unexplained losses: 200.00 L
+      From              To                Depth mm  Fall mm  Lost L
+      2027-01-01 19:40  2027-01-01 20:40     410.0     20.0  200.00  with no sales, uncertain at an uncalibrated depth
+      With no sales, the tank lost 200.00 L an hour. If that's a leak, it comes to 2,533.33 L over the log, and the table reads low.
+
+    """
+  expect_moved(gauge, "--known 1000,10250.5", expected)
+}
+
+// From 520 down to 410 mm, the tank holds 11 L a millimetre.
+fn no_delivery() -> Gauge {
+  new_year(
+    [],
+    [
+      (0, 5200, [54, 98, 124, 49, 103, 122, 12, 120]),
+      (60, 4900, [8722, 624, 2681, 618, 15691, 1835, 632, 2879]),
+      (120, 4400, [26950, 1044, 15177, 18188, 16688, 5721, 1824, 3090]),
+      (700, 4100, [30032, 3389, 19551, 25727, 18213, 6744, 3622, 14404]),
+    ],
+  )
+}
+
+test "a table that goes far down keeps rising, and holds the known volume" with scenarios {
+  with_gauge(Gauge { ..no_delivery(), point_limit: 6 }, () => {
+    expect run_command("rebuild gauge --out new --passes 1 --known 85,3").exit_code == 0
+    pairs: List<(Depth, Int)> = [
+      (0, 0),
+      (800, 1),
+      (850, 300),
+      (4100, 325_300),
+      (5200, 446_300),
+      (10_000, 926_300),
+    ]
+    expect gauge_file.decode(read_file_bytes("new") else panic("it was saved")).chart.points
+        .map(point => (point.depth, Int(point.volume)))
+      == pairs
+  })
+}
+
+// Nothing is printed or written, and the proposal from an earlier run is left alone.
+fn expect_refusal(options: Str, message: Str) {
+  with_gauge(no_delivery(), () => {
+    if each(false, true) { write_file("new", "an earlier proposal") }
+    before = read_file_bytes("new")
+    result = run_command("rebuild gauge --out new {options}")
+    expect result is CommandResult { exit_code: 2, stdout: "", .. }
+    expect result.stderr.contains("--known") and result.stderr.contains(message)
+    expect read_file_bytes("new") == before
+  })
+}
+
+test "a bad known volume is refused, even with no table" with scenarios {
+  (value, message) = each(
+    ("1000.1,10000", "above the top of the tank, which is at 1000.0 mm"),
+    ("450", "must be MM,LITRES"),
+    ("-1,10", "must be MM,LITRES"),
+    ("450,42949672.96", "must be MM,LITRES"),
+  )
+  expect_refusal("--passes {each(1, 3)} --known {value}", message)
+}
+
+test "a known volume that no table can hold is refused" with scenarios {
+  (value, message) = each(("450,42949672.95", "too large"), ("450,0", "can't be 0 L"))
+  expect_refusal("--passes 1 --known {value}", message)
+}
+
+test "with no table, a known volume changes nothing" with scenarios {
+  with_gauge(no_delivery(), () => {
+    value = each("450,4740", "450,42949672.95", "450,0")
+    result = run_command("rebuild gauge --out new --known {value}")
+    expect result == run_command("rebuild gauge --out new") and result.exit_code == 1
+    expect read_file_bytes("new") is none
+  })
+}

@@ -8,6 +8,7 @@ import ./chart { Chart }
 import ./drift { hide_no }
 import ./gauge { Gauge }
 import ./losses { Loss, Losses, are_all_reported, mark_rough_periods }
+import ./moving { Known, Moved, move_to }
 import ./periods {
   Period, are_in_order, describe_the_log, is_bridged_if_it_can_be, is_calm, is_clear_idle_fall,
   is_quiet_sale, measurable_sale,
@@ -15,41 +16,55 @@ import ./periods {
 import ./screening { Screened, fits_the_activity, is_gradual, is_judged_fairly }
 import ./settings { Settings }
 import ./thinning { thin }
-import ./units { Span }
+import ./units { Depth, Span, VolumeTooLarge }
 
 pub data Rebuilt {
   proposal: Gauge,
-  detailed: Chart,         // The table before it was cut down to the point limit.
-  thinning_error: Int,     // The most that keeping to the point limit moves a volume.
-  periods: List<Period>,   // The whole history.
-  rows: List<Screened>,    // Each of those periods, with the verdict on it.
+  detailed: Chart,  // The table before it was moved, or cut down to the point limit.
+  moved: Moved?,  // That table, moved to the known volume, if there is one and a table to write.
+  thinning_error: Int,  // The most that keeping to the point limit moves a volume.
+  periods: List<Period>,  // The whole history.
+  rows: List<Screened>,  // Each of those periods, with the verdict on it.
   evidence: List<Period>,  // Those that were trusted.
   losses: Losses,
 }
 
-pub fn rebuild(gauge: Gauge, settings: Settings) -> Rebuilt {
+pub fn rebuild(gauge: Gauge, settings: Settings, known: Known? = none) -> Rebuilt {
+  proved require if known is some(given) { given.depth <= gauge.chart.height() }
+
   // The table covers the whole tank, within the point limit. Like every Chart, it rises.
   claim if succeeds { result.proposal.chart.height() == gauge.chart.height() }
   claim if succeeds { result.proposal.chart.points.size <= gauge.point_limit }
 
-  // The table is worked out from the old one and the evidence alone.
+  // The table is worked out from the old one, the evidence and any known volume alone.
   claim if succeeds {
-    result.proposal.chart
-      == thin(fit(gauge.chart, result.evidence, settings.passes).chart, gauge.point_limit)
+    result.detailed == fit(gauge.chart, result.evidence, settings.passes).chart
   }
 
-  // Each point has the volume that the evidence calls for, and in between the proposal is out by no
-  // more than the error that's reported.
+  claim if succeeds {
+    if known is some(given) and result.is_any_depth_calibrated() {
+      result.moved == move_to(given, result.detailed)
+    } else {
+      result.moved is none
+    }
+  }
+
+  claim if succeeds {
+    result.proposal.chart == thin(result.uncut(), gauge.point_limit)
+  }
+
+  // Each point has the volume that the evidence calls for, apart from that move, and in between the
+  // proposal is out by no more than the error that's reported.
   claim if succeeds {
     stacks_the_bands(result.detailed, gauge.chart, result.evidence, settings.passes)
   }
 
   claim if succeeds {
-    every point in result.proposal.chart.points { result.detailed.points.has(point) }
+    every point in result.proposal.chart.points { result.uncut().points.has(point) }
   }
 
   claim if succeeds {
-    every point in result.detailed.points {
+    every point in result.uncut().points {
       (result.proposal.chart.reads(point.depth) - point.volume).abs() <= result.thinning_error
     }
   }
@@ -57,7 +72,8 @@ pub fn rebuild(gauge: Gauge, settings: Settings) -> Rebuilt {
   // The evidence is the periods that are still trusted once gradual losses and gains are set aside.
   // A history is only refused if that evidence calls for more fuel than the file can hold.
   claim if succeeds { result.evidence == evidence_in(gauge, settings) }
-  claim fails == is_too_large(gauge.chart, evidence_in(gauge, settings), settings.passes)
+  claim (fails VolumeTooLarge)
+    == is_too_large(gauge.chart, evidence_in(gauge, settings), settings.passes)
 
   // The evidence has no delivery, no missing total and no fall without sales in it.
   claim if succeeds {
@@ -174,11 +190,19 @@ pub fn rebuild(gauge: Gauge, settings: Settings) -> Rebuilt {
   evidence = screening.trusted_periods(rows)
 
   detailed = fit(gauge.chart, evidence, settings.passes)
-  chart = thin(detailed.chart, gauge.point_limit)
+  var moved: Moved? = none
+  if known is some(given) and leaves_any_depth(detailed.uncalibrated, gauge.chart.height()) {
+    moved = move_to(given, detailed.chart)
+  }
+
+  // Only the proposal is moved. Losses are measured by the table as the sales gave it.
+  uncut = moved?.chart else detailed.chart
+  chart = thin(uncut, gauge.point_limit)
   Rebuilt {
     proposal: Gauge { point_limit: gauge.point_limit, chart, uncalibrated: detailed.uncalibrated },
     detailed: detailed.chart,
-    thinning_error: thinning.worst_error(detailed.chart, chart),
+    moved,
+    thinning_error: thinning.worst_error(uncut, chart),
     periods: all_periods,
     rows,
     evidence,
@@ -187,8 +211,15 @@ pub fn rebuild(gauge: Gauge, settings: Settings) -> Rebuilt {
 }
 
 pub fn Rebuilt.is_any_depth_calibrated(self) -> Bool {
-  @proposal.uncalibrated != [Span { low: 0, high: @proposal.chart.height() }]
+  leaves_any_depth(@proposal.uncalibrated, @proposal.chart.height())
 }
+
+fn leaves_any_depth(uncalibrated: [Span], height: Depth) -> Bool {
+  uncalibrated != [Span { low: 0, high: height }]
+}
+
+// The table that was cut down to the point limit.
+spec fn Rebuilt.uncut(self) -> Chart { @moved?.chart else @detailed }
 
 spec fn evidence_in(gauge: Gauge, settings: Settings) -> [Period] {
   all_periods = periods.split(gauge.history, gauge.chart, settings)

@@ -6,6 +6,7 @@ import ./chart { Chart }
 import ./deliveries { Checked }
 import ./gauge { Gauge, History }
 import ./losses { Loss, Losses }
+import ./moving { Moved }
 import ./notes { Note }
 import ./periods { Activity, Period }
 import ./rebuild { Rebuilt }
@@ -116,8 +117,18 @@ fn proposal_section(old_chart: Chart, rebuilt: Rebuilt) -> Text {
   "Proposed table: {point_count(proposal)}\n"
     + columns(["Depth mm", "Old L", "New L", "Change L"], rows, [:right, :right, :right, :right])
     + "  Keeping to the point limit moves a volume by up to {litres(rebuilt.thinning_error)} L.\n"
-    + "  Sales only show how much fuel lies between two depths. Uncalibrated depths follow the\n"
-    + "  old table's shape, and any error in that carries into every volume above them.\n"
+    + basis_lines(rebuilt.moved)
+}
+
+// What the table's volumes are counted from.
+fn basis_lines(moved: Moved?) -> Text {
+  some(Moved { known, by, .. }) = moved
+    else return "  Sales only show how much fuel lies between two depths. Uncalibrated depths follow the\n"
+      + "  old table's shape, and any error in that carries into every volume above them.\n"
+
+  "  Moved by {litres(by)} L, to hold {litres(known.volume)} L at {millimetres(known.depth)} mm.\n"
+    + "  Uncalibrated depths follow the old table's shape, and any error in that carries into\n"
+    + "  the volumes beyond them, counting from that depth.\n"
 }
 
 // A point at the edge of a calibrated range belongs to that range.
