@@ -9,8 +9,9 @@ const meter_parts = 200
 // The same, for the table at uncalibrated depths.
 const uncalibrated_parts = 10
 
-// The new table before it's cut to the point limit. `noise` is the fuel in four times --noise.
-pub data Tank { chart: Chart, uncalibrated: List<Span>, noise: Int }
+// The chart is the new table before it's moved or cut to the point limit. The moved one would give
+// other differences, where it bottoms out. `noise` is the fuel in four times --noise.
+pub data Tank { chart: Chart, uncalibrated: List<Span>, noise: Int, moved_by: Int = 0 }
 
 pub type Outcome = agrees | short | over
 

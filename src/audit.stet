@@ -57,6 +57,7 @@ pub fn check(notes: [Note], gauge: Gauge, rebuilt: Rebuilt, settings: Settings) 
     chart: rebuilt.detailed,
     uncalibrated: rebuilt.proposal.uncalibrated,
     noise: measurable_sale(gauge.chart, settings),
+    moved_by: rebuilt.moved?.by else 0,
   }
 
   matched = match_up(rebuilt.periods, notes)
@@ -77,7 +78,8 @@ fn is_within(time: Int, history: History) -> Bool {
 
 spec fn tank_of(gauge: Gauge, rebuilt: Rebuilt, settings: Settings) -> Tank {
   noise = 4 * settings.noise * gauge.chart.capacity() / gauge.chart.height()
-  Tank { chart: rebuilt.detailed, uncalibrated: rebuilt.proposal.uncalibrated, noise }
+  moved_by = if rebuilt.moved is some(moved) { moved.by } else { 0 }
+  Tank { chart: rebuilt.detailed, uncalibrated: rebuilt.proposal.uncalibrated, noise, moved_by }
 }
 
 // Each delivery has a row, and so does each other note that's within the log. The rest are counted.

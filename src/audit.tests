@@ -3,6 +3,7 @@
 import ./chart { Chart }
 import ./gauge { Delivery, PumpTotal, Reading }
 import ./helpers { trough_chart }
+import ./moving { Known }
 import ./periods { Mark, Period }
 import ./rebuild
 import ./report
@@ -63,7 +64,8 @@ fn station_from(events: [Event]) -> Station {
   Station { gauge: Gauge { point_limit: 7, chart: trough_chart(), history }, notes }
 }
 
-data Model { gauge: Gauge, notes: List<Note>, rebuilt: Rebuilt, noise: Int }
+// The rebuild is one without the known volume.
+data Model { gauge: Gauge, notes: List<Note>, rebuilt: Rebuilt, noise: Int, known: Known? }
 
 fn is_set_aside(period: Period) -> Bool {
   period.activity == :delivery or period.activity == :unmarked_rise
@@ -164,6 +166,11 @@ fn Model.delivery_lines(self) -> List<Text> {
   lines
 }
 
+fn Model.moved_by(self) -> Int {
+  if not @rebuilt.is_any_depth_calibrated() { return 0 }
+  @known.map(known => known.volume - @rebuilt.detailed.volume_at(known.depth)) else 0
+}
+
 fn Model.stock_lines(self) -> List<Text> {
   cannot = "Stock: can't be balanced, since"
   checked =
@@ -183,10 +190,11 @@ fn Model.stock_lines(self) -> List<Text> {
     (gain(@rebuilt.detailed, 0, start.depth), gain(@rebuilt.detailed, 0, end.depth))
   var left = opening + noted - sold - closing
   (allowed, verdict) = @verdict(left, sold, start, end)
+  (opened, closed) = (litres(opening + @moved_by()), litres(closing + @moved_by()))
   var lines: List<Text> = [
     "Stock: {date_and_time(start.time)} to {date_and_time(end.time)}",
     "Opening L Noted L Sold L Closing L Short L Allowed L",
-    "{litres(opening)} {litres(noted)} {litres(sold)} {litres(closing)} {verdict}",
+    "{opened} {litres(noted)} {litres(sold)} {closed} {verdict}",
   ]
 
   for loss in @rebuilt.losses.events {
@@ -206,17 +214,24 @@ fn Model.stock_lines(self) -> List<Text> {
 
 type Noise = Int where 0 <= it <= 20
 
-test "the two sections are what the model says, for any log and notes" (
+test "the two sections are what the model says, for any log, notes and known volume" (
   events: Events,
   noise: Noise,
+  measured: (u16, u32)?,
 ) {
   Station { gauge, notes } = station_from(events)
   settings = Settings { noise, passes: 1 }
-  rebuilt = rebuild.rebuild(gauge, settings)
+
+  // It's at any depth, and from next to nothing to twice what the full trough holds.
+  known = measured.map(((at, held)) => Known { depth: at % 10_001, volume: 1 + held % 2_000_000 })
+  (rebuilt, unmoved) = (rebuild.rebuild(gauge, settings, known), rebuild.rebuild(gauge, settings))
+  expect rebuilt.losses == unmoved.losses
+  expect rebuilt.proposal.uncalibrated == unmoved.proposal.uncalibrated
+
   full = report.in_full(gauge, rebuilt, check(notes, gauge, rebuilt, settings))
   added = full.strip_prefix(report.of_rebuild(gauge, rebuilt)) else panic("it only adds")
 
-  model = Model { gauge, notes, rebuilt, noise }
+  model = Model { gauge, notes, rebuilt: unmoved, noise, known }
   expect added.lines().map(line => line.words().list().join(" "))
     == [""] + model.delivery_lines() + [""] + model.stock_lines()
 }

@@ -993,3 +993,106 @@ test "with no table, a known volume changes nothing" with scenarios {
     expect read_file_bytes("new") is none
   })
 }
+
+test "Opening L and Closing L move with the table" with scenarios {
+  gauge = new_year(
+    [(42060, 42600)],
+    [
+      (0, 5200, [62, 29, 97, 73, 113, 45, 38, 22]),
+      (60, 4900, [5647, 270, 7034, 101, 14387, 337, 3607, 2096]),
+      (120, 4400, [8969, 2614, 23397, 4623, 27176, 828, 14177, 6695]),
+      (700, 4100, [14634, 2838, 30525, 5211, 28698, 4695, 15134, 19744]),
+      (760, 5200, [14709, 6460, 30554, 7031, 30283, 5717, 16241, 20484]),
+      (820, 4900, [17732, 14392, 32286, 13333, 30776, 10506, 18241, 27213]),
+    ],
+  )
+  expected = """
+    Log: 6 readings, 8 pumps, 1 delivery, 2027-01-01 08:00 to 2027-01-01 21:40 UTC
+
+    Periods:
+      Count  Hours
+          4  12:40  Trusted
+          1   1:00  Set aside: a delivery, or settling after one
+
+    Proposed table: 4 points, where the gauge can hold 4
+      Depth mm      Old L      New L  Change L
+           0.0       0.00     300.00    300.00  uncalibrated
+         410.0   4,100.00   4,400.00    300.00
+         520.0   5,200.00   5,610.00    410.00
+        1000.0  10,000.00  10,410.00    410.00  uncalibrated
+      Keeping to the point limit moves a volume by up to 0.00 L.
+      Moved by 300.00 L, to hold 4,400.00 L at 410.0 mm.
+      Uncalibrated depths follow the old table's shape, and any error in that carries into
+      the volumes beyond them, counting from that depth.
+
+    Uncalibrated depths:
+      0.0 to 410.0 mm
+      520.0 to 1000.0 mm
+
+    Unexplained losses: none found
+      1:00 hours couldn't be checked, because of deliveries, or gaps or faults in the data.
+
+    Deliveries:
+      From              To                 Noted L  By old L  By new L  Short L  Allowed L
+      2027-01-01 19:40  2027-01-01 20:40  1,400.00  1,200.00  1,310.00    90.00      47.00  short
+
+    Stock: 2027-01-01 08:00 to 2027-01-01 21:40
+      Opening L   Noted L    Sold L  Closing L  Short L  Allowed L
+       5,610.00  1,400.00  1,640.00   5,280.00    90.00      48.20  short
+      Listed losses leave 90.00 L unexplained. Deliveries may be short, or a steady loss may make the table read low.
+
+    """
+  with_gauge(Gauge { ..gauge, point_limit: 4 }, () => {
+    write_file("notes", "2027-01-01 19:41,1400.00\n")
+    expect run_command("rebuild gauge --out new --passes 1 --notes notes --known 410,4400")
+      == CommandResult { stdout: expected }
+  })
+}
+
+test "with no table, Opening L and Closing L don't move" with scenarios {
+  expected = """
+    Log: 6 readings, 8 pumps, 1 delivery, 2027-01-01 08:00 to 2027-01-01 21:40 UTC
+
+    Periods:
+      Count  Hours
+          4  12:40  Trusted
+          1   1:00  Set aside: a delivery, or settling after one
+
+    Proposed table: none, since no depth has enough evidence
+
+    Uncalibrated depths:
+      0.0 to 1000.0 mm
+
+    Unexplained losses: none found
+      1:00 hours couldn't be checked, because of deliveries, or gaps or faults in the data.
+
+    Deliveries:
+      From              To                 Noted L  By old L  By new L  Short L  Allowed L
+      2027-01-01 19:40  2027-01-01 20:40  1,310.00  1,200.00  1,200.00   110.00     156.55  agrees, uncertain at an uncalibrated depth
+
+    Stock: 2027-01-01 08:00 to 2027-01-01 21:40
+      Opening L   Noted L    Sold L  Closing L  Short L  Allowed L
+       5,200.00  1,310.00  1,640.00   4,900.00   -30.00      78.20  agrees, uncertain at an uncalibrated depth
+
+    """
+  with_gauge(one_delivery(), () => {
+    write_file("notes", "2027-01-01 19:41,1310.00\n")
+    result = run_command("rebuild gauge --out new --notes notes --known 410,4400")
+    expect result.stdout == expected and result.exit_code == 1
+  })
+}
+
+test "where the table bottoms out, the deliveries and the stock are judged as before"
+    with scenarios {
+  expected = """
+    Deliveries:
+      From              To                 Noted L  By old L  By new L  Short L  Allowed L
+      2027-01-01 19:40  2027-01-01 20:40  1,310.00  1,200.00  1,310.00     0.00      46.55  agrees
+
+    Stock: 2027-01-01 08:00 to 2027-01-01 21:40
+      Opening L   Noted L    Sold L  Closing L  Short L  Allowed L
+         100.00  1,310.00  1,640.00    -230.00     0.00      48.20  agrees
+
+    """
+  expect_sections(one_delivery(), "--passes 1 --known 520,100", two_compartments, 0, expected)
+}

@@ -54,7 +54,8 @@ fn balance_over(
 
   sold = sold_between(history.readings[start.index], history.readings[end.index])
     else panic("a period that can be checked has totals at both ends")
-  (opening, closing) = (tank.chart.volume_at(start.depth), tank.chart.volume_at(end.depth))
+  opening = tank.chart.volume_at(start.depth) + tank.moved_by
+  closing = tank.chart.volume_at(end.depth) + tank.moved_by
   comparison = judge(opening + noted - sold - closing, sold, stretch, tank)
   left = comparison.short - believed(losses)
   unexplained = if left > comparison.allowed { some(left) } else { none }
@@ -152,8 +153,8 @@ spec fn adds_up(account: Account, matched: Matched, history: History, tank: Tank
   unmarked = matched.strays.filter(note => start.time <= note.time <= end.time)
   short = account.opening + account.noted - account.sold - account.closing
 
-  account.opening == tank.chart.reads(start.depth)
-    and account.closing == tank.chart.reads(end.depth)
+  account.opening == tank.chart.reads(start.depth) + tank.moved_by
+    and account.closing == tank.chart.reads(end.depth) + tank.moved_by
     and account.noted
       == delivered.sum(delivery => delivery.noted) + unmarked.sum(note => note.volume)
     and account.sold == sales_at(end.index, history) - sales_at(start.index, history)

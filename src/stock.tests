@@ -138,7 +138,7 @@ test "with no loss, the stock and every delivery agree" (refills: Refills, closi
   })
 }
 
-// The log is the very one that a narrower tank would give. NOTES.md puts this to the owner.
+// The log is the very one that a narrower tank would give. README.md gives this as a limit.
 test "with no delivery, a steady loss can't be seen" {
   (audited, missing) = with_steady_loss(25, refills: 0, closing: 4000)
   expect missing == 100_000
