@@ -26,7 +26,7 @@ def volumes(dented):
 FACTORY, TRUE = volumes(False), volumes(True)
 
 
-def write_gauge(path, days, minutes, pumps, limit, leak_per_hour, siphon_per_hour):
+def write_gauge(path, days, minutes, pumps, limit, leak_per_hour, siphon_per_hour, true=TRUE):
     """Returns the time and the true litres of each delivery."""
     rng = random.Random(days)
     litres, totals, deliveries, readings, loads = 35000, [0] * pumps, [], [], []
@@ -44,7 +44,7 @@ def write_gauge(path, days, minutes, pumps, limit, leak_per_hour, siphon_per_hou
                 sale = rng.randrange(1000, 9000)
                 totals[rng.randrange(pumps)] += sale
                 litres -= sale / 100
-        depth = max(0, round(bisect.bisect(TRUE, litres) + rng.gauss(0, 1.2)))
+        depth = max(0, round(bisect.bisect(true, litres) + rng.gauss(0, 1.2)))
         readings.append(struct.pack(f"<IH{pumps}I", time, depth, *totals))
 
     points = [struct.pack("<HI", d, round(FACTORY[d] * 100)) for d in range(0, len(FACTORY), 1200)]
@@ -133,3 +133,29 @@ losses, _, stock = audit(write_gauge("gauge", 30, 15, 4, 40, leak_per_hour=20, s
 listed, short, left = losses[0].split()[2], stock[2].split()[4], stock[3].split()[3]
 assert stock[2].endswith("  short") and abs(float(left) - 14400) < 600, stock
 assert f"{float(short) - float(listed):.2f}" == left, (losses, stock)
+
+
+def tilted(sunk):
+    """The litres at each tenth of a millimetre, at a probe at one end, if the other end sinks."""
+    slices = [round(sunk * 10 * (i + 0.5) / 20) for i in range(20)]
+    top = len(FACTORY) - 1
+    return [sum(FACTORY[min(max(d + s, 0), top)] for s in slices) / 20 for d in range(top + 1)]
+
+
+def errors_against(true, *options):
+    """What the proposal for the last gauge is out by at its well-used points, in litres."""
+    command = [os.environ["PROGRAM"], "rebuild", "gauge", "--out", "proposal", *options]
+    subprocess.run(command, check=True, capture_output=True)
+    points, _ = read_proposal("proposal")
+    assert all(a[0] < b[0] and a[1] < b[1] for a, b in zip(points, points[1:]))
+    return [volume / 100 - true[depth] for depth, volume in points if 3000 <= depth <= 19000]
+
+
+# With either end sunk, every volume shares the old table's error about the last fuel in the tank,
+# until one true volume is known.
+for sunk in (80, -80):
+    true = tilted(sunk)
+    write_gauge("gauge", 30, 15, 4, 40, leak_per_hour=0, siphon_per_hour=0, true=true)
+    before = errors_against(true)
+    after = errors_against(true, "--known", f"455.5,{true[4555]:.2f}")
+    assert min(map(abs, before)) > 100 and max(map(abs, after)) < 5, (before, after)
