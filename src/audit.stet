@@ -5,9 +5,9 @@ import ./gauge { Gauge, History }
 import ./matching { Matched, has_a_note_near, is_matched, match_up }
 import ./notes { Note }
 import ./periods { describe_the_log, measurable_sale, sales_at }
-import ./rebuild { Rebuilt }
+import ./rebuild { Rebuilt, differ_only_in_the_table }
 import ./settings { Settings }
-import ./stock { Stock, is_balanced }
+import ./stock { Account, Stock, is_balanced }
 
 pub data Audit {
   deliveries: List<Checked>,
@@ -68,6 +68,38 @@ pub fn check(notes: [Note], gauge: Gauge, rebuilt: Rebuilt, settings: Settings) 
     outside: matched.strays.size - unmarked.size,
     stock: stock.balance(rebuilt.periods, matched, rebuilt.losses, gauge.history, tank),
   }
+}
+
+// Moving the table moves the opening and closing volumes by as much, and changes nothing else here.
+pub proof fn only_the_stock_moves(
+  notes: [Note],
+  gauge: Gauge,
+  moved: Rebuilt,
+  plain: Rebuilt,
+  settings: Settings,
+) {
+  require describe_the_log(plain.periods, gauge.history, gauge.chart, settings)
+  require differ_only_in_the_table(moved, plain), plain.moved is none
+  claim if check(notes, gauge, moved, settings) returns after
+      and check(notes, gauge, plain, settings) returns before {
+    is_moved(after, before, moved.moved?.by else 0)
+  }
+
+  prove identical(match_up(moved.periods, notes), match_up(plain.periods, notes))
+}
+
+spec fn is_moved(moved: Audit, plain: Audit, by: Int) -> Bool {
+  moved.deliveries == plain.deliveries
+    and moved.unmarked == plain.unmarked
+    and moved.outside == plain.outside
+    and if plain.stock is :balanced(was) {
+      moved.stock is :balanced(account)
+        and account.opening == was.opening + by
+        and account.closing == was.closing + by
+        and Account { ..account, opening: was.opening, closing: was.closing } == was
+    } else {
+      moved.stock == plain.stock
+    }
 }
 
 fn is_within(time: Int, history: History) -> Bool {

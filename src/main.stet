@@ -12,7 +12,7 @@ import ./rebuild { Rebuilt }
 import ./report
 import ./sample
 import ./settings { Passes, SettleTime, Settings }
-import ./units { Millimetres, millimetres }
+import ./units { Depth, Millimetres, millimetres }
 
 // Rebuilds a fuel gauge's table of depth against volume from its recorded sales.
 type Command =
@@ -104,12 +104,12 @@ fn rebuild_file(file: cli.File, options: Options) {
   // Success means that a table was saved. With or without one, the report is on that same rebuild.
   claim if succeeds { save_proposal returned _ }
   claim rebuild.rebuild.calls.size <= 1
+  claim before rebuild.rebuild(_, _, known) { known == options.known }
   claim if succeeds or fails Failure.no_evidence {
     any io.read(from, _) returned input {
-      from == file.path() and any rebuild.rebuild(gauge, chosen, known) returned rebuilt {
+      from == file.path() and any rebuild.rebuild(gauge, chosen, _) returned rebuilt {
         input == file_bytes(gauge)
           and are_from(chosen, options)
-          and known == options.known
           and succeeds == rebuilt.is_any_depth_calibrated()
           and any read_notes(given) returned noted {
             given == options.notes and io.printed() == report_on(gauge, rebuilt, noted, chosen)
@@ -119,13 +119,7 @@ fn rebuild_file(file: cli.File, options: Options) {
   }
 
   gauge = read_gauge(file)
-  top = gauge.chart.height()
-  if options.known is some(known) and known.depth > top {
-    fail Failure.bad_input(
-      "--known is above the top of the tank, which is at {millimetres(top)} mm"
-    )
-  }
-
+  refuse_above_the_top(options.known, gauge.chart.height())
   noted = read_notes(options.notes)
   out = options.out.path()
   if options.notes is some(input) { refuse_an_input(input, out, "--out is the notes file") }
@@ -148,6 +142,9 @@ fn rebuild_file(file: cli.File, options: Options) {
   }
 
   print(report_on(gauge, rebuilt, noted, chosen))
+
+  // The claim on the report is slow to find this.
+  prove io.printed() == report_on(gauge, rebuilt, noted, chosen)
   if not has_table { fail Failure.no_evidence }
 }
 
@@ -178,6 +175,17 @@ fn save_proposal(out: Path, contents: [u8]) {
 
   refuse_a_log(out)
   io.save(out, contents)
+}
+
+fn refuse_above_the_top(known: Known?, top: Depth) {
+  claim fails == (known is some(given) and given.depth > top)
+  claim never fails Failure.no_evidence
+
+  if known is some(given) and given.depth > top {
+    fail Failure.bad_input(
+      "--known is above the top of the tank, which is at {millimetres(top)} mm"
+    )
+  }
 }
 
 fn refuse_an_input(input: cli.File, out: Path, message: Str) {

@@ -1,5 +1,5 @@
 // Moves a detailed table up or down, so that it holds a volume that the owner knows.
-import ./chart { Chart, Point }
+import ./chart { Chart, Point, rises }
 import ./units { Depth, Volume, litres, max_volume, millimetres, parse_decimal }
 
 // The true volume at one depth.
@@ -11,7 +11,7 @@ pub Known is Shown {
 }
 
 pub Known is FromText {
-  misfit = "must be MM,LITRES, as in 455.5,5008.25, with 42949672.95 L at most"
+  misfit = "must be MM,LITRES, as in 455.5,5008.25, within the tank's height and 42949672.95 L"
 
   fn read(text: Str) -> Known? {
     (depth, some(volume)) = text.bytes.cut(',') else return none
@@ -34,37 +34,131 @@ pub table Misfit | message: Str {
 pub fn move_to(known: Known, detailed: Chart) -> Moved {
   require known.depth <= detailed.height()
 
+  // The table still covers the whole tank, and reads exactly the known volume.
+  claim if succeeds { result.chart.height() == detailed.height() }
+  claim if succeeds {
+    result.known == known and result.chart.reads(known.depth) == known.volume
+  }
+
+  // One amount moves all of it.
+  claim if succeeds { result.by == known.volume - detailed.reads(known.depth) }
+  claim if succeeds {
+    keeps_the_points_above_zero(result.chart, detailed, result.by)
+  }
+
+  claim if succeeds { reads_moved(result.chart, detailed, result.by) }
+  claim if succeeds { bottoms_out(result.chart, detailed, result.by) }
+  claim if succeeds { has_only_moved_points(result.chart, detailed, result.by) }
+
+  // Nothing else is refused.
+  claim (fails Misfit.too_large)
+    == (detailed.capacity() + known.volume - detailed.reads(known.depth) > 0xffff_ffff)
+  claim if fails Misfit.empty { known.volume == 0 and known.depth > 0 }
+
   by = known.volume - detailed.volume_at(known.depth)
   if detailed.capacity() + by > max_volume { fail Misfit.too_large }
 
   // Bottoming out bends the line up to the first point above zero, which may then miss the mark.
   shifted = shift(detailed, by)
-  is_exact = shifted.volume_at(known.depth) == known.volume
-  Moved { known, by, chart: if is_exact { shifted } else { with_point(known, shifted) } }
+  if shifted.volume_at(known.depth) == known.volume { return Moved { known, by, chart: shifted } }
+  if known.volume == 0 { fail Misfit.empty }
+
+  prove every point in detailed.points {
+    if point.volume + by > 0 { known.depth < point.depth }
+  }
+
+  Moved { known, by, chart: with_point(known, shifted) }
 }
 
 // The bottom can't be flat, since each point has to hold more than the one before. So one line,
 // which rises by the file's smallest unit, stands in for all the points that sink to zero or below.
 fn shift(detailed: Chart, by: Int) -> Chart {
   require detailed.capacity() + by <= max_volume
+  claim result.height() == detailed.height()
+  claim result.points[0].volume == max(detailed.points[0].volume + by, 0)
+  claim keeps_the_points_above_zero(result, detailed, by)
+  claim has_only_moved_points(result, detailed, by)
+  claim reads_moved(result, detailed, by)
+  claim bottoms_out(result, detailed, by)
 
   points = detailed.points
-  var kept: List<Point> = [Point { depth: 0, volume: max(points[0].volume + by, 0) }]
-  for i in 1..points.size {
-    volume = max(points[i].volume + by, 1)
-    if i == points.size - 1 or volume < points[i + 1].volume + by {
-      kept.push(Point { depth: points[i].depth, volume })
-    }
+  sunk = points.partition_point(point => point.volume + by <= 0)
+  above = points[sunk..].map(point => Point { depth: point.depth, volume: point.volume + by })
+  var bottom = List<Point>()
+  if sunk > 0 { bottom.push(Point { depth: 0, volume: 0 }) }
+  if sunk > 1 and above.first()?.volume != 1 {
+    bottom.push(Point { depth: points[sunk - 1].depth, volume: 1 })
   }
 
-  Chart(kept)
+  Chart(bottom + above)
 }
 
 // Adds the known volume as a point, in place of any below it that holds as much.
 fn with_point(known: Known, chart: Chart) -> Chart {
-  if known.volume == 0 { fail Misfit.empty }
+  proved require chart.points[0].volume < known.volume and known.depth < chart.height()
+  proved require every point in chart.points {
+    point.depth != known.depth and (point.depth > known.depth) == (point.volume > known.volume)
+  }
 
-  below = chart.points.filter(point => point.volume < known.volume)
-  above = chart.points.filter(point => point.depth > known.depth)
-  Chart(below + [Point { depth: known.depth, volume: known.volume }] + above)
+  claim result.height() == chart.height() and result.reads(known.depth) == known.volume
+  claim every point in chart.points {
+    if point.volume != known.volume { result.points.has(point) }
+  }
+
+  claim every point in result.points {
+    chart.points.has(point) or (point.depth == known.depth and point.volume == known.volume)
+  }
+
+  claim every point in chart.points {
+    every depth in point.depth..=chart.height() {
+      if point.depth > known.depth { result.reads(depth) == chart.reads(depth) }
+    }
+  }
+
+  claim every point in chart.points {
+    if point.depth < known.depth {
+      every depth in 0..=point.depth { result.reads(depth) <= point.volume }
+    }
+  }
+
+  points = chart.points
+  below = points.partition_point(point => point.volume < known.volume)
+  above = points.partition_point(point => point.depth <= known.depth)
+  Chart(points[..below] + [Point { depth: known.depth, volume: known.volume }] + points[above..])
+}
+
+// ## What the moved table has to be
+
+pub spec fn keeps_the_points_above_zero(moved: Chart, detailed: Chart, by: Int) -> Bool {
+  every point in detailed.points {
+    if point.volume + by > 0 {
+      any kept in moved.points {
+        kept.depth == point.depth and kept.volume == point.volume + by
+      }
+    }
+  }
+}
+
+// Each point holds what the table read there, plus the amount. Where that isn't above zero, it
+// holds nothing at depth 0, and the file's smallest unit at any other.
+pub spec fn has_only_moved_points(moved: Chart, detailed: Chart, by: Int) -> Bool {
+  every point in moved.points {
+    point.volume == max(detailed.reads(point.depth) + by, if point.depth == 0 { 0 } else { 1 })
+  }
+}
+
+// From the first point that stays above zero, every depth reads just that much more.
+pub spec fn reads_moved(moved: Chart, detailed: Chart, by: Int) -> Bool {
+  every point in detailed.points {
+    every depth in point.depth..=detailed.height() {
+      if point.volume + by > 0 { moved.reads(depth) == detailed.reads(depth) + by }
+    }
+  }
+}
+
+// At any other point, it reads no more than the file's smallest unit.
+pub spec fn bottoms_out(moved: Chart, detailed: Chart, by: Int) -> Bool {
+  every point in detailed.points {
+    if point.volume + by <= 0 { moved.reads(point.depth) <= 1 }
+  }
 }

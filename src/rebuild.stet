@@ -8,7 +8,7 @@ import ./chart { Chart }
 import ./drift { hide_no }
 import ./gauge { Gauge }
 import ./losses { Loss, Losses, are_all_reported, mark_rough_periods }
-import ./moving { Known, Moved, move_to }
+import ./moving { Known, Misfit, Moved, move_to }
 import ./periods {
   Period, are_in_order, describe_the_log, is_bridged_if_it_can_be, is_calm, is_clear_idle_fall,
   is_quiet_sale, measurable_sale,
@@ -51,6 +51,20 @@ pub fn rebuild(gauge: Gauge, settings: Settings, known: Known? = none) -> Rebuil
 
   claim if succeeds {
     result.proposal.chart == thin(result.uncut(), gauge.point_limit)
+  }
+
+  // Any table that's written read exactly the known volume before it was cut.
+  claim if succeeds and known is some(given) and result.is_any_depth_calibrated() {
+    result.uncut().reads(given.depth) == given.volume
+  }
+
+  // A known volume is only refused if there's a table to move, and it can't be moved there.
+  claim if fails Misfit(_) {
+    fitted = fit(gauge.chart, evidence_in(gauge, settings), settings.passes)
+    known is some(given)
+      and fitted.uncalibrated != [Span { low: 0, high: gauge.chart.height() }]
+      and (given.volume == 0 and given.depth > 0
+        or fitted.chart.capacity() + given.volume - fitted.chart.reads(given.depth) > 0xffff_ffff)
   }
 
   // Each point has the volume that the evidence calls for, apart from that move, and in between the
@@ -220,6 +234,23 @@ fn leaves_any_depth(uncalibrated: [Span], height: Depth) -> Bool {
 
 // The table that was cut down to the point limit.
 spec fn Rebuilt.uncut(self) -> Chart { @moved?.chart else @detailed }
+
+// A known volume changes no loss and no period's verdict, and calibrates no depth.
+pub proof fn known_only_moves_the_table(gauge: Gauge, settings: Settings, known: Known) {
+  require known.depth <= gauge.chart.height()
+  claim if rebuild(gauge, settings, known) returns moved
+      and rebuild(gauge, settings) returns plain {
+    differ_only_in_the_table(moved, plain)
+  }
+}
+
+pub spec fn differ_only_in_the_table(one: Rebuilt, other: Rebuilt) -> Bool {
+  one.losses == other.losses
+    and identical(one.periods, other.periods)
+    and one.rows == other.rows
+    and one.detailed == other.detailed
+    and one.proposal.uncalibrated == other.proposal.uncalibrated
+}
 
 spec fn evidence_in(gauge: Gauge, settings: Settings) -> [Period] {
   all_periods = periods.split(gauge.history, gauge.chart, settings)
