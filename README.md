@@ -1,6 +1,6 @@
 # tankchart
 
-When an underground tank settles, its gauge turns fuel depth into the wrong volume. `tankchart` reads the gauge's file, picks the quiet periods between deliveries, and compares each fall in depth with the fuel sold. It writes a proposed table within the gauge's point limit, lists the depths that it couldn't calibrate, and reports unexplained losses separately. Given the delivery notes, it also checks each delivery and balances the stock. FORMAT.md describes the file.
+When an underground tank settles, its gauge turns fuel depth into the wrong volume. `tankchart` reads the gauge's file, picks the quiet periods between deliveries, and compares each fall in depth with the fuel sold. It writes a proposed table within the gauge's point limit, lists the depths that it couldn't calibrate, and reports unexplained losses separately. Given the true volume at one depth, it moves the table to hold it. Given the delivery notes, it also checks each delivery and balances the stock. FORMAT.md describes the file.
 
 ## Running it
 
@@ -28,6 +28,7 @@ The report says how the time was used, sets the new table beside the old one, an
 | `--noise MM` | `1.0` | The most that two readings of the same level differ by. Raise it if you see many tiny losses or unmarked rises |
 | `--passes N` | `3` | How many trusted periods have to fall through a depth to calibrate it |
 | `--notes FILE` | none | Delivery notes, to check the deliveries and the stock against |
+| `--known MM,LITRES` | none | The true volume at one depth, to move the table to |
 
 It exits with 0 if it wrote a table, whether or not there are losses or shortages. It exits with 1 if no depth had enough evidence, and then prints the report but writes nothing. 2 means a bad file or option, and 3 that output couldn't be written. `--out` is replaced, unless it begins with `TANK` and isn't a sound proposal, or is the notes file: then `rebuild` exits with 2, and prints no report. A year of readings, one a minute from 12 pumps, takes under a second and about 190 MB.
 
@@ -41,7 +42,26 @@ Sales only show how much fuel lies *between* two depths, so uncalibrated depths 
 
 **A checked outage adds nothing to a run's sum,** which shows if a pump misses answers very often. With one answer in eight missed, a quarter of an idle leak wasn't listed, though the leak's line had its true rate. With one in five missed, and noise right at `--noise`, honest simulated months had up to seven false gradual losses, of about 75 L in all.
 
-**The fuel below the calibrated depths** comes from the old table, and every volume above shares any error in it. Only a measured fill from empty would settle it.
+**The fuel below the calibrated depths** comes from the old table, and every volume above shares any error in it. Only a measured fill from empty would settle it, and `--known` takes that figure.
+
+## Moving the table to a known volume
+
+    out/tankchart rebuild station.tank --out proposed.tank --known 455.5,5008.25
+
+The depth is from 0 to the tank's top, with one decimal at most. The litres are from 0 to 42949672.95, with two at most. Before the table is cut to the point limit, all its volumes move by one amount: your litres, less what it read at your depth. The report says so below the table:
+
+      Moved by -250.25 L, to hold 5,008.25 L at 455.5 mm.
+      Uncalibrated depths follow the old table's shape, and any error in that carries into
+      the volumes beyond them, counting from that depth.
+
+With `--notes`, Opening L and Closing L move by the same amount. The losses, Short L, Allowed L and the verdicts stay as they were, and no depth becomes calibrated. If there's no table to write, nothing moves. For a bad value, even with no table, or a moved volume that's too large for the file, `rebuild` exits with 2, prints no report and writes nothing.
+
+### Limits of the move
+
+- **An error in your figure goes into every volume.** Nothing checks it against the log. If your litres are 50 L too high, so is the whole table, and an error in the depth does the same by the fuel that it holds.
+- **Measure at a calibrated depth if you can.** Otherwise the old table's error between your depth and the calibrated ones goes into all of those.
+- **The table bottoms out at zero,** so it can show nothing where there's still some fuel. Each point has to hold more than the one before, so a bottom of several points rises by 0.01 L, and 0 L at a depth above 0 is refused with exit code 2. Opening L and Closing L don't bottom out, and can be negative there. If calibrated depths bottom out, your figure is probably too low.
+- **The cut can move your volume too,** by about as much as the report gives for keeping to the point limit. The table is exact at your depth before it's cut.
 
 ## Checking against delivery notes
 
@@ -70,7 +90,7 @@ A note belongs to the nearest marked delivery within two hours. What arrived is 
 - **The stock's allowance grows with the log.** At 10 million litres a year it's over 50,000 L, and a loss of under 0.5% of the sales agrees however long it lasts. A gain in one month can cancel a loss in another.
 - **The stock goes by the new table.** A steady loss narrows that, which hides its share of the fall from opening to closing, or adds its share of a rise. In a simulated month, a 14,400 L leak was 13,914 L short. With no delivery in the log, it can't be seen at all.
 - **Each figure rests on two readings.** A faulty one at either end of a delivery or of the stock goes straight into Short L. So does a theft during a delivery, or fuel that's still moving after `--settle`.
-- **The notes are taken as true.** One that's entered twice, or is for another tank, shows as short. One in local time may miss its delivery. An unmarked delivery with no note has no row, and counts as over in the stock, where it can cancel a loss.
+- **The notes are taken as true.** One that's entered twice, or is for another tank, shows as short. One in local time may miss its delivery. An unmarked delivery with no note has no row, and doesn't stop the stock from being balanced. It counts as over in the stock, where it can cancel a loss.
 - **One missing note or one reset pump** within the stretch stops the whole stock from being balanced.
 
 ## What's proved
@@ -79,11 +99,17 @@ These hold for every history and every choice of options, unless the program cra
 
 **The table**
 - Each point of the new table is deeper, and holds more fuel, than the one before, and between points a greater depth never reads as less fuel. The table covers the whole tank, and is within the point limit.
-- It's worked out from the old table and the trusted periods alone, and no two of those overlap.
+- It's worked out from the old table, the trusted periods and any known volume alone, and no two of those periods overlap.
 - The tank is cut into 100 bands, and a band is listed as uncalibrated exactly if fewer than `--passes` trusted periods fell through some depth in it.
-- An uncalibrated band holds what the old table says. A calibrated one holds the fuel sold there for each full fall through it, which is between the least and the most that its periods say, to within 0.01 L. Either holds at least 0.01 L.
-- Each point's volume is the old table's at depth 0, plus the bands below it. At the edge of any other band, the table is out from that by no more than the error in the report.
+- Before any move, an uncalibrated band holds what the old table says. A calibrated one holds the fuel sold there for each full fall through it, which is between the least and the most that its periods say, to within 0.01 L. Either holds at least 0.01 L.
+- Without `--known`, each point's volume is the old table's at depth 0, plus the bands below it. At the edge of any other band, the table is out from that by no more than the error in the report.
 - A history that was read is only refused if those volumes are too large for the file.
+
+**A known volume**, once it's been read
+- Any table that's written read exactly your litres at your depth before it was cut, with the line between two points rounded down to 0.01 L.
+- From its first point above zero, that table reads one amount more or less than the unmoved one at every depth. At the edge of each band below that, it reads 0 or 0.01 L. The proposal has only points of that table, and is out at its others by no more than the error in the report.
+- It changes no loss, no period's verdict and no uncalibrated range. It changes nothing in the deliveries or the stock, except that Opening L and Closing L move by that amount.
+- With no table to write, nothing is moved. A known volume is only refused if it's above the top, or if there's a table and either a moved volume is too large for the file or it's 0 L above depth 0.
 
 **Which periods are trusted**
 - Every step from one reading to the next is in exactly one period, and is counted as a delivery, a gap in the data, idle time or sales just as NOTES.md says. A period of missing totals is checked just when NOTES.md says, against the sales from its first reading to its last, and is never trusted.
@@ -121,6 +147,8 @@ The claims share a few one-line helpers with the code, such as a table's height,
 - How much a loss held, and that a gradual one always comes to some fuel. A gradual one of 10% of the sales comes out about a tenth too low.
 - Which losses may be faulty readings.
 - Which lines of a notes file are accepted, what's read from them, and which bad line is named.
+- Which values of `--known` are accepted, what's read from them, and that a refusal names the option, exits with 2 and prints no report.
+- That one true volume corrects the whole table. On a simulated tank with either end sunk 80 mm, the well-used depths go from over 100 L out to under 5 L.
 - That no two uncalibrated ranges overlap, which would count their fuel twice in an allowance.
 - That a steady loss shows as short in the real stock. In a box with a perfect gauge, any from 2% to 90% of the sales does, given one refill.
 - The text of the Deliveries and Stock sections, that it shows what was worked out, and the order of the rows. They're compared with a slow model on drawn logs and notes.

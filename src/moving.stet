@@ -1,5 +1,5 @@
 // Moves a detailed table up or down, so that it holds a volume that the owner knows.
-import ./chart { Chart, Point, rises }
+import ./chart { Chart, Point }
 import ./units { Depth, Volume, litres, max_volume, millimetres, parse_decimal }
 
 // The true volume at one depth.
