@@ -95,20 +95,23 @@ A note belongs to the nearest marked delivery within two hours. What arrived is 
 
 ## What's proved
 
-These hold for every history and every choice of options, unless the program crashes.
+These hold for every log and every choice of options, unless the program crashes. They go by what the log records, so they don't prove that the table matches the real tank, or that every real loss is found.
+
+Here, "idle" means that every pump answered and sold nothing, with no delivery, unmarked rise, settling or depth above the top. An outage is a period of missing totals. "The cut" brings the table down to the point limit.
 
 **The table**
 - Each point of the new table is deeper, and holds more fuel, than the one before, and between points a greater depth never reads as less fuel. The table covers the whole tank, and is within the point limit.
 - It's worked out from the old table, the trusted periods and any known volume alone, and no two of those periods overlap.
-- The tank is cut into 100 bands, and a band is listed as uncalibrated exactly if fewer than `--passes` trusted periods fell through some depth in it.
-- Before any move, an uncalibrated band holds what the old table says. A calibrated one holds the fuel sold there for each full fall through it, which is between the least and the most that its periods say, to within 0.01 L. Either holds at least 0.01 L.
-- Without `--known`, each point's volume is the old table's at depth 0, plus the bands below it. At the edge of any other band, the table is out from that by no more than the error in the report.
-- A history that was read is only refused if those volumes are too large for the file.
+- The tank is divided into 100 bands, and a band is listed as uncalibrated exactly if fewer than `--passes` trusted periods fell through some depth in it.
+- Before the table is moved or cut, an uncalibrated band holds what the old table says. A calibrated one holds the fuel sold there for each full fall through it, which is between the least and the most that its periods say, to within 0.01 L. Either holds at least 0.01 L.
+- Without `--known`, each point's volume is the old table's at depth 0, plus the bands below it. Where the cut drops a point, the table is out there by no more than the error in the report.
+- A sound log is only refused if those volumes are too large for the file.
 
 **A known volume**, once it's been read
 - Any table that's written read exactly your litres at your depth before it was cut, with the line between two points rounded down to 0.01 L.
-- From its first point above zero, that table reads one amount more or less than the unmoved one at every depth. At the edge of each band below that, it reads 0 or 0.01 L. The proposal has only points of that table, and is out at its others by no more than the error in the report.
-- It changes no loss, no period's verdict and no uncalibrated range. It changes nothing in the deliveries or the stock, except that Opening L and Closing L move by that amount.
+- From the lowest band edge that the move leaves above zero, every depth moves by one amount. Each band edge below that reads 0 or 0.01 L.
+- The cut only drops points. Where it does, the table is out by no more than the error in the report.
+- Your volume changes no loss, no period's verdict and no uncalibrated range. It changes nothing in the deliveries or the stock, except that Opening L and Closing L move by that amount.
 - With no table to write, nothing is moved. A known volume is only refused if it's above the top, or if there's a table and either a moved volume is too large for the file or it's 0 L above depth 0.
 
 **Which periods are trusted**
@@ -116,18 +119,18 @@ These hold for every history and every choice of options, unless the program cra
 - From each reading of a trusted period to the next, no marked delivery was running or settling, every pump gave a total that didn't go backward, and some fuel was sold.
 - The level never rose by more than `--noise` during a trusted period, or in the settling time before it. That includes a slow rise, one with totals missing, and one by way of a depth above the top. The exception is a rise during a marked delivery or its settling time, which only has to wait for that delivery to settle.
 - Unless it's part of a gradual loss or gain, a period that can be measured is trusted if it agrees, within `--noise` plus 5%, with most of the falls near its depth that count toward the median (see NOTES.md). If it fell further than those allow, there and a band to each side, it's a loss, and if it fell less it's set aside. Where the falls nearby are split, or there are none, the verdict is only tested.
-- No run of trusted and idle periods, unbroken but for checked outages, is short, or over, by more than 5% of its sales plus the fuel in about four times `--noise`. The outages add nothing to that sum. A period is only set aside as a gradual loss or gain within a run that is out by that much. This takes each period's shortage as given: working it out, with an allowance for sloping walls, is only tested, and so is skipping depths with less than a whole pass near them.
+- No run of trusted and idle periods is short, or over, by more than 5% of its sales plus the fuel in about four times `--noise`. A checked outage doesn't break the run, and adds nothing to it. Each period is measured against the others near its depth, so a loss that most of them share doesn't count. Three things here are only tested: working out each period's shortage, skipping depths with less than a whole pass near them, and that runs within the allowance aren't set aside too.
 
 **Losses**
-- Each idle period with a net fall of more than `--noise` is listed as a loss, with the fuel that the fall held, or else is within a gradual loss. Each period that fell too far for its sales is listed, and so is each gradual loss. Nothing else is listed, and the volumes add up.
-- A checked outage with no sales is listed in the same way. If one with sales fell further than most of the falls near it allow, as above, it's listed or its hours are unchecked. No outage counts toward a median or a slow leak.
+- Each idle period with a net fall of more than `--noise` is listed as a loss, with the fuel that the fall held, or else is within a gradual loss. Each period that was judged above to have fallen too far for its sales is listed, and so is each gradual loss. Nothing else is listed, and the listed litres add up to what those periods lost.
+- A checked outage with no sales is listed in the same way. If one with sales fell further than most of the falls near it allow, as above, it's listed or its hours are unchecked. An outage is judged as a whole, so a long one can hide a loss of 5% of its sales, even one at night. No outage counts toward a median or a slow leak.
 - Wherever the level fell by more than three times `--noise` while the station was idle, that's within a listed loss.
 - No part of a listed loss is in a trusted period. A loss is uncertain if any period in it fell through an uncalibrated depth.
 - The other idle falls are added up, and count as a slow leak just when NOTES.md says. A leak's rate and volume are given just when it says too, and are right to the nearest 0.01 L, going by the new table. The time that's reported as unchecked is all of the deliveries, settling and gaps in the data that can't be checked, and the periods that fell too little for their sales.
 
 **Delivery notes**, once they've been read
 - They never change the saved table, and only add to the end of the report, so the listed losses are the same.
-- The deliveries are just the runs that NOTES.md describes, and each note goes to the one that it says, or has its own row, or is counted as outside the log. No litre is left out of that or counted twice.
+- The deliveries are just the runs that NOTES.md describes, and each note goes to the one that it says, or has its own row, or is counted as outside the log. No litre is left out of that or counted twice. A run may miss part of the real delivery, as when its marker is late and a pump misses an answer, and then an honest load shows as short (see REVIEWS.md).
 - A delivery is measured just when NOTES.md says. What arrived, Short L, Allowed L, the verdict and whether it's uncertain are as it says too. A delivery is never judged, and so never agrees, unless it can be measured and has a note within two hours.
 - The stock is balanced just when NOTES.md says, or else has the first reason that applies. Its stretch, figures and verdict are as it says, and so is what the listed losses leave.
 - If the stock is balanced, and more than the allowance is missing by the new table, it's short, whatever losses were listed. That the table is near enough to the real tank is only tested.
@@ -138,7 +141,7 @@ These hold for every history and every choice of options, unless the program cra
 - A plain file that begins with `TANK` is only replaced if it's a sound proposal. That's if nothing else changes it during the run.
 - `rebuild` only succeeds if it saved a table, which needs a calibrated band. With or without one, what it prints is the report on that same rebuild.
 
-The claims share a few one-line helpers with the code, such as a table's height, a period's fall and whether a checked outage counts as sales, and those are only tested.
+The claims share a few one-line helpers with the code, such as a table's height, a period's fall and whether a checked outage counts as sales. Those are only tested, and so are the exit codes.
 
 ## What's only tested
 
