@@ -143,6 +143,31 @@ test "another gauge's log isn't replaced" with scenarios {
   })
 }
 
+const something_else = CommandResult {
+  exit_code: 2,
+  stderr: "tankchart: --out holds something other than a proposal\n",
+}
+
+test "a log whose first byte is damaged isn't replaced, nor a compressed one, nor notes"
+    with scenarios {
+  gauge = new_year(
+    [],
+    [
+      (700, 5200, [119, 17, 24, 125, 125, 80, 32, 67]),
+      (760, 4900, [4654, 5162, 4916, 598, 4407, 2420, 5940, 5492]),
+      (820, 4400, [12907, 9013, 7449, 1281, 10753, 15644, 17433, 14109]),
+      (880, 4100, [16970, 17997, 11538, 6158, 12876, 18021, 19283, 18746]),
+    ],
+  )
+  log = gauge_file.encode(Gauge { ..gauge, point_limit: 4 })
+  other = each(concat([[0], log[1..]]), concat([[0x1f, 0x8b, 8]]), concat(["2027-01-01 20:41,5\n"]))
+  with_gauge(Gauge { ..gauge, point_limit: 4 }, () => {
+    write_file("other", other)
+    expect run_command("rebuild gauge --out other --passes {each(1, 9)}") == something_else
+    expect read_file_bytes("other") == other
+  })
+}
+
 type Spoiling = intact | cut_short(u8) | flipped(at: u8, bits: u8)
 
 test "a file is replaced just if it's a sound proposal, or isn't a gauge file at all" (

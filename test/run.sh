@@ -48,6 +48,8 @@ for name in notes-link notes-twin; do
   expect_exit 2 "$PROGRAM" rebuild station.tank --out "$name" --notes notes.csv
   expect_text err '--out is the notes file'
 done
+cat notes.csv | expect_exit 2 "$PROGRAM" rebuild station.tank --out notes.csv --notes /dev/stdin
+expect_text err '--out'
 expect_text notes.csv '12:00,30000'
 expect_exit 2 "$PROGRAM" rebuild station.tank --out unused --notes .
 expect_exit 3 "$PROGRAM" rebuild station.tank --out nowhere/proposed.tank --notes notes.csv
