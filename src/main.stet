@@ -78,16 +78,16 @@ claim before save_proposal(path, _) {
   }
 }
 
-// Nor is any other gauge's log replaced, even a damaged one.
+// Nor is any other plain file replaced, unless nothing would be lost but a sound proposal.
 claim before io.save(path, _, _) {
   (any io.stat(at) returned found { at == path and found?.kind != :file })
     or every contents: List<u8> {
-      if io.holds(path.display(), contents) { not may_be_a_log(contents) }
+      if io.holds(path.display(), contents) { is_expendable(contents) }
     }
 }
 
-spec fn may_be_a_log(contents: [u8]) -> Bool {
-  contents.starts_with("TANK") and not any gauge: Gauge {
+spec fn is_expendable(contents: [u8]) -> Bool {
+  contents.size == 0 or any gauge: Gauge {
     contents == file_bytes(gauge) and gauge.history == History {}
   }
 }

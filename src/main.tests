@@ -168,9 +168,9 @@ test "a log whose first byte is damaged isn't replaced, nor a compressed one, no
   })
 }
 
-type Spoiling = intact | cut_short(u8) | flipped(at: u8, bits: u8)
+type Spoiling = intact | cut_short(u8) | flipped(at: u8, bits: u8) | overwritten(List<u8>)
 
-test "a file is replaced just if it's a sound proposal, or isn't a gauge file at all" (
+test "a file is replaced just if it's empty or a sound proposal" (
   has_pumps: Bool,
   has_deliveries: Bool,
   has_readings: Bool,
@@ -190,16 +190,17 @@ test "a file is replaced just if it's a sound proposal, or isn't a gauge file at
     :intact => {}
     :cut_short(size) => other.truncate(size % sound.size)
     :flipped(at, bits) => other[at % sound.size] ^= bits
+    :overwritten(contents) => other = contents
   }
 
   with_gauge(one_pass(), () => {
     write_file("other", other)
     result =
       run_command("rebuild gauge --out other --passes {if is_evidence_enough { 1 } else { 9 }}")
-    if other.starts_with("TANK") and (other != sound or history != History {}) {
-      expect result == not_a_proposal
-    } else {
+    if other.is_empty() or (other == sound and history == History {}) {
       expect result.exit_code == if is_evidence_enough { 0 } else { 1 }
+    } else {
+      expect result == if other.starts_with("TANK") { not_a_proposal } else { something_else }
     }
 
     expect (read_file_bytes("other") == other) == (result.exit_code != 0)
