@@ -10,7 +10,7 @@
 3. A period with a delivery never influences the table. No number from a period with missing totals, or without sales, goes into the table's volumes.
 4. A depth with too little evidence is never passed off as calibrated.
 5. Fuel that goes missing is reported to me, and isn't hidden in the table.
-6. No gauge's log is ever changed or replaced, and a damaged one is refused.
+6. No gauge's log is ever changed or replaced, and a damaged one is refused. `rebuild` never replaces a file that holds anything but a sound proposal.
 7. A loss beyond the usual allowances during a pump outage is reported, or its hours are unchecked.
 8. My notes never change the table or the listed losses.
 9. When the stock is balanced, fuel that's missing by the new table, beyond the allowance, shows as short, however steadily it went.

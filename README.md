@@ -30,7 +30,7 @@ The report says how the time was used, sets the new table beside the old one, an
 | `--notes FILE` | none | Delivery notes, to check the deliveries and the stock against |
 | `--known MM,LITRES` | none | The true volume at one depth, to move the table to |
 
-It exits with 0 if it wrote a table, whether or not there are losses or shortages. It exits with 1 if no depth had enough evidence, and then prints the report but writes nothing. 2 means a bad file or option, and 3 that output couldn't be written. `--out` is replaced, unless it begins with `TANK` and isn't a sound proposal, or is the notes file: then `rebuild` exits with 2, and prints no report. A year of readings, one a minute from 12 pumps, takes under a second and about 190 MB.
+It exits with 0 if it wrote a table, whether or not there are losses or shortages. It exits with 1 if no depth had enough evidence, and then prints the report but writes nothing. 2 means a bad file or option, and 3 that output couldn't be written. A plain file at `--out` is only replaced if it's empty or a sound proposal, and isn't the gauge's own file or the notes file. For any other, even with no table, `rebuild` exits with 2, prints no report and changes nothing. A year of readings, one a minute from 12 pumps, takes under a second and about 190 MB.
 
 Sales only show how much fuel lies *between* two depths, so uncalibrated depths keep the old table's shape. NOTES.md has the finer rules.
 
@@ -138,7 +138,7 @@ Here, "idle" means that every pump answered and sold nothing, with no delivery, 
 **Files**
 - A file is read only if it has exactly the bytes that FORMAT.md gives for some gauge, with the right checksum. Every such file is read, so a saved proposal reads back as the same table and ranges.
 - All that `rebuild` saves is the proposal for the file and the options on its command line. It goes to `--out`, after a check that this isn't the gauge's own file or the notes file, and only if any notes were read without a fault. No command replaces any other file.
-- A plain file that begins with `TANK` is only replaced if it's a sound proposal. That's if nothing else changes it during the run.
+- A plain file is only replaced if it's empty or a sound proposal. That's if nothing else changes it during the run.
 - `rebuild` only succeeds if it saved a table, which needs a calibrated band. With or without one, what it prints is the report on that same rebuild.
 
 The claims share a few one-line helpers with the code, such as a table's height, a period's fall and whether a checked outage counts as sales. Those are only tested, and so are the exit codes.

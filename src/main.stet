@@ -124,7 +124,7 @@ fn rebuild_file(file: cli.File, options: Options) {
   out = options.out.path()
   if options.notes is some(input) { refuse_an_input(input, out, "--out is the notes file") }
   refuse_an_input(file, out, "--out is the gauge's own file")
-  refuse_a_log(out) catch io.Error(e) { fail Failure.write_failed("{e}") }
+  refuse_to_destroy(out) catch io.Error(e) { fail Failure.write_failed("{e}") }
 
   chosen = Settings { settle: options.settle, noise: options.noise.units, passes: options.passes }
   rebuilt = rebuild.rebuild(gauge, chosen, options.known) catch e {
@@ -165,7 +165,7 @@ fn save_proposal(out: Path, contents: [u8]) {
   claim if succeeds { io.save returned _ or io.save_new returned _ }
   claim never fails Failure.no_evidence
 
-  // A log may have appeared since the first check, and may take a free name at any moment.
+  // A file may have appeared since the first check, and may take a free name at any moment.
   if not io.exists(out) {
     {
       io.save_new(out, contents)
@@ -173,7 +173,7 @@ fn save_proposal(out: Path, contents: [u8]) {
     } catch io.Error { reason: :exists, .. } {}
   }
 
-  refuse_a_log(out)
+  refuse_to_destroy(out)
   io.save(out, contents)
 }
 
@@ -194,13 +194,19 @@ fn refuse_an_input(input: cli.File, out: Path, message: Str) {
 }
 
 // Only a plain file is read, since a pipe or a terminal could keep the command waiting.
-fn refuse_a_log(out: Path) {
+fn refuse_to_destroy(out: Path) {
   claim never fails Failure.no_evidence
 
   if io.stat(out)?.kind != :file { return }
   file = io.open(out)
-  start = file.read_exact(0, gauge_file.magic.size) else return
-  if start == gauge_file.magic.bytes and not is_proposal(file.read_all()) {
+  if file.size() == 0 { return }
+
+  // This comes first, so that a large file of another kind isn't read whole.
+  if file.read_exact(0, gauge_file.magic.size) != gauge_file.magic.bytes {
+    fail Failure.bad_input("--out holds something other than a proposal")
+  }
+
+  if not is_proposal(file.read_all()) {
     fail Failure.bad_input("--out is a gauge file, and not a proposal")
   }
 }

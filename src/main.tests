@@ -986,8 +986,9 @@ test "a table that goes far down keeps rising, and holds the known volume" with 
 
 // Nothing is printed or written, and the proposal from an earlier run is left alone.
 fn expect_refusal(options: Str, message: Str) {
+  earlier = gauge_file.encode(Gauge { point_limit: 2, chart: box_chart() })
   with_gauge(no_delivery(), () => {
-    if each(false, true) { write_file("new", "an earlier proposal") }
+    if each(false, true) { write_file("new", earlier) }
     before = read_file_bytes("new")
     result = run_command("rebuild gauge --out new {options}")
     expect result is CommandResult { exit_code: 2, stdout: "", .. }
