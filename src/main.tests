@@ -600,6 +600,16 @@ fn expect_sections(gauge: Gauge, options: Str, noted: Str, exit_code: Int, secti
   })
 }
 
+// The whole report on a log that's too short to give a table.
+fn expect_noted_report(gauge: Gauge, noted: Str, report: Str) {
+  with_gauge(gauge, () => {
+    write_file("notes", noted)
+    result = run_command("rebuild gauge --out new --notes notes")
+    expect result.stdout == report
+    expect result.exit_code == 1
+  })
+}
+
 test "a delivery's notes are added, and it's measured by the table before that's cut down"
     with scenarios {
   expected = """
@@ -780,6 +790,128 @@ test "with no rows, the notes outside the log are still counted" with scenarios 
   gauge = Gauge { point_limit: 2, chart: box_chart() }
   expected = "Deliveries: none\n{count}\nStock: can't be balanced, since no period can be checked\n"
   expect_sections(gauge, "", noted, 1, expected)
+}
+
+test "a delivery takes in the hour in which sales hid the start of its rise" with scenarios {
+  gauge = new_year(
+    [(49260, 49500)],
+    [
+      (700, 4700, [15, 78, 26, 126, 107, 127, 96, 64]),
+      (760, 4400, [5748, 8980, 1376, 553, 891, 5237, 1874, 5980]),
+      (820, 4400, [12411, 16758, 19806, 15686, 1559, 31757, 15964, 16698]),
+      (880, 8000, [16406, 19032, 23670, 19039, 10606, 31871, 19257, 20758]),
+      (940, 7700, [17705, 27517, 28794, 19740, 17521, 32061, 21320, 25981]),
+    ],
+  )
+  expected = """
+    Log: 5 readings, 8 pumps, 1 delivery, 2027-01-01 19:40 to 2027-01-01 23:40 UTC
+
+    Periods:
+      Count  Hours
+          2   2:00  Trusted
+          1   1:00  Set aside: the level fell less than the sales call for
+          1   1:00  Set aside: a delivery, or settling after one
+
+    Proposed table: none, since no depth has enough evidence
+
+    Uncalibrated depths:
+      0.0 to 1000.0 mm
+
+    Unexplained losses: none found
+      2:00 hours couldn't be checked, because of deliveries, or gaps or faults in the data.
+
+    Deliveries:
+      From              To                 Noted L  By old L  By new L  Short L  Allowed L
+      2027-01-01 20:40  2027-01-01 22:40  4,900.00  4,900.00  4,900.00     0.00     424.50  agrees, uncertain at an uncalibrated depth
+
+    Stock: 2027-01-01 19:40 to 2027-01-01 23:40
+      Opening L   Noted L    Sold L  Closing L  Short L  Allowed L
+       4,700.00  4,900.00  1,900.00   7,700.00     0.00     349.50  agrees, uncertain at an uncalibrated depth
+
+    """
+  expect_noted_report(gauge, "2027-01-01 21:38,4900.00\n", expected)
+}
+
+test "a delivery takes in a depth above the top, and the stock doesn't open within one"
+    with scenarios {
+  gauge = new_year(
+    [(43860, 44100), (51456, 52500)],
+    [
+      (700, 31000, [35, 85, 7, 23, 110, 97, 0, 95]),
+      (705, 1100, [35, 85, 7, 23, 110, 97, 0, 95]),
+      (730, 1100, [4371, 4702, 9728, 3862, 3076, 1051, 5153, 18509]),
+      (770, 2100, [4371, 4702, 9728, 3862, 3076, 1051, 5153, 18509]),
+      (820, 2100, [4371, 4702, 9728, 3862, 3076, 1051, 5153, 18509]),
+      (845, 4100, [4371, 4702, 9728, 3862, 3076, 1051, 5153, 18509]),
+      (850, 31000, [4371, 4702, 9728, 3862, 3076, 1051, 5153, 18509]),
+      (855, 5900, [4371, 4702, 9728, 3862, 3076, 1051, 5153, 18509]),
+      (875, 8000, [4371, 4702, 9728, 3862, 3076, 1051, 5153, 18509]),
+      (915, 8000, [4371, 4702, 9728, 3862, 3076, 1051, 5153, 18509]),
+      (940, 8000, [4371, 4702, 9728, 3862, 3076, 1051, 5153, 18509]),
+    ],
+  )
+  expected = """
+    Log: 11 readings, 8 pumps, 2 deliveries, 2027-01-01 19:40 to 2027-01-01 23:40 UTC
+
+    Periods:
+      Count  Hours
+          0   0:00  Trusted
+          1   0:25  Set aside: the level fell less than the sales call for
+          2   0:15  Set aside: a depth above the top of the tank
+          2   1:40  Set aside: a delivery, or settling after one
+          2   1:15  Set aside: no sales
+          1   0:25  Set aside: a rise with no delivery marked, or settling after one
+
+    Proposed table: none, since no depth has enough evidence
+
+    Uncalibrated depths:
+      0.0 to 1000.0 mm
+
+    Unexplained losses: none found
+      2:45 hours couldn't be checked, because of deliveries, or gaps or faults in the data.
+
+    Deliveries:
+      From              To                 Noted L  By old L  By new L   Short L  Allowed L
+      2027-01-01 19:40  2027-01-01 20:50  1,500.00         -         -         -          -  can't be measured
+      2027-01-01 21:40  2027-01-01 23:15  6,900.00  5,900.00  5,900.00  1,000.00     664.50  short, uncertain at an uncalibrated depth
+
+    Stock: 2027-01-01 20:50 to 2027-01-01 23:40
+      Opening L   Noted L  Sold L  Closing L   Short L  Allowed L
+       2,100.00  6,900.00    0.00   8,000.00  1,000.00     630.00  short, uncertain at an uncalibrated depth
+      Listed losses leave 1,000.00 L unexplained. Deliveries may be short, or a steady loss may make the table read low.
+
+    """
+  expect_noted_report(gauge, "2027-01-01 20:05,1500.00\n2027-01-01 22:00,6900.00\n", expected)
+}
+
+const midnight = 1_798_761_600  // As 2027 begins.
+
+test "a delivery takes in a missed answer before its marker" with scenarios {
+  history = timed(
+    midnight,
+    [
+      (0, 2000, [0]),
+      (10, 2000, [0]),
+      (20, 4000, [none]),
+      (30, 6000, [0]),
+      (40, 8000, [0]),
+      (80, 8000, [0]),
+      (90, 8000, [0]),
+    ],
+    [Delivery { start: midnight + 31 * 60, end: midnight + 40 * 60 }],
+  )
+  expected = """
+    Deliveries:
+      From              To                 Noted L  By old L  By new L  Short L  Allowed L
+      2027-01-01 00:10  2027-01-01 01:20  6,000.00  6,000.00  6,000.00     0.00     670.00  agrees, uncertain at an uncalibrated depth
+
+    Stock: 2027-01-01 00:00 to 2027-01-01 01:30
+      Opening L   Noted L  Sold L  Closing L  Short L  Allowed L
+       2,000.00  6,000.00    0.00   8,000.00     0.00     640.00  agrees, uncertain at an uncalibrated depth
+
+    """
+  gauge = Gauge { point_limit: 2, chart: box_chart(), history }
+  expect_sections(gauge, "", "2027-01-01 00:10,6000", 1, expected)
 }
 
 // ## A known volume
