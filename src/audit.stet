@@ -2,10 +2,12 @@
 import ./allowance { Tank }
 import ./deliveries { Checked, can_be_measured, is_checked }
 import ./gauge { Gauge, History }
-import ./matching { Matched, has_a_note_near, is_matched, match_up }
+import ./losses { has_unchecked_hours }
+import ./matching { Matched, Stretch, has_a_note_near, is_matched, match_up }
 import ./notes { Note }
 import ./periods { describe_the_log, measurable_sale, sales_at }
 import ./rebuild { Rebuilt, differ_only_in_the_table }
+import ./screening { Screened }
 import ./settings { Settings }
 import ./stock { Account, Stock, is_balanced }
 
@@ -40,6 +42,11 @@ pub fn check(notes: [Note], gauge: Gauge, rebuilt: Rebuilt, settings: Settings) 
     if delivery.finding is :judged(_) {
       can_be_measured(delivery.stretch, gauge) and has_a_note_near(delivery.stretch, notes)
     }
+  }
+
+  // Part of a load may have come in any hours that are unchecked, so no row stops short of them.
+  claim every delivery in result.deliveries {
+    has_checked_neighbors(delivery.stretch, rebuilt.rows)
   }
 
   // However the periods were judged, and whatever was listed, fuel that's missing from the stock
@@ -122,6 +129,14 @@ spec fn has_a_row_for_each(audited: Audit, matched: Matched, history: History) -
     })
     and audited.unmarked == matched.strays.filter(note => is_in_the_log(note.time, history))
     and audited.unmarked.size + audited.outside == matched.strays.size
+}
+
+spec fn has_checked_neighbors(stretch: Stretch, rows: [Screened]) -> Bool {
+  every row in rows {
+    if row.period.end.time == stretch.start.time or row.period.start.time == stretch.end.time {
+      not has_unchecked_hours(row)
+    }
+  }
 }
 
 spec fn is_in_the_log(time: Int, history: History) -> Bool {

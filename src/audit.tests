@@ -1,8 +1,9 @@
 // The two sections are compared with a slow model, which is written from the ticket's words. It
 // takes the periods, the new table and the losses from the rebuild, and works out the rest itself.
+import ./allowance { Comparison }
 import ./chart { Chart }
 import ./gauge { Delivery, PumpTotal, Reading }
-import ./helpers { trough_chart }
+import ./helpers { box_chart, history_of, trough_chart }
 import ./moving { Known }
 import ./periods { Mark, Period }
 import ./rebuild
@@ -234,4 +235,48 @@ test "the two sections are what the model says, for any log, notes and known vol
   model = Model { gauge, notes, rebuilt: unmoved, noise, known }
   expect added.lines().map(line => line.words().list().join(" "))
     == [""] + model.delivery_lines() + [""] + model.stock_lines()
+}
+
+// ## An honest load
+
+// Ten minutes of unloading. What arrives and what's sold are in tenths of a millimetre, and the
+// fault is in the reading at the end.
+data Unloading { arrives: Inflow, sold: Sale, fault: Fault? }
+type Inflow = Int where 100 <= it <= 600
+type Sale = Int where 0 <= it <= 400
+type Fault = no_total | above_the_top
+type Load = List<Unloading> where 1 <= it.size <= 6
+
+// A box that holds just what its table says, with a reading every ten minutes.
+data Log { rows: List<(Depth, PumpTotal?)> = [], depth: Int = 0, total: Int = 0 }
+
+fn Log.record(edit self, arrives: Int, sold: Int, fault: Fault? = none) {
+  @depth += arrives - sold
+  @total += 100 * sold
+  shown = if fault == :above_the_top { 65_535 } else { @depth }
+  @rows.push((shown, if fault == :no_total { none } else { @total }))
+}
+
+test "an honest load agrees, however little of it is marked and whatever hides the rest" (
+  load: Load,
+  marked_step: u8,
+  is_settling: Bool,
+) {
+  var log = Log {}
+  for lowest in [1000, 1000, 1000, 4000] {
+    log.record(arrives: 9000 - log.depth, sold: 0)
+    while log.depth > lowest { log.record(arrives: 0, sold: 100) }
+  }
+
+  time = 600 * (log.rows.size + marked_step % load.size) - 300
+  for step in load { log.record(step.arrives, step.sold, step.fault) }
+  for _ in 0..10 { log.record(arrives: 0, sold: 100) }
+
+  history = history_of(log.rows, [Delivery { start: time, end: time }])
+  gauge = Gauge { point_limit: 2, chart: box_chart(), history }
+  settings = Settings { settle: if is_settling { 30m } else { 0s } }
+  note = Note { time, volume: load.sum(step => 100 * step.arrives) }
+  audited = check([note], gauge, rebuild.rebuild(gauge, settings), settings)
+  expect audited.deliveries.map(delivery => delivery.finding)
+    is [:judged(Comparison { short: 0, outcome: :agrees, .. })]
 }

@@ -152,7 +152,7 @@ pub spec fn are_all_reported(losses: Losses, rows: [Screened], chart: Chart, noi
   opaque
 
   steady = rows.filter(row => row.verdict == :steady).map(row => row.period)
-  unchecked = rows.filter(row => row.verdict is :ruled_out | :fell_too_little | :gradual_gain)
+  unchecked = rows.filter(row => has_unchecked_hours(row))
 
   lists_idle_falls(losses.events, rows, chart)
     and cover_just_the_losses(losses.events, rows)
@@ -245,6 +245,10 @@ spec fn is_nearest(volume: Int, lost: Int, seconds: Int, wanted: Int) -> Bool {
 
 spec fn time_in(rows: [Screened]) -> Int {
   rows.sum(row => row.period.end.time - row.period.start.time)
+}
+
+pub spec fn has_unchecked_hours(row: Screened) -> Bool {
+  row.verdict is :ruled_out | :fell_too_little | :gradual_gain
 }
 
 spec fn has_lost_fuel(row: Screened) -> Bool {
