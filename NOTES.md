@@ -17,6 +17,7 @@
 10. A delivery with no note, or that can't be measured, never agrees.
 11. Whenever a table is written with `--known`, it read exactly my litres at my depth before it was cut.
 12. My known volume never changes the listed losses, or any Short L, Allowed L or verdict.
+13. A delivery's row never begins or ends next to unchecked hours that it leaves out.
 
 ## Other rules that a user would notice
 - A delivery rules out every period that touches it or its settling time, even at just one end.
@@ -50,12 +51,12 @@
 - `rebuild` checks `--out` even if it has no table to write. If a file there can't be read, it may be a log, so it's left alone and the exit code is 3.
 - A note's time is written just as `2027-01-02 03:00` is, in any year. Its litres have digits on both sides of any point, and no sign, exponent or commas. A comment's `#` comes first on its line, and the rest may be in any encoding. A tab isn't a space, except on a blank line.
 - `--notes` is read and checked against `--out` even if there's no table to write. Lines are numbered from 1, counting blank lines and comments.
-- A delivery is an unbroken run of periods set aside for deliveries or unmarked rises, with at least one marked. So two tankers that come within the settling time are one delivery.
+- A delivery is an unbroken run of periods whose hours are unchecked, for any reason, with at least one marked. So two tankers with no checked period between them are one delivery.
 - A note belongs to the nearest delivery, the earlier on a tie, if it's inside it or at most two hours away, even from outside the log. A delivery's notes are added together. Any other note has its own row if it's within the log, ends included, and else is only counted. Rows go by time, and then by the file's order.
 - What arrived is the rise in volume from a delivery's first reading to its last, plus the sales between them. It can't be measured if it includes the log's first or last reading, either end lacks a total or is above the top, or a total goes backward in it (even across missed answers). `no note` outranks that.
 - Deliveries and the stock go by the new table before it's moved or cut to the point limit. If no depth is calibrated, that has the old table's volume at the edge of each band. `--known` then adds its one amount to Opening L and Closing L.
 - A delivery is short by what was noted, less what arrived. It's allowed 0.5% of the noted litres, 10% of the fuel at uncalibrated depths between its two readings, and four times `--noise` times the old table's capacity over its height, each rounded down to 0.01 L. Beyond that it's `short` or `over`, and else it `agrees`. That's uncertain if over half the fuel between the two readings is uncalibrated.
-- The stock is balanced from the start of the first period of sales, idle time or checked missing totals to the end of the last. It's short by the opening volume, plus notes, less sales, less the closing volume, and is judged like a delivery, but with 0.5% of the sales. It counts the notes of each delivery in that stretch, measured or not, and each note with its own row whose time is in it, ends included.
+- The stock is balanced from the start of the first period of sales, idle time or checked missing totals to the end of the last, counting only those that are in no delivery. It's short by the opening volume, plus notes, less sales, less the closing volume, and is judged like a delivery, but with 0.5% of the sales. It counts the notes of each delivery in that stretch, measured or not, and each note with its own row whose time is in it, ends included.
 - The stock isn't balanced if there's no such period, a total goes backward in the stretch, or a delivery in it has no note. The first of those that applies is named.
 - If the stock is still short beyond its allowance once the unexplained losses are taken off, the report says how much is left. Those include the small falls that may be a slow leak, but not the possible faulty readings, or a leak's estimate.
 - `sample` never replaces a file. Times are in UTC.

@@ -81,7 +81,7 @@ The notes may be in any order, with blank lines, lines that start with `#`, spac
       Opening L   Noted L    Sold L  Closing L  Short L  Allowed L
        5,310.00  1,310.00  1,640.00   4,980.00     0.00      48.20  agrees
 
-A note belongs to the nearest marked delivery within two hours. What arrived is the rise in volume plus the sales meanwhile, and Short L is the notes less that, by the new table. For the stock, it's Opening + Noted - Sold - Closing. Allowed L is 0.5% of the notes (for the stock, of the sales), plus 10% of the uncalibrated fuel between the two readings, plus the fuel in about four times `--noise`. Beyond that either way, a row is `short` or `over`. If the listed losses don't explain a short stock, a last line says how much is left. NOTES.md has the finer rules.
+A delivery is an unbroken run of unchecked hours with a marker in it, so it takes in a rise that began before its marker or went on after it. A note belongs to the nearest delivery within two hours. What arrived is the rise in volume plus the sales meanwhile, and Short L is the notes less that, by the new table. For the stock, it's Opening + Noted - Sold - Closing. Allowed L is 0.5% of the notes (for the stock, of the sales), plus 10% of the uncalibrated fuel between the two readings, plus the fuel in about four times `--noise`. Beyond that either way, a row is `short` or `over`. If the listed losses don't explain a short stock, a last line says how much is left. NOTES.md has the finer rules.
 
 ### Limits of these checks
 
@@ -89,7 +89,9 @@ A note belongs to the nearest marked delivery within two hours. What arrived is 
 - **A shortage doesn't name its cause.** A steady loss, or pumps that count too little, make the table read low, and then honest deliveries all look short by about the same share. A supplier who's always short looks the same. One short row among rows that agree points to that delivery.
 - **The stock's allowance grows with the log.** At 10 million litres a year it's over 50,000 L, and a loss of under 0.5% of the sales agrees however long it lasts. A gain in one month can cancel a loss in another.
 - **The stock goes by the new table.** A steady loss narrows that, which hides its share of the fall from opening to closing, or adds its share of a rise. In a simulated month, a 14,400 L leak was 13,914 L short. With no delivery in the log, it can't be seen at all.
-- **Each figure rests on two readings.** A faulty one at either end of a delivery or of the stock goes straight into Short L. So does a theft during a delivery, or fuel that's still moving after `--settle`.
+- **Fuel that arrives beyond a delivery's run isn't counted,** so an honest load can still show as short. That happens if a marker is so far out that a checked period lies between it and the rise, or if the note of an unmarked second tanker goes to the first. Check a row's From and To against the tanker's own times.
+- **Fuel that's stolen within the run shows as short,** and isn't a listed loss. A long outage or a stuck float beside a delivery makes its run that much longer.
+- **Each figure rests on two readings.** A faulty one at either end of a delivery or of the stock goes straight into Short L. So does fuel that's still moving after `--settle`.
 - **The notes are taken as true.** One that's entered twice, or is for another tank, shows as short. One in local time may miss its delivery. An unmarked delivery with no note has no row, and doesn't stop the stock from being balanced. It counts as over in the stock, where it can cancel a loss.
 - **One missing note or one reset pump** within the stretch stops the whole stock from being balanced.
 
@@ -130,7 +132,8 @@ Here, "idle" means that every pump answered and sold nothing, with no delivery, 
 
 **Delivery notes**, once they've been read
 - They never change the saved table, and only add to the end of the report, so the listed losses are the same.
-- The deliveries are just the runs that NOTES.md describes, and each note goes to the one that it says, or has its own row, or is counted as outside the log. No litre is left out of that or counted twice. A run may miss part of the real delivery, as when its marker is late and a pump misses an answer, and then an honest load shows as short (see REVIEWS.md).
+- The deliveries are just the runs that NOTES.md describes, and each note goes to the one that it says, or has its own row, or is counted as outside the log. No litre is left out of that or counted twice.
+- No delivery begins or ends next to unchecked hours that it leaves out. That its run holds the whole load is only tested.
 - A delivery is measured just when NOTES.md says. What arrived, Short L, Allowed L, the verdict and whether it's uncertain are as it says too. A delivery is never judged, and so never agrees, unless it can be measured and has a note within two hours.
 - The stock is balanced just when NOTES.md says, or else has the first reason that applies. Its stretch, figures and verdict are as it says, and so is what the listed losses leave.
 - If the stock is balanced, and more than the allowance is missing by the new table, it's short, whatever losses were listed. That the table is near enough to the real tank is only tested.
@@ -153,6 +156,7 @@ The claims share a few one-line helpers with the code, such as a table's height,
 - Which values of `--known` are accepted, what's read from them, and that a refusal names the option, exits with 2 and prints no report.
 - That one true volume corrects the whole table. On a simulated tank with either end sunk 80 mm, the well-used depths go from over 100 L out to under 5 L.
 - That no two uncalibrated ranges overlap, which would count their fuel twice in an allowance.
+- That an honest load agrees. In a box with a perfect gauge it does, if any moment of its unloading is marked, whatever sales, missed answers or depths above the top hide the rest.
 - That a steady loss shows as short in the real stock. In a box with a perfect gauge, any from 2% to 90% of the sales does, given one refill.
 - The text of the Deliveries and Stock sections, that it shows what was worked out, and the order of the rows. They're compared with a slow model on drawn logs and notes.
 - That the points which are kept are the best choice.

@@ -20,8 +20,9 @@ pub data Audit {
 
 pub fn check(notes: [Note], gauge: Gauge, rebuilt: Rebuilt, settings: Settings) -> Audit {
   proved require describe_the_log(rebuilt.periods, gauge.history, gauge.chart, settings)
+  proved require rebuilt.rows.map(row => row.period) == rebuilt.periods
   claim any matched: Matched {
-    is_matched(matched, rebuilt.periods, notes)
+    is_matched(matched, rebuilt.rows, notes)
       and has_a_row_for_each(result, matched, gauge.history)
       and is_balanced(
         result.stock,
@@ -67,7 +68,7 @@ pub fn check(notes: [Note], gauge: Gauge, rebuilt: Rebuilt, settings: Settings) 
     moved_by: rebuilt.moved?.by else 0,
   }
 
-  matched = match_up(rebuilt.periods, notes)
+  matched = match_up(rebuilt.rows, notes)
   unmarked = matched.strays.filter(note => is_within(note.time, gauge.history))
   Audit {
     deliveries: matched.deliveries.map(delivery => deliveries.check(delivery, gauge, tank)),
@@ -86,13 +87,14 @@ pub proof fn only_the_stock_moves(
   settings: Settings,
 ) {
   require describe_the_log(plain.periods, gauge.history, gauge.chart, settings)
+  require plain.rows.map(row => row.period) == plain.periods
   require differ_only_in_the_table(moved, plain), plain.moved is none
   claim if check(notes, gauge, moved, settings) returns after
       and check(notes, gauge, plain, settings) returns before {
     is_moved(after, before, moved.moved?.by else 0)
   }
 
-  prove identical(match_up(moved.periods, notes), match_up(plain.periods, notes))
+  prove identical(match_up(moved.rows, notes), match_up(plain.rows, notes))
 }
 
 spec fn is_moved(moved: Audit, plain: Audit, by: Int) -> Bool {

@@ -5,7 +5,7 @@ import ./chart { Chart }
 import ./gauge { Delivery, PumpTotal, Reading }
 import ./helpers { box_chart, history_of, trough_chart }
 import ./moving { Known }
-import ./periods { Mark, Period }
+import ./periods { Mark }
 import ./rebuild
 import ./report
 import ./units { Depth, date_and_time, litres }
@@ -15,6 +15,7 @@ type Event =
   | sell(fall: u8)
   | rest
   | leak(fall: u8)
+  | stuck_float(sold: u16)
   | deliver(rise: u8, is_marked: Bool, noted: Offset?)
   | stray_note(Offset, volume: u16)
   | missed_answer
@@ -41,6 +42,7 @@ fn station_from(events: [Event]) -> Station {
       }
       :rest | :missed_answer => {}
       :leak(fall) => now.depth = max(now.depth - fall / 8, 0)
+      :stuck_float(sold) => now.totals[1] = (now.totals[1] else 0) + Int(sold)
       :deliver(rise, is_marked, noted) => {
         now.depth = min(now.depth + 4 * Int(rise), 10_000)
         if is_marked {
@@ -68,15 +70,11 @@ fn station_from(events: [Event]) -> Station {
 // The rebuild is one without the known volume.
 data Model { gauge: Gauge, notes: List<Note>, rebuilt: Rebuilt, noise: Int, known: Known? }
 
-fn is_set_aside(period: Period) -> Bool {
-  period.activity == :delivery or period.activity == :unmarked_rise
-}
-
 fn Model.runs(self) -> List<(Mark, Mark)> {
-  @rebuilt.periods
-    .split_where(period => not is_set_aside(period))
-    .filter(run => run.any(period => period.activity == :delivery))
-    .map(run => (run[0].start, run[run.size - 1].end))
+  @rebuilt.rows
+    .split_where(row => row.verdict is not :ruled_out | :fell_too_little | :gradual_gain)
+    .filter(run => run.any(row => row.period.activity == :delivery))
+    .map(run => (run[0].period.start, run[run.size - 1].period.end))
 }
 
 fn Model.owner(self, note: Note) -> Mark? {
@@ -174,14 +172,16 @@ fn Model.moved_by(self) -> Int {
 
 fn Model.stock_lines(self) -> List<Text> {
   cannot = "Stock: can't be balanced, since"
-  checked =
-    @rebuilt.periods.filter(period => period.activity is :selling | :idle or period.is_bridged)
+  runs = @runs()
+  checked = @rebuilt.periods
+    .filter(period => period.activity is :selling | :idle or period.is_bridged)
+    .filter(period => not runs.any(((from, to)) => from.index <= period.start.index < to.index))
   if checked.is_empty() { return ["{cannot} no period can be checked"] }
   (start, end) = (checked[0].start, checked[checked.size - 1].end)
   sold = @sales(start, end) else return ["{cannot} a pump total went backward"]
 
   var noted = @strays(start.time, end.time).sum(note => Int(note.volume))
-  for (from, _) in @runs() {
+  for (from, _) in runs {
     if not (start.time < from.time < end.time) { continue }
     if @noted_for(from) == 0 { return ["{cannot} a delivery has no note"] }
     noted += @noted_for(from)

@@ -46,9 +46,7 @@ pub fn find(rows: [Screened], fitted: Calibration, history: History, settings: S
 
   steady = rows.filter(row => row.verdict == :steady).map(row => row.period)
   seepage = find_seepage(steady, fitted.chart, settings.noise)
-
-  // A stuck float or a jump in a pump's total could hide a loss of any size.
-  unchecked = rows.filter(row => row.verdict is :ruled_out | :fell_too_little | :gradual_gain)
+  unchecked = rows.filter(row => row.is_unchecked())
   Losses {
     events,
     seepage,

@@ -1,6 +1,8 @@
 // Finds the deliveries in a log, and the one that each note belongs to.
+import ./losses { has_unchecked_hours }
 import ./notes { Note }
 import ./periods { Mark, Period }
+import ./screening { Screened }
 import ./units { Span }
 
 // How far a note's time may be from its delivery, in seconds.
@@ -19,9 +21,9 @@ pub data Noted { stretch: Stretch, noted: Int }
 // `strays` are the notes that belong to no delivery, in the file's order.
 pub data Matched { deliveries: List<Noted>, strays: List<Note> }
 
-pub fn match_up(periods: [Period], notes: [Note]) -> Matched {
-  proved require follow_on(periods)
-  claim is_matched(result, periods, notes)
+pub fn match_up(rows: [Screened], notes: [Note]) -> Matched {
+  proved require follow_on(rows)
+  claim is_matched(result, rows, notes)
 
   claim every delivery in result.deliveries {
     if delivery.noted != 0 { has_a_note_near(delivery.stretch, notes) }
@@ -31,7 +33,7 @@ pub fn match_up(periods: [Period], notes: [Note]) -> Matched {
   claim result.deliveries.sum(delivery => delivery.noted) + result.strays.sum(note => note.volume)
     == notes.sum(note => note.volume)
 
-  stretches = find_deliveries(periods)
+  stretches = find_deliveries(rows)
   var deliveries = stretches.map(stretch => Noted { stretch, noted: 0 }), strays = List<Note>()
   for i, note in notes {
     invariant deliveries.size == stretches.size and every at, delivery in deliveries {
@@ -54,32 +56,39 @@ pub fn match_up(periods: [Period], notes: [Note]) -> Matched {
   Matched { deliveries, strays }
 }
 
-// A marker may start late or end early, so the rises on either side are part of its delivery.
-fn find_deliveries(periods: [Period]) -> List<Stretch> {
-  proved require follow_on(periods)
-  claim are_the_deliveries(result, periods, periods.size) and are_apart(result)
+// A marker may start late or end early, and sales or a fault may hide the rise that it misses. So
+// the unchecked hours on either side are part of its delivery.
+fn find_deliveries(rows: [Screened]) -> List<Stretch> {
+  proved require follow_on(rows)
+  claim are_the_deliveries(result, rows, rows.size) and are_apart(result)
 
   var found = List<Stretch>(), first = 0
-  for i, period in periods {
-    invariant 0 <= first <= i and not is_set_aside(first - 1, periods)
-    invariant every n in first..i { is_set_aside(n, periods) }
-    invariant are_the_deliveries(found, periods, i) and are_apart(found)
+  for i, row in rows {
+    invariant 0 <= first <= i and not is_unchecked_at(first - 1, rows)
+    invariant every n in first..i { is_unchecked_at(n, rows) }
+    invariant are_the_deliveries(found, rows, i) and are_apart(found)
 
-    if not is_filling(period) {
+    if not row.is_unchecked() {
       first = i + 1
       continue
     }
 
-    is_last = i + 1 == periods.size or not is_filling(periods[i + 1])
-    if is_last and periods[first..i + 1].any(part => part.activity == :delivery) {
-      found.push(Stretch { start: periods[first].start, end: period.end })
+    is_last = i + 1 == rows.size or not rows[i + 1].is_unchecked()
+    if is_last and rows[first..i + 1].any(part => part.period.activity == :delivery) {
+      found.push(Stretch { start: rows[first].period.start, end: row.period.end })
     }
   }
 
   found
 }
 
-fn is_filling(period: Period) -> Bool { period.activity is :delivery | :unmarked_rise }
+pub fn Matched.has_in_a_delivery(self, period: Period) -> Bool {
+  proved require are_apart(@stretches())
+  claim result == is_in_a_delivery(period, self)
+
+  begun = @deliveries.partition_point(delivery => delivery.stretch.start.time <= period.start.time)
+  begun > 0 and period.end.time <= @deliveries[begun - 1].stretch.end.time
+}
 
 // The position of the delivery that a note with this time belongs to.
 fn nearest(time: Int, deliveries: [Stretch]) -> Size? {
@@ -97,18 +106,18 @@ fn nearest(time: Int, deliveries: [Stretch]) -> Size? {
 // ## What a delivery is, and which notes are its own
 
 // Each period takes some time, and none begins before an earlier one has ended.
-pub spec fn follow_on(periods: [Period]) -> Bool {
-  every later, period in periods {
-    period.start.time < period.end.time
-      and every earlier in 0..later { periods[earlier].end.time <= period.start.time }
+pub spec fn follow_on(rows: [Screened]) -> Bool {
+  every later, row in rows {
+    row.period.start.time < row.period.end.time
+      and every earlier in 0..later { rows[earlier].period.end.time <= row.period.start.time }
   }
 }
 
-pub spec fn is_matched(matched: Matched, periods: [Period], notes: [Note]) -> Bool {
+pub spec fn is_matched(matched: Matched, rows: [Screened], notes: [Note]) -> Bool {
   opaque
 
-  stretches = matched.deliveries.map(delivery => delivery.stretch)
-  are_the_deliveries(stretches, periods, periods.size)
+  stretches = matched.stretches()
+  are_the_deliveries(stretches, rows, rows.size)
     and are_apart(stretches)
     and matched.strays == notes.filter(note => is_stray(note.time, stretches))
     and every at, delivery in matched.deliveries {
@@ -117,40 +126,49 @@ pub spec fn is_matched(matched: Matched, periods: [Period], notes: [Note]) -> Bo
 }
 
 // They're just the deliveries that end in the first `count` periods.
-spec fn are_the_deliveries(stretches: [Stretch], periods: [Period], count: Int) -> Bool {
-  require count <= periods.size
+spec fn are_the_deliveries(stretches: [Stretch], rows: [Screened], count: Int) -> Bool {
+  require count <= rows.size
 
   (every stretch in stretches {
     any last in 0..count {
       any first in 0..=last {
-        is_delivery(first, last, periods)
-          and stretch.start == periods[first].start
-          and stretch.end == periods[last].end
+        is_delivery(first, last, rows)
+          and stretch.start == rows[first].period.start
+          and stretch.end == rows[last].period.end
       }
     }
   })
     and every last in 0..count {
       every first in 0..=last {
-        if is_delivery(first, last, periods) {
-          stretches.has(Stretch { start: periods[first].start, end: periods[last].end })
+        if is_delivery(first, last, rows) {
+          stretches.has(Stretch { start: rows[first].period.start, end: rows[last].period.end })
         }
       }
     }
 }
 
-// The periods from `first` to `last` are a whole run of deliveries and rises, with one marked.
-spec fn is_delivery(first: Int, last: Int, periods: [Period]) -> Bool {
-  (every i in first..=last { is_set_aside(i, periods) })
-    and not is_set_aside(first - 1, periods)
-    and not is_set_aside(last + 1, periods)
-    and any i in first..=last { periods[i].activity == :delivery }
+// The periods from `first` to `last` are a whole run of unchecked ones, with one marked.
+spec fn is_delivery(first: Int, last: Int, rows: [Screened]) -> Bool {
+  (every i in first..=last { is_unchecked_at(i, rows) })
+    and not is_unchecked_at(first - 1, rows)
+    and not is_unchecked_at(last + 1, rows)
+    and any i in first..=last { rows[i].period.activity == :delivery }
 }
 
-spec fn is_set_aside(at: Int, periods: [Period]) -> Bool {
-  0 <= at < periods.size and periods[at].activity is :delivery | :unmarked_rise
+spec fn is_unchecked_at(at: Int, rows: [Screened]) -> Bool {
+  0 <= at < rows.size and has_unchecked_hours(rows[at])
 }
 
-spec fn are_apart(stretches: [Stretch]) -> Bool {
+pub spec fn Matched.stretches(self) -> [Stretch] { @deliveries.map(delivery => delivery.stretch) }
+
+pub spec fn is_in_a_delivery(period: Period, matched: Matched) -> Bool {
+  any delivery in matched.deliveries {
+    delivery.stretch.start.time <= period.start.time
+      and period.end.time <= delivery.stretch.end.time
+  }
+}
+
+pub spec fn are_apart(stretches: [Stretch]) -> Bool {
   every later, stretch in stretches {
     stretch.start.time < stretch.end.time
       and every earlier in 0..later { stretches[earlier].end.time < stretch.start.time }

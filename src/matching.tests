@@ -1,32 +1,57 @@
 import ./periods { Activity }
+import ./screening { Verdict }
+
+type Hour = (Activity, Verdict)
+
+const marked: Hour = (:delivery, :ruled_out)
+const rise: Hour = (:unmarked_rise, :ruled_out)
+const idle: Hour = (:idle, :steady)
 
 // Periods of an hour each, from time 0.
-fn hours_of(activities: [Activity]) -> List<Period> {
-  List.filled_by(activities.size, i => {
-    Period { activity: activities[i], start: at_hour(i), end: at_hour(i + 1), sold: 0 }
+fn rows_of(hours: [Hour]) -> List<Screened> {
+  List.filled_by(hours.size, i => {
+    (activity, verdict) = hours[i]
+    period = Period { activity, start: at_hour(i), end: at_hour(i + 1), sold: 0 }
+    Screened { period, verdict, balance: none }
   })
 }
 
 fn at_hour(hour: Size) -> Mark { Mark { index: hour, time: hour * 3600, depth: 0 } }
 
-fn deliveries_in(activities: [Activity]) -> List<(Int, Int)> {
-  find_deliveries(hours_of(activities)).map(found => (Int(found.start.index), Int(found.end.index)))
+fn deliveries_in(hours: [Hour]) -> List<(Int, Int)> {
+  find_deliveries(rows_of(hours)).map(found => (Int(found.start.index), Int(found.end.index)))
 }
 
-test "a delivery takes in the rises that it touches" {
-  expect deliveries_in([:idle, :unmarked_rise, :delivery, :unmarked_rise, :delivery, :selling])
-    == [(1, 5)]
-  expect deliveries_in([:delivery]) == [(0, 1)]
+test "a delivery takes in the unchecked hours that it touches" {
+  other: Hour = each(
+    rise,
+    (:missing_totals, :ruled_out),
+    (:missing_totals, :fell_too_little),
+    (:off_the_table, :ruled_out),
+    (:selling, :fell_too_little),
+    (:idle, :gradual_gain),
+  )
+  expect deliveries_in([idle, other, marked, other, marked, rise, other, idle]) == [(1, 7)]
+  expect deliveries_in([marked]) == [(0, 1)]
 }
 
 test "any other period ends a delivery, and a rise alone isn't one" {
-  other: Activity = each(:idle, :selling, :missing_totals, :off_the_table)
-  expect deliveries_in([:delivery, other, :unmarked_rise, other, :delivery]) == [(0, 1), (4, 5)]
+  other: Hour = each(
+    idle,
+    (:idle, :fell_while_idle),
+    (:selling, :trusted),
+    (:selling, :small_sale),
+    (:selling, :long_fall),
+    (:selling, :fell_too_far(1)),
+    (:selling, :gradual_loss(1)),
+    (:missing_totals, :explained),
+  )
+  expect deliveries_in([marked, other, rise, other, marked]) == [(0, 1), (4, 5)]
 }
 
 // There are deliveries from hours 0 to 1, 3 to 4, and 9 to 10.
-fn three_deliveries() -> List<Period> {
-  hours_of([:delivery, :idle, :idle, :delivery] + List.filled(5, Activity.idle) + [:delivery])
+fn three_deliveries() -> List<Screened> {
+  rows_of([marked, idle, idle, marked] + List.filled(5, idle) + [marked])
 }
 
 test "a note belongs to the nearest delivery within two hours, and the earlier on a tie" {

@@ -247,7 +247,7 @@ pub proof fn known_only_moves_the_table(gauge: Gauge, settings: Settings, known:
 pub spec fn differ_only_in_the_table(one: Rebuilt, other: Rebuilt) -> Bool {
   one.losses == other.losses
     and identical(one.periods, other.periods)
-    and one.rows == other.rows
+    and identical(one.rows, other.rows)
     and one.detailed == other.detailed
     and one.proposal.uncalibrated == other.proposal.uncalibrated
 }

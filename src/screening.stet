@@ -37,6 +37,11 @@ pub data Balance { missing: Int, least: Int, most: Int }
 // There's no balance if the period is ruled out, or too little is known of the tank at its depth.
 pub data Screened { period: Period, verdict: Verdict, balance: Balance? }
 
+// A stuck float or a jump in a pump's total could hide a loss of any size.
+pub fn Screened.is_unchecked(self) -> Bool {
+  @verdict is :ruled_out | :fell_too_little | :gradual_gain
+}
+
 // `rate` is the volume that's usually sold for each unit of depth in this span. It's well known if
 // the falls behind it add up to a whole pass.
 data Band { span: Span, rate: Rate, is_well_known: Bool }

@@ -3,7 +3,7 @@
 import ./allowance { Comparison, Tank, is_judged, judge }
 import ./gauge { History }
 import ./losses { Losses }
-import ./matching { Matched, Stretch }
+import ./matching { Matched, Stretch, are_apart, is_in_a_delivery }
 import ./periods { Period, goes_backward, never_goes_back, sales_at, sold_between }
 
 pub data Account {
@@ -26,9 +26,10 @@ pub fn balance(
   history: History,
   tank: Tank,
 ) -> Stock {
+  proved require are_apart(matched.stretches())
   claim is_balanced(result, periods, matched, losses, history, tank)
 
-  stretch = checked_stretch(periods) else return :nothing_checked
+  stretch = checked_stretch(periods, matched) else return :nothing_checked
   balance_over(stretch, matched, losses, history, tank)
 }
 
@@ -62,20 +63,25 @@ fn balance_over(
   :balanced(Account { stretch, opening, noted, sold, closing, comparison, unexplained })
 }
 
-// From the first period whose level and sales are known to the last.
-fn checked_stretch(periods: [Period]) -> Stretch? {
+// From the first period whose level and sales are known to the last, leaving out deliveries.
+fn checked_stretch(periods: [Period], matched: Matched) -> Stretch? {
+  proved require are_apart(matched.stretches())
   claim if result is some(stretch) {
-    spans_the_checked(stretch, periods)
+    spans_the_checked(stretch, periods, matched)
   } else {
-    every period in periods { not is_checkable(period) }
+    every period in periods { not is_checkable(period, matched) }
   }
 
-  first = try periods.find_where(can_be_checked)
-  last = try periods.find_last_where(can_be_checked)
+  first = try periods.find_where(period => can_be_checked(period, matched))
+  last = try periods.find_last_where(period => can_be_checked(period, matched))
   Stretch { start: periods[first].start, end: periods[last].end }
 }
 
-fn can_be_checked(period: Period) -> Bool { period.checked_as() is :idle | :selling }
+fn can_be_checked(period: Period, matched: Matched) -> Bool {
+  proved require are_apart(matched.stretches())
+
+  period.checked_as() is :idle | :selling and not matched.has_in_a_delivery(period)
+}
 
 // A faulty reading takes no fuel, so it can't explain a shortage.
 fn believed(losses: Losses) -> Int {
@@ -93,9 +99,12 @@ pub spec fn is_balanced(
   history: History,
   tank: Tank,
 ) -> Bool {
-  if every period in periods { not is_checkable(period) } { return stock == :nothing_checked }
+  if every period in periods { not is_checkable(period, matched) } {
+    return stock == :nothing_checked
+  }
+
   any stretch: Stretch {
-    spans_the_checked(stretch, periods)
+    spans_the_checked(stretch, periods, matched)
       and is_balanced_over(stock, stretch, matched, losses, history, tank)
   }
 }
@@ -126,21 +135,22 @@ spec fn is_balanced_over(
     and leaves_the_rest(account, losses)
 }
 
-spec fn spans_the_checked(stretch: Stretch, periods: [Period]) -> Bool {
+spec fn spans_the_checked(stretch: Stretch, periods: [Period], matched: Matched) -> Bool {
   (any first, period in periods {
     stretch.start == period.start
-      and is_checkable(period)
-      and every i in 0..first { not is_checkable(periods[i]) }
+      and is_checkable(period, matched)
+      and every i in 0..first { not is_checkable(periods[i], matched) }
   })
     and any last, period in periods {
       stretch.end == period.end
-        and is_checkable(period)
-        and every i in last + 1..periods.size { not is_checkable(periods[i]) }
+        and is_checkable(period, matched)
+        and every i in last + 1..periods.size { not is_checkable(periods[i], matched) }
     }
 }
 
-spec fn is_checkable(period: Period) -> Bool {
-  period.activity is :selling | :idle or (period.activity == :missing_totals and period.is_bridged)
+spec fn is_checkable(period: Period, matched: Matched) -> Bool {
+  (period.activity is :selling | :idle or period.activity == :missing_totals and period.is_bridged)
+    and not is_in_a_delivery(period, matched)
 }
 
 spec fn is_in(inner: Stretch, outer: Stretch) -> Bool {
