@@ -1144,9 +1144,51 @@ test "a known volume that no table can hold is refused" with scenarios {
   expect_refusal("--passes 1 --known {value}", message)
 }
 
+test "a known volume that takes a calibrated depth below zero is refused" with scenarios {
+  expect_refusal("--passes 1 --known {each("520,1209.99", "1000,1500")}", "too low for the sales")
+}
+
+test "the lowest calibrated depth may come to exactly zero" with scenarios {
+  gauge = new_year(
+    [],
+    [
+      (700, 5200, [119, 17, 24, 125, 125, 80, 32, 67]),
+      (760, 4900, [4654, 5162, 4916, 598, 4407, 2420, 5940, 5492]),
+      (820, 4400, [12907, 9013, 7449, 1281, 10753, 15644, 17433, 14109]),
+      (880, 4100, [16970, 17997, 11538, 6158, 12876, 18021, 19283, 18746]),
+    ],
+  )
+  expected = """
+    Log: 4 readings, 8 pumps, 0 deliveries, 2027-01-01 19:40 to 2027-01-01 22:40 UTC
+
+    Periods:
+      Count  Hours
+          3   3:00  Trusted
+
+    Proposed table: 4 points, where the gauge can hold 4
+      Depth mm      Old L     New L   Change L
+           0.0       0.00      0.00       0.00  uncalibrated
+         410.0   4,100.00      0.01  -4,099.99
+         520.0   5,200.00  1,210.00  -3,990.00
+        1000.0  10,000.00  6,010.00  -3,990.00  uncalibrated
+      Keeping to the point limit moves a volume by up to 0.00 L.
+      Moved by -4,100.00 L, to hold 1,210.00 L at 520.0 mm.
+      Uncalibrated depths follow the old table's shape, and any error in that carries into
+      the volumes beyond them, counting from that depth.
+
+    Uncalibrated depths:
+      0.0 to 410.0 mm
+      520.0 to 1000.0 mm
+
+    Unexplained losses: none found
+
+    """
+  expect_moved(Gauge { ..gauge, point_limit: 4 }, "--known 520,1210", expected)
+}
+
 test "with no table, a known volume changes nothing" with scenarios {
   with_gauge(no_delivery(), () => {
-    value = each("450,4740", "450,42949672.95", "450,0")
+    value = each("450,4740", "450,42949672.95", "450,0", "1000,1500")
     result = run_command("rebuild gauge --out new --known {value}")
     expect result == run_command("rebuild gauge --out new") and result.exit_code == 1
     expect read_file_bytes("new") is none
