@@ -58,6 +58,11 @@ pub fn rebuild(gauge: Gauge, settings: Settings, known: Known? = none) -> Rebuil
     result.uncut().reads(given.depth) == given.volume
   }
 
+  // The sales show that there's fuel at a calibrated depth, so the move takes none below zero.
+  claim if succeeds and result.moved is some(moved) {
+    not sinks_a_calibrated_depth(moved.by, result.detailed, result.proposal.uncalibrated)
+  }
+
   // A known volume is only refused if there's a table to move, and it can't be moved there.
   claim if fails Misfit(_) {
     fitted = fit(gauge.chart, evidence_in(gauge, settings), settings.passes)
@@ -250,6 +255,12 @@ pub spec fn differ_only_in_the_table(one: Rebuilt, other: Rebuilt) -> Bool {
     and identical(one.rows, other.rows)
     and one.detailed == other.detailed
     and one.proposal.uncalibrated == other.proposal.uncalibrated
+}
+
+spec fn sinks_a_calibrated_depth(by: Int, detailed: Chart, uncalibrated: [Span]) -> Bool {
+  any depth in 0..detailed.height() {
+    not is_listed(uncalibrated, depth) and detailed.reads(depth) + by < 0
+  }
 }
 
 spec fn evidence_in(gauge: Gauge, settings: Settings) -> [Period] {

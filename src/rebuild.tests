@@ -407,3 +407,19 @@ test "however an inflow of a tenth of the sales or more is spread out, little is
   expect rebuilt.losses.events.is_empty() and rebuilt.losses.seepage is none
   expect 0 <= rebuilt.detailed.volume_in(Span { low: 5000, high: 8600 }) - 432_000 < 2500
 }
+
+// The station sold 120 for each unit of depth from 8600 down to 5000.
+test "whatever volume is known, a table that's written holds the fuel that was sold" (
+  at: u16,
+  amount: u32,
+) {
+  known = Known { depth: at % 10_001, volume: 1 + amount % 1_200_000 }
+  gauge = Gauge { ..refilled_station().gauge(), point_limit: 102 }
+  rebuilt = rebuild(gauge, Settings {}, known) catch Misfit(_) {
+    expect known.volume < 120 * (min(known.depth, 8600) - 5000) + 100 * max(known.depth - 8600, 0)
+    return
+  }
+
+  // The bottom may have risen by 0.01 L.
+  expect rebuilt.proposal.chart.volume_in(Span { low: 5000, high: 8600 }) is 432_000 | 431_999
+}
