@@ -1,8 +1,7 @@
 # Notes
 
 ## Open questions about the spec
-- **Is 0.01 L near enough to "bottoms out at zero"?** If `--known` moves more than the first point to zero or below, a flat bottom would break rule 1, and the gauge's file can't hold one. So the bottom rises by 0.01 L. For the same reason, 0 L at a depth above 0 is refused. Give 0.01 L there instead.
-- **Should Opening L and Closing L bottom out too?** They move by the whole amount, as you asked, so that the row still adds up to Short L. At a depth where the table has bottomed out, they can be negative.
+None.
 
 ## Rules that must always hold
 1. In the new table, more depth always means more fuel.
@@ -18,6 +17,7 @@
 11. Whenever a table is written with `--known`, it read exactly my litres at my depth before it was cut.
 12. My known volume never changes the listed losses, or any Short L, Allowed L or verdict.
 13. A delivery's row never begins or ends next to unchecked hours that it leaves out.
+14. `--known` never takes a calibrated depth below zero.
 
 ## Other rules that a user would notice
 - A delivery rules out every period that touches it or its settling time, even at just one end.
@@ -38,6 +38,7 @@
 - A band always holds at least 0.01 L. If the sales call for a volume that the file can't hold, the file is refused, even if `--known` would move it down.
 - `--known` moves every volume by its litres, less what the table read at its depth, rounded down to 0.01 L. That's before the table is cut. It calibrates no depth, and with no table to write it moves nothing.
 - Both numbers in `--known` are written like a note's litres, with no spaces. Trailing zeros count as decimals, so `450.00` is a bad depth. A bad value, or a depth above the top, is refused even with no table, and before `--notes` and `--out` are looked at.
+- The move is refused as too low if it would take the lowest calibrated depth below zero. Exactly zero is allowed, and bottoms out with the depths below it. 0 L at a depth above 0 is refused in its own words, even if it's too low as well.
 - If the move takes depth 0 below zero, it holds 0 L. Any other points that reach zero or below are dropped, except that the highest of them holds 0.01 L if the next point holds more.
 - Bottoming out bends the line up to the first point above zero. If that line then misses the known volume, the known volume becomes a point too. If it's 0 L, it can't, and is refused like a moved volume that's too large.
 - The points that are kept leave the smallest worst error, and the report gives that error. With `--known` it's measured from the moved table, and the known depth gets no special place.
@@ -54,7 +55,7 @@
 - A delivery is an unbroken run of periods whose hours are unchecked, for any reason, with at least one marked. So two tankers with no checked period between them are one delivery.
 - A note belongs to the nearest delivery, the earlier on a tie, if it's inside it or at most two hours away, even from outside the log. A delivery's notes are added together. Any other note has its own row if it's within the log, ends included, and else is only counted. Rows go by time, and then by the file's order.
 - What arrived is the rise in volume from a delivery's first reading to its last, plus the sales between them. It can't be measured if it includes the log's first or last reading, either end lacks a total or is above the top, or a total goes backward in it (even across missed answers). `no note` outranks that.
-- Deliveries and the stock go by the new table before it's moved or cut to the point limit. If no depth is calibrated, that has the old table's volume at the edge of each band. `--known` then adds its one amount to Opening L and Closing L.
+- Deliveries and the stock go by the new table before it's moved or cut to the point limit. If no depth is calibrated, that has the old table's volume at the edge of each band. `--known` then adds its one amount to Opening L and Closing L, which don't bottom out.
 - A delivery is short by what was noted, less what arrived. It's allowed 0.5% of the noted litres, 10% of the fuel at uncalibrated depths between its two readings, and four times `--noise` times the old table's capacity over its height, each rounded down to 0.01 L. Beyond that it's `short` or `over`, and else it `agrees`. That's uncertain if over half the fuel between the two readings is uncalibrated.
 - The stock is balanced from the start of the first period of sales, idle time or checked missing totals to the end of the last, counting only those that are in no delivery. It's short by the opening volume, plus notes, less sales, less the closing volume, and is judged like a delivery, but with 0.5% of the sales. It counts the notes of each delivery in that stretch, measured or not, and each note with its own row whose time is in it, ends included.
 - The stock isn't balanced if there's no such period, a total goes backward in the stretch, or a delivery in it has no note. The first of those that applies is named.

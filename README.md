@@ -54,13 +54,13 @@ The depth is from 0 to the tank's top, with one decimal at most. The litres are 
       Uncalibrated depths follow the old table's shape, and any error in that carries into
       the volumes beyond them, counting from that depth.
 
-With `--notes`, Opening L and Closing L move by the same amount. The losses, Short L, Allowed L and the verdicts stay as they were, and no depth becomes calibrated. If there's no table to write, nothing moves. For a bad value, even with no table, or a moved volume that's too large for the file, `rebuild` exits with 2, prints no report and writes nothing.
+With `--notes`, Opening L and Closing L move by the same amount. The losses, Short L, Allowed L and the verdicts stay as they were, and no depth becomes calibrated. If there's no table to write, nothing moves. For a bad value, even with no table, a moved volume that's too large for the file, or a figure so low that it would take a calibrated depth below zero, `rebuild` exits with 2, prints no report and writes nothing.
 
 ### Limits of the move
 
-- **An error in your figure goes into every volume.** Nothing checks it against the log. If your litres are 50 L too high, so is the whole table, and an error in the depth does the same by the fuel that it holds.
+- **An error in your figure goes into every volume.** It's only refused as too low for the sales if a calibrated depth would go below zero. Smaller slips, and figures that are too high, still pass, so read the `Moved by` line before you install the table. If your litres are 50 L too high, so is the whole table, and an error in the depth does the same by the fuel that it holds.
 - **Measure at a calibrated depth if you can.** Otherwise the old table's error between your depth and the calibrated ones goes into all of those.
-- **The table bottoms out at zero,** so it can show nothing where there's still some fuel. Each point has to hold more than the one before, so a bottom of several points rises by 0.01 L, and 0 L at a depth above 0 is refused with exit code 2. Opening L and Closing L don't bottom out, and can be negative there. If calibrated depths bottom out, your figure is probably too low.
+- **Below the calibrated depths, the table bottoms out at zero,** so it can show nothing where there's still some fuel. Each point has to hold more than the one before, so a bottom of several points rises by 0.01 L, and 0 L at a depth above 0 is refused with exit code 2. Opening L and Closing L don't bottom out, and can be negative there.
 - **The cut can move your volume too,** by about as much as the report gives for keeping to the point limit. The table is exact at your depth before it's cut.
 
 ## Checking against delivery notes
@@ -112,9 +112,10 @@ Here, "idle" means that every pump answered and sold nothing, with no delivery, 
 **A known volume**, once it's been read
 - Any table that's written read exactly your litres at your depth before it was cut, with the line between two points rounded down to 0.01 L.
 - From the lowest band edge that the move leaves above zero, every depth moves by one amount. Each band edge below that reads 0 or 0.01 L.
+- The move takes no calibrated depth below zero.
 - The cut only drops points. Where it does, the table is out by no more than the error in the report.
 - Your volume changes no loss, no period's verdict and no uncalibrated range. It changes nothing in the deliveries or the stock, except that Opening L and Closing L move by that amount.
-- With no table to write, nothing is moved. A known volume is only refused if it's above the top, or if there's a table and either a moved volume is too large for the file or it's 0 L above depth 0.
+- With no table to write, nothing is moved. A known volume is only refused if it's above the top, or if there's a table and a moved volume is too large for the file, a calibrated depth would go below zero, or it's 0 L above depth 0.
 
 **Which periods are trusted**
 - Every step from one reading to the next is in exactly one period, and is counted as a delivery, a gap in the data, idle time or sales just as NOTES.md says. A period of missing totals is checked just when NOTES.md says, against the sales from its first reading to its last, and is never trusted.

@@ -4,7 +4,7 @@ import ./allowance { Comparison }
 import ./chart { Chart }
 import ./gauge { Delivery, PumpTotal, Reading }
 import ./helpers { box_chart, history_of, trough_chart }
-import ./moving { Known }
+import ./moving { Known, Misfit }
 import ./periods { Mark }
 import ./rebuild
 import ./report
@@ -170,6 +170,14 @@ fn Model.moved_by(self) -> Int {
   @known.map(known => known.volume - @rebuilt.detailed.volume_at(known.depth)) else 0
 }
 
+fn Model.is_too_low(self) -> Bool {
+  @rebuilt.detailed.points.any(point => {
+    point.depth < 10_000
+      and not @rebuilt.proposal.uncalibrated.any(span => span.low <= point.depth < span.high)
+      and point.volume + @moved_by() < 0
+  })
+}
+
 fn Model.stock_lines(self) -> List<Text> {
   cannot = "Stock: can't be balanced, since"
   runs = @runs()
@@ -225,14 +233,19 @@ test "the two sections are what the model says, for any log, notes and known vol
 
   // It's at any depth, and from next to nothing to twice what the full trough holds.
   known = measured.map(((at, held)) => Known { depth: at % 10_001, volume: 1 + held % 2_000_000 })
-  (rebuilt, unmoved) = (rebuild.rebuild(gauge, settings, known), rebuild.rebuild(gauge, settings))
+  unmoved = rebuild.rebuild(gauge, settings)
+  var model = Model { gauge, notes, rebuilt: unmoved, noise, known }
+  if model.is_too_low() {
+    expect rebuild.rebuild(gauge, settings, known) fails Misfit.too_low
+    model.known = none  // The log and the notes are still worth comparing.
+  }
+
+  rebuilt = rebuild.rebuild(gauge, settings, model.known)
   expect rebuilt.losses == unmoved.losses
   expect rebuilt.proposal.uncalibrated == unmoved.proposal.uncalibrated
 
   full = report.in_full(gauge, rebuilt, check(notes, gauge, rebuilt, settings))
   added = full.strip_prefix(report.of_rebuild(gauge, rebuilt)) else panic("it only adds")
-
-  model = Model { gauge, notes, rebuilt: unmoved, noise, known }
   expect added.lines().map(line => line.words().list().join(" "))
     == [""] + model.delivery_lines() + [""] + model.stock_lines()
 }

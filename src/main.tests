@@ -1285,15 +1285,21 @@ test "with no table, Opening L and Closing L don't move" with scenarios {
 
 test "where the table bottoms out, the deliveries and the stock are judged as before"
     with scenarios {
+  // A last fall, which is too long to be evidence, ends below the calibrated depths.
+  gauge = one_delivery()
+  last = gauge.history.readings[5]
+  totals = last.totals.map(total => total.map(sold => PumpTotal(sold + 14_750)))
+  readings = gauge.history.readings + [Reading { time: last.time + 3600, depth: 3800, totals }]
   expected = """
     Deliveries:
       From              To                 Noted L  By old L  By new L  Short L  Allowed L
       2027-01-01 19:40  2027-01-01 20:40  1,310.00  1,200.00  1,310.00     0.00      46.55  agrees
 
-    Stock: 2027-01-01 08:00 to 2027-01-01 21:40
+    Stock: 2027-01-01 08:00 to 2027-01-01 22:40
       Opening L   Noted L    Sold L  Closing L  Short L  Allowed L
-         100.00  1,310.00  1,640.00    -230.00     0.00      48.20  agrees
+       1,300.00  1,310.00  2,820.00    -210.00     0.00      84.10  agrees
 
     """
-  expect_sections(one_delivery(), "--passes 1 --known 520,100", two_compartments, 0, expected)
+  longer = Gauge { ..gauge, history: History { ..gauge.history, readings } }
+  expect_sections(longer, "--passes 1 --known 520,1300", two_compartments, 0, expected)
 }

@@ -1,6 +1,7 @@
 // Moves a detailed table up or down, so that it holds a volume that the owner knows.
+import ./calibration { is_listed }
 import ./chart { Chart, Point }
-import ./units { Depth, Volume, litres, max_volume, millimetres, parse_decimal }
+import ./units { Depth, Span, Volume, litres, max_volume, millimetres, parse_decimal }
 
 // The true volume at one depth.
 pub data Known { depth: Depth, volume: Volume }
@@ -25,10 +26,11 @@ pub Known is FromText {
 // `by` is negative if the table went down.
 pub data Moved { known: Known, by: Int, chart: Chart }
 
-// Why no table that the gauge can hold has the known volume.
+// Why the table can't be moved to the known volume.
 pub table Misfit | message: Str {
   too_large      | "moves the table to a volume that's too large for the gauge's file"
   empty          | "can't be 0 L above depth 0, since more depth always means more fuel"
+  too_low        | "is too low for the sales, since it takes a calibrated depth below zero"
 }
 
 pub fn move_to(known: Known, detailed: Chart) -> Moved {
@@ -53,6 +55,7 @@ pub fn move_to(known: Known, detailed: Chart) -> Moved {
   // Nothing else is refused.
   claim (fails Misfit.too_large)
     == (detailed.capacity() + known.volume - detailed.reads(known.depth) > 0xffff_ffff)
+  claim never fails Misfit.too_low
   claim if fails Misfit.empty { known.volume == 0 and known.depth > 0 }
 
   by = known.volume - detailed.volume_at(known.depth)
@@ -68,6 +71,20 @@ pub fn move_to(known: Known, detailed: Chart) -> Moved {
   }
 
   Moved { known, by, chart: with_point(known, shifted) }
+}
+
+// Only uncalibrated depths may bottom out, since the sales show that the others hold fuel.
+pub fn refuse_too_low(by: Int, detailed: Chart, uncalibrated: [Span]) {
+  claim fails == sinks_a_calibrated_depth(by, detailed, uncalibrated)
+
+  var lowest: Depth = 0
+  while uncalibrated.first_where(span => span.low <= lowest < span.high) is some(span) {
+    invariant every depth in 0..lowest { is_listed(uncalibrated, depth) }
+
+    lowest = span.high
+  }
+
+  if lowest < detailed.height() and detailed.volume_at(lowest) + by < 0 { fail Misfit.too_low }
 }
 
 // The bottom can't be flat, since each point has to hold more than the one before. So one line,
@@ -128,6 +145,14 @@ fn with_point(known: Known, chart: Chart) -> Chart {
 }
 
 // ## What the moved table has to be
+
+pub spec fn sinks_a_calibrated_depth(by: Int, detailed: Chart, uncalibrated: [Span]) -> Bool {
+  opaque
+
+  any depth in 0..detailed.height() {
+    not is_listed(uncalibrated, depth) and detailed.reads(depth) + by < 0
+  }
+}
 
 pub spec fn keeps_the_points_above_zero(moved: Chart, detailed: Chart, by: Int) -> Bool {
   every point in detailed.points {

@@ -37,6 +37,17 @@ test "a table can't be empty above depth 0, or hold more than the file can" {
   expect ramp_with(30, max_volume - 199) fails Misfit.too_large
 }
 
+test "the move is too low once the lowest calibrated depth is below zero" {
+  (uncalibrated, held): (List<Span>, Int) = each(
+    ([], 0),
+    ([Span { low: 10, high: 20 }], 0),
+    ([Span { low: 0, high: 10 }, Span { low: 20, high: 40 }], 100),
+    ([Span { low: 0, high: 30 }], 300),
+  )
+  refuse_too_low(-held, ramp(), uncalibrated)
+  expect refuse_too_low(-held - 1, ramp(), uncalibrated) fails Misfit.too_low
+}
+
 type Steps = List<(u8, u8)> where 1 <= it.size <= 8
 
 // The model is the ticket's words: each volume moves by one amount, and bottoms out at zero.

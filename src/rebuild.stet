@@ -8,7 +8,7 @@ import ./chart { Chart }
 import ./drift { hide_no }
 import ./gauge { Gauge }
 import ./losses { Loss, Losses, are_all_reported, mark_rough_periods }
-import ./moving { Known, Misfit, Moved, move_to }
+import ./moving { Known, Misfit, Moved, move_to, sinks_a_calibrated_depth }
 import ./periods {
   Period, are_in_order, describe_the_log, is_bridged_if_it_can_be, is_calm, is_clear_idle_fall,
   is_quiet_sale, measurable_sale,
@@ -69,7 +69,12 @@ pub fn rebuild(gauge: Gauge, settings: Settings, known: Known? = none) -> Rebuil
     known is some(given)
       and fitted.uncalibrated != [Span { low: 0, high: gauge.chart.height() }]
       and (given.volume == 0 and given.depth > 0
-        or fitted.chart.capacity() + given.volume - fitted.chart.reads(given.depth) > 0xffff_ffff)
+        or fitted.chart.capacity() + given.volume - fitted.chart.reads(given.depth) > 0xffff_ffff
+        or sinks_a_calibrated_depth(
+          given.volume - fitted.chart.reads(given.depth),
+          fitted.chart,
+          fitted.uncalibrated,
+        ))
   }
 
   // Each point has the volume that the evidence calls for, apart from that move, and in between the
@@ -211,7 +216,9 @@ pub fn rebuild(gauge: Gauge, settings: Settings, known: Known? = none) -> Rebuil
   detailed = fit(gauge.chart, evidence, settings.passes)
   var moved: Moved? = none
   if known is some(given) and leaves_any_depth(detailed.uncalibrated, gauge.chart.height()) {
-    moved = move_to(given, detailed.chart)
+    found = move_to(given, detailed.chart)
+    moving.refuse_too_low(found.by, detailed.chart, detailed.uncalibrated)
+    moved = found
   }
 
   // Only the proposal is moved. Losses are measured by the table as the sales gave it.
@@ -255,12 +262,6 @@ pub spec fn differ_only_in_the_table(one: Rebuilt, other: Rebuilt) -> Bool {
     and identical(one.rows, other.rows)
     and one.detailed == other.detailed
     and one.proposal.uncalibrated == other.proposal.uncalibrated
-}
-
-spec fn sinks_a_calibrated_depth(by: Int, detailed: Chart, uncalibrated: [Span]) -> Bool {
-  any depth in 0..detailed.height() {
-    not is_listed(uncalibrated, depth) and detailed.reads(depth) + by < 0
-  }
 }
 
 spec fn evidence_in(gauge: Gauge, settings: Settings) -> [Period] {
