@@ -531,6 +531,57 @@ test "a leak is given by the hour, and over the whole log" with scenarios {
   expect_report(box_chart(), history, "", 1, expected)
 }
 
+test "a day with no readings could only be checked roughly" with scenarios {
+  gauge = new_year(
+    [],
+    [
+      (700, 9500, [24, 112, 65, 108, 45, 124, 105, 78]),
+      (760, 9000, [1896, 8478, 11077, 6735, 5991, 9229, 1074, 6181]),
+      (2160, 3400, [79684, 81712, 79705, 158015, 9851, 154189, 6210, 21295]),
+      (2220, 2600, [83001, 84774, 80741, 160008, 21256, 159288, 6690, 24903]),
+      (2280, 2600, [88583, 93785, 83249, 162426, 22290, 161828, 8267, 30233]),
+    ],
+  )
+  expected = """
+    Log: 5 readings, 8 pumps, 0 deliveries, 2027-01-01 19:40 to 2027-01-02 22:00 UTC
+
+    Periods:
+      Count  Hours
+          1   1:00  Trusted
+          1  23:20  Set aside: too long a fall between readings
+          1   1:00  Set aside: the level fell more than the sales explain
+          1   1:00  Set aside: the level fell less than the sales call for
+
+    Proposed table: none, since no depth has enough evidence
+
+    Uncalibrated depths:
+      0.0 to 1000.0 mm
+
+    Unexplained losses: 500.00 L
+      From              To                Depth mm  Fall mm  Lost L
+      2027-01-02 20:00  2027-01-02 21:00     340.0     80.0  500.00  during sales, uncertain at an uncalibrated depth
+      1:00 hours couldn't be checked, because of deliveries, or gaps or faults in the data.
+      23:20 hours could only be checked roughly, because of long gaps in the readings or totals.
+
+    """
+  expect_report(gauge.chart, gauge.history, "", 1, expected)
+}
+
+const midnight = 1_798_761_600  // As 2027 begins.
+
+test "a day with a silent pump could only be checked roughly" with scenarios {
+  history = timed(midnight, [(0, 9000, [0]), (600, 6000, [none]), (1200, 3400, [540_000])], [])
+  expected = """
+
+    Unexplained losses: none found
+      20:00 hours could only be checked roughly, because of long gaps in the readings or totals.
+
+    """
+  with_gauge(Gauge { ..one_pass(), history }, () => {
+    expect run_command("rebuild gauge --out new").stdout.ends_with(expected)
+  })
+}
+
 // ## Delivery notes
 
 // A gauge from 08:00 on 1 January 2027. Deliveries are in seconds since then, and rows in minutes.
@@ -883,8 +934,6 @@ test "a delivery takes in a depth above the top, and the stock doesn't open with
     """
   expect_noted_report(gauge, "2027-01-01 20:05,1500.00\n2027-01-01 22:00,6900.00\n", expected)
 }
-
-const midnight = 1_798_761_600  // As 2027 begins.
 
 test "a delivery takes in a missed answer before its marker" with scenarios {
   history = timed(
