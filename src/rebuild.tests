@@ -229,6 +229,32 @@ fn Station.drain(edit self, sale: Int, siphoned: Int) {
   @rows.push((@depth, @total))
 }
 
+// What's sold and stolen in a gap, in tenths of a millimetre. A fall through 5% of the tank may
+// hide the noise and 5% of its sales, which is 3.5 mm at most.
+type GapSale = Int where 0 <= it <= 2800
+type GapTheft = Int where 36 <= it <= 200
+
+test "a theft in a gap of any length is listed, or else the report warns of just those hours" (
+  sale: GapSale,
+  theft: GapTheft,
+  is_pump_silent: Bool,
+) {
+  var station = refilled_station()
+  for _ in 0..4 { station.sell() }
+  if is_pump_silent { station.rows.push((station.depth - sale / 2, none)) }
+  station.drain(sale, siphoned: theft)
+  station.sell()
+
+  report = station.report()
+  if report.contains("Unexplained losses: none found") {
+    hours = if is_pump_silent { "0:20" } else { "0:10" }
+    expect report.contains("\n  {hours} hours could only be checked roughly")
+  } else {
+    expect figure_after("Unexplained losses: ", report) == station.stolen
+    expect not report.contains("roughly")
+  }
+}
+
 test "a siphon that's within the noise in each period is reported, and isn't in the table" {
   var station = refilled_station()
   for _ in 0..60 { station.drain(sale: 40, siphoned: 10) }
