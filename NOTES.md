@@ -47,6 +47,7 @@ None.
 - A loss that's even partly at an uncalibrated depth is marked as uncertain, since the tank's shape may explain it.
 - A loss is marked as a possible faulty reading, but still listed and counted, if the next different depth wins back more than half its fall with no marked delivery or its settling up to then, or if the readings just before it stayed within `--noise` of its first depth while more than half its volume was sold. For that, each pump's sales count from one answer to its next, unless its total went backward.
 - No loss is looked for during deliveries (marked or not), settling, missing totals that can't be checked or depths above the table, or while the level falls less than the sales call for, as when the float is stuck. The report gives those hours.
+- A period with sales, or a checked outage with sales, is only checked roughly if the level fell by more than 5% of the tank's height, unless it's unchecked or in a listed loss. The report gives those hours last in the losses section. They aren't unchecked, so they join no delivery.
 - The uncalibrated ranges in an input file are ignored, so a proposal lists every depth that this history doesn't vouch for.
 - Temperature is ignored.
 - `rebuild` checks `--out` even if it has no table to write. If a file there can't be read, it may be a log, so it's left alone and the exit code is 3.

@@ -40,6 +40,8 @@ Sales only show how much fuel lies *between* two depths, so uncalibrated depths 
 
 **"If that's a leak"** gives what the tank lost for each idle hour, and what that rate comes to over the whole log. It's an estimate, and isn't part of the total. It assumes a steady leak, so a theft or a faulty reading while idle makes it too high, and one that began late is averaged over the whole log. Noise makes it rough if the idle periods are short or few. A leak gets no line if the pumps are never idle, if it's lost in the noise, or if it's only in the outages. The leak isn't subtracted, so the table reads low by its share of the sales: mend it, and rebuild from a fresh log.
 
+**"Could only be checked roughly"** gives the hours of sales in which the level fell by more than 5% of the tank's height in one period, as when the gauge was off or a pump was silent. Each such gap is judged as a whole, so it can hide a loss of 5% of all that was sold in it, plus the fuel in `--noise`, even if that went at night. In a day of 12,000 L, that's over 600 L. More can hide where the walls slope, and at seldom-used depths, where the old table's error adds to it. Hours that are unchecked or in a listed loss aren't counted again.
+
 **A checked outage adds nothing to a run's sum,** which shows if a pump misses answers very often. With one answer in eight missed, a quarter of an idle leak wasn't listed, though the leak's line had its true rate. With one in five missed, and noise right at `--noise`, honest simulated months had up to seven false gradual losses, of about 75 L in all.
 
 **The fuel below the calibrated depths** comes from the old table, and every volume above shares any error in it. Only a measured fill from empty would settle it, and `--known` takes that figure.
@@ -130,6 +132,7 @@ Here, "idle" means that every pump answered and sold nothing, with no delivery, 
 - Wherever the level fell by more than three times `--noise` while the station was idle, that's within a listed loss.
 - No part of a listed loss is in a trusted period. A loss is uncertain if any period in it fell through an uncalibrated depth.
 - The other idle falls are added up, and count as a slow leak just when NOTES.md says. A leak's rate and volume are given just when it says too, and are right to the nearest 0.01 L, going by the new table. The time that's reported as unchecked is all of the deliveries, settling and gaps in the data that can't be checked, and the periods that fell too little for their sales.
+- The time that's reported as only checked roughly is all of the periods with sales, checked outages included, that fell by more than 5% of the tank's height and are neither unchecked nor in a listed loss.
 
 **Delivery notes**, once they've been read
 - They never change the saved table, and only add to the end of the report, so the listed losses are the same.

@@ -4,7 +4,7 @@ import ./chart { Chart }
 import ./gauge { History }
 import ./periods { Mark, Period }
 import ./probe
-import ./screening { Screened }
+import ./screening { Screened, is_long_fall }
 import ./settings { Settings }
 import ./units { Depth, Span }
 
@@ -32,6 +32,8 @@ pub data Losses {
   leak: Leak? = none,
   // The time in which the level or the sales weren't known well enough.
   unchecked_seconds: Int = 0,
+  // The time in which so much was sold at a stretch that the allowance could hide a large loss.
+  roughly_checked_seconds: Int = 0,
 }
 
 pub fn find(rows: [Screened], fitted: Calibration, history: History, settings: Settings) -> Losses {
@@ -47,12 +49,21 @@ pub fn find(rows: [Screened], fitted: Calibration, history: History, settings: S
   steady = rows.filter(row => row.verdict == :steady).map(row => row.period)
   seepage = find_seepage(steady, fitted.chart, settings.noise)
   unchecked = rows.filter(row => row.is_unchecked())
+  roughly_checked = rows.filter(row => is_roughly_checked(row, fitted.chart.height()))
   Losses {
     events,
     seepage,
     leak: find_leak(rows, fitted.chart, has_seepage: seepage is not none),
-    unchecked_seconds: unchecked.sum(row => row.period.seconds()),
+    unchecked_seconds: seconds_in(unchecked),
+    roughly_checked_seconds: seconds_in(roughly_checked),
   }
+}
+
+fn is_roughly_checked(row: Screened, height: Depth) -> Bool {
+  row.period.checked_as() == :selling
+    and is_long_fall(row.period, height)
+    and not row.is_unchecked()
+    and row.verdict is not :fell_too_far(_) | :gradual_loss(_) | :fell_while_idle
 }
 
 // A loss that runs on from one period of sales into the next is one event.
@@ -158,8 +169,18 @@ pub spec fn are_all_reported(losses: Losses, rows: [Screened], chart: Chart, noi
     and losses.events.sum(loss => loss.volume) == rows.sum(row => missing_in(row, chart))
     and is_seepage(losses.seepage, steady, chart, noise)
     and is_leak(losses.leak, rows, chart, losses.seepage is not none)
-    and losses.unchecked_seconds
-      == unchecked.sum(row => row.period.end.time - row.period.start.time)
+    and losses.unchecked_seconds == time_in(unchecked)
+    and losses.roughly_checked_seconds
+      == time_in(rows.filter(row => is_a_long_gap_that_passed(row, chart.height())))
+}
+
+// The level fell by over 5% of the tank during sales, and nothing else in the report warns of it.
+spec fn is_a_long_gap_that_passed(row: Screened, height: Int) -> Bool {
+  period = row.period
+  is_checked_outage = period.activity == :missing_totals and period.is_bridged
+  (period.activity == :selling or is_checked_outage and period.sold != 0)
+    and 20 * (period.start.depth - period.end.depth) > height
+    and not (has_unchecked_hours(row) or has_lost_fuel(row))
 }
 
 // Each idle period that fell by more than the noise is listed, with the fuel that the fall held,

@@ -58,6 +58,25 @@ test "an outage in which the float is stuck is unchecked" {
   expect outage(0, 4900).losses == Losses { events: [], seepage: none, unchecked_seconds: 7200 }
 }
 
+test "sales are only checked roughly if the level falls by over 5% of the tank" {
+  (fall, seconds) = each((500, 0), (501, 600))
+  expect losses_in(history_of([(5000, 0), (5000 - fall, 100 * fall)]))
+    == Losses { events: [], seepage: none, roughly_checked_seconds: seconds }
+}
+
+test "a long fall is checked roughly even if its sales are too small to measure" {
+  history = history_of([(5000, 0), (4400, 60_000)])
+  rebuilt = rebuild(Gauge { point_limit: 4, chart: box_chart(), history }, Settings { noise: 200 })
+  expect rebuilt.rows[0].verdict == :small_sale and rebuilt.losses.roughly_checked_seconds == 600
+}
+
+test "a long fall that's a loss, or is unchecked, isn't counted as checked roughly too" {
+  total: PumpTotal? = each(0, 50_000, 200_000, none)
+  losses = losses_in(history_of([(5000, 0), (4000, total)]))
+  expect (losses.events.size, losses.unchecked_seconds) is (1, 0) | (0, 600)
+  expect losses.roughly_checked_seconds == 0
+}
+
 type Sales = List<Fall> where 4 <= it.size <= 8
 
 type Trouble =

@@ -178,6 +178,11 @@ fn losses_section(losses: Losses) -> Text {
       + "deliveries, or gaps or faults in the data.\n"
   }
 
+  if losses.roughly_checked_seconds > 0 {
+    text += "  {hours_and_minutes(losses.roughly_checked_seconds)} hours could only be checked "
+      + "roughly, because of long gaps in the readings or totals.\n"
+  }
+
   text
 }
 

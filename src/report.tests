@@ -56,6 +56,7 @@ fn expect_every_finding(report: Str, rebuilt: Rebuilt) {
 
   expect below.contains("slow leak") == (rebuilt.losses.seepage is not none)
   expect below.contains("If that's a leak") == (rebuilt.losses.leak is not none)
+  expect below.ends_with("readings or totals.\n") == (rebuilt.losses.roughly_checked_seconds > 0)
 }
 
 test "the largest sales and volumes that a file can hold don't overflow" {

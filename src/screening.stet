@@ -142,8 +142,12 @@ fn can_vote(period: Period, old_chart: Chart, settings: Settings) -> Bool {
 fn verdict_by_size(period: Period, old_chart: Chart, settings: Settings) -> Verdict {
   if period.sold < measurable_sale(old_chart, settings) { return :small_sale }
   if period.fall() <= 0 { return :fell_too_little }
-  if 100 * period.fall() > longest_fall_percent * old_chart.height() { return :long_fall }
+  if is_long_fall(period, old_chart.height()) { return :long_fall }
   :trusted
+}
+
+pub fn is_long_fall(period: Period, height: Depth) -> Bool {
+  100 * period.fall() > longest_fall_percent * height
 }
 
 // Where the walls slope, the usual rate depends on just where the periods behind it fell. So a
