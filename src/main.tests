@@ -963,6 +963,48 @@ test "a delivery takes in a missed answer before its marker" with scenarios {
   expect_sections(gauge, "", "2027-01-01 00:10,6000", 1, expected)
 }
 
+fn load_of_3900() -> Gauge {
+  new_year(
+    [(45660, 46200)],
+    [
+      (700, 4700, [19, 7, 115, 24, 94, 126, 120, 8]),
+      (760, 4400, [9243, 832, 4131, 7273, 2162, 1554, 2122, 3196]),
+      (820, 8000, [15471, 3893, 5239, 17440, 8192, 1804, 4872, 3602]),
+      (880, 7700, [21066, 7025, 8293, 18501, 10359, 7288, 10756, 7225]),
+    ],
+  )
+}
+
+test "notes whose lines end in CR alone are read" with scenarios {
+  expected = """
+    Log: 4 readings, 8 pumps, 1 delivery, 2027-01-01 19:40 to 2027-01-01 22:40 UTC
+
+    Periods:
+      Count  Hours
+          2   2:00  Trusted
+          1   1:00  Set aside: a delivery, or settling after one
+
+    Proposed table: none, since no depth has enough evidence
+
+    Uncalibrated depths:
+      0.0 to 1000.0 mm
+
+    Unexplained losses: none found
+      1:00 hours couldn't be checked, because of deliveries, or gaps or faults in the data.
+
+    Deliveries:
+      From              To                 Noted L  By old L  By new L  Short L  Allowed L
+      2027-01-01 20:40  2027-01-01 21:40  3,900.00  3,900.00  3,900.00     0.00     419.50  agrees, uncertain at an uncalibrated depth
+
+    Stock: 2027-01-01 19:40 to 2027-01-01 22:40
+      Opening L   Noted L  Sold L  Closing L  Short L  Allowed L
+       4,700.00  3,900.00  900.00   7,700.00     0.00     344.50  agrees, uncertain at an uncalibrated depth
+
+    """
+  noted = "# January\r2027-01-01 20:41,2000\r\r2027-01-01 20:45,1900\r"
+  expect_noted_report(load_of_3900(), noted, expected)
+}
+
 // ## A known volume
 
 // The saved proposal has just the points that the report shows.
