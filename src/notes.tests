@@ -79,20 +79,29 @@ test "bytes that aren't UTF-8 only matter outside a comment" {
   expect parse(concat(["\n2027-01-02 03:00,5", [0xa0]])) fails BadLine { number: 2 }
 }
 
-data Written { at: Time, volume: NotedVolume, is_padded: Bool, is_crlf: Bool, has_comment: Bool }
+table Ending | text: Str {
+  lf         | "\n"
+  crlf       | "\r\n"
+  cr         | "\r"
+}
 
-test "notes are read back in the file's order, however they're laid out" (
+data Written { at: Time, volume: NotedVolume, is_padded: Bool, ending: Ending, has_comment: Bool }
+
+test "however notes are laid out, they're all read in order, and a bad line is named" (
   lines: List<Written>,
   has_mark: Bool,
 ) {
   var text: Text = if has_mark { "\u{feff}" } else { "" }
   for line in lines {
     pad = if line.is_padded { "  " } else { "" }
-    end = if line.is_crlf { "\r\n" } else { "\n" }
+    end = line.ending.text
     amount = litres(line.volume).replace(",", "")
     if line.has_comment { text += "# A comment{end}{pad}{end}" }
     text += "{pad}{date_and_time(line.at)}{pad},{pad}{amount}{pad}{end}"
   }
 
   expect parse(text) == lines.map(line => Note { time: line.at / 60 * 60, volume: line.volume })
+
+  number = 1 + lines.size + 2 * lines.count(line => line.has_comment)
+  expect parse(text + "bad") fails BadLine { number }
 }
