@@ -73,7 +73,7 @@ Each line of the `--notes` file is a UTC time and the litres delivered, from 0.0
     2027-01-01 19:50,810.5
     2027-01-01 19:50,499.50
 
-The notes may be in any order, with blank lines, lines that start with `#`, spaces around a field, CRLF and a byte-order mark. For any other line, or an unreadable file, `rebuild` exits with 2, prints no report and writes nothing. It names the first bad line. Otherwise the report gains two sections, even if there's no table:
+The notes may be in any order, with blank lines, lines that start with `#`, spaces around a field and a byte-order mark. A line may end in LF, CRLF or CR alone. For any other line, or an unreadable file, `rebuild` exits with 2, prints no report and writes nothing. It names the first bad line. Otherwise the report gains two sections, even if there's no table:
 
     Deliveries:
       From              To                 Noted L  By old L  By new L  Short L  Allowed L

@@ -14,15 +14,18 @@ pub data BadLine { number: Int }
 pub fn parse(contents: [u8]) -> List<Note> {
   text = contents.strip_prefix("\u{feff}") else contents
   var notes = List<Note>(), number = 0
-  for line in text.split('\n') {
+  for line in with_lf_endings(text).split('\n') {
     number += 1
     if line.trim().is_empty() or line.starts_with("#") { continue }
-    note = parse_note(line.strip_suffix("\r") else line) else fail BadLine { number }
+    note = parse_note(line) else fail BadLine { number }
     notes.push(note)
   }
 
   notes
 }
+
+// A line may end in LF, CRLF or CR alone.
+fn with_lf_endings(text: [u8]) -> List<u8> { text.replace("\r\n", "\n").replace("\r", "\n") }
 
 fn parse_note(line: [u8]) -> Note? {
   (when, some(amount)) = line.cut(',') else return none

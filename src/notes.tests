@@ -74,6 +74,11 @@ test "the first bad line is named, counting those that are skipped" {
   }
 }
 
+test "only a CR just before an LF shares its line ending" {
+  (endings, number) = each(("\r\n", 2), ("\n\r", 3), ("\r\r", 3), ("\r\r\n", 3))
+  expect parse("# January{endings}bad") fails BadLine { number }
+}
+
 test "bytes that aren't UTF-8 only matter outside a comment" {
   expect parse(concat(["# 15 ", [0xb0], "C\n2027-01-02 03:00,5"])).size == 1
   expect parse(concat(["\n2027-01-02 03:00,5", [0xa0]])) fails BadLine { number: 2 }
