@@ -1005,6 +1005,28 @@ test "notes whose lines end in CR alone are read" with scenarios {
   expect_noted_report(load_of_3900(), noted, expected)
 }
 
+test "an option that's given twice is named, and nothing is printed or written" with scenarios {
+  (command, name) = each(
+    ("rebuild gauge --out new --notes a.csv --notes b.csv", "--notes"),
+    ("rebuild gauge --out new --passes 1 --notes=a.csv --notes a.csv", "--notes"),
+    ("rebuild gauge --out new --passes 1 --out other", "--out"),
+    ("rebuild gauge -o new --passes 1 --out other", "--out"),
+    ("rebuild --passes 1 gauge --out new --passes 1", "--passes"),
+    ("rebuild gauge --out new --passes 1 --noise 1 --noise 2", "--noise"),
+    ("rebuild gauge --out new --passes 1 --settle 1m --settle 2m", "--settle"),
+    ("rebuild gauge --out new --passes 1 --known 450,4500 --known 450,4600", "--known"),
+    ("sample --out new --out other", "--out"),
+  )
+  with_gauge(load_of_3900(), () => {
+    write_file("a.csv", "2027-01-01 20:41,2000\n")
+    write_file("b.csv", "2027-01-01 20:45,1900\n")
+    result = run_command(command)
+    expect result is CommandResult { exit_code: 2, stdout: "", .. }
+    expect result.stderr.contains("{name} was given twice")
+    expect read_file_bytes("new") is none and read_file_bytes("other") is none
+  })
+}
+
 // ## A known volume
 
 // The saved proposal has just the points that the report shows.
