@@ -30,7 +30,7 @@ The report says how the time was used, sets the new table beside the old one, an
 | `--notes FILE` | none | Delivery notes, to check the deliveries and the stock against |
 | `--known MM,LITRES` | none | The true volume at one depth, to move the table to |
 
-It exits with 0 if it wrote a table, whether or not there are losses or shortages. It exits with 1 if no depth had enough evidence, and then prints the report but writes nothing. 2 means a bad file or option, and 3 that output couldn't be written. A plain file at `--out` is only replaced if it's empty or a sound proposal, and isn't the gauge's own file or the notes file. For any other, even with no table, `rebuild` exits with 2, prints no report and changes nothing. A year of readings, one a minute from 12 pumps, takes under a second and about 190 MB.
+It exits with 0 if it wrote a table, whether or not there are losses or shortages. It exits with 1 if no depth had enough evidence, and then prints the report but writes nothing. 2 means a bad file or option, or an option that's given twice, and 3 that output couldn't be written. A plain file at `--out` is only replaced if it's empty or a sound proposal, and isn't the gauge's own file or the notes file. For any other, even with no table, `rebuild` exits with 2, prints no report and changes nothing. A year of readings, one a minute from 12 pumps, takes under a second and about 190 MB.
 
 Sales only show how much fuel lies *between* two depths, so uncalibrated depths keep the old table's shape. NOTES.md has the finer rules.
 
@@ -157,6 +157,7 @@ The claims share a few one-line helpers with the code, such as a table's height,
 - How much a loss held, and that a gradual one always comes to some fuel. A gradual one of 10% of the sales comes out about a tenth too low.
 - Which losses may be faulty readings.
 - Which lines of a notes file are accepted, what's read from them, and which bad line is named.
+- That an option which is given twice is refused.
 - Which values of `--known` are accepted, what's read from them, and that a refusal names the option, exits with 2 and prints no report.
 - That one true volume corrects the whole table. On a simulated tank with either end sunk 80 mm, the well-used depths go from over 100 L out to under 5 L.
 - That no two uncalibrated ranges overlap, which would count their fuel twice in an allowance.

@@ -265,7 +265,7 @@ fn report_error(exit_code: u8, message: Str) -> u8 {
 }
 
 fn main() -> u8 {
-  command = cli.read<Command>("tankchart") catch e { return cli.report(e) }
+  command = cli.read<Command>("tankchart", reject_repeats: true) catch e { return cli.report(e) }
   run(command) catch failure {
     return match failure {
       :no_evidence => report_error(1, "no depth has enough evidence, so no table was written")
