@@ -58,7 +58,7 @@ None.
 - What arrived is the rise in volume from a delivery's first reading to its last, plus the sales between them. It can't be measured if it includes the log's first or last reading, either end lacks a total or is above the top, or a total goes backward in it (even across missed answers). `no note` outranks that.
 - Deliveries and the stock go by the new table before it's moved or cut to the point limit. If no depth is calibrated, that has the old table's volume at the edge of each band. `--known` then adds its one amount to Opening L and Closing L, which don't bottom out.
 - A delivery is short by what was noted, less what arrived. It's allowed 0.5% of the noted litres, 10% of the fuel at uncalibrated depths between its two readings, and four times `--noise` times the old table's capacity over its height, each rounded down to 0.01 L. Beyond that it's `short` or `over`, and else it `agrees`. That's uncertain if over half the fuel between the two readings is uncalibrated.
-- The stock is balanced from the start of the first period of sales, idle time or checked missing totals to the end of the last, counting only those that are in no delivery. It's short by the opening volume, plus notes, less sales, less the closing volume, and is judged like a delivery, but with 0.5% of the sales. It counts the notes of each delivery in that stretch, measured or not, and each note with its own row whose time is in it, ends included.
+- The stock is balanced from the start of the first period of sales, idle time or checked missing totals to the end of the last, counting only those that are in no delivery. It's short by the opening volume, plus notes, less sales, less the closing volume, and is judged like a delivery, but with 0.5% of the sales. It counts the notes of each delivery in that stretch, and each note with its own row whose time is in it, ends included.
 - The stock isn't balanced if there's no such period, a total goes backward in the stretch, or a delivery in it has no note. The first of those that applies is named.
 - If the stock is still short beyond its allowance once the unexplained losses are taken off, the report says how much is left. Those include the small falls that may be a slow leak, but not the possible faulty readings, or a leak's estimate.
 - `sample` never replaces a file. Times are in UTC.

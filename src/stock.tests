@@ -33,7 +33,7 @@ test "a stray note counts if it's in the stretch, ends included" {
     == 320
 }
 
-test "a delivery's notes count even if it can't be measured" {
+test "a delivery's notes count even if a pump misses an answer as it begins" {
   rows: List<(Depth, PumpTotal?)> = [(5000, 0), (5000, 0), (5000, none), (6000, 0), (6000, 0)]
   account = stock_of(rows, noted: [(1500, 100_000)], marked: [1500]).account()
   expect account.noted == 100_000 and account.comparison.short == 0
