@@ -40,15 +40,10 @@ pub fn hourly(start: Time, rows: [(Depth, List<PumpTotal?>)]) -> History {
   History { pumps: u8(rows[0].1.size), readings }
 }
 
-// A history from the minutes since `start`, a depth and each pump's total, for each reading.
-pub fn timed(
-  start: Time,
-  rows: [(Int, Depth, List<PumpTotal?>)],
-  deliveries: List<Delivery>,
-) -> History {
-  readings =
-    rows.map(((minutes, depth, totals)) => Reading { time: start + minutes * 60, depth, totals })
-  History { pumps: u8(rows[0].2.size), deliveries, readings }
+// A history from each reading's time, its depth and each pump's total.
+pub fn timed(rows: [(Time, Depth, List<PumpTotal?>)], deliveries: List<Delivery> = []) -> History {
+  readings = rows.map(((time, depth, totals)) => Reading { time, depth, totals })
+  History { pumps: u8(readings.first()?.totals.size else 1), deliveries, readings }
 }
 
 // A trough 1,000 mm high, whose volume goes as the square of the depth.

@@ -3,10 +3,11 @@ import server/scenarios {
   CommandResult, check_all_or_nothing, check_concurrent, read_file_bytes, run_command,
   start_command, write_file,
 }
+import time
 import ./chart { Chart }
 import ./gauge { Delivery, History, PumpTotal, Reading }
-import ./helpers { box_chart, chart_of, history_of, hourly, timed, trough_chart }
-import ./units { Depth, Span }
+import ./helpers { box_chart, chart_of, history_of, timed, trough_chart }
+import ./units { Depth, Span, Time }
 
 // Runs a test's commands on a machine that has this gauge's file as "gauge".
 fn with_gauge(gauge: Gauge, scene: fn()) {
@@ -14,6 +15,36 @@ fn with_gauge(gauge: Gauge, scene: fn()) {
     write_file("gauge", gauge_file.encode(gauge))
     scene()
   })
+}
+
+// A reading's time, its depth in tenths of a millimetre, and all that had been sold by then, in
+// hundredths of a litre.
+type Row = (Text, Depth, Int?)
+
+// A gauge whose table is the box's, with a start and an end for each marked delivery.
+fn logged(rows: [Row], marked: [(Text, Text)] = []) -> Gauge {
+  readings = rows.map(((when, depth, sold)) => (at(when), depth, on_eight_pumps(sold)))
+  deliveries = marked.map(((start, end)) => Delivery { start: at(start), end: at(end) })
+  Gauge { point_limit: 2, chart: box_chart(), history: timed(readings, deliveries) }
+}
+
+fn at(when: Str) -> Time {
+  moment = time.parse(when.replace(" ", "T") + ":00Z") else panic("it's a date and a time")
+  moment.seconds()
+}
+
+// Each pump sells half of what those before it leave, and the last sells the rest. No total starts
+// at 0, so the program has to add up each pump's own sales.
+fn on_eight_pumps(sold: Int?) -> List<PumpTotal?> {
+  var left = sold else return List.filled(8, none)
+  var totals = List<PumpTotal?>()
+  for pump in 1..=8 {
+    share = if pump < 8 { left / 2 } else { left }
+    totals.push(100 * pump + share)
+    left -= share
+  }
+
+  totals
 }
 
 fn small_gauge() -> Gauge {
@@ -133,10 +164,14 @@ const not_a_proposal = CommandResult {
 }
 
 test "another gauge's log isn't replaced" with scenarios {
-  mine = hourly(1_798_790_400, [(4900, [0, 0]), (4700, [20_337, 3663]), (4400, [31_815, 28_185])])
-  theirs = hourly(1_798_790_400, [(3900, [0, 0]), (3700, [2067, 17_933])])
-  other = gauge_file.encode(Gauge { point_limit: 2, chart: box_chart(), history: theirs })
-  with_gauge(Gauge { point_limit: 2, chart: box_chart(), history: mine }, () => {
+  mine = logged([
+    ("2027-01-01 08:00", 4900, 0),
+    ("2027-01-01 09:00", 4700, 24_000),
+    ("2027-01-01 10:00", 4400, 60_000),
+  ])
+  theirs = logged([("2027-01-01 08:00", 3900, 0), ("2027-01-01 09:00", 3700, 20_000)])
+  other = gauge_file.encode(theirs)
+  with_gauge(mine, () => {
     write_file("other", other)
     expect run_command("rebuild gauge --out other --passes 1") == not_a_proposal
     expect read_file_bytes("other") == other
@@ -150,15 +185,12 @@ const something_else = CommandResult {
 
 test "a log whose first byte is damaged isn't replaced, nor a compressed one, nor notes"
     with scenarios {
-  gauge = new_year(
-    [],
-    [
-      (700, 5200, [119, 17, 24, 125, 125, 80, 32, 67]),
-      (760, 4900, [4654, 5162, 4916, 598, 4407, 2420, 5940, 5492]),
-      (820, 4400, [12907, 9013, 7449, 1281, 10753, 15644, 17433, 14109]),
-      (880, 4100, [16970, 17997, 11538, 6158, 12876, 18021, 19283, 18746]),
-    ],
-  )
+  gauge = logged([
+    ("2027-01-01 19:40", 5200, 0),
+    ("2027-01-01 20:40", 4900, 33_000),
+    ("2027-01-01 21:40", 4400, 88_000),
+    ("2027-01-01 22:40", 4100, 121_000),
+  ])
   log = gauge_file.encode(Gauge { ..gauge, point_limit: 4 })
   other = each(concat([[0], log[1..]]), concat([[0x1f, 0x8b, 8]]), concat(["2027-01-01 20:41,5\n"]))
   with_gauge(Gauge { ..gauge, point_limit: 4 }, () => {
@@ -281,18 +313,18 @@ fn expect_report(chart: Chart, history: History, options: Str, exit_code: Int, r
 }
 
 test "sloping walls aren't a gradual loss" with scenarios {
-  history = hourly(1_798_963_200, [
-    (1570, [0, 0]),
-    (1320, [3345, 3880]),
-    (820, [12035, 5890]),
-    (1070, [12035, 5890]),
-    (1070, [12035, 5890]),
-    (600, [16689, 9085]),
-    (380, [17671, 10259]),
-    (320, [17752, 10598]),
+  gauge = logged([
+    ("2027-01-03 08:00", 1570, 0),
+    ("2027-01-03 09:00", 1320, 7225),
+    ("2027-01-03 10:00", 820, 17_925),
+    ("2027-01-03 11:00", 1070, 17_925),
+    ("2027-01-03 12:00", 1070, 17_925),
+    ("2027-01-03 13:00", 600, 25_774),
+    ("2027-01-03 14:00", 380, 27_930),
+    ("2027-01-03 15:00", 320, 28_350),
   ])
   expected = """
-    Log: 8 readings, 2 pumps, 0 deliveries, 2027-01-03 08:00 to 2027-01-03 15:00 UTC
+    Log: 8 readings, 8 pumps, 0 deliveries, 2027-01-03 08:00 to 2027-01-03 15:00 UTC
 
     Periods:
       Count  Hours
@@ -320,22 +352,22 @@ test "sloping walls aren't a gradual loss" with scenarios {
       2:00 hours couldn't be checked, because of deliveries, or gaps or faults in the data.
 
     """
-  expect_report(trough_chart(), history, "--passes 1 --noise 0.1", 0, expected)
+  expect_report(trough_chart(), gauge.history, "--passes 1 --noise 0.1", 0, expected)
 }
 
 test "sloping walls aren't a gradual gain" with scenarios {
-  history = hourly(1_798_963_200, [
-    (550, [0, 0]),
-    (50, [2377, 623]),
-    (1630, [2377, 623]),
-    (1630, [2377, 623]),
-    (1330, [3329, 8551]),
-    (860, [11585, 10588]),
-    (370, [13331, 14869]),
-    (310, [13649, 14959]),
+  gauge = logged([
+    ("2027-01-03 08:00", 550, 0),
+    ("2027-01-03 09:00", 50, 3000),
+    ("2027-01-03 10:00", 1630, 3000),
+    ("2027-01-03 11:00", 1630, 3000),
+    ("2027-01-03 12:00", 1330, 11_880),
+    ("2027-01-03 13:00", 860, 22_173),
+    ("2027-01-03 14:00", 370, 28_200),
+    ("2027-01-03 15:00", 310, 28_608),
   ])
   expected = """
-    Log: 8 readings, 2 pumps, 0 deliveries, 2027-01-03 08:00 to 2027-01-03 15:00 UTC
+    Log: 8 readings, 8 pumps, 0 deliveries, 2027-01-03 08:00 to 2027-01-03 15:00 UTC
 
     Periods:
       Count  Hours
@@ -363,21 +395,21 @@ test "sloping walls aren't a gradual gain" with scenarios {
       2:00 hours couldn't be checked, because of deliveries, or gaps or faults in the data.
 
     """
-  expect_report(trough_chart(), history, "--passes 1 --noise 0.1", 0, expected)
+  expect_report(trough_chart(), gauge.history, "--passes 1 --noise 0.1", 0, expected)
 }
 
 test "a loss that begins at an uncalibrated depth is uncertain" with scenarios {
-  history = hourly(1_798_905_600, [
-    (4400, [0, 0, 0]),
-    (4200, [1608, 16486, 1906]),
-    (3900, [11589, 20491, 17920]),
-    (4700, [11589, 20491, 17920]),
-    (4700, [11589, 20491, 17920]),
-    (4400, [15927, 20853, 18220]),
-    (4200, [18944, 22348, 18708]),
+  gauge = logged([
+    ("2027-01-02 16:00", 4400, 0),
+    ("2027-01-02 17:00", 4200, 20_000),
+    ("2027-01-02 18:00", 3900, 50_000),
+    ("2027-01-02 19:00", 4700, 50_000),
+    ("2027-01-02 20:00", 4700, 50_000),
+    ("2027-01-02 21:00", 4400, 55_000),
+    ("2027-01-02 22:00", 4200, 60_000),
   ])
   expected = """
-    Log: 7 readings, 3 pumps, 0 deliveries, 2027-01-02 16:00 to 2027-01-02 22:00 UTC
+    Log: 7 readings, 8 pumps, 0 deliveries, 2027-01-02 16:00 to 2027-01-02 22:00 UTC
 
     Periods:
       Count  Hours
@@ -403,18 +435,18 @@ test "a loss that begins at an uncalibrated depth is uncertain" with scenarios {
       2:00 hours couldn't be checked, because of deliveries, or gaps or faults in the data.
 
     """
-  expect_report(box_chart(), history, "--passes 1", 0, expected)
+  expect_report(gauge.chart, gauge.history, "--passes 1", 0, expected)
 }
 
 test "a false reading of 0 is listed, but marked" with scenarios {
-  history = hourly(1_798_848_000, [
-    (4900, [0, 0, 0]),
-    (4700, [69, 19835, 96]),
-    (0, [15129, 29709, 5162]),
-    (4200, [28960, 32514, 8526]),
+  gauge = logged([
+    ("2027-01-02 00:00", 4900, 0),
+    ("2027-01-02 01:00", 4700, 20_000),
+    ("2027-01-02 02:00", 0, 50_000),
+    ("2027-01-02 03:00", 4200, 70_000),
   ])
   expected = """
-    Log: 4 readings, 3 pumps, 0 deliveries, 2027-01-02 00:00 to 2027-01-02 03:00 UTC
+    Log: 4 readings, 8 pumps, 0 deliveries, 2027-01-02 00:00 to 2027-01-02 03:00 UTC
 
     Periods:
       Count  Hours
@@ -434,18 +466,18 @@ test "a false reading of 0 is listed, but marked" with scenarios {
       1:00 hours couldn't be checked, because of deliveries, or gaps or faults in the data.
 
     """
-  expect_report(box_chart(), history, "", 1, expected)
+  expect_report(gauge.chart, gauge.history, "", 1, expected)
 }
 
 test "the drop of a float that was stuck is listed, but marked" with scenarios {
-  history = hourly(1_798_848_000, [
-    (4900, [0, 0, 0]),
-    (4900, [614, 8520, 10866]),
-    (4900, [1806, 16134, 32060]),
-    (4200, [14626, 23099, 32275]),
+  gauge = logged([
+    ("2027-01-02 00:00", 4900, 0),
+    ("2027-01-02 01:00", 4900, 20_000),
+    ("2027-01-02 02:00", 4900, 50_000),
+    ("2027-01-02 03:00", 4200, 70_000),
   ])
   expected = """
-    Log: 4 readings, 3 pumps, 0 deliveries, 2027-01-02 00:00 to 2027-01-02 03:00 UTC
+    Log: 4 readings, 8 pumps, 0 deliveries, 2027-01-02 00:00 to 2027-01-02 03:00 UTC
 
     Periods:
       Count  Hours
@@ -465,20 +497,20 @@ test "the drop of a float that was stuck is listed, but marked" with scenarios {
       2:00 hours couldn't be checked, because of deliveries, or gaps or faults in the data.
 
     """
-  expect_report(box_chart(), history, "", 1, expected)
+  expect_report(gauge.chart, gauge.history, "", 1, expected)
 }
 
 test "winning back just half of a fall doesn't mark it, and half the idle time isn't a leak"
     with scenarios {
-  history = hourly(1_798_848_000, [
-    (4900, [0, 0]),
-    (4900, [0, 0]),
-    (4700, [12572, 7428]),
-    (4100, [12572, 7428]),
-    (4400, [12572, 7428]),
+  gauge = logged([
+    ("2027-01-02 00:00", 4900, 0),
+    ("2027-01-02 01:00", 4900, 0),
+    ("2027-01-02 02:00", 4700, 20_000),
+    ("2027-01-02 03:00", 4100, 20_000),
+    ("2027-01-02 04:00", 4400, 20_000),
   ])
   expected = """
-    Log: 5 readings, 2 pumps, 0 deliveries, 2027-01-02 00:00 to 2027-01-02 04:00 UTC
+    Log: 5 readings, 8 pumps, 0 deliveries, 2027-01-02 00:00 to 2027-01-02 04:00 UTC
 
     Periods:
       Count  Hours
@@ -497,19 +529,19 @@ test "winning back just half of a fall doesn't mark it, and half the idle time i
       1:00 hours couldn't be checked, because of deliveries, or gaps or faults in the data.
 
     """
-  expect_report(box_chart(), history, "", 1, expected)
+  expect_report(gauge.chart, gauge.history, "", 1, expected)
 }
 
 test "a leak is given by the hour, and over the whole log" with scenarios {
-  history = hourly(1_798_848_000, [
-    (4900, [0, 0]),
-    (4880, [0, 0]),
-    (4660, [11266, 8734]),
-    (4640, [11266, 8734]),
-    (4620, [11266, 8734]),
+  gauge = logged([
+    ("2027-01-02 00:00", 4900, 0),
+    ("2027-01-02 01:00", 4880, 0),
+    ("2027-01-02 02:00", 4660, 20_000),
+    ("2027-01-02 03:00", 4640, 20_000),
+    ("2027-01-02 04:00", 4620, 20_000),
   ])
   expected = """
-    Log: 5 readings, 2 pumps, 0 deliveries, 2027-01-02 00:00 to 2027-01-02 04:00 UTC
+    Log: 5 readings, 8 pumps, 0 deliveries, 2027-01-02 00:00 to 2027-01-02 04:00 UTC
 
     Periods:
       Count  Hours
@@ -528,20 +560,17 @@ test "a leak is given by the hour, and over the whole log" with scenarios {
       With no sales, the tank lost 20.00 L an hour. If that's a leak, it comes to 80.00 L over the log, and the table reads low.
 
     """
-  expect_report(box_chart(), history, "", 1, expected)
+  expect_report(gauge.chart, gauge.history, "", 1, expected)
 }
 
 test "a day with no readings could only be checked roughly" with scenarios {
-  gauge = new_year(
-    [],
-    [
-      (700, 9500, [24, 112, 65, 108, 45, 124, 105, 78]),
-      (760, 9000, [1896, 8478, 11077, 6735, 5991, 9229, 1074, 6181]),
-      (2160, 3400, [79684, 81712, 79705, 158015, 9851, 154189, 6210, 21295]),
-      (2220, 2600, [83001, 84774, 80741, 160008, 21256, 159288, 6690, 24903]),
-      (2280, 2600, [88583, 93785, 83249, 162426, 22290, 161828, 8267, 30233]),
-    ],
-  )
+  gauge = logged([
+    ("2027-01-01 19:40", 9500, 0),
+    ("2027-01-01 20:40", 9000, 50_000),
+    ("2027-01-02 20:00", 3400, 590_000),
+    ("2027-01-02 21:00", 2600, 620_000),
+    ("2027-01-02 22:00", 2600, 650_000),
+  ])
   expected = """
     Log: 5 readings, 8 pumps, 0 deliveries, 2027-01-01 19:40 to 2027-01-02 22:00 UTC
 
@@ -567,42 +596,37 @@ test "a day with no readings could only be checked roughly" with scenarios {
   expect_report(gauge.chart, gauge.history, "", 1, expected)
 }
 
-const midnight = 1_798_761_600  // As 2027 begins.
-
 test "a day with a silent pump could only be checked roughly" with scenarios {
-  history = timed(midnight, [(0, 9000, [0]), (600, 6000, [none]), (1200, 3400, [540_000])], [])
+  gauge = logged([
+    ("2027-01-01 00:00", 9000, 0),
+    ("2027-01-01 10:00", 6000, none),
+    ("2027-01-01 20:00", 3400, 540_000),
+  ])
   expected = """
 
     Unexplained losses: none found
       20:00 hours could only be checked roughly, because of long gaps in the readings or totals.
 
     """
-  with_gauge(Gauge { ..one_pass(), history }, () => {
+  with_gauge(gauge, () => {
     expect run_command("rebuild gauge --out new").stdout.ends_with(expected)
   })
 }
 
 // ## Delivery notes
 
-// A gauge from 08:00 on 1 January 2027. Deliveries are in seconds since then, and rows in minutes.
-fn new_year(marked: [(Int, Int)], rows: [(Int, Depth, List<PumpTotal?>)]) -> Gauge {
-  since = 1_798_790_400
-  deliveries = marked.map(((start, end)) => Delivery { start: since + start, end: since + end })
-  Gauge { point_limit: 2, chart: box_chart(), history: timed(since, rows, deliveries) }
-}
-
 // The tank holds 11 L a millimetre, and takes in 1,310 L at 19:41.
 fn one_delivery() -> Gauge {
-  new_year(
-    [(42060, 42600)],
+  logged(
     [
-      (0, 5200, [47, 90, 6, 72, 47, 28, 52, 113]),
-      (60, 4900, [523, 13159, 26, 1882, 2933, 2420, 10871, 1641]),
-      (120, 4400, [4424, 14673, 9741, 3623, 12821, 4185, 30535, 8453]),
-      (700, 4100, [6687, 20339, 15219, 4153, 13898, 15168, 32112, 13879]),
-      (760, 5200, [8203, 23166, 15995, 4939, 15938, 16712, 32328, 14174]),
-      (820, 4900, [12355, 27467, 23607, 10335, 23133, 20083, 32619, 14856]),
+      ("2027-01-01 08:00", 5200, 0),
+      ("2027-01-01 09:00", 4900, 33_000),
+      ("2027-01-01 10:00", 4400, 88_000),
+      ("2027-01-01 19:40", 4100, 121_000),
+      ("2027-01-01 20:40", 5200, 131_000),
+      ("2027-01-01 21:40", 4900, 164_000),
     ],
+    marked: [("2027-01-01 19:41", "2027-01-01 19:50")],
   )
 }
 
@@ -677,17 +701,21 @@ test "a delivery's notes are added, and it's measured by the table before that's
 }
 
 test "just the allowance agrees, and more is short or over, even with no table" with scenarios {
-  gauge = new_year(
-    [(3660, 4200), (42060, 42600), (49260, 49920)],
+  gauge = logged(
     [
-      (0, 3100, [81, 83, 83, 17, 115, 71, 122, 116]),
-      (60, 3100, [81, 83, 83, 17, 115, 71, 122, 116]),
-      (120, 4100, [81, 83, 83, 17, 115, 71, 122, 116]),
-      (700, 4100, [81, 83, 83, 17, 115, 71, 122, 116]),
-      (760, 4900, [81, 83, 83, 17, 115, 71, 122, 116]),
-      (820, 4900, [81, 83, 83, 17, 115, 71, 122, 116]),
-      (880, 5900, [81, 83, 83, 17, 115, 71, 122, 116]),
-      (940, 5900, [81, 83, 83, 17, 115, 71, 122, 116]),
+      ("2027-01-01 08:00", 3100, 0),
+      ("2027-01-01 09:00", 3100, 0),
+      ("2027-01-01 10:00", 4100, 0),
+      ("2027-01-01 19:40", 4100, 0),
+      ("2027-01-01 20:40", 4900, 0),
+      ("2027-01-01 21:40", 4900, 0),
+      ("2027-01-01 22:40", 5900, 0),
+      ("2027-01-01 23:40", 5900, 0),
+    ],
+    marked: [
+      ("2027-01-01 09:01", "2027-01-01 09:10"),
+      ("2027-01-01 19:41", "2027-01-01 19:50"),
+      ("2027-01-01 21:41", "2027-01-01 21:52"),
     ],
   )
   noted = "2027-01-01 21:40,855.00\n2027-01-01 09:00,1145.72\n2027-01-01 19:40,924.63\n"
@@ -707,19 +735,19 @@ test "just the allowance agrees, and more is short or over, even with no table" 
 }
 
 test "a short delivery isn't explained by the listed losses" with scenarios {
-  gauge = new_year(
-    [(42060, 42600)],
+  gauge = logged(
     [
-      (0, 5200, [121, 37, 31, 108, 95, 30, 92, 60]),
-      (60, 4900, [778, 5474, 4629, 6238, 1132, 1834, 283, 7206]),
-      (120, 4400, [9026, 6190, 10855, 7249, 6711, 12803, 2820, 16920]),
-      (700, 4100, [11030, 6949, 12120, 13123, 15959, 18233, 4633, 17527]),
-      (760, 5200, [11030, 6949, 12120, 13123, 15959, 18233, 4633, 17527]),
-      (820, 5200, [11030, 6949, 12120, 13123, 15959, 18233, 4633, 17527]),
-      (880, 4900, [15397, 9598, 12605, 14617, 15996, 18298, 15945, 24118]),
-      (940, 4900, [15397, 9598, 12605, 14617, 15996, 18298, 15945, 24118]),
-      (1000, 4880, [15397, 9598, 12605, 14617, 15996, 18298, 15945, 24118]),
+      ("2027-01-01 08:00", 5200, 0),
+      ("2027-01-01 09:00", 4900, 27_000),
+      ("2027-01-01 10:00", 4400, 72_000),
+      ("2027-01-01 19:40", 4100, 99_000),
+      ("2027-01-01 20:40", 5200, 99_000),
+      ("2027-01-01 21:40", 5200, 99_000),
+      ("2027-01-01 22:40", 4900, 126_000),
+      ("2027-01-01 23:40", 4900, 126_000),
+      ("2027-01-02 00:40", 4880, 126_000),
     ],
+    marked: [("2027-01-01 19:41", "2027-01-01 19:50")],
   )
   noted = "2027-01-01 19:45,1100.00\n"
   expected = """
@@ -737,21 +765,25 @@ test "a short delivery isn't explained by the listed losses" with scenarios {
 }
 
 test "each note goes to the nearest delivery, to its own row or outside the log" with scenarios {
-  gauge = new_year(
-    [(42060, 42600), (49260, 49920), (63744, 64256)],
+  gauge = logged(
     [
-      (0, 3100, [33, 31, 68, 117, 50, 14, 92, 116]),
-      (60, 3100, [33, 31, 68, 117, 50, 14, 92, 116]),
-      (120, 3100, [33, 31, 68, 117, 50, 14, 92, 116]),
-      (700, 3100, [33, 31, 68, 117, 50, 14, 92, 116]),
-      (760, 4100, [33, 31, 68, 117, 50, 14, 92, 116]),
-      (820, 4100, [33, 31, 68, 117, 50, 14, 92, 116]),
-      (880, 4900, [33, 31, 68, 117, 50, 14, 92, 116]),
-      (940, 4900, [33, 31, 68, 117, 50, 14, 92, 116]),
-      (1000, 4900, [33, 31, 68, 117, 50, 14, 92, 116]),
-      (1060, 4900, [33, 31, 68, 117, 50, 14, 92, 116]),
-      (1140, 5900, [33, 31, 68, 117, 50, 14, 92, 116]),
-      (1200, 5900, [33, 31, 68, 117, 50, 14, 92, 116]),
+      ("2027-01-01 08:00", 3100, 0),
+      ("2027-01-01 09:00", 3100, 0),
+      ("2027-01-01 10:00", 3100, 0),
+      ("2027-01-01 19:40", 3100, 0),
+      ("2027-01-01 20:40", 4100, 0),
+      ("2027-01-01 21:40", 4100, 0),
+      ("2027-01-01 22:40", 4900, 0),
+      ("2027-01-01 23:40", 4900, 0),
+      ("2027-01-02 00:40", 4900, 0),
+      ("2027-01-02 01:40", 4900, 0),
+      ("2027-01-02 03:00", 5900, 0),
+      ("2027-01-02 04:00", 5900, 0),
+    ],
+    marked: [
+      ("2027-01-01 19:41", "2027-01-01 19:50"),
+      ("2027-01-01 21:41", "2027-01-01 21:52"),
+      ("2027-01-02 01:42", "2027-01-02 01:50"),
     ],
   )
   noted = """
@@ -779,21 +811,21 @@ test "each note goes to the nearest delivery, to its own row or outside the log"
 }
 
 test "a rise is part of a delivery only if it touches a marked one" with scenarios {
-  gauge = new_year(
-    [(7260, 7800)],
+  gauge = logged(
     [
-      (0, 3100, [115, 77, 33, 113, 35, 41, 64, 2]),
-      (60, 3100, [115, 77, 33, 113, 35, 41, 64, 2]),
-      (120, 3600, [115, 77, 33, 113, 35, 41, 64, 2]),
-      (700, 4900, [115, 77, 33, 113, 35, 41, 64, 2]),
-      (760, 4900, [115, 77, 33, 113, 35, 41, 64, 2]),
-      (820, 4900, [115, 77, 33, 113, 35, 41, 64, 2]),
-      (880, 4900, [115, 77, 33, 113, 35, 41, 64, 2]),
-      (940, 4900, [115, 77, 33, 113, 35, 41, 64, 2]),
-      (1000, 5900, [115, 77, 33, 113, 35, 41, 64, 2]),
-      (1060, 5900, [115, 77, 33, 113, 35, 41, 64, 2]),
-      (1140, 5900, [115, 77, 33, 113, 35, 41, 64, 2]),
+      ("2027-01-01 08:00", 3100, 0),
+      ("2027-01-01 09:00", 3100, 0),
+      ("2027-01-01 10:00", 3600, 0),
+      ("2027-01-01 19:40", 4900, 0),
+      ("2027-01-01 20:40", 4900, 0),
+      ("2027-01-01 21:40", 4900, 0),
+      ("2027-01-01 22:40", 4900, 0),
+      ("2027-01-01 23:40", 4900, 0),
+      ("2027-01-02 00:40", 5900, 0),
+      ("2027-01-02 01:40", 5900, 0),
+      ("2027-01-02 03:00", 5900, 0),
     ],
+    marked: [("2027-01-01 10:01", "2027-01-01 10:10")],
   )
   noted = "2027-01-01 09:00,1800.00\n2027-01-01 23:50,1000.00\n"
   expected = """
@@ -811,15 +843,19 @@ test "a rise is part of a delivery only if it touches a marked one" with scenari
 }
 
 test "a delivery at either end of the log, or with a reset pump, can't be measured" with scenarios {
-  gauge = new_year(
-    [(60, 600), (7260, 7800), (45660, 46200)],
+  gauge = logged(
     [
-      (0, 3100, [80, 126, 5, 116, 103, 38, 111, 86]),
-      (60, 4100, [80, 126, 5, 116, 103, 38, 111, 86]),
-      (120, 3900, [4654, 534, 48, 7687, 2422, 530, 1613, 3177]),
-      (700, 4900, [0, 0, 0, 0, 0, 0, 0, 0]),
-      (760, 4700, [1329, 551, 42, 6657, 1807, 1856, 782, 6976]),
-      (820, 5900, [1329, 551, 42, 6657, 1807, 1856, 782, 6976]),
+      ("2027-01-01 08:00", 3100, 0),
+      ("2027-01-01 09:00", 4100, 0),
+      ("2027-01-01 10:00", 3900, 20_000),
+      ("2027-01-01 19:40", 4900, 0),
+      ("2027-01-01 20:40", 4700, 20_000),
+      ("2027-01-01 21:40", 5900, 20_000),
+    ],
+    marked: [
+      ("2027-01-01 08:01", "2027-01-01 08:10"),
+      ("2027-01-01 10:01", "2027-01-01 10:10"),
+      ("2027-01-01 20:41", "2027-01-01 20:50"),
     ],
   )
   noted = "2027-01-01 08:00,1000.00\n2027-01-01 10:10,1000.00\n"
@@ -844,15 +880,15 @@ test "with no rows, the notes outside the log are still counted" with scenarios 
 }
 
 test "a delivery takes in the hour in which sales hid the start of its rise" with scenarios {
-  gauge = new_year(
-    [(49260, 49500)],
+  gauge = logged(
     [
-      (700, 4700, [15, 78, 26, 126, 107, 127, 96, 64]),
-      (760, 4400, [5748, 8980, 1376, 553, 891, 5237, 1874, 5980]),
-      (820, 4400, [12411, 16758, 19806, 15686, 1559, 31757, 15964, 16698]),
-      (880, 8000, [16406, 19032, 23670, 19039, 10606, 31871, 19257, 20758]),
-      (940, 7700, [17705, 27517, 28794, 19740, 17521, 32061, 21320, 25981]),
+      ("2027-01-01 19:40", 4700, 0),
+      ("2027-01-01 20:40", 4400, 30_000),
+      ("2027-01-01 21:40", 4400, 130_000),
+      ("2027-01-01 22:40", 8000, 160_000),
+      ("2027-01-01 23:40", 7700, 190_000),
     ],
+    marked: [("2027-01-01 21:41", "2027-01-01 21:45")],
   )
   expected = """
     Log: 5 readings, 8 pumps, 1 delivery, 2027-01-01 19:40 to 2027-01-01 23:40 UTC
@@ -885,21 +921,21 @@ test "a delivery takes in the hour in which sales hid the start of its rise" wit
 
 test "a delivery takes in a depth above the top, and the stock doesn't open within one"
     with scenarios {
-  gauge = new_year(
-    [(43860, 44100), (51456, 52500)],
+  gauge = logged(
     [
-      (700, 31000, [35, 85, 7, 23, 110, 97, 0, 95]),
-      (705, 1100, [35, 85, 7, 23, 110, 97, 0, 95]),
-      (730, 1100, [4371, 4702, 9728, 3862, 3076, 1051, 5153, 18509]),
-      (770, 2100, [4371, 4702, 9728, 3862, 3076, 1051, 5153, 18509]),
-      (820, 2100, [4371, 4702, 9728, 3862, 3076, 1051, 5153, 18509]),
-      (845, 4100, [4371, 4702, 9728, 3862, 3076, 1051, 5153, 18509]),
-      (850, 31000, [4371, 4702, 9728, 3862, 3076, 1051, 5153, 18509]),
-      (855, 5900, [4371, 4702, 9728, 3862, 3076, 1051, 5153, 18509]),
-      (875, 8000, [4371, 4702, 9728, 3862, 3076, 1051, 5153, 18509]),
-      (915, 8000, [4371, 4702, 9728, 3862, 3076, 1051, 5153, 18509]),
-      (940, 8000, [4371, 4702, 9728, 3862, 3076, 1051, 5153, 18509]),
+      ("2027-01-01 19:40", 31_000, 0),
+      ("2027-01-01 19:45", 1100, 0),
+      ("2027-01-01 20:10", 1100, 50_000),
+      ("2027-01-01 20:50", 2100, 50_000),
+      ("2027-01-01 21:40", 2100, 50_000),
+      ("2027-01-01 22:05", 4100, 50_000),
+      ("2027-01-01 22:10", 31_000, 50_000),
+      ("2027-01-01 22:15", 5900, 50_000),
+      ("2027-01-01 22:35", 8000, 50_000),
+      ("2027-01-01 23:15", 8000, 50_000),
+      ("2027-01-01 23:40", 8000, 50_000),
     ],
+    marked: [("2027-01-01 20:11", "2027-01-01 20:15"), ("2027-01-01 22:17", "2027-01-01 22:35")],
   )
   expected = """
     Log: 11 readings, 8 pumps, 2 deliveries, 2027-01-01 19:40 to 2027-01-01 23:40 UTC
@@ -936,18 +972,17 @@ test "a delivery takes in a depth above the top, and the stock doesn't open with
 }
 
 test "a delivery takes in a missed answer before its marker" with scenarios {
-  history = timed(
-    midnight,
+  gauge = logged(
     [
-      (0, 2000, [0]),
-      (10, 2000, [0]),
-      (20, 4000, [none]),
-      (30, 6000, [0]),
-      (40, 8000, [0]),
-      (80, 8000, [0]),
-      (90, 8000, [0]),
+      ("2027-01-01 00:00", 2000, 0),
+      ("2027-01-01 00:10", 2000, 0),
+      ("2027-01-01 00:20", 4000, none),
+      ("2027-01-01 00:30", 6000, 0),
+      ("2027-01-01 00:40", 8000, 0),
+      ("2027-01-01 01:20", 8000, 0),
+      ("2027-01-01 01:30", 8000, 0),
     ],
-    [Delivery { start: midnight + 31 * 60, end: midnight + 40 * 60 }],
+    marked: [("2027-01-01 00:31", "2027-01-01 00:40")],
   )
   expected = """
     Deliveries:
@@ -959,19 +994,18 @@ test "a delivery takes in a missed answer before its marker" with scenarios {
        2,000.00  6,000.00    0.00   8,000.00     0.00     640.00  agrees, uncertain at an uncalibrated depth
 
     """
-  gauge = Gauge { point_limit: 2, chart: box_chart(), history }
   expect_sections(gauge, "", "2027-01-01 00:10,6000", 1, expected)
 }
 
 fn load_of_3900() -> Gauge {
-  new_year(
-    [(45660, 46200)],
+  logged(
     [
-      (700, 4700, [19, 7, 115, 24, 94, 126, 120, 8]),
-      (760, 4400, [9243, 832, 4131, 7273, 2162, 1554, 2122, 3196]),
-      (820, 8000, [15471, 3893, 5239, 17440, 8192, 1804, 4872, 3602]),
-      (880, 7700, [21066, 7025, 8293, 18501, 10359, 7288, 10756, 7225]),
+      ("2027-01-01 19:40", 4700, 0),
+      ("2027-01-01 20:40", 4400, 30_000),
+      ("2027-01-01 21:40", 8000, 60_000),
+      ("2027-01-01 22:40", 7700, 90_000),
     ],
+    marked: [("2027-01-01 20:41", "2027-01-01 20:50")],
   )
 }
 
@@ -1043,15 +1077,12 @@ fn expect_moved(gauge: Gauge, options: Str, report: Str) {
 }
 
 test "the table moves up to a known volume" with scenarios {
-  gauge = new_year(
-    [],
-    [
-      (0, 5200, [34, 16, 65, 30, 126, 115, 120, 97]),
-      (60, 4900, [4377, 1029, 2565, 586, 5382, 5733, 2371, 11560]),
-      (120, 4400, [13830, 3333, 12143, 1555, 7692, 9758, 23111, 17181]),
-      (700, 4100, [15383, 11828, 12595, 10355, 8731, 10853, 31523, 20335]),
-    ],
-  )
+  gauge = logged([
+    ("2027-01-01 08:00", 5200, 0),
+    ("2027-01-01 09:00", 4900, 33_000),
+    ("2027-01-01 10:00", 4400, 88_000),
+    ("2027-01-01 19:40", 4100, 121_000),
+  ])
   expected = """
     Log: 4 readings, 8 pumps, 0 deliveries, 2027-01-01 08:00 to 2027-01-01 19:40 UTC
 
@@ -1081,15 +1112,12 @@ test "the table moves up to a known volume" with scenarios {
 }
 
 test "the table moves down to a known volume between two points" with scenarios {
-  gauge = new_year(
-    [],
-    [
-      (0, 5200, [107, 113, 8, 64, 61, 28, 100, 116]),
-      (60, 4900, [815, 4097, 626, 3888, 2395, 94, 4475, 17207]),
-      (120, 4400, [14639, 11601, 2908, 6203, 17964, 9801, 6225, 19256]),
-      (700, 4100, [16195, 15362, 4707, 17225, 19259, 11613, 14899, 22337]),
-    ],
-  )
+  gauge = logged([
+    ("2027-01-01 08:00", 5200, 0),
+    ("2027-01-01 09:00", 4900, 33_000),
+    ("2027-01-01 10:00", 4400, 88_000),
+    ("2027-01-01 19:40", 4100, 121_000),
+  ])
   expected = """
     Log: 4 readings, 8 pumps, 0 deliveries, 2027-01-01 08:00 to 2027-01-01 19:40 UTC
 
@@ -1120,15 +1148,12 @@ test "the table moves down to a known volume between two points" with scenarios 
 }
 
 test "the table bottoms out at zero" with scenarios {
-  gauge = new_year(
-    [],
-    [
-      (0, 5200, [66, 101, 38, 58, 25, 110, 90, 101]),
-      (60, 4900, [10331, 604, 587, 1874, 8217, 8055, 2598, 1323]),
-      (120, 4400, [17259, 7429, 7448, 19839, 8506, 10100, 8990, 9018]),
-      (700, 4100, [26662, 10755, 8774, 23129, 17505, 10810, 11541, 12413]),
-    ],
-  )
+  gauge = logged([
+    ("2027-01-01 08:00", 5200, 0),
+    ("2027-01-01 09:00", 4900, 33_000),
+    ("2027-01-01 10:00", 4400, 88_000),
+    ("2027-01-01 19:40", 4100, 121_000),
+  ])
   expected = """
     Log: 4 readings, 8 pumps, 0 deliveries, 2027-01-01 08:00 to 2027-01-01 19:40 UTC
 
@@ -1159,16 +1184,13 @@ test "the table bottoms out at zero" with scenarios {
 }
 
 test "a known volume at the top calibrates nothing, and changes no loss" with scenarios {
-  gauge = new_year(
-    [],
-    [
-      (0, 5200, [101, 24, 32, 105, 22, 113, 116, 1]),
-      (60, 4900, [874, 92, 12619, 549, 9742, 4401, 3110, 2127]),
-      (120, 4400, [3191, 3446, 19038, 11345, 18264, 17454, 3651, 12125]),
-      (700, 4100, [4368, 8238, 21313, 11361, 18714, 32308, 12136, 13076]),
-      (760, 3900, [4368, 8238, 21313, 11361, 18714, 32308, 12136, 13076]),
-    ],
-  )
+  gauge = logged([
+    ("2027-01-01 08:00", 5200, 0),
+    ("2027-01-01 09:00", 4900, 33_000),
+    ("2027-01-01 10:00", 4400, 88_000),
+    ("2027-01-01 19:40", 4100, 121_000),
+    ("2027-01-01 20:40", 3900, 121_000),
+  ])
   expected = """
     Log: 5 readings, 8 pumps, 0 deliveries, 2027-01-01 08:00 to 2027-01-01 20:40 UTC
 
@@ -1201,15 +1223,12 @@ test "a known volume at the top calibrates nothing, and changes no loss" with sc
 
 // From 520 down to 410 mm, the tank holds 11 L a millimetre.
 fn no_delivery() -> Gauge {
-  new_year(
-    [],
-    [
-      (0, 5200, [54, 98, 124, 49, 103, 122, 12, 120]),
-      (60, 4900, [8722, 624, 2681, 618, 15691, 1835, 632, 2879]),
-      (120, 4400, [26950, 1044, 15177, 18188, 16688, 5721, 1824, 3090]),
-      (700, 4100, [30032, 3389, 19551, 25727, 18213, 6744, 3622, 14404]),
-    ],
-  )
+  logged([
+    ("2027-01-01 08:00", 5200, 0),
+    ("2027-01-01 09:00", 4900, 33_000),
+    ("2027-01-01 10:00", 4400, 88_000),
+    ("2027-01-01 19:40", 4100, 121_000),
+  ])
 }
 
 test "a table that goes far down keeps rising, and holds the known volume" with scenarios {
@@ -1262,15 +1281,12 @@ test "a known volume that takes a calibrated depth below zero is refused" with s
 }
 
 test "the lowest calibrated depth may come to exactly zero" with scenarios {
-  gauge = new_year(
-    [],
-    [
-      (700, 5200, [119, 17, 24, 125, 125, 80, 32, 67]),
-      (760, 4900, [4654, 5162, 4916, 598, 4407, 2420, 5940, 5492]),
-      (820, 4400, [12907, 9013, 7449, 1281, 10753, 15644, 17433, 14109]),
-      (880, 4100, [16970, 17997, 11538, 6158, 12876, 18021, 19283, 18746]),
-    ],
-  )
+  gauge = logged([
+    ("2027-01-01 19:40", 5200, 0),
+    ("2027-01-01 20:40", 4900, 33_000),
+    ("2027-01-01 21:40", 4400, 88_000),
+    ("2027-01-01 22:40", 4100, 121_000),
+  ])
   expected = """
     Log: 4 readings, 8 pumps, 0 deliveries, 2027-01-01 19:40 to 2027-01-01 22:40 UTC
 
@@ -1309,16 +1325,16 @@ test "with no table, a known volume changes nothing" with scenarios {
 }
 
 test "Opening L and Closing L move with the table" with scenarios {
-  gauge = new_year(
-    [(42060, 42600)],
+  gauge = logged(
     [
-      (0, 5200, [62, 29, 97, 73, 113, 45, 38, 22]),
-      (60, 4900, [5647, 270, 7034, 101, 14387, 337, 3607, 2096]),
-      (120, 4400, [8969, 2614, 23397, 4623, 27176, 828, 14177, 6695]),
-      (700, 4100, [14634, 2838, 30525, 5211, 28698, 4695, 15134, 19744]),
-      (760, 5200, [14709, 6460, 30554, 7031, 30283, 5717, 16241, 20484]),
-      (820, 4900, [17732, 14392, 32286, 13333, 30776, 10506, 18241, 27213]),
+      ("2027-01-01 08:00", 5200, 0),
+      ("2027-01-01 09:00", 4900, 33_000),
+      ("2027-01-01 10:00", 4400, 88_000),
+      ("2027-01-01 19:40", 4100, 121_000),
+      ("2027-01-01 20:40", 5200, 131_000),
+      ("2027-01-01 21:40", 4900, 164_000),
     ],
+    marked: [("2027-01-01 19:41", "2027-01-01 19:50")],
   )
   expected = """
     Log: 6 readings, 8 pumps, 1 delivery, 2027-01-01 08:00 to 2027-01-01 21:40 UTC
