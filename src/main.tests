@@ -5,7 +5,7 @@ import server/scenarios {
 }
 import time
 import ./chart { Chart }
-import ./gauge { Delivery, History, PumpTotal, Reading }
+import ./gauge { Delivery, History, PointLimit, PumpTotal, Reading }
 import ./helpers { box_chart, chart_of, history_of, timed, trough_chart }
 import ./units { Depth, Span, Time }
 
@@ -21,11 +21,16 @@ fn with_gauge(gauge: Gauge, scene: fn()) {
 // hundredths of a litre.
 type Row = (Text, Depth, Int?)
 
-// A gauge whose table is the box's, with a start and an end for each marked delivery.
-fn logged(rows: [Row], marked: [(Text, Text)] = []) -> Gauge {
+// A gauge with these readings, and a start and an end for each marked delivery.
+fn logged(
+  rows: [Row],
+  marked: [(Text, Text)] = [],
+  chart: Chart = box_chart(),
+  point_limit: PointLimit = 2,
+) -> Gauge {
   readings = rows.map(((when, depth, sold)) => (at(when), depth, on_eight_pumps(sold)))
   deliveries = marked.map(((start, end)) => Delivery { start: at(start), end: at(end) })
-  Gauge { point_limit: 2, chart: box_chart(), history: timed(readings, deliveries) }
+  Gauge { point_limit, chart, history: timed(readings, deliveries) }
 }
 
 fn at(when: Str) -> Time {
@@ -45,6 +50,20 @@ fn on_eight_pumps(sold: Int?) -> List<PumpTotal?> {
   }
 
   totals
+}
+
+// From 520 down to 410 mm, the tank holds 11 L a millimetre where its table says 10.
+const one_fall: List<Row> = [
+  ("2027-01-01 08:00", 5200, 0),
+  ("2027-01-01 09:00", 4900, 33_000),
+  ("2027-01-01 10:00", 4400, 88_000),
+  ("2027-01-01 19:40", 4100, 121_000),
+]
+
+// After that fall, the tank takes in 1,310 L and sells 430 L. Any `later` readings follow.
+fn one_delivery(later: List<Row> = []) -> Gauge {
+  refill: List<Row> = [("2027-01-01 20:40", 5200, 131_000), ("2027-01-01 21:40", 4900, 164_000)]
+  logged(one_fall + refill + later, marked: [("2027-01-01 19:41", "2027-01-01 19:50")])
 }
 
 fn small_gauge() -> Gauge {
@@ -185,15 +204,10 @@ const something_else = CommandResult {
 
 test "a log whose first byte is damaged isn't replaced, nor a compressed one, nor notes"
     with scenarios {
-  gauge = logged([
-    ("2027-01-01 19:40", 5200, 0),
-    ("2027-01-01 20:40", 4900, 33_000),
-    ("2027-01-01 21:40", 4400, 88_000),
-    ("2027-01-01 22:40", 4100, 121_000),
-  ])
-  log = gauge_file.encode(Gauge { ..gauge, point_limit: 4 })
+  gauge = logged(one_fall, point_limit: 4)
+  log = gauge_file.encode(gauge)
   other = each(concat([[0], log[1..]]), concat([[0x1f, 0x8b, 8]]), concat(["2027-01-01 20:41,5\n"]))
-  with_gauge(Gauge { ..gauge, point_limit: 4 }, () => {
+  with_gauge(gauge, () => {
     write_file("other", other)
     expect run_command("rebuild gauge --out other --passes {each(1, 9)}") == something_else
     expect read_file_bytes("other") == other
@@ -614,21 +628,6 @@ test "a day with a silent pump could only be checked roughly" with scenarios {
 }
 
 // ## Delivery notes
-
-// The tank holds 11 L a millimetre, and takes in 1,310 L at 19:41.
-fn one_delivery() -> Gauge {
-  logged(
-    [
-      ("2027-01-01 08:00", 5200, 0),
-      ("2027-01-01 09:00", 4900, 33_000),
-      ("2027-01-01 10:00", 4400, 88_000),
-      ("2027-01-01 19:40", 4100, 121_000),
-      ("2027-01-01 20:40", 5200, 131_000),
-      ("2027-01-01 21:40", 4900, 164_000),
-    ],
-    marked: [("2027-01-01 19:41", "2027-01-01 19:50")],
-  )
-}
 
 const two_compartments =
   "\u{feff}# Two compartments\r\n2027-01-01 19:50,810.5\r\n\r\n 2027-01-01 19:50 , 499.50\r\n"
@@ -1077,12 +1076,6 @@ fn expect_moved(gauge: Gauge, options: Str, report: Str) {
 }
 
 test "the table moves up to a known volume" with scenarios {
-  gauge = logged([
-    ("2027-01-01 08:00", 5200, 0),
-    ("2027-01-01 09:00", 4900, 33_000),
-    ("2027-01-01 10:00", 4400, 88_000),
-    ("2027-01-01 19:40", 4100, 121_000),
-  ])
   expected = """
     Log: 4 readings, 8 pumps, 0 deliveries, 2027-01-01 08:00 to 2027-01-01 19:40 UTC
 
@@ -1108,16 +1101,10 @@ test "the table moves up to a known volume" with scenarios {
     Unexplained losses: none found
 
     """
-  expect_moved(Gauge { ..gauge, point_limit: 4 }, "--known 450,4740", expected)
+  expect_moved(logged(one_fall, point_limit: 4), "--known 450,4740", expected)
 }
 
 test "the table moves down to a known volume between two points" with scenarios {
-  gauge = logged([
-    ("2027-01-01 08:00", 5200, 0),
-    ("2027-01-01 09:00", 4900, 33_000),
-    ("2027-01-01 10:00", 4400, 88_000),
-    ("2027-01-01 19:40", 4100, 121_000),
-  ])
   expected = """
     Log: 4 readings, 8 pumps, 0 deliveries, 2027-01-01 08:00 to 2027-01-01 19:40 UTC
 
@@ -1144,16 +1131,10 @@ test "the table moves down to a known volume between two points" with scenarios 
 
     """
   chart = chart_of([(0, 65_800), (10_000, 1_065_800)])
-  expect_moved(Gauge { ..gauge, chart, point_limit: 4 }, "--known 455.5,5008.25", expected)
+  expect_moved(logged(one_fall, chart: chart, point_limit: 4), "--known 455.5,5008.25", expected)
 }
 
 test "the table bottoms out at zero" with scenarios {
-  gauge = logged([
-    ("2027-01-01 08:00", 5200, 0),
-    ("2027-01-01 09:00", 4900, 33_000),
-    ("2027-01-01 10:00", 4400, 88_000),
-    ("2027-01-01 19:40", 4100, 121_000),
-  ])
   expected = """
     Log: 4 readings, 8 pumps, 0 deliveries, 2027-01-01 08:00 to 2027-01-01 19:40 UTC
 
@@ -1180,17 +1161,11 @@ test "the table bottoms out at zero" with scenarios {
     Unexplained losses: none found
 
     """
-  expect_moved(Gauge { ..gauge, point_limit: 5 }, "--known 450.0,4500", expected)
+  expect_moved(logged(one_fall, point_limit: 5), "--known 450.0,4500", expected)
 }
 
 test "a known volume at the top calibrates nothing, and changes no loss" with scenarios {
-  gauge = logged([
-    ("2027-01-01 08:00", 5200, 0),
-    ("2027-01-01 09:00", 4900, 33_000),
-    ("2027-01-01 10:00", 4400, 88_000),
-    ("2027-01-01 19:40", 4100, 121_000),
-    ("2027-01-01 20:40", 3900, 121_000),
-  ])
+  gauge = logged(one_fall + [("2027-01-01 20:40", 3900, 121_000)])
   expected = """
     Log: 5 readings, 8 pumps, 0 deliveries, 2027-01-01 08:00 to 2027-01-01 20:40 UTC
 
@@ -1221,18 +1196,8 @@ test "a known volume at the top calibrates nothing, and changes no loss" with sc
   expect_moved(gauge, "--known 1000,10250.5", expected)
 }
 
-// From 520 down to 410 mm, the tank holds 11 L a millimetre.
-fn no_delivery() -> Gauge {
-  logged([
-    ("2027-01-01 08:00", 5200, 0),
-    ("2027-01-01 09:00", 4900, 33_000),
-    ("2027-01-01 10:00", 4400, 88_000),
-    ("2027-01-01 19:40", 4100, 121_000),
-  ])
-}
-
 test "a table that goes far down keeps rising, and holds the known volume" with scenarios {
-  with_gauge(Gauge { ..no_delivery(), point_limit: 6 }, () => {
+  with_gauge(logged(one_fall, point_limit: 6), () => {
     expect run_command("rebuild gauge --out new --passes 1 --known 85,3").exit_code == 0
     pairs: List<(Depth, Int)> = [
       (0, 0),
@@ -1251,7 +1216,7 @@ test "a table that goes far down keeps rising, and holds the known volume" with 
 // Nothing is printed or written, and the proposal from an earlier run is left alone.
 fn expect_refusal(options: Str, message: Str) {
   earlier = gauge_file.encode(Gauge { point_limit: 2, chart: box_chart() })
-  with_gauge(no_delivery(), () => {
+  with_gauge(logged(one_fall), () => {
     if each(false, true) { write_file("new", earlier) }
     before = read_file_bytes("new")
     result = run_command("rebuild gauge --out new {options}")
@@ -1281,18 +1246,12 @@ test "a known volume that takes a calibrated depth below zero is refused" with s
 }
 
 test "the lowest calibrated depth may come to exactly zero" with scenarios {
-  gauge = logged([
-    ("2027-01-01 19:40", 5200, 0),
-    ("2027-01-01 20:40", 4900, 33_000),
-    ("2027-01-01 21:40", 4400, 88_000),
-    ("2027-01-01 22:40", 4100, 121_000),
-  ])
   expected = """
-    Log: 4 readings, 8 pumps, 0 deliveries, 2027-01-01 19:40 to 2027-01-01 22:40 UTC
+    Log: 4 readings, 8 pumps, 0 deliveries, 2027-01-01 08:00 to 2027-01-01 19:40 UTC
 
     Periods:
       Count  Hours
-          3   3:00  Trusted
+          3  11:40  Trusted
 
     Proposed table: 4 points, where the gauge can hold 4
       Depth mm      Old L     New L   Change L
@@ -1312,11 +1271,11 @@ test "the lowest calibrated depth may come to exactly zero" with scenarios {
     Unexplained losses: none found
 
     """
-  expect_moved(Gauge { ..gauge, point_limit: 4 }, "--known 520,1210", expected)
+  expect_moved(logged(one_fall, point_limit: 4), "--known 520,1210", expected)
 }
 
 test "with no table, a known volume changes nothing" with scenarios {
-  with_gauge(no_delivery(), () => {
+  with_gauge(logged(one_fall), () => {
     value = each("450,4740", "450,42949672.95", "450,0", "1000,1500")
     result = run_command("rebuild gauge --out new --known {value}")
     expect result == run_command("rebuild gauge --out new") and result.exit_code == 1
@@ -1325,17 +1284,6 @@ test "with no table, a known volume changes nothing" with scenarios {
 }
 
 test "Opening L and Closing L move with the table" with scenarios {
-  gauge = logged(
-    [
-      ("2027-01-01 08:00", 5200, 0),
-      ("2027-01-01 09:00", 4900, 33_000),
-      ("2027-01-01 10:00", 4400, 88_000),
-      ("2027-01-01 19:40", 4100, 121_000),
-      ("2027-01-01 20:40", 5200, 131_000),
-      ("2027-01-01 21:40", 4900, 164_000),
-    ],
-    marked: [("2027-01-01 19:41", "2027-01-01 19:50")],
-  )
   expected = """
     Log: 6 readings, 8 pumps, 1 delivery, 2027-01-01 08:00 to 2027-01-01 21:40 UTC
 
@@ -1372,7 +1320,7 @@ test "Opening L and Closing L move with the table" with scenarios {
       Listed losses leave 90.00 L unexplained. Deliveries may be short, or a steady loss may make the table read low.
 
     """
-  with_gauge(Gauge { ..gauge, point_limit: 4 }, () => {
+  with_gauge(Gauge { ..one_delivery(), point_limit: 4 }, () => {
     write_file("notes", "2027-01-01 19:41,1400.00\n")
     expect run_command("rebuild gauge --out new --passes 1 --notes notes --known 410,4400")
       == CommandResult { stdout: expected }
@@ -1415,10 +1363,7 @@ test "with no table, Opening L and Closing L don't move" with scenarios {
 test "where the table bottoms out, the deliveries and the stock are judged as before"
     with scenarios {
   // A last fall, which is too long to be evidence, ends below the calibrated depths.
-  gauge = one_delivery()
-  last = gauge.history.readings[5]
-  totals = last.totals.map(total => total.map(sold => PumpTotal(sold + 14_750)))
-  readings = gauge.history.readings + [Reading { time: last.time + 3600, depth: 3800, totals }]
+  gauge = one_delivery(later: [("2027-01-01 22:40", 3800, 282_000)])
   expected = """
     Deliveries:
       From              To                 Noted L  By old L  By new L  Short L  Allowed L
@@ -1429,6 +1374,5 @@ test "where the table bottoms out, the deliveries and the stock are judged as be
        1,300.00  1,310.00  2,820.00    -210.00     0.00      84.10  agrees
 
     """
-  longer = Gauge { ..gauge, history: History { ..gauge.history, readings } }
-  expect_sections(longer, "--passes 1 --known 520,1300", two_compartments, 0, expected)
+  expect_sections(gauge, "--passes 1 --known 520,1300", two_compartments, 0, expected)
 }
