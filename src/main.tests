@@ -317,26 +317,37 @@ test "a reader that goes away ends the tool with 141" with scenarios {
 
 // ## Whole reports
 
-// The gauge has no room for more points than its table has.
-fn expect_report(chart: Chart, history: History, options: Str, exit_code: Int, report: Str) {
-  with_gauge(Gauge { point_limit: chart.points.size, chart, history }, () => {
-    result = run_command("rebuild gauge --out new {options}")
+// Runs a rebuild, with a file of these notes if there are any.
+fn expect_report(gauge: Gauge, options: Str, exit_code: Int, report: Str, noted: Str? = none) {
+  with_gauge(gauge, () => {
+    var command = "rebuild gauge --out new {options}"
+    if noted is some(lines) {
+      write_file("notes", lines)
+      command += " --notes notes"
+    }
+
+    result = run_command(command)
     expect result.stdout == report
     expect result.exit_code == exit_code
+    if exit_code == 0 { expect result.stderr == "" }
   })
 }
 
 test "sloping walls aren't a gradual loss" with scenarios {
-  gauge = logged([
-    ("2027-01-03 08:00", 1570, 0),
-    ("2027-01-03 09:00", 1320, 7225),
-    ("2027-01-03 10:00", 820, 17_925),
-    ("2027-01-03 11:00", 1070, 17_925),
-    ("2027-01-03 12:00", 1070, 17_925),
-    ("2027-01-03 13:00", 600, 25_774),
-    ("2027-01-03 14:00", 380, 27_930),
-    ("2027-01-03 15:00", 320, 28_350),
-  ])
+  gauge = logged(
+    [
+      ("2027-01-03 08:00", 1570, 0),
+      ("2027-01-03 09:00", 1320, 7225),
+      ("2027-01-03 10:00", 820, 17_925),
+      ("2027-01-03 11:00", 1070, 17_925),
+      ("2027-01-03 12:00", 1070, 17_925),
+      ("2027-01-03 13:00", 600, 25_774),
+      ("2027-01-03 14:00", 380, 27_930),
+      ("2027-01-03 15:00", 320, 28_350),
+    ],
+    chart: trough_chart(),
+    point_limit: 7,
+  )
   expected = """
     Log: 8 readings, 8 pumps, 0 deliveries, 2027-01-03 08:00 to 2027-01-03 15:00 UTC
 
@@ -366,20 +377,24 @@ test "sloping walls aren't a gradual loss" with scenarios {
       2:00 hours couldn't be checked, because of deliveries, or gaps or faults in the data.
 
     """
-  expect_report(trough_chart(), gauge.history, "--passes 1 --noise 0.1", 0, expected)
+  expect_report(gauge, "--passes 1 --noise 0.1", 0, expected)
 }
 
 test "sloping walls aren't a gradual gain" with scenarios {
-  gauge = logged([
-    ("2027-01-03 08:00", 550, 0),
-    ("2027-01-03 09:00", 50, 3000),
-    ("2027-01-03 10:00", 1630, 3000),
-    ("2027-01-03 11:00", 1630, 3000),
-    ("2027-01-03 12:00", 1330, 11_880),
-    ("2027-01-03 13:00", 860, 22_173),
-    ("2027-01-03 14:00", 370, 28_200),
-    ("2027-01-03 15:00", 310, 28_608),
-  ])
+  gauge = logged(
+    [
+      ("2027-01-03 08:00", 550, 0),
+      ("2027-01-03 09:00", 50, 3000),
+      ("2027-01-03 10:00", 1630, 3000),
+      ("2027-01-03 11:00", 1630, 3000),
+      ("2027-01-03 12:00", 1330, 11_880),
+      ("2027-01-03 13:00", 860, 22_173),
+      ("2027-01-03 14:00", 370, 28_200),
+      ("2027-01-03 15:00", 310, 28_608),
+    ],
+    chart: trough_chart(),
+    point_limit: 7,
+  )
   expected = """
     Log: 8 readings, 8 pumps, 0 deliveries, 2027-01-03 08:00 to 2027-01-03 15:00 UTC
 
@@ -409,7 +424,7 @@ test "sloping walls aren't a gradual gain" with scenarios {
       2:00 hours couldn't be checked, because of deliveries, or gaps or faults in the data.
 
     """
-  expect_report(trough_chart(), gauge.history, "--passes 1 --noise 0.1", 0, expected)
+  expect_report(gauge, "--passes 1 --noise 0.1", 0, expected)
 }
 
 test "a loss that begins at an uncalibrated depth is uncertain" with scenarios {
@@ -449,7 +464,7 @@ test "a loss that begins at an uncalibrated depth is uncertain" with scenarios {
       2:00 hours couldn't be checked, because of deliveries, or gaps or faults in the data.
 
     """
-  expect_report(gauge.chart, gauge.history, "--passes 1", 0, expected)
+  expect_report(gauge, "--passes 1", 0, expected)
 }
 
 test "a false reading of 0 is listed, but marked" with scenarios {
@@ -480,7 +495,7 @@ test "a false reading of 0 is listed, but marked" with scenarios {
       1:00 hours couldn't be checked, because of deliveries, or gaps or faults in the data.
 
     """
-  expect_report(gauge.chart, gauge.history, "", 1, expected)
+  expect_report(gauge, "", 1, expected)
 }
 
 test "the drop of a float that was stuck is listed, but marked" with scenarios {
@@ -511,7 +526,7 @@ test "the drop of a float that was stuck is listed, but marked" with scenarios {
       2:00 hours couldn't be checked, because of deliveries, or gaps or faults in the data.
 
     """
-  expect_report(gauge.chart, gauge.history, "", 1, expected)
+  expect_report(gauge, "", 1, expected)
 }
 
 test "winning back just half of a fall doesn't mark it, and half the idle time isn't a leak"
@@ -543,7 +558,7 @@ test "winning back just half of a fall doesn't mark it, and half the idle time i
       1:00 hours couldn't be checked, because of deliveries, or gaps or faults in the data.
 
     """
-  expect_report(gauge.chart, gauge.history, "", 1, expected)
+  expect_report(gauge, "", 1, expected)
 }
 
 test "a leak is given by the hour, and over the whole log" with scenarios {
@@ -574,7 +589,7 @@ test "a leak is given by the hour, and over the whole log" with scenarios {
       With no sales, the tank lost 20.00 L an hour. If that's a leak, it comes to 80.00 L over the log, and the table reads low.
 
     """
-  expect_report(gauge.chart, gauge.history, "", 1, expected)
+  expect_report(gauge, "", 1, expected)
 }
 
 test "a day with no readings could only be checked roughly" with scenarios {
@@ -607,7 +622,7 @@ test "a day with no readings could only be checked roughly" with scenarios {
       23:20 hours could only be checked roughly, because of long gaps in the readings or totals.
 
     """
-  expect_report(gauge.chart, gauge.history, "", 1, expected)
+  expect_report(gauge, "", 1, expected)
 }
 
 test "a day with a silent pump could only be checked roughly" with scenarios {
@@ -671,16 +686,6 @@ fn expect_sections(gauge: Gauge, options: Str, noted: Str, exit_code: Int, secti
     expect result == CommandResult { ..without, stdout: "{without.stdout}\n{sections}" }
     expect result.exit_code == exit_code
     expect read_file_bytes("new") == read_file_bytes("plain")
-  })
-}
-
-// The whole report on a log that's too short to give a table.
-fn expect_noted_report(gauge: Gauge, noted: Str, report: Str) {
-  with_gauge(gauge, () => {
-    write_file("notes", noted)
-    result = run_command("rebuild gauge --out new --notes notes")
-    expect result.stdout == report
-    expect result.exit_code == 1
   })
 }
 
@@ -915,7 +920,8 @@ test "a delivery takes in the hour in which sales hid the start of its rise" wit
        4,700.00  4,900.00  1,900.00   7,700.00     0.00     349.50  agrees, uncertain at an uncalibrated depth
 
     """
-  expect_noted_report(gauge, "2027-01-01 21:38,4900.00\n", expected)
+  noted = "2027-01-01 21:38,4900.00\n"
+  expect_report(gauge, "", 1, expected, noted)
 }
 
 test "a delivery takes in a depth above the top, and the stock doesn't open within one"
@@ -967,7 +973,8 @@ test "a delivery takes in a depth above the top, and the stock doesn't open with
       Listed losses leave 1,000.00 L unexplained. Deliveries may be short, or a steady loss may make the table read low.
 
     """
-  expect_noted_report(gauge, "2027-01-01 20:05,1500.00\n2027-01-01 22:00,6900.00\n", expected)
+  noted = "2027-01-01 20:05,1500.00\n2027-01-01 22:00,6900.00\n"
+  expect_report(gauge, "", 1, expected, noted)
 }
 
 test "a delivery takes in a missed answer before its marker" with scenarios {
@@ -1035,7 +1042,7 @@ test "notes whose lines end in CR alone are read" with scenarios {
 
     """
   noted = "# January\r2027-01-01 20:41,2000\r\r2027-01-01 20:45,1900\r"
-  expect_noted_report(load_of_3900(), noted, expected)
+  expect_report(load_of_3900(), "", 1, expected, noted)
 }
 
 test "an option that's given twice is named, and nothing is printed or written" with scenarios {
@@ -1320,11 +1327,14 @@ test "Opening L and Closing L move with the table" with scenarios {
       Listed losses leave 90.00 L unexplained. Deliveries may be short, or a steady loss may make the table read low.
 
     """
-  with_gauge(Gauge { ..one_delivery(), point_limit: 4 }, () => {
-    write_file("notes", "2027-01-01 19:41,1400.00\n")
-    expect run_command("rebuild gauge --out new --passes 1 --notes notes --known 410,4400")
-      == CommandResult { stdout: expected }
-  })
+  gauge = Gauge { ..one_delivery(), point_limit: 4 }
+  expect_report(
+    gauge,
+    "--passes 1 --known 410,4400",
+    0,
+    expected,
+    noted: "2027-01-01 19:41,1400.00\n",
+  )
 }
 
 test "with no table, Opening L and Closing L don't move" with scenarios {
@@ -1353,11 +1363,13 @@ test "with no table, Opening L and Closing L don't move" with scenarios {
        5,200.00  1,310.00  1,640.00   4,900.00   -30.00      78.20  agrees, uncertain at an uncalibrated depth
 
     """
-  with_gauge(one_delivery(), () => {
-    write_file("notes", "2027-01-01 19:41,1310.00\n")
-    result = run_command("rebuild gauge --out new --notes notes --known 410,4400")
-    expect result.stdout == expected and result.exit_code == 1
-  })
+  expect_report(
+    one_delivery(),
+    "--known 410,4400",
+    1,
+    expected,
+    noted: "2027-01-01 19:41,1310.00\n",
+  )
 }
 
 test "where the table bottoms out, the deliveries and the stock are judged as before"
