@@ -15,35 +15,20 @@ pub fn chart_of(pairs: [(Depth, Volume)]) -> Chart {
 // A box 1,000 mm high, which by this table holds 10 L for each millimetre.
 pub fn box_chart() -> Chart { chart_of([(0, 0), (10_000, 1_000_000)]) }
 
-// One pump's history, from a depth and a total for every ten minutes since time 0.
-pub fn history_of(rows: [(Depth, PumpTotal?)], deliveries: List<Delivery> = []) -> History {
-  var readings = List<Reading>()
-  for i, (depth, total) in rows {
-    readings.push(Reading { time: i * 600, depth, totals: [total] })
-  }
+// A history from each reading's time, its depth and each pump's total.
+pub fn timed(rows: [(Time, Depth, List<PumpTotal?>)], deliveries: List<Delivery> = []) -> History {
+  readings = rows.map(((time, depth, totals)) => Reading { time, depth, totals })
+  History { pumps: u8(readings.first()?.totals.size else 1), deliveries, readings }
+}
 
-  History { pumps: 1, deliveries, readings }
+// The same for one pump, with a reading every ten minutes since time 0.
+pub fn history_of(rows: [(Depth, PumpTotal?)], deliveries: List<Delivery> = []) -> History {
+  timed(List.filled_by(rows.size, i => (600 * i, rows[i].0, [rows[i].1])), deliveries)
 }
 
 pub fn sale(from: Depth, to: Depth, sold: Int) -> Period {
   start = Mark { index: 0, time: 0, depth: from }
   Period { activity: :selling, start, end: Mark { index: 1, time: 600, depth: to }, sold }
-}
-
-// A history from a depth and each pump's total, for every hour since `start`.
-pub fn hourly(start: Time, rows: [(Depth, List<PumpTotal?>)]) -> History {
-  var readings = List<Reading>()
-  for i, (depth, totals) in rows {
-    readings.push(Reading { time: start + i * 3600, depth, totals })
-  }
-
-  History { pumps: u8(rows[0].1.size), readings }
-}
-
-// A history from each reading's time, its depth and each pump's total.
-pub fn timed(rows: [(Time, Depth, List<PumpTotal?>)], deliveries: List<Delivery> = []) -> History {
-  readings = rows.map(((time, depth, totals)) => Reading { time, depth, totals })
-  History { pumps: u8(readings.first()?.totals.size else 1), deliveries, readings }
 }
 
 // A trough 1,000 mm high, whose volume goes as the square of the depth.

@@ -1,5 +1,5 @@
-import ./gauge { Delivery, Gauge, History, PumpTotal, Reading }
-import ./helpers { box_chart, history_of, hourly }
+import ./gauge { Delivery, Gauge, History, PumpTotal }
+import ./helpers { box_chart, history_of, timed }
 import ./rebuild { Rebuilt, rebuild }
 import ./sample
 import ./settings { Settings }
@@ -32,7 +32,7 @@ test "a fall isn't called a loss when the sales are unknown, or the fuel is slos
 
 // Two hours, with no total for the reading in the middle.
 fn outage(first_total: PumpTotal?, last_depth: Depth) -> Rebuilt {
-  history = hourly(0, [(5000, [first_total]), (4900, [none]), (last_depth, [20_000])])
+  history = timed([(0, 5000, [first_total]), (3600, 4900, [none]), (7200, last_depth, [20_000])])
   rebuild(Gauge { point_limit: 4, chart: box_chart(), history }, Settings { passes: 1 })
 }
 
@@ -116,7 +116,7 @@ test "a theft in any outage is listed in full, or else the whole outage is unche
     :over_the_top => rows[0].0 = 10_001
   }
 
-  losses = losses_in(hourly(0, rows))
+  losses = losses_in(timed(List.filled_by(rows.size, i => (3600 * i, rows[i].0, rows[i].1))))
   found = losses.events.map(loss => (Int(loss.end.index), loss.volume, loss.is_during_sales))
   if trouble != :no_trouble {
     expect found == [] and losses.unchecked_seconds == 3600 * (rows.size - 1)
@@ -215,40 +215,43 @@ test "a leak has to be more than the noise times the root of the number of idle 
   expect losses_in(busy_day(i => if i == 0 { 2 } else { 1 })).seepage?.volume == 10_100
 }
 
-// One pump's history, from a time, a depth and a total for each reading.
-fn leak_in(rows: [(Time, Depth, PumpTotal?)]) -> Leak? {
-  readings = rows.map(((time, depth, total)) => Reading { time, depth, totals: [total] })
-  losses_in(History { pumps: 1, readings }).leak
-}
-
 test "a leak needs over half of the idle time to be in losses, and is the net of all of it" {
   (end, leak) = each((10_800, none), (10_799, some(Leak { per_hour: 1000, in_all: 3000 })))
-  expect leak_in([(0, 5000, 0), (3600, 4975, 0), (7200, 4875, 10_000), (end, 4880, 10_000)]) == leak
+  history =
+    timed([(0, 5000, [0]), (3600, 4975, [0]), (7200, 4875, [10_000]), (end, 4880, [10_000])])
+  expect losses_in(history).leak == leak
 }
 
 test "a leak's volume comes from its rate before that's rounded" {
   // 20 L in 7 hours is 2.857 L an hour.
-  expect leak_in([(0, 5000, 0), (7 * 3600, 4980, 0), (1000 * 3600, 4880, 10_000)])
-    == Leak { per_hour: 286, in_all: 285_714 }
+  history = timed([(0, 5000, [0]), (7 * 3600, 4980, [0]), (1000 * 3600, 4880, [10_000])])
+  expect losses_in(history).leak == Leak { per_hour: 286, in_all: 285_714 }
 }
 
 test "there's no leak if the level rose as much while idle, or the rate rounds to nothing" {
-  expect leak_in([
-    (0, 5000, 0),
-    (9000, 4989, 0),
-    (9001, 4889, 10_000),
-    (9002, 4899, 10_000),
-    (9003, 4799, 20_000),
-    (9004, 4809, 20_000),
-  ]) is none
-  expect leak_in([(0, 5000, 0), (2200 * 3600 + 1, 4989, 0)]) is none
-  expect leak_in([(0, 5000, 0), (2200 * 3600, 4989, 0)]) == Leak { per_hour: 1, in_all: 1100 }
+  history = timed([
+    (0, 5000, [0]),
+    (9000, 4989, [0]),
+    (9001, 4889, [10_000]),
+    (9002, 4899, [10_000]),
+    (9003, 4799, [20_000]),
+    (9004, 4809, [20_000]),
+  ])
+  expect losses_in(history).leak is none
+  expect losses_in(timed([(0, 5000, [0]), (2200 * 3600 + 1, 4989, [0])])).leak is none
+  expect losses_in(timed([(0, 5000, [0]), (2200 * 3600, 4989, [0])])).leak
+    == Leak { per_hour: 1, in_all: 1100 }
 }
 
 test "an outage isn't idle time, but is part of the log's length" {
-  outage: List<(Time, Depth, PumpTotal?)> = [(0, 5000, 0), (3600, 4900, none), (7200, 4800, 0)]
-  expect leak_in(outage) is none
-  expect leak_in(outage + [(10_800, 4780, some(0))]) == Leak { per_hour: 2000, in_all: 6000 }
+  outage: List<(Time, Depth, List<PumpTotal?>)> = [
+    (0, 5000, [0]),
+    (3600, 4900, [none]),
+    (7200, 4800, [0]),
+  ]
+  expect losses_in(timed(outage)).leak is none
+  expect losses_in(timed(outage + [(10_800, 4780, [0])])).leak
+    == Leak { per_hour: 2000, in_all: 6000 }
 }
 
 test "a slow delivery that wasn't marked doesn't hide the theft before it" {

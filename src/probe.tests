@@ -1,5 +1,5 @@
-import ./gauge { Delivery, PumpTotal }
-import ./helpers { history_of, hourly }
+import ./gauge { Delivery }
+import ./helpers { history_of, timed }
 
 // Whether a loss of 200 L, from the reading at `index` to the next, is in doubt.
 fn is_doubted(index: Size, history: History) -> Bool {
@@ -41,12 +41,12 @@ test "sales don't count from before a reading that's beyond the noise" {
 
 test "sales count across a missed answer, and a reset neither adds to them nor takes away" {
   (last, is_enough) = each((2000, false), (2001, true))
-  rows: List<(Depth, List<PumpTotal?>)> = [
-    (5000, [0, 90_000]),
-    (5000, [none, 94_000]),
-    (5000, [4000, 0]),
-    (5000, [none, last]),
-    (4800, [4000, last]),
-  ]
-  expect is_doubted(3, hourly(0, rows)) == is_enough
+  history = timed([
+    (0, 5000, [0, 90_000]),
+    (3600, 5000, [none, 94_000]),
+    (7200, 5000, [4000, 0]),
+    (10_800, 5000, [none, last]),
+    (14_400, 4800, [4000, last]),
+  ])
+  expect is_doubted(3, history) == is_enough
 }
