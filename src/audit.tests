@@ -1,5 +1,6 @@
-// The two sections are compared with a slow model, which is written from the ticket's words. It
-// takes the periods, the new table and the losses from the rebuild, and works out the rest itself.
+// The two sections are compared with a slow model, which is written from NOTES.md's rules on
+// delivery notes. It takes the periods, the new table and the losses from the rebuild, and works
+// out the rest itself.
 import ./allowance { Comparison }
 import ./chart { Chart }
 import ./gauge { Delivery, PumpTotal, Reading }

@@ -85,6 +85,8 @@ fn one_pass() -> Gauge {
   Gauge { point_limit: 4, chart: box_chart(), history }
 }
 
+// ## The commands and their options
+
 test "rebuild saves a proposal and reports on it" with scenarios {
   expected = """
     Log: 4 readings, 1 pump, 0 deliveries, 1970-01-01 00:00 to 1970-01-01 00:30 UTC
@@ -168,6 +170,77 @@ test "a setting that makes no sense is refused" with scenarios {
     expect run_command("rebuild gauge --out new {option}").exit_code == 2
   })
 }
+
+test "an option that's given twice is named, and nothing is printed or written" with scenarios {
+  (command, name) = each(
+    ("rebuild gauge --out new --notes a.csv --notes b.csv", "--notes"),
+    ("rebuild gauge --out new --passes 1 --notes=a.csv --notes a.csv", "--notes"),
+    ("rebuild gauge --out new --passes 1 --out other", "--out"),
+    ("rebuild gauge -o new --passes 1 --out other", "--out"),
+    ("rebuild --passes 1 gauge --out new --passes 1", "--passes"),
+    ("rebuild gauge --out new --passes 1 --noise 1 --noise 2", "--noise"),
+    ("rebuild gauge --out new --passes 1 --settle 1m --settle 2m", "--settle"),
+    ("rebuild gauge --out new --passes 1 --known 450,4500 --known 450,4600", "--known"),
+    ("sample --out new --out other", "--out"),
+  )
+  with_gauge(one_delivery(), () => {
+    write_file("a.csv", "2027-01-01 19:41,810\n")
+    write_file("b.csv", "2027-01-01 19:45,500\n")
+    result = run_command(command)
+    expect result is CommandResult { exit_code: 2, stdout: "", .. }
+    expect result.stderr.contains("{name} was given twice")
+    expect read_file_bytes("new") is none and read_file_bytes("other") is none
+  })
+}
+
+test "show prints a file's table" with scenarios {
+  expected = """
+    Log: 2 readings, 1 pump, 0 deliveries, 1970-01-01 00:00 to 1970-01-01 00:10 UTC
+
+    Table: 2 points, where the gauge can hold 4
+      Depth mm  Volume L
+           0.0      0.00
+         100.0  1,000.00
+
+    Uncalibrated depths:
+      0.0 to 25.5 mm
+
+    """
+  with_gauge(small_gauge(), () => {
+    expect run_command("show gauge") == CommandResult { stdout: expected }
+  })
+}
+
+test "a missing or foreign file is refused" with scenarios {
+  with_gauge(small_gauge(), () => {
+    expect run_command("show x")
+      == CommandResult { exit_code: 2, stderr: "tankchart: \"x\": no such file or folder\n" }
+
+    write_file("x", "depth,volume\n")
+    stderr = "tankchart: can't use \"x\": it isn't a gauge file\n"
+    expect run_command("show x") == CommandResult { exit_code: 2, stderr }
+  })
+}
+
+test "sample creates a gauge file, but never replaces one" with scenarios {
+  with_gauge(small_gauge(), () => {
+    expect run_command("sample --out new") == CommandResult {}
+    expect run_command("show new").stdout.starts_with("Log: 4,320 readings, 4 pumps")
+
+    expect run_command("sample --out gauge").exit_code == 3
+    expect read_file_bytes("gauge") == gauge_file.encode(small_gauge())
+  })
+}
+
+test "a reader that goes away ends the tool with 141" with scenarios {
+  with_gauge(small_gauge(), () => {
+    process = start_command("show gauge")
+    process.close_output()
+    expect process.wait_for_exit(1m) == 141
+  })
+}
+
+// ## What may be replaced
 
 test "the gauge's own file is never the output" with scenarios {
   with_gauge(one_pass(), () => {
@@ -266,53 +339,6 @@ test "whatever fails, the proposal is whole or absent" with scenarios {
 test "two commands at once act as if one ran after the other" with scenarios {
   command = "rebuild gauge --out new --passes 1"
   with_gauge(one_pass(), () => check_concurrent(command, each(command, "show new")))
-}
-
-test "show prints a file's table" with scenarios {
-  expected = """
-    Log: 2 readings, 1 pump, 0 deliveries, 1970-01-01 00:00 to 1970-01-01 00:10 UTC
-
-    Table: 2 points, where the gauge can hold 4
-      Depth mm  Volume L
-           0.0      0.00
-         100.0  1,000.00
-
-    Uncalibrated depths:
-      0.0 to 25.5 mm
-
-    """
-  with_gauge(small_gauge(), () => {
-    expect run_command("show gauge") == CommandResult { stdout: expected }
-  })
-}
-
-test "a missing or foreign file is refused" with scenarios {
-  with_gauge(small_gauge(), () => {
-    expect run_command("show x")
-      == CommandResult { exit_code: 2, stderr: "tankchart: \"x\": no such file or folder\n" }
-
-    write_file("x", "depth,volume\n")
-    stderr = "tankchart: can't use \"x\": it isn't a gauge file\n"
-    expect run_command("show x") == CommandResult { exit_code: 2, stderr }
-  })
-}
-
-test "sample creates a gauge file, but never replaces one" with scenarios {
-  with_gauge(small_gauge(), () => {
-    expect run_command("sample --out new") == CommandResult {}
-    expect run_command("show new").stdout.starts_with("Log: 4,320 readings, 4 pumps")
-
-    expect run_command("sample --out gauge").exit_code == 3
-    expect read_file_bytes("gauge") == gauge_file.encode(small_gauge())
-  })
-}
-
-test "a reader that goes away ends the tool with 141" with scenarios {
-  with_gauge(small_gauge(), () => {
-    process = start_command("show gauge")
-    process.close_output()
-    expect process.wait_for_exit(1m) == 141
-  })
 }
 
 // ## Whole reports
@@ -1003,8 +1029,8 @@ test "a delivery takes in a missed answer before its marker" with scenarios {
   expect_sections(gauge, "", "2027-01-01 00:10,6000", 1, expected)
 }
 
-fn load_of_3900() -> Gauge {
-  logged(
+test "notes whose lines end in CR alone are read" with scenarios {
+  gauge = logged(
     [
       ("2027-01-01 19:40", 4700, 0),
       ("2027-01-01 20:40", 4400, 30_000),
@@ -1013,9 +1039,6 @@ fn load_of_3900() -> Gauge {
     ],
     marked: [("2027-01-01 20:41", "2027-01-01 20:50")],
   )
-}
-
-test "notes whose lines end in CR alone are read" with scenarios {
   expected = """
     Log: 4 readings, 8 pumps, 1 delivery, 2027-01-01 19:40 to 2027-01-01 22:40 UTC
 
@@ -1042,29 +1065,7 @@ test "notes whose lines end in CR alone are read" with scenarios {
 
     """
   noted = "# January\r2027-01-01 20:41,2000\r\r2027-01-01 20:45,1900\r"
-  expect_report(load_of_3900(), "", 1, expected, noted)
-}
-
-test "an option that's given twice is named, and nothing is printed or written" with scenarios {
-  (command, name) = each(
-    ("rebuild gauge --out new --notes a.csv --notes b.csv", "--notes"),
-    ("rebuild gauge --out new --passes 1 --notes=a.csv --notes a.csv", "--notes"),
-    ("rebuild gauge --out new --passes 1 --out other", "--out"),
-    ("rebuild gauge -o new --passes 1 --out other", "--out"),
-    ("rebuild --passes 1 gauge --out new --passes 1", "--passes"),
-    ("rebuild gauge --out new --passes 1 --noise 1 --noise 2", "--noise"),
-    ("rebuild gauge --out new --passes 1 --settle 1m --settle 2m", "--settle"),
-    ("rebuild gauge --out new --passes 1 --known 450,4500 --known 450,4600", "--known"),
-    ("sample --out new --out other", "--out"),
-  )
-  with_gauge(load_of_3900(), () => {
-    write_file("a.csv", "2027-01-01 20:41,2000\n")
-    write_file("b.csv", "2027-01-01 20:45,1900\n")
-    result = run_command(command)
-    expect result is CommandResult { exit_code: 2, stdout: "", .. }
-    expect result.stderr.contains("{name} was given twice")
-    expect read_file_bytes("new") is none and read_file_bytes("other") is none
-  })
+  expect_report(gauge, "", 1, expected, noted)
 }
 
 // ## A known volume

@@ -50,7 +50,7 @@ test "the move is too low once the lowest calibrated depth is below zero" {
 
 type Steps = List<(u8, u8)> where 1 <= it.size <= 8
 
-// The model is the ticket's words: each volume moves by one amount, and bottoms out at zero.
+// In the model, each volume moves by one amount, and bottoms out at zero.
 test "any table reads the known volume, and is what the model says" (
   start: u8,
   steps: Steps,
@@ -81,7 +81,7 @@ test "any table reads the known volume, and is what the model says" (
     }
   }
 
-  // Where the ticket's table can be written as it stands, nothing else is.
+  // Where the model's table can be written as it stands, nothing else is.
   plain = Chart.of(points.map(point => Point { ..point, volume: max(point.volume + by, 0) }))
   if plain is some(chart) and chart.volume_at(known.depth) == known.volume {
     expect moved.chart == chart
