@@ -1,69 +1,35 @@
-// These tests run the real main on a simulated machine.
+// These tests run the real main on a simulated machine, and so do those in end_to_end/.
 import server/scenarios {
   CommandResult, check_all_or_nothing, check_concurrent, read_file_bytes, run_command,
   start_command, write_file,
 }
-import time
-import ./chart { Chart }
+import ./end_to_end/logs { logged, one_delivery, one_fall }
 import ./gauge { Delivery, History, PointLimit, PumpTotal, Reading }
 import ./helpers { box_chart, chart_of, history_of, timed, trough_chart }
 import ./units { Depth, Span, Time }
 
 // Runs a test's commands on a machine that has this gauge's file as "gauge".
-fn with_gauge(gauge: Gauge, scene: fn()) {
+pub fn with_gauge(gauge: Gauge, scene: fn()) {
   scenarios.run(main, autostart: false, () => {
     write_file("gauge", gauge_file.encode(gauge))
     scene()
   })
 }
 
-// A reading's time, its depth in tenths of a millimetre, and all that had been sold by then, in
-// hundredths of a litre.
-type Row = (Text, Depth, Int?)
+// Runs a rebuild, with a file of these notes if there are any.
+pub fn expect_report(gauge: Gauge, options: Str, exit_code: Int, report: Str, noted: Str? = none) {
+  with_gauge(gauge, () => {
+    var command = "rebuild gauge --out new {options}"
+    if noted is some(lines) {
+      write_file("notes", lines)
+      command += " --notes notes"
+    }
 
-// A gauge with these readings, and a start and an end for each marked delivery.
-fn logged(
-  rows: [Row],
-  marked: [(Text, Text)] = [],
-  chart: Chart = box_chart(),
-  point_limit: PointLimit = 2,
-) -> Gauge {
-  readings = rows.map(((when, depth, sold)) => (at(when), depth, on_eight_pumps(sold)))
-  deliveries = marked.map(((start, end)) => Delivery { start: at(start), end: at(end) })
-  Gauge { point_limit, chart, history: timed(readings, deliveries) }
-}
-
-fn at(when: Str) -> Time {
-  moment = time.parse(when.replace(" ", "T") + ":00Z") else panic("it's a date and a time")
-  moment.seconds()
-}
-
-// Each pump sells half of what those before it leave, and the last sells the rest. No total starts
-// at 0, so the program has to add up each pump's own sales.
-fn on_eight_pumps(sold: Int?) -> List<PumpTotal?> {
-  var left = sold else return List.filled(8, none)
-  var totals = List<PumpTotal?>()
-  for pump in 1..=8 {
-    share = if pump < 8 { left / 2 } else { left }
-    totals.push(100 * pump + share)
-    left -= share
-  }
-
-  totals
-}
-
-// From 520 down to 410 mm, the tank holds 11 L a millimetre where its table says 10.
-const one_fall: List<Row> = [
-  ("2027-01-01 08:00", 5200, 0),
-  ("2027-01-01 09:00", 4900, 33_000),
-  ("2027-01-01 10:00", 4400, 88_000),
-  ("2027-01-01 19:40", 4100, 121_000),
-]
-
-// After that fall, the tank takes in 1,310 L and sells 430 L. Any `later` readings follow.
-fn one_delivery(later: List<Row> = []) -> Gauge {
-  refill: List<Row> = [("2027-01-01 20:40", 5200, 131_000), ("2027-01-01 21:40", 4900, 164_000)]
-  logged(one_fall + refill + later, marked: [("2027-01-01 19:41", "2027-01-01 19:50")])
+    result = run_command(command)
+    expect result.stdout == report
+    expect result.exit_code == exit_code
+    if exit_code == 0 { expect result.stderr == "" }
+  })
 }
 
 fn small_gauge() -> Gauge {
@@ -339,333 +305,6 @@ test "whatever fails, the proposal is whole or absent" with scenarios {
 test "two commands at once act as if one ran after the other" with scenarios {
   command = "rebuild gauge --out new --passes 1"
   with_gauge(one_pass(), () => check_concurrent(command, each(command, "show new")))
-}
-
-// ## Whole reports
-
-// Runs a rebuild, with a file of these notes if there are any.
-fn expect_report(gauge: Gauge, options: Str, exit_code: Int, report: Str, noted: Str? = none) {
-  with_gauge(gauge, () => {
-    var command = "rebuild gauge --out new {options}"
-    if noted is some(lines) {
-      write_file("notes", lines)
-      command += " --notes notes"
-    }
-
-    result = run_command(command)
-    expect result.stdout == report
-    expect result.exit_code == exit_code
-    if exit_code == 0 { expect result.stderr == "" }
-  })
-}
-
-test "sloping walls aren't a gradual loss" with scenarios {
-  gauge = logged(
-    [
-      ("2027-01-03 08:00", 1570, 0),
-      ("2027-01-03 09:00", 1320, 7225),
-      ("2027-01-03 10:00", 820, 17_925),
-      ("2027-01-03 11:00", 1070, 17_925),
-      ("2027-01-03 12:00", 1070, 17_925),
-      ("2027-01-03 13:00", 600, 25_774),
-      ("2027-01-03 14:00", 380, 27_930),
-      ("2027-01-03 15:00", 320, 28_350),
-    ],
-    chart: trough_chart(),
-    point_limit: 7,
-  )
-  expected = """
-    Log: 8 readings, 8 pumps, 0 deliveries, 2027-01-03 08:00 to 2027-01-03 15:00 UTC
-
-    Periods:
-      Count  Hours
-          5   5:00  Trusted
-          1   2:00  Set aside: a rise with no delivery marked, or settling after one
-
-    Proposed table: 7 points, where the gauge can hold 7
-      Depth mm      Old L     New L  Change L
-           0.0       0.00      0.00      0.00  uncalibrated
-          70.0      56.00     68.30     12.30
-         140.0     208.00    212.50      4.50
-         260.0     676.00    670.40     -5.60  uncalibrated
-         520.0   2,704.00  2,698.40     -5.60  uncalibrated
-         600.0   3,600.00  3,594.40     -5.60  uncalibrated
-        1000.0  10,000.00  9,994.40     -5.60  uncalibrated
-      Keeping to the point limit moves a volume by up to 9.25 L.
-      Sales only show how much fuel lies between two depths. Uncalibrated depths follow the
-      old table's shape, and any error in that carries into every volume above them.
-
-    Uncalibrated depths:
-      0.0 to 40.0 mm
-      150.0 to 1000.0 mm
-
-    Unexplained losses: none found
-      2:00 hours couldn't be checked, because of deliveries, or gaps or faults in the data.
-
-    """
-  expect_report(gauge, "--passes 1 --noise 0.1", 0, expected)
-}
-
-test "sloping walls aren't a gradual gain" with scenarios {
-  gauge = logged(
-    [
-      ("2027-01-03 08:00", 550, 0),
-      ("2027-01-03 09:00", 50, 3000),
-      ("2027-01-03 10:00", 1630, 3000),
-      ("2027-01-03 11:00", 1630, 3000),
-      ("2027-01-03 12:00", 1330, 11_880),
-      ("2027-01-03 13:00", 860, 22_173),
-      ("2027-01-03 14:00", 370, 28_200),
-      ("2027-01-03 15:00", 310, 28_608),
-    ],
-    chart: trough_chart(),
-    point_limit: 7,
-  )
-  expected = """
-    Log: 8 readings, 8 pumps, 0 deliveries, 2027-01-03 08:00 to 2027-01-03 15:00 UTC
-
-    Periods:
-      Count  Hours
-          5   5:00  Trusted
-          1   2:00  Set aside: a rise with no delivery marked, or settling after one
-
-    Proposed table: 7 points, where the gauge can hold 7
-      Depth mm      Old L     New L  Change L
-           0.0       0.00      0.00      0.00  uncalibrated
-          80.0      64.00     71.20      7.20
-         150.0     247.00    231.83    -15.17
-         260.0     676.00    651.43    -24.57  uncalibrated
-         520.0   2,704.00  2,679.43    -24.57  uncalibrated
-         600.0   3,600.00  3,575.43    -24.57  uncalibrated
-        1000.0  10,000.00  9,975.43    -24.57  uncalibrated
-      Keeping to the point limit moves a volume by up to 10.99 L.
-      Sales only show how much fuel lies between two depths. Uncalibrated depths follow the
-      old table's shape, and any error in that carries into every volume above them.
-
-    Uncalibrated depths:
-      0.0 to 10.0 mm
-      160.0 to 1000.0 mm
-
-    Unexplained losses: none found
-      2:00 hours couldn't be checked, because of deliveries, or gaps or faults in the data.
-
-    """
-  expect_report(gauge, "--passes 1 --noise 0.1", 0, expected)
-}
-
-test "a loss that begins at an uncalibrated depth is uncertain" with scenarios {
-  gauge = logged([
-    ("2027-01-02 16:00", 4400, 0),
-    ("2027-01-02 17:00", 4200, 20_000),
-    ("2027-01-02 18:00", 3900, 50_000),
-    ("2027-01-02 19:00", 4700, 50_000),
-    ("2027-01-02 20:00", 4700, 50_000),
-    ("2027-01-02 21:00", 4400, 55_000),
-    ("2027-01-02 22:00", 4200, 60_000),
-  ])
-  expected = """
-    Log: 7 readings, 8 pumps, 0 deliveries, 2027-01-02 16:00 to 2027-01-02 22:00 UTC
-
-    Periods:
-      Count  Hours
-          2   2:00  Trusted
-          2   2:00  Set aside: the level fell more than the sales explain
-          1   2:00  Set aside: a rise with no delivery marked, or settling after one
-
-    Proposed table: 2 points, where the gauge can hold 2
-      Depth mm      Old L      New L  Change L
-           0.0       0.00       0.00      0.00  uncalibrated
-        1000.0  10,000.00  10,000.00      0.00  uncalibrated
-      Keeping to the point limit moves a volume by up to 0.00 L.
-      Sales only show how much fuel lies between two depths. Uncalibrated depths follow the
-      old table's shape, and any error in that carries into every volume above them.
-
-    Uncalibrated depths:
-      0.0 to 390.0 mm
-      440.0 to 1000.0 mm
-
-    Unexplained losses: 400.00 L
-      From              To                Depth mm  Fall mm  Lost L
-      2027-01-02 20:00  2027-01-02 22:00     470.0     50.0  400.00  during sales, uncertain at an uncalibrated depth
-      2:00 hours couldn't be checked, because of deliveries, or gaps or faults in the data.
-
-    """
-  expect_report(gauge, "--passes 1", 0, expected)
-}
-
-test "a false reading of 0 is listed, but marked" with scenarios {
-  gauge = logged([
-    ("2027-01-02 00:00", 4900, 0),
-    ("2027-01-02 01:00", 4700, 20_000),
-    ("2027-01-02 02:00", 0, 50_000),
-    ("2027-01-02 03:00", 4200, 70_000),
-  ])
-  expected = """
-    Log: 4 readings, 8 pumps, 0 deliveries, 2027-01-02 00:00 to 2027-01-02 03:00 UTC
-
-    Periods:
-      Count  Hours
-          1   1:00  Trusted
-          1   1:00  Set aside: the level fell more than the sales explain
-          1   1:00  Set aside: a rise with no delivery marked, or settling after one
-
-    Proposed table: none, since no depth has enough evidence
-
-    Uncalibrated depths:
-      0.0 to 1000.0 mm
-
-    Unexplained losses: 4,400.00 L
-      From              To                Depth mm  Fall mm    Lost L
-      2027-01-02 01:00  2027-01-02 02:00     470.0    470.0  4,400.00  during sales, uncertain at an uncalibrated depth, may be a faulty reading
-      Of this, 4,400.00 L may be faulty readings.
-      1:00 hours couldn't be checked, because of deliveries, or gaps or faults in the data.
-
-    """
-  expect_report(gauge, "", 1, expected)
-}
-
-test "the drop of a float that was stuck is listed, but marked" with scenarios {
-  gauge = logged([
-    ("2027-01-02 00:00", 4900, 0),
-    ("2027-01-02 01:00", 4900, 20_000),
-    ("2027-01-02 02:00", 4900, 50_000),
-    ("2027-01-02 03:00", 4200, 70_000),
-  ])
-  expected = """
-    Log: 4 readings, 8 pumps, 0 deliveries, 2027-01-02 00:00 to 2027-01-02 03:00 UTC
-
-    Periods:
-      Count  Hours
-          0   0:00  Trusted
-          2   2:00  Set aside: the level fell less than the sales call for
-          1   1:00  Set aside: the level fell more than the sales explain
-
-    Proposed table: none, since no depth has enough evidence
-
-    Uncalibrated depths:
-      0.0 to 1000.0 mm
-
-    Unexplained losses: 500.00 L
-      From              To                Depth mm  Fall mm  Lost L
-      2027-01-02 02:00  2027-01-02 03:00     490.0     70.0  500.00  during sales, uncertain at an uncalibrated depth, may be a faulty reading
-      Of this, 500.00 L may be faulty readings.
-      2:00 hours couldn't be checked, because of deliveries, or gaps or faults in the data.
-
-    """
-  expect_report(gauge, "", 1, expected)
-}
-
-test "winning back just half of a fall doesn't mark it, and half the idle time isn't a leak"
-    with scenarios {
-  gauge = logged([
-    ("2027-01-02 00:00", 4900, 0),
-    ("2027-01-02 01:00", 4900, 0),
-    ("2027-01-02 02:00", 4700, 20_000),
-    ("2027-01-02 03:00", 4100, 20_000),
-    ("2027-01-02 04:00", 4400, 20_000),
-  ])
-  expected = """
-    Log: 5 readings, 8 pumps, 0 deliveries, 2027-01-02 00:00 to 2027-01-02 04:00 UTC
-
-    Periods:
-      Count  Hours
-          1   1:00  Trusted
-          2   2:00  Set aside: no sales
-          1   1:00  Set aside: a rise with no delivery marked, or settling after one
-
-    Proposed table: none, since no depth has enough evidence
-
-    Uncalibrated depths:
-      0.0 to 1000.0 mm
-
-    Unexplained losses: 600.00 L
-      From              To                Depth mm  Fall mm  Lost L
-      2027-01-02 02:00  2027-01-02 03:00     470.0     60.0  600.00  with no sales, uncertain at an uncalibrated depth
-      1:00 hours couldn't be checked, because of deliveries, or gaps or faults in the data.
-
-    """
-  expect_report(gauge, "", 1, expected)
-}
-
-test "a leak is given by the hour, and over the whole log" with scenarios {
-  gauge = logged([
-    ("2027-01-02 00:00", 4900, 0),
-    ("2027-01-02 01:00", 4880, 0),
-    ("2027-01-02 02:00", 4660, 20_000),
-    ("2027-01-02 03:00", 4640, 20_000),
-    ("2027-01-02 04:00", 4620, 20_000),
-  ])
-  expected = """
-    Log: 5 readings, 8 pumps, 0 deliveries, 2027-01-02 00:00 to 2027-01-02 04:00 UTC
-
-    Periods:
-      Count  Hours
-          1   1:00  Trusted
-          2   3:00  Set aside: no sales
-
-    Proposed table: none, since no depth has enough evidence
-
-    Uncalibrated depths:
-      0.0 to 1000.0 mm
-
-    Unexplained losses: 60.00 L
-      From              To                Depth mm  Fall mm  Lost L
-      2027-01-02 00:00  2027-01-02 01:00     490.0      2.0   20.00  with no sales, uncertain at an uncalibrated depth
-      2027-01-02 02:00  2027-01-02 04:00     466.0      4.0   40.00  with no sales, uncertain at an uncalibrated depth
-      With no sales, the tank lost 20.00 L an hour. If that's a leak, it comes to 80.00 L over the log, and the table reads low.
-
-    """
-  expect_report(gauge, "", 1, expected)
-}
-
-test "a day with no readings could only be checked roughly" with scenarios {
-  gauge = logged([
-    ("2027-01-01 19:40", 9500, 0),
-    ("2027-01-01 20:40", 9000, 50_000),
-    ("2027-01-02 20:00", 3400, 590_000),
-    ("2027-01-02 21:00", 2600, 620_000),
-    ("2027-01-02 22:00", 2600, 650_000),
-  ])
-  expected = """
-    Log: 5 readings, 8 pumps, 0 deliveries, 2027-01-01 19:40 to 2027-01-02 22:00 UTC
-
-    Periods:
-      Count  Hours
-          1   1:00  Trusted
-          1  23:20  Set aside: too long a fall between readings
-          1   1:00  Set aside: the level fell more than the sales explain
-          1   1:00  Set aside: the level fell less than the sales call for
-
-    Proposed table: none, since no depth has enough evidence
-
-    Uncalibrated depths:
-      0.0 to 1000.0 mm
-
-    Unexplained losses: 500.00 L
-      From              To                Depth mm  Fall mm  Lost L
-      2027-01-02 20:00  2027-01-02 21:00     340.0     80.0  500.00  during sales, uncertain at an uncalibrated depth
-      1:00 hours couldn't be checked, because of deliveries, or gaps or faults in the data.
-      23:20 hours could only be checked roughly, because of long gaps in the readings or totals.
-
-    """
-  expect_report(gauge, "", 1, expected)
-}
-
-test "a day with a silent pump could only be checked roughly" with scenarios {
-  gauge = logged([
-    ("2027-01-01 00:00", 9000, 0),
-    ("2027-01-01 10:00", 6000, none),
-    ("2027-01-01 20:00", 3400, 540_000),
-  ])
-  expected = """
-
-    Unexplained losses: none found
-      20:00 hours could only be checked roughly, because of long gaps in the readings or totals.
-
-    """
-  with_gauge(gauge, () => {
-    expect run_command("rebuild gauge --out new").stdout.ends_with(expected)
-  })
 }
 
 // ## Delivery notes
