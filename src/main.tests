@@ -4,9 +4,9 @@ import server/scenarios {
   start_command, write_file,
 }
 import ./end_to_end/logs { logged, one_delivery, one_fall }
-import ./gauge { Delivery, History, PointLimit, PumpTotal, Reading }
-import ./helpers { box_chart, chart_of, history_of, timed, trough_chart }
-import ./units { Depth, Span, Time }
+import ./gauge { Delivery, History, PumpTotal, Reading }
+import ./helpers { box_chart, chart_of, history_of }
+import ./units { Span }
 
 // Runs a test's commands on a machine that has this gauge's file as "gauge".
 pub fn with_gauge(gauge: Gauge, scene: fn()) {
@@ -188,12 +188,25 @@ test "a missing or foreign file is refused" with scenarios {
   })
 }
 
+test "a log with a damaged byte is refused, and nothing is written" with scenarios {
+  var damaged = gauge_file.encode(logged(one_fall))
+  damaged[40] += 1  // This is in the first reading's depth.
+  with_gauge(small_gauge(), () => {
+    write_file("x", damaged)
+    result = run_command("rebuild x --out new --passes 1")
+    expect result is CommandResult { exit_code: 2, stdout: "", .. }
+    expect result.stderr.contains("checksum") and read_file_bytes("new") is none
+  })
+}
+
 test "sample creates a gauge file, but never replaces one" with scenarios {
   with_gauge(small_gauge(), () => {
     expect run_command("sample --out new") == CommandResult {}
     expect run_command("show new").stdout.starts_with("Log: 4,320 readings, 4 pumps")
 
-    expect run_command("sample --out gauge").exit_code == 3
+    refusal = run_command("sample --out gauge")
+    expect refusal is CommandResult { exit_code: 3, stdout: "", .. }
+    expect refusal.stderr.contains("\"gauge\"")
     expect read_file_bytes("gauge") == gauge_file.encode(small_gauge())
   })
 }

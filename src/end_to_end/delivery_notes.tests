@@ -244,6 +244,30 @@ test "with no rows, the notes outside the log are still counted" with scenarios 
   expect_sections(gauge, "", noted, 1, expected)
 }
 
+test "a log with no readings still gets every section" with scenarios {
+  expected = """
+    Log: no readings
+
+    Periods:
+      Count  Hours
+          0   0:00  Trusted
+
+    Proposed table: none, since no depth has enough evidence
+
+    Uncalibrated depths:
+      0.0 to 1000.0 mm
+
+    Unexplained losses: none found
+
+    Deliveries: none
+      Notes outside the log: 1
+
+    Stock: can't be balanced, since no period can be checked
+
+    """
+  expect_report(logged([]), "", 1, expected, noted: "2027-01-01 19:45,1100\n")
+}
+
 test "a delivery takes in the hour in which sales hid the start of its rise" with scenarios {
   gauge = logged(
     [

@@ -4,7 +4,7 @@ import ../gauge { Gauge }
 import ../gauge_file
 import ../helpers { box_chart, chart_of }
 import ../main { expect_report, with_gauge }
-import ../units { Depth, litres, millimetres }
+import ../units { litres, millimetres }
 import ./delivery_notes { expect_sections, two_compartments }
 import ./logs { logged, one_delivery, one_fall }
 
@@ -143,19 +143,54 @@ test "a known volume at the top calibrates nothing, and changes no loss" with sc
 }
 
 test "a table that goes far down keeps rising, and holds the known volume" with scenarios {
+  expected = """
+    Log: 4 readings, 8 pumps, 0 deliveries, 2027-01-01 08:00 to 2027-01-01 19:40 UTC
+
+    Periods:
+      Count  Hours
+          3  11:40  Trusted
+
+    Proposed table: 6 points, where the gauge can hold 6
+      Depth mm      Old L     New L  Change L
+           0.0       0.00      0.00      0.00  uncalibrated
+          80.0     800.00      0.01   -799.99  uncalibrated
+          85.0     850.00      3.00   -847.00  uncalibrated
+         410.0   4,100.00  3,253.00   -847.00
+         520.0   5,200.00  4,463.00   -737.00
+        1000.0  10,000.00  9,263.00   -737.00  uncalibrated
+      Keeping to the point limit moves a volume by up to 0.00 L.
+      Moved by -847.00 L, to hold 3.00 L at 85.0 mm.
+      Uncalibrated depths follow the old table's shape, and any error in that carries into
+      the volumes beyond them, counting from that depth.
+
+    Uncalibrated depths:
+      0.0 to 410.0 mm
+      520.0 to 1000.0 mm
+
+    Unexplained losses: none found
+
+    """
+  shown = """
+    Log: no readings
+
+    Table: 6 points, where the gauge can hold 6
+      Depth mm  Volume L
+           0.0      0.00
+          80.0      0.01
+          85.0      3.00
+         410.0  3,253.00
+         520.0  4,463.00
+        1000.0  9,263.00
+
+    Uncalibrated depths:
+      0.0 to 410.0 mm
+      520.0 to 1000.0 mm
+
+    """
   with_gauge(logged(one_fall, point_limit: 6), () => {
-    expect run_command("rebuild gauge --out new --passes 1 --known 85,3").exit_code == 0
-    pairs: List<(Depth, Int)> = [
-      (0, 0),
-      (800, 1),
-      (850, 300),
-      (4100, 325_300),
-      (5200, 446_300),
-      (10_000, 926_300),
-    ]
-    expect gauge_file.decode(read_file_bytes("new") else panic("it was saved")).chart.points
-        .map(point => (point.depth, Int(point.volume)))
-      == pairs
+    expect run_command("rebuild gauge --out new --passes 1 --known 85,3")
+      == CommandResult { stdout: expected }
+    expect run_command("show new") == CommandResult { stdout: shown }
   })
 }
 

@@ -1,6 +1,6 @@
 // The command's whole report on short logs, with no notes or known volume.
 import server/scenarios { run_command }
-import ../helpers { trough_chart }
+import ../helpers { chart_of, trough_chart }
 import ../main { expect_report, with_gauge }
 import ./logs { logged }
 
@@ -96,6 +96,60 @@ test "sloping walls aren't a gradual gain" with scenarios {
 
     """
   expect_report(gauge, "--passes 1 --noise 0.1", 0, expected)
+}
+
+test "a loss that's within the noise in each period is listed as one gradual loss" with scenarios {
+  // Each fall of 25.6 mm sells 51.20 L before the delivery, and only 42 L after it.
+  gauge = logged(
+    [
+      ("2027-01-01 08:00", 5456, 0),
+      ("2027-01-01 09:00", 5200, 5120),
+      ("2027-01-01 10:00", 4944, 10_240),
+      ("2027-01-01 19:40", 4688, 15_360),
+      ("2027-01-01 20:40", 4432, 20_480),
+      ("2027-01-01 21:40", 4176, 25_600),
+      ("2027-01-01 22:40", 3920, 30_720),
+      ("2027-01-01 23:40", 3664, 35_840),
+      ("2027-01-02 00:40", 3408, 40_960),
+      ("2027-01-02 01:40", 5200, 40_960),
+      ("2027-01-02 03:00", 4944, 45_160),
+      ("2027-01-02 04:00", 4688, 49_360),
+      ("2027-01-02 14:10", 4432, 53_560),
+      ("2027-01-02 15:10", 4176, 57_760),
+      ("2027-01-02 16:10", 3920, 61_960),
+      ("2027-01-02 17:10", 3664, 66_160),
+    ],
+    marked: [("2027-01-02 00:42", "2027-01-02 00:51")],
+    chart: chart_of([(0, 0), (10_000, 200_000)]),
+  )
+  expected = """
+    Log: 16 readings, 8 pumps, 1 delivery, 2027-01-01 08:00 to 2027-01-02 17:10 UTC
+
+    Periods:
+      Count  Hours
+          8  16:40  Trusted
+          6  15:30  Set aside: part of a gradual loss
+          1   1:00  Set aside: a delivery, or settling after one
+
+    Proposed table: 2 points, where the gauge can hold 2
+      Depth mm     Old L     New L  Change L
+           0.0      0.00      0.00      0.00  uncalibrated
+        1000.0  2,000.00  2,000.00      0.00  uncalibrated
+      Keeping to the point limit moves a volume by up to 0.00 L.
+      Sales only show how much fuel lies between two depths. Uncalibrated depths follow the
+      old table's shape, and any error in that carries into every volume above them.
+
+    Uncalibrated depths:
+      0.0 to 350.0 mm
+      540.0 to 1000.0 mm
+
+    Unexplained losses: 55.20 L
+      From              To                Depth mm  Fall mm  Lost L
+      2027-01-02 01:40  2027-01-02 17:10     520.0    153.6   55.20  during sales
+      1:00 hours couldn't be checked, because of deliveries, or gaps or faults in the data.
+
+    """
+  expect_report(gauge, "--passes 1 --noise 5", 0, expected)
 }
 
 test "a loss that begins at an uncalibrated depth is uncertain" with scenarios {
@@ -261,6 +315,65 @@ test "a leak is given by the hour, and over the whole log" with scenarios {
 
     """
   expect_report(gauge, "", 1, expected)
+}
+
+test "small falls without sales add up to a slow leak" with scenarios {
+  gauge = logged([
+    ("2027-01-01 19:40", 4900, 0),
+    ("2027-01-01 20:40", 4892, 0),
+    ("2027-01-01 21:40", 4872, 2000),
+    ("2027-01-01 22:40", 4864, 2000),
+  ])
+  expected = """
+    Log: 4 readings, 8 pumps, 0 deliveries, 2027-01-01 19:40 to 2027-01-01 22:40 UTC
+
+    Periods:
+      Count  Hours
+          0   0:00  Trusted
+          1   1:00  Set aside: too little sold to measure
+          2   2:00  Set aside: no sales
+
+    Proposed table: none, since no depth has enough evidence
+
+    Uncalibrated depths:
+      0.0 to 1000.0 mm
+
+    Unexplained losses: 16.00 L
+      Small falls in 2:00 hours without sales add up to 16.00 L, which may be a slow leak.
+      With no sales, the tank lost 8.00 L an hour. If that's a leak, it comes to 24.00 L over the log, and the table reads low.
+
+    """
+  expect_report(gauge, "", 1, expected)
+}
+
+test "a fall isn't a loss while a delivery is settling, up to its last moment" with scenarios {
+  gauge = logged(
+    [
+      ("2027-01-01 19:40", 4100, 0),
+      ("2027-01-01 20:40", 5200, 0),
+      ("2027-01-01 21:40", 4900, 0),
+      ("2027-01-01 22:40", 4700, 20_000),
+    ],
+    marked: [("2027-01-01 19:41", "2027-01-01 19:50")],
+  )
+  expected = """
+    Log: 4 readings, 8 pumps, 1 delivery, 2027-01-01 19:40 to 2027-01-01 22:40 UTC
+
+    Periods:
+      Count  Hours
+          1   1:00  Trusted
+          1   2:00  Set aside: a delivery, or settling after one
+
+    Proposed table: none, since no depth has enough evidence
+
+    Uncalibrated depths:
+      0.0 to 1000.0 mm
+
+    Unexplained losses: none found
+      2:00 hours couldn't be checked, because of deliveries, or gaps or faults in the data.
+
+    """
+  expect_report(gauge, "--settle 50m", 1, expected)
 }
 
 test "a day with no readings could only be checked roughly" with scenarios {
