@@ -19,14 +19,13 @@ pub data Audit {
 }
 
 pub fn check(notes: [Note], gauge: Gauge, rebuilt: Rebuilt, settings: Settings) -> Audit {
-  proved require describe_the_log(rebuilt.periods, gauge.history, gauge.chart, settings)
-  proved require rebuilt.rows.map(row => row.period) == rebuilt.periods
+  proved require describe_the_log(rebuilt.periods(), gauge.history, gauge.chart, settings)
   claim any matched: Matched {
     is_matched(matched, rebuilt.rows, notes)
       and has_a_row_for_each(result, matched, gauge.history)
       and is_balanced(
         result.stock,
-        rebuilt.periods,
+        rebuilt.rows,
         matched,
         rebuilt.losses,
         gauge.history,
@@ -74,7 +73,7 @@ pub fn check(notes: [Note], gauge: Gauge, rebuilt: Rebuilt, settings: Settings) 
     deliveries: matched.deliveries.map(delivery => deliveries.check(delivery, gauge, tank)),
     unmarked,
     outside: matched.strays.size - unmarked.size,
-    stock: stock.balance(rebuilt.periods, matched, rebuilt.losses, gauge.history, tank),
+    stock: stock.balance(rebuilt.rows, matched, rebuilt.losses, gauge.history, tank),
   }
 }
 
@@ -86,8 +85,7 @@ pub proof fn only_the_stock_moves(
   plain: Rebuilt,
   settings: Settings,
 ) {
-  require describe_the_log(plain.periods, gauge.history, gauge.chart, settings)
-  require plain.rows.map(row => row.period) == plain.periods
+  require describe_the_log(plain.periods(), gauge.history, gauge.chart, settings)
   require differ_only_in_the_table(moved, plain), plain.moved is none
   claim if check(notes, gauge, moved, settings) returns after
       and check(notes, gauge, plain, settings) returns before {

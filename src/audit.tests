@@ -182,7 +182,8 @@ fn Model.is_too_low(self) -> Bool {
 fn Model.stock_lines(self) -> List<Text> {
   cannot = "Stock: can't be balanced, since"
   runs = @runs()
-  checked = @rebuilt.periods
+  checked = @rebuilt.rows
+    .map(row => row.period)
     .filter(period => period.activity is :selling | :idle or period.is_bridged)
     .filter(period => not runs.any(((from, to)) => from.index <= period.start.index < to.index))
   if checked.is_empty() { return ["{cannot} no period can be checked"] }

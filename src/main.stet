@@ -150,8 +150,7 @@ fn rebuild_file(file: cli.File, options: Options) {
 
 // Notes can only add to the end of the report.
 fn report_on(gauge: Gauge, rebuilt: Rebuilt, noted: List<Note>?, chosen: Settings) -> Text {
-  proved require describe_the_log(rebuilt.periods, gauge.history, gauge.chart, chosen)
-  proved require rebuilt.rows.map(row => row.period) == rebuilt.periods
+  proved require describe_the_log(rebuilt.periods(), gauge.history, gauge.chart, chosen)
   claim result.starts_with(report.of_rebuild(gauge, rebuilt))
   claim if noted is none { result == report.of_rebuild(gauge, rebuilt) }
 

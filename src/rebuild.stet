@@ -23,9 +23,8 @@ pub data Rebuilt {
   detailed: Chart,  // The table before it was moved, or cut down to the point limit.
   moved: Moved?,  // That table, moved to the known volume, if there is one and a table to write.
   thinning_error: Int,  // The most that keeping to the point limit moves a volume.
-  periods: List<Period>,  // The whole history.
-  rows: List<Screened>,  // Each of those periods, with the verdict on it.
-  evidence: List<Period>,  // Those that were trusted.
+  rows: List<Screened>,  // Each period of the history, with the verdict on it.
+  evidence: List<Period>,  // The periods that were trusted.
   losses: Losses,
 }
 
@@ -140,16 +139,15 @@ pub fn rebuild(gauge: Gauge, settings: Settings, known: Known? = none) -> Rebuil
 
   // The periods account for the whole log, and each has a verdict.
   claim if succeeds {
-    describe_the_log(result.periods, gauge.history, gauge.chart, settings)
+    describe_the_log(result.periods(), gauge.history, gauge.chart, settings)
   }
 
   claim if succeeds {
-    every period in result.periods {
+    every period in result.periods() {
       is_bridged_if_it_can_be(period, gauge.history, gauge.chart.height(), settings)
     }
   }
 
-  claim if succeeds { result.rows.map(row => row.period) == result.periods }
   claim if succeeds {
     every row in result.rows { fits_the_activity(row, settings.noise) }
   }
@@ -164,7 +162,7 @@ pub fn rebuild(gauge: Gauge, settings: Settings, known: Known? = none) -> Rebuil
   claim if succeeds {
     every row in result.rows {
       if row.period.activity == :selling and not is_gradual(row.verdict) {
-        is_judged_fairly(row, result.periods, gauge.chart, settings)
+        is_judged_fairly(row, result.periods(), gauge.chart, settings)
       }
     }
   }
@@ -175,7 +173,7 @@ pub fn rebuild(gauge: Gauge, settings: Settings, known: Known? = none) -> Rebuil
       if row.period.checked_as() == :selling
           and not is_gradual(row.verdict)
           and row.verdict != :fell_too_little {
-        is_judged_fairly(row, result.periods, gauge.chart, settings)
+        is_judged_fairly(row, result.periods(), gauge.chart, settings)
       }
     }
   }
@@ -229,7 +227,6 @@ pub fn rebuild(gauge: Gauge, settings: Settings, known: Known? = none) -> Rebuil
     detailed: detailed.chart,
     moved,
     thinning_error: thinning.worst_error(uncut, chart),
-    periods: all_periods,
     rows,
     evidence,
     losses: losses.find(rows, detailed, gauge.history, settings),
@@ -243,6 +240,8 @@ pub fn Rebuilt.is_any_depth_calibrated(self) -> Bool {
 fn leaves_any_depth(uncalibrated: [Span], height: Depth) -> Bool {
   uncalibrated != [Span { low: 0, high: height }]
 }
+
+pub spec fn Rebuilt.periods(self) -> [Period] { @rows.map(row => row.period) }
 
 // The table that was cut down to the point limit.
 spec fn Rebuilt.uncut(self) -> Chart { @moved?.chart else @detailed }
@@ -258,7 +257,6 @@ pub proof fn known_only_moves_the_table(gauge: Gauge, settings: Settings, known:
 
 pub spec fn differ_only_in_the_table(one: Rebuilt, other: Rebuilt) -> Bool {
   one.losses == other.losses
-    and identical(one.periods, other.periods)
     and identical(one.rows, other.rows)
     and one.detailed == other.detailed
     and one.proposal.uncalibrated == other.proposal.uncalibrated

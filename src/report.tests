@@ -98,6 +98,6 @@ test "any history of any tank gets a report, or is refused as too large" (
   gauge = Gauge { point_limit, chart, history: history_from(events, height) }
   rebuilt = rebuild.rebuild(gauge, settings) catch units.VolumeTooLarge(_) { return }
   expect_every_finding(of_rebuild(gauge, rebuilt), rebuilt)
-  expect rebuilt.periods.sum(period => period.seconds()) == 600 * events.size
+  expect rebuilt.rows.sum(row => row.period.seconds()) == 600 * events.size
   expect rebuilt.losses.events.all(loss => loss.volume >= 0 and loss.end.depth < loss.start.depth)
 }

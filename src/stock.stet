@@ -5,6 +5,7 @@ import ./gauge { History }
 import ./losses { Losses }
 import ./matching { Matched, Stretch, are_apart, is_in_a_delivery }
 import ./periods { Period, goes_backward, never_goes_back, sales_at, sold_between }
+import ./screening { Screened }
 
 pub data Account {
   stretch: Stretch,
@@ -20,16 +21,16 @@ pub data Account {
 pub type Stock = balanced(Account) | nothing_checked | went_backward | lacks_a_note
 
 pub fn balance(
-  periods: [Period],
+  rows: [Screened],
   matched: Matched,
   losses: Losses,
   history: History,
   tank: Tank,
 ) -> Stock {
   proved require are_apart(matched.stretches())
-  claim is_balanced(result, periods, matched, losses, history, tank)
+  claim is_balanced(result, rows, matched, losses, history, tank)
 
-  stretch = checked_stretch(periods, matched) else return :nothing_checked
+  stretch = checked_stretch(rows, matched) else return :nothing_checked
   balance_over(stretch, matched, losses, history, tank)
 }
 
@@ -64,17 +65,17 @@ fn balance_over(
 }
 
 // From the first period whose level and sales are known to the last, leaving out deliveries.
-fn checked_stretch(periods: [Period], matched: Matched) -> Stretch? {
+fn checked_stretch(rows: [Screened], matched: Matched) -> Stretch? {
   proved require are_apart(matched.stretches())
   claim if result is some(stretch) {
-    spans_the_checked(stretch, periods, matched)
+    spans_the_checked(stretch, rows, matched)
   } else {
-    every period in periods { not is_checkable(period, matched) }
+    every row in rows { not is_checkable(row.period, matched) }
   }
 
-  first = try periods.find_where(period => can_be_checked(period, matched))
-  last = try periods.find_last_where(period => can_be_checked(period, matched))
-  Stretch { start: periods[first].start, end: periods[last].end }
+  first = try rows.find_where(row => can_be_checked(row.period, matched))
+  last = try rows.find_last_where(row => can_be_checked(row.period, matched))
+  Stretch { start: rows[first].period.start, end: rows[last].period.end }
 }
 
 fn can_be_checked(period: Period, matched: Matched) -> Bool {
@@ -93,18 +94,18 @@ fn believed(losses: Losses) -> Int {
 
 pub spec fn is_balanced(
   stock: Stock,
-  periods: [Period],
+  rows: [Screened],
   matched: Matched,
   losses: Losses,
   history: History,
   tank: Tank,
 ) -> Bool {
-  if every period in periods { not is_checkable(period, matched) } {
+  if every row in rows { not is_checkable(row.period, matched) } {
     return stock == :nothing_checked
   }
 
   any stretch: Stretch {
-    spans_the_checked(stretch, periods, matched)
+    spans_the_checked(stretch, rows, matched)
       and is_balanced_over(stock, stretch, matched, losses, history, tank)
   }
 }
@@ -135,16 +136,16 @@ spec fn is_balanced_over(
     and leaves_the_rest(account, losses)
 }
 
-spec fn spans_the_checked(stretch: Stretch, periods: [Period], matched: Matched) -> Bool {
-  (any first, period in periods {
-    stretch.start == period.start
-      and is_checkable(period, matched)
-      and every i in 0..first { not is_checkable(periods[i], matched) }
+spec fn spans_the_checked(stretch: Stretch, rows: [Screened], matched: Matched) -> Bool {
+  (any first, row in rows {
+    stretch.start == row.period.start
+      and is_checkable(row.period, matched)
+      and every i in 0..first { not is_checkable(rows[i].period, matched) }
   })
-    and any last, period in periods {
-      stretch.end == period.end
-        and is_checkable(period, matched)
-        and every i in last + 1..periods.size { not is_checkable(periods[i], matched) }
+    and any last, row in rows {
+      stretch.end == row.period.end
+        and is_checkable(row.period, matched)
+        and every i in last + 1..rows.size { not is_checkable(rows[i].period, matched) }
     }
 }
 

@@ -2,9 +2,8 @@
 part of rebuild
 
 proof fn clear_falls_are_reported(rebuilt: Rebuilt, gauge: Gauge, settings: Settings) {
-  require describe_the_log(rebuilt.periods, gauge.history, gauge.chart, settings)
+  require describe_the_log(rebuilt.periods(), gauge.history, gauge.chart, settings)
   require are_all_reported(rebuilt.losses, rebuilt.rows, rebuilt.detailed, settings.noise)
-  require rebuilt.rows.map(row => row.period) == rebuilt.periods
   require every row in rebuilt.rows { fits_the_activity(row, settings.noise) }
   claim include_each_clear_fall(rebuilt.losses.events, gauge, settings)
 
@@ -16,13 +15,18 @@ proof fn clear_falls_are_reported(rebuilt: Rebuilt, gauge: Gauge, settings: Sett
     }
   } by {
     periods.clear_fall_is_in_one_period(
-      first, last, rebuilt.periods, gauge.history, gauge.chart, settings,
+      first,
+      last,
+      rebuilt.periods(),
+      gauge.history,
+      gauge.chart,
+      settings,
     )
   }
 }
 
 proof fn losses_are_not_evidence(rebuilt: Rebuilt, settings: Settings) {
-  require are_in_order(rebuilt.rows.map(row => row.period))
+  require are_in_order(rebuilt.periods())
   require every period in rebuilt.evidence {
     any row in rebuilt.rows { row.period == period and row.verdict == :trusted }
   }
