@@ -1,6 +1,6 @@
 // Decides whether a difference from the delivery notes is more than measuring can explain.
 import ./chart { Chart }
-import ./matching { Stretch }
+import ./stretch { Stretch }
 import ./units { Span }
 
 // A tanker's meter or the pumps may be out by one part in this many.

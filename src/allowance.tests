@@ -1,5 +1,5 @@
 import ./helpers { box_chart }
-import ./periods { Mark }
+import ./stretch { Mark }
 import ./units { Depth }
 
 // Only the depths from 400 to 600 mm are calibrated.

@@ -3,13 +3,14 @@ import ./allowance { Tank }
 import ./deliveries { Checked, can_be_measured, is_checked }
 import ./gauge { Gauge, History }
 import ./losses { has_unchecked_hours }
-import ./matching { Matched, Stretch, has_a_note_near, is_matched, match_up }
+import ./matching { Matched, has_a_note_near, is_matched, match_up }
 import ./notes { Note }
 import ./periods { describe_the_log, measurable_sale, sales_at }
 import ./rebuild { Rebuilt, differ_only_in_the_table }
 import ./screening { Screened }
 import ./settings { Settings }
 import ./stock { Account, Stock, is_balanced }
+import ./stretch { Stretch }
 
 pub data Audit {
   deliveries: List<Checked>,

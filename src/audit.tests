@@ -6,9 +6,9 @@ import ./chart { Chart }
 import ./gauge { Delivery, PumpTotal, Reading }
 import ./helpers { box_chart, history_of, trough_chart }
 import ./moving { Known, Misfit }
-import ./periods { Mark }
 import ./rebuild
 import ./report
+import ./stretch { Mark }
 import ./units { Depth, date_and_time, litres }
 
 // What may happen in the hour between two readings.

@@ -2,8 +2,9 @@
 import ./allowance { Comparison, Tank, is_judged, judge }
 import ./chart { Chart }
 import ./gauge { Gauge }
-import ./matching { Noted, Stretch }
-import ./periods { Mark, goes_backward, never_goes_back, sales_at, sold_between }
+import ./matching { Noted }
+import ./periods { goes_backward, never_goes_back, sales_at, sold_between }
+import ./stretch { Mark, Stretch }
 
 // What arrived, by the old table and by the new one.
 pub data Arrived { by_old: Int, by_new: Int }

@@ -1,6 +1,6 @@
 import ./gauge { PumpTotal }
 import ./helpers { box_chart, chart_of, history_of }
-import ./periods { Mark }
+import ./stretch { Mark }
 import ./units { Depth }
 
 // A delivery of these readings, with one more on each side. The new table has 12 L a millimetre.

@@ -1,7 +1,8 @@
 // Short ways to write the values that several modules' tests need.
 import ./chart { Chart, Point }
 import ./gauge { Delivery, History, PumpTotal, Reading }
-import ./periods { Mark, Period }
+import ./periods { Period }
+import ./stretch { Mark }
 import ./units { Depth, Time, Volume }
 
 pub fn points_of(pairs: [(Depth, Volume)]) -> List<Point> {

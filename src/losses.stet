@@ -2,10 +2,11 @@
 import ./calibration { Calibration }
 import ./chart { Chart }
 import ./gauge { History }
-import ./periods { Mark, Period }
+import ./periods { Period }
 import ./probe
 import ./screening { Screened, is_long_fall }
 import ./settings { Settings }
+import ./stretch { Mark }
 import ./units { Depth, Span }
 
 pub data Loss {

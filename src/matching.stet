@@ -1,19 +1,12 @@
 // Finds the deliveries in a log, and the one that each note belongs to.
 import ./losses { has_unchecked_hours }
 import ./notes { Note }
-import ./periods { Mark, Period }
+import ./periods { Period }
 import ./screening { Screened }
-import ./units { Span }
+import ./stretch { Stretch }
 
 // How far a note's time may be from its delivery, in seconds.
 const reach = 2 * 3600
-
-// The part of a log from one reading to a later one.
-pub data Stretch { start: Mark, end: Mark }
-
-pub fn Stretch.span(self) -> Span {
-  Span { low: min(@start.depth, @end.depth), high: max(@start.depth, @end.depth) }
-}
 
 // `noted` is the sum of the delivery's notes, and so is 0 if it has none.
 pub data Noted { stretch: Stretch, noted: Int }

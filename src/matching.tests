@@ -1,5 +1,6 @@
 import ./periods { Activity }
 import ./screening { Verdict }
+import ./stretch { Mark }
 
 type Hour = (Activity, Verdict)
 

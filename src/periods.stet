@@ -4,6 +4,7 @@ part proofs/periods
 import ./chart { Chart }
 import ./gauge { Delivery, History, Reading }
 import ./settings { Settings }
+import ./stretch { Mark, Stretch }
 import ./units { Depth, Rate, Span, Time, rate_scale }
 
 // If several of these fit, the first one applies.
@@ -14,9 +15,6 @@ pub type Activity =
   | unmarked_rise   // The level rose with no delivery marked, or is settling after that.
   | idle
   | selling
-
-// One end of a period: a reading, and its position in the history.
-pub data Mark { index: Size, time: Time, depth: Depth }
 
 pub data Period {
   activity: Activity,
@@ -36,9 +34,9 @@ pub fn Period.checked_as(self) -> Activity {
 // This is negative if the level rose.
 pub fn Period.fall(self) -> Int { @start.depth - @end.depth }
 
-pub fn Period.span(self) -> Span {
-  Span { low: min(@start.depth, @end.depth), high: max(@start.depth, @end.depth) }
-}
+pub fn Period.stretch(self) -> Stretch { Stretch { start: @start, end: @end } }
+
+pub fn Period.span(self) -> Span { @stretch().span() }
 
 // The volume sold for each unit of depth that the level fell.
 pub fn Period.rate(self) -> Rate {

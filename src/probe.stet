@@ -1,8 +1,9 @@
 // The signs that a fall was the probe's doing. A thief who tops the tank up or jams the float
 // leaves the same ones, so they can only cast doubt on a loss.
 import ./gauge { History, Reading }
-import ./periods { Mark, meets_delivery }
+import ./periods { meets_delivery }
 import ./settings { Settings }
+import ./stretch { Mark }
 import ./units { Depth }
 
 // Whether the loss of `volume` from `start` to `end` may be a faulty reading.

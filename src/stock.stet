@@ -3,9 +3,10 @@
 import ./allowance { Comparison, Tank, is_judged, judge }
 import ./gauge { History }
 import ./losses { Losses }
-import ./matching { Matched, Stretch, are_apart, is_in_a_delivery }
+import ./matching { Matched, are_apart, is_in_a_delivery }
 import ./periods { Period, goes_backward, never_goes_back, sales_at, sold_between }
 import ./screening { Screened }
+import ./stretch { Stretch }
 
 pub data Account {
   stretch: Stretch,
