@@ -5,12 +5,13 @@ import ./gauge { Gauge, History }
 import ./losses { has_unchecked_hours }
 import ./matching { Matched, has_a_note_near, is_matched, match_up }
 import ./notes { Note }
-import ./periods { describe_the_log, measurable_sale, sales_at }
+import ./periods { describe_the_log, measurable_sale }
 import ./rebuild { Rebuilt, differ_only_in_the_table }
 import ./screening { Screened }
 import ./settings { Settings }
 import ./stock { Account, Stock, is_balanced }
 import ./stretch { Stretch }
+import ./totals { sales_at }
 
 pub data Audit {
   deliveries: List<Checked>,

@@ -3,8 +3,8 @@ import ./allowance { Comparison, Tank, is_judged, judge }
 import ./chart { Chart }
 import ./gauge { Gauge }
 import ./matching { Noted }
-import ./periods { goes_backward, never_goes_back, sales_at, sold_between }
 import ./stretch { Mark, Stretch }
+import ./totals { never_goes_back, sales_at, sold_over }
 
 // What arrived, by the old table and by the new one.
 pub data Arrived { by_old: Int, by_new: Int }
@@ -35,13 +35,13 @@ fn measure(stretch: Stretch, gauge: Gauge, new_chart: Chart) -> Arrived? {
   require stretch.start.index <= stretch.end.index
   claim is_measured(result, stretch, gauge, new_chart)
 
-  (first, last, history) = (stretch.start.index, stretch.end.index, gauge.history)
-
   // The delivery may have begun before the log did, or gone on after it.
-  if first == 0 or last == history.readings.size - 1 { return none }
+  if stretch.start.index == 0 or stretch.end.index == gauge.history.readings.size - 1 {
+    return none
+  }
+
   if stretch.span().high > gauge.chart.height() { return none }
-  sold = try sold_between(history.readings[first], history.readings[last])
-  if goes_backward(first, last, history) { return none }
+  :sold(sold) = sold_over(stretch, gauge.history) else return none
   Arrived { by_old: rise(stretch, gauge.chart) + sold, by_new: rise(stretch, new_chart) + sold }
 }
 

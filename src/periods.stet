@@ -5,6 +5,7 @@ import ./chart { Chart }
 import ./gauge { Delivery, History, Reading }
 import ./settings { Settings }
 import ./stretch { Mark, Stretch }
+import ./totals { all_sales, has_totals, never_goes_back, sales_at, sold_between, sold_over }
 import ./units { Depth, Rate, Span, Time, rate_scale }
 
 // If several of these fit, the first one applies.
@@ -135,33 +136,11 @@ pub fn split(history: History, chart: Chart, settings: Settings) -> List<Period>
 
 // Counts the sales from a period's first reading to its last, or else leaves it unbridged.
 fn bridge(period: Period, history: History) -> Period {
-  (first, last) = (period.start.index, period.end.index)
-  if sold_between(history.readings[first], history.readings[last]) is some(sold)
-      and not goes_backward(first, last, history) {
+  if sold_over(period.stretch(), history) is :sold(sold) {
     Period { ..period, sold }
   } else {
     Period { ..period, is_bridged: false }
   }
-}
-
-// Whether any pump's total is below one that it gave earlier, however many it missed in between.
-pub fn goes_backward(first: Size, last: Size, history: History) -> Bool {
-  require first <= last < history.readings.size
-  claim result == not every pump in 0..history.pumps { only_goes_up(pump, first, last, history) }
-
-  for pump in 0..Int(history.pumps) {
-    var highest = 0
-    for i in first..last + 1 {
-      invariant every at in first..i { (history.readings[at].totals[pump] else 0) <= highest }
-      invariant highest == 0 or any at in first..i { history.readings[at].totals[pump] == highest }
-
-      total = history.readings[i].totals[pump] else continue
-      if total < highest { return true }
-      highest = total
-    }
-  }
-
-  false
 }
 
 // Looks out for deliveries that weren't marked. A rise is measured from the lowest that the level
@@ -232,22 +211,6 @@ pub fn meets_delivery(history: History, start: Time, end: Time, settle: Duration
 
   begun = history.deliveries.partition_point(delivery => delivery.start <= end)
   begun > 0 and not has_settled(history.deliveries[begun - 1].end, start, settle)
-}
-
-// Returns none if a total is missing or went backward, as it does when a pump's counter is reset.
-pub fn sold_between(before: Reading, after: Reading) -> Int? {
-  require before.totals.size == after.totals.size
-  claim (result is not none) == has_totals(before, after)
-  claim if result is some(sold) { sold == all_sales(after) - all_sales(before) and sold >= 0 }
-
-  var sold = 0
-  for pump in 0..before.totals.size {
-    (earlier, later) = (try before.totals[pump], try after.totals[pump])
-    if later < earlier { return none }
-    sold += later - earlier
-  }
-
-  sold
 }
 
 // No two of the periods overlap.
@@ -396,7 +359,7 @@ pub spec fn is_bridged_if_it_can_be(
   if not (first < last < history.readings.size) { return false }
   can_be = is_still_outage(period, history, top, settings)
     and has_totals(history.readings[first], history.readings[last])
-    and every pump in 0..history.pumps { only_goes_up(pump, first, last, history) }
+    and never_goes_back(first, last, history)
 
   period.is_bridged == can_be
     and if can_be {
@@ -413,24 +376,6 @@ spec fn is_still_outage(period: Period, history: History, top: Int, settings: Se
         and history.readings[i].depth <= top
         and not is_unsettled(i, history, top, settings)
     }
-}
-
-pub spec fn never_goes_back(first: Int, last: Int, history: History) -> Bool {
-  0 <= first <= last < history.readings.size
-    and every pump in 0..history.pumps { only_goes_up(pump, first, last, history) }
-}
-
-spec fn only_goes_up(pump: Int, first: Int, last: Int, history: History) -> Bool {
-  require 0 <= pump < history.pumps, 0 <= first, last < history.readings.size
-
-  every later in first..=last {
-    every earlier in first..later {
-      if history.readings[earlier].totals[pump] is some(before)
-          and history.readings[later].totals[pump] is some(after) {
-        before <= after
-      }
-    }
-  }
 }
 
 // ## What makes a period quiet
@@ -482,15 +427,3 @@ spec fn is_from(mark: Mark, readings: [Reading]) -> Bool {
 spec fn is_clear_of(delivery: Delivery, start: Time, end: Time, settle: Duration) -> Bool {
   end < delivery.start or (start - delivery.end) * 1_000_000 > settle.micros()
 }
-
-spec fn has_totals(before: Reading, after: Reading) -> Bool {
-  before.totals.size == after.totals.size and every pump in 0..before.totals.size {
-    before.totals[pump] is some(earlier) and after.totals[pump] is some(later) and earlier <= later
-  }
-}
-
-pub spec fn sales_at(index: Int, history: History) -> Int {
-  if 0 <= index < history.readings.size { all_sales(history.readings[index]) } else { 0 }
-}
-
-spec fn all_sales(reading: Reading) -> Int { reading.totals.sum(total => total else 0) }

@@ -57,12 +57,6 @@ test "a total that's missing or reset spoils the periods beside it" {
     == [(:missing_totals, 2), (:selling, 3), (:missing_totals, 4), (:selling, 5)]
 }
 
-test "one pump's sales don't make up for another's missing or reset total" {
-  before = Reading { time: 0, depth: 900, totals: [100, 200] }
-  expect sold_between(before, Reading { ..before, totals: [150, 270] }) == 120
-  expect sold_between(before, Reading { ..before, totals: [9000, each(none, 199)] }) is none
-}
-
 test "a rise beyond the noise is treated as a delivery that wasn't marked" {
   expect outline(history_of([(900, 0), (910, 0)])) == [(:idle, 1)]
 

@@ -4,9 +4,10 @@ import ./allowance { Comparison, Tank, is_judged, judge }
 import ./gauge { History }
 import ./losses { Losses }
 import ./matching { Matched, are_apart, is_in_a_delivery }
-import ./periods { Period, goes_backward, never_goes_back, sales_at, sold_between }
+import ./periods { Period }
 import ./screening { Screened }
 import ./stretch { Stretch }
+import ./totals { never_goes_back, sales_at, sold_over }
 
 pub data Account {
   stretch: Stretch,
@@ -45,7 +46,11 @@ fn balance_over(
   claim is_balanced_over(result, stretch, matched, losses, history, tank)
 
   (start, end) = (stretch.start, stretch.end)
-  if goes_backward(start.index, end.index, history) { return :went_backward }
+  sold = match sold_over(stretch, history) {
+    :sold(volume) => volume
+    :went_backward => return :went_backward
+    :lacks_a_total_at_an_end => panic("a period that can be checked has totals at both ends")
+  }
 
   delivered = matched.deliveries.filter(delivery => {
     start.index <= delivery.stretch.start.index and delivery.stretch.end.index <= end.index
@@ -55,8 +60,6 @@ fn balance_over(
   unmarked = matched.strays.filter(note => start.time <= note.time <= end.time)
   noted = delivered.sum(delivery => delivery.noted) + unmarked.sum(note => Int(note.volume))
 
-  sold = sold_between(history.readings[start.index], history.readings[end.index])
-    else panic("a period that can be checked has totals at both ends")
   opening = tank.chart.volume_at(start.depth) + tank.moved_by
   closing = tank.chart.volume_at(end.depth) + tank.moved_by
   comparison = judge(opening + noted - sold - closing, sold, stretch, tank)
