@@ -184,7 +184,7 @@ fn Model.stock_lines(self) -> List<Text> {
   runs = @runs()
   checked = @rebuilt.rows
     .map(row => row.period)
-    .filter(period => period.activity is :selling | :idle or period.is_bridged)
+    .filter(period => period.activity is :selling | :idle | :checked_outage)
     .filter(period => not runs.any(((from, to)) => from.index <= period.start.index < to.index))
   if checked.is_empty() { return ["{cannot} no period can be checked"] }
   (start, end) = (checked[0].start, checked[checked.size - 1].end)

@@ -129,7 +129,7 @@ fn toward_a_gain(row: Screened) -> Int? {
   match row.verdict {
     :trusted | :small_sale | :long_fall | :steady | :fell_too_little | :explained => {
       balance = try row.balance
-      if row.period.is_bridged { 0 } else { -balance.most }
+      if row.period.activity == :checked_outage { 0 } else { -balance.most }
     }
     :ruled_out if row.period.activity == :unmarked_rise => 0
     else => none
@@ -201,7 +201,11 @@ spec fn out_by(drift: Drift, row: Screened) -> Int {
   balance = row.balance else return 0
   match drift {
     :loss => if has_passed(row) and row.verdict != :explained { balance.least } else { 0 }
-    :gain => if row.verdict == :ruled_out or row.period.is_bridged { 0 } else { -balance.most }
+    :gain => if row.verdict == :ruled_out or row.period.activity == :checked_outage {
+      0
+    } else {
+      -balance.most
+    }
   }
 }
 

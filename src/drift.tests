@@ -50,7 +50,7 @@ test "a gain takes in the idle time while a float is stuck, but never a loss" {
 
 fn outage(verdict: Verdict, missing: Int) -> List<Screened> {
   rows_of([(verdict, missing)]).map(row => {
-    Screened { ..row, period: Period { ..row.period, activity: :missing_totals, is_bridged: true } }
+    Screened { ..row, period: Period { ..row.period, activity: :checked_outage } }
   })
 }
 

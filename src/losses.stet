@@ -178,8 +178,7 @@ pub spec fn are_all_reported(losses: Losses, rows: [Screened], chart: Chart, noi
 // The level fell by over 5% of the tank during sales, and nothing else in the report warns of it.
 spec fn is_a_long_gap_that_passed(row: Screened, height: Int) -> Bool {
   period = row.period
-  is_checked_outage = period.activity == :missing_totals and period.is_bridged
-  (period.activity == :selling or is_checked_outage and period.sold != 0)
+  (period.activity == :selling or period.activity == :checked_outage and period.sold != 0)
     and 20 * (period.start.depth - period.end.depth) > height
     and not (has_unchecked_hours(row) or has_lost_fuel(row))
 }

@@ -27,7 +27,7 @@ test "a delivery takes in the unchecked hours that it touches" {
   other: Hour = each(
     rise,
     (:missing_totals, :ruled_out),
-    (:missing_totals, :fell_too_little),
+    (:checked_outage, :fell_too_little),
     (:off_the_table, :ruled_out),
     (:selling, :fell_too_little),
     (:idle, :gradual_gain),
@@ -45,7 +45,7 @@ test "any other period ends a delivery, and a rise alone isn't one" {
     (:selling, :long_fall),
     (:selling, :fell_too_far(1)),
     (:selling, :gradual_loss(1)),
-    (:missing_totals, :explained),
+    (:checked_outage, :explained),
   )
   expect deliveries_in([marked, other, rise, other, marked]) == [(0, 1), (4, 5)]
 }

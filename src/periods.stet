@@ -11,6 +11,7 @@ import ./units { Depth, Rate, Span, Time, rate_scale }
 // If several of these fit, the first one applies.
 pub type Activity =
   | delivery        // A marked delivery, or the time that it takes to settle.
+  | checked_outage  // Totals are missing, but the first and last readings can stand in for them.
   | missing_totals  // A pump didn't answer, or its total went backward.
   | off_the_table   // The gauge read a depth above the top of the tank.
   | unmarked_rise   // The level rose with no delivery marked, or is settling after that.
@@ -21,14 +22,12 @@ pub data Period {
   activity: Activity,
   start: Mark,
   end: Mark,
-  sold: Int,  // In hundredths of a litre. It's only counted if the period is selling or bridged.
-  // Totals are missing, but the period can be checked by its first and last readings.
-  is_bridged: Bool = false,
+  sold: Int,  // In hundredths of a litre. It's only counted for sales and for a checked outage.
 }
 
-// A bridged period is checked as if it were one of sales or idle time.
+// A checked outage is judged as if it were one period of sales or idle time.
 pub fn Period.checked_as(self) -> Activity {
-  if @activity != :missing_totals or not @is_bridged { return @activity }
+  if @activity != :checked_outage { return @activity }
   if @sold == 0 { :idle } else { :selling }
 }
 
@@ -91,24 +90,34 @@ pub fn split(history: History, chart: Chart, settings: Settings) -> List<Period>
   }
 
   claim every period in result {
-    is_bridged_if_it_can_be(period, history, chart.height(), settings)
+    is_checked_if_it_can_be(period, history, chart.height(), settings)
   }
 
-  enough = measurable_sale(chart, settings)
-  var periods = List<Period>(), watch = RiseWatch {}
-  for i in 1..history.readings.size {
-    invariant if periods.last() is some(latest) { latest.end.index == i - 1 }
-    invariant if periods.size == 0 { i == 1 } else { periods[0].start.index == 0 }
-    invariant every n in 1..periods.size { periods[n - 1].end == periods[n].start }
-    invariant every period in periods { is_as_recorded(period, history, chart.height(), settings) }
-    invariant every period in periods {
-      if period.activity == :selling { is_quiet_sale(period, history, settings.settle) }
+  cut_into_drafts(history, chart, settings).map(draft => {
+    if draft.lacks_only_totals and sold_over(draft.period.stretch(), history) is :sold(sold) {
+      Period { ..draft.period, activity: :checked_outage, sold }
+    } else {
+      draft.period
     }
+  })
+}
 
-    invariant are_cut_when_measurable(periods, history, enough)
-    invariant every period in periods {
-      period.is_bridged == is_still_outage(period, history, chart.height(), settings)
-    }
+// A period before it's known which outages can be checked, since that takes the whole of each. If
+// it `lacks_only_totals`, it's an outage in which nothing is wrong with the level.
+data Draft { period: Period, lacks_only_totals: Bool = false }
+
+fn cut_into_drafts(history: History, chart: Chart, settings: Settings) -> List<Draft> {
+  claim describe_the_log(result.map(draft => draft.period), history, chart, settings)
+  claim every draft in result { is_a_true_draft(draft, history, chart.height(), settings) }
+
+  enough = measurable_sale(chart, settings)
+  var drafts = List<Draft>(), watch = RiseWatch {}
+  for i in 1..history.readings.size {
+    invariant if drafts.last() is some(latest) { latest.period.end.index == i - 1 }
+    invariant if drafts.size == 0 { i == 1 } else { drafts[0].period.start.index == 0 }
+    invariant every n in 1..drafts.size { drafts[n - 1].period.end == drafts[n].period.start }
+    invariant every draft in drafts { is_a_true_draft(draft, history, chart.height(), settings) }
+    invariant are_cut_when_measurable(drafts.map(draft => draft.period), history, enough)
 
     // The watch stands in for a search of all the earlier readings.
     invariant if history.readings.size > 0 {
@@ -116,31 +125,18 @@ pub fn split(history: History, chart: Chart, settings: Settings) -> List<Period>
     }
 
     step = step_to(i, history, chart, settings, edit watch)
-    if periods.last() is some(open)
-        and open.activity == step.activity
-        and (open.activity != :selling or open.sold < enough) {
-      periods[periods.size - 1] = Period {
-        ..open,
-        end: step.end,
-        sold: open.sold + step.sold,
-        is_bridged: open.is_bridged and step.is_bridged,
-      }
+    if edit drafts.last() is some(open)
+        and open.period.activity == step.period.activity
+        and (open.period.activity != :selling or open.period.sold < enough) {
+      open.period.end = step.period.end
+      open.period.sold += step.period.sold
+      open.lacks_only_totals = open.lacks_only_totals and step.lacks_only_totals
     } else {
-      periods.push(step)
+      drafts.push(step)
     }
   }
 
-  // So far, only the level has had a say in which periods are bridged.
-  periods.map(period => if period.is_bridged { bridge(period, history) } else { period })
-}
-
-// Counts the sales from a period's first reading to its last, or else leaves it unbridged.
-fn bridge(period: Period, history: History) -> Period {
-  if sold_over(period.stretch(), history) is :sold(sold) {
-    Period { ..period, sold }
-  } else {
-    Period { ..period, is_bridged: false }
-  }
+  drafts
 }
 
 // Looks out for deliveries that weren't marked. A rise is measured from the lowest that the level
@@ -156,48 +152,48 @@ fn RiseWatch.follow(edit self, start: Mark, end: Mark, top: Depth, noise: Depth)
   if end.depth <= top { @lowest = end.depth }
 }
 
-// The period from the reading before `index` to the reading at it.
+// The draft from the reading before `index` to the reading at it.
 fn step_to(
   index: Size,
   history: History,
   chart: Chart,
   settings: Settings,
   edit watch: RiseWatch,
-) -> Period {
+) -> Draft {
   require 1 <= index < history.readings.size
   proved require has_followed(watch, index - 1, history, chart.height(), settings)
   claim has_followed(watch, index, history, chart.height(), settings)
-  claim is_as_recorded(result, history, chart.height(), settings)
-  claim result.start.index == index - 1 and result.end.index == index
-  claim if result.activity == :selling { is_quiet_sale(result, history, settings.settle) }
-  claim result.is_bridged == is_still_outage(result, history, chart.height(), settings)
+  claim is_a_true_draft(result, history, chart.height(), settings)
+  claim result.period.start.index == index - 1 and result.period.end.index == index
 
   before = history.readings[index - 1]
   after = history.readings[index]
   start = Mark { index: index - 1, time: before.time, depth: before.depth }
   end = Mark { index, time: after.time, depth: after.depth }
-  step = Period { activity: :idle, start, end, sold: 0 }
 
   if meets_delivery(history, before.time, after.time, settings.settle) {
     watch.lowest = end.depth
-    return Period { ..step, activity: :delivery }
+    return Draft { period: Period { activity: :delivery, start, end, sold: 0 } }
   }
 
   // This comes first, because a rise has to settle even if its own step is set aside.
   watch.follow(start, end, chart.height(), settings.noise)
 
-  is_too_high = step.span().high > chart.height()
+  is_too_high = max(start.depth, end.depth) > chart.height()
   is_settling =
     watch.last_rise is some(rise) and not has_settled(rise, before.time, settings.settle)
-  sold = sold_between(before, after) else return Period {
-    ..step,
-    activity: :missing_totals,
-    is_bridged: not (is_too_high or is_settling),
+  (activity, sold): (Activity, Int) = match sold_between(before, after) {
+    none => (:missing_totals, 0)
+    some(_) if is_too_high => (:off_the_table, 0)
+    some(_) if is_settling => (:unmarked_rise, 0)
+    some(0) => (:idle, 0)
+    some(volume) => (:selling, volume)
   }
 
-  if is_too_high { return Period { ..step, activity: :off_the_table } }
-  if is_settling { return Period { ..step, activity: :unmarked_rise } }
-  if sold == 0 { step } else { Period { ..step, activity: :selling, sold } }
+  Draft {
+    period: Period { activity, start, end, sold },
+    lacks_only_totals: activity == :missing_totals and not (is_too_high or is_settling),
+  }
 }
 
 fn has_settled(disturbed: Time, now: Time, settle: Duration) -> Bool {
@@ -243,7 +239,7 @@ pub spec fn covers_the_log(periods: [Period], history: History) -> Bool {
 // has been sold.
 pub spec fn are_cut_when_measurable(periods: [Period], history: History, enough: Int) -> Bool {
   (every i in 1..periods.size {
-    if periods[i - 1].activity == periods[i].activity {
+    if periods[i - 1].step_activity() == periods[i].step_activity() {
       periods[i - 1].activity == :selling and periods[i - 1].sold >= enough
     }
   })
@@ -262,8 +258,13 @@ pub spec fn is_as_recorded(period: Period, history: History, top: Int, settings:
     and is_from(period.end, history.readings)
     and period.start.index < period.end.index
     and every i in period.start.index + 1..=period.end.index {
-      activity_at(i, history, top, settings) == period.activity
+      activity_at(i, history, top, settings) == period.step_activity()
     }
+}
+
+// An outage is only checked as a whole. Each step of it just has missing totals.
+spec fn Period.step_activity(self) -> Activity {
+  if @activity == :checked_outage { :missing_totals } else { @activity }
 }
 
 // What was going on from the reading before `index` to the reading at it.
@@ -343,11 +344,11 @@ spec fn is_at_rest(disturbed: Int, now: Int, settle: Duration) -> Bool {
   (now - disturbed) * 1_000_000 > settle.micros()
 }
 
-// ## When missing totals can be bridged
+// ## When missing totals can be checked
 
-// A period of missing totals is bridged unless its first or last reading lacks a total, a total
+// A period of missing totals is checked unless its first or last reading lacks a total, a total
 // goes backward anywhere in it, or the level can't be used. Its sales are then the history's own.
-pub spec fn is_bridged_if_it_can_be(
+pub spec fn is_checked_if_it_can_be(
   period: Period,
   history: History,
   top: Int,
@@ -357,19 +358,19 @@ pub spec fn is_bridged_if_it_can_be(
 
   (first, last) = (period.start.index, period.end.index)
   if not (first < last < history.readings.size) { return false }
-  can_be = is_still_outage(period, history, top, settings)
+  can_be = lacks_only_totals(period, history, top, settings)
     and has_totals(history.readings[first], history.readings[last])
     and never_goes_back(first, last, history)
 
-  period.is_bridged == can_be
+  (period.activity == :checked_outage) == can_be
     and if can_be {
       period.sold == sales_at(last, history) - sales_at(first, history)
     }
 }
 
 // Totals are missing, but the period meets no rise, no settling and no depth above the top.
-spec fn is_still_outage(period: Period, history: History, top: Int, settings: Settings) -> Bool {
-  period.activity == :missing_totals
+spec fn lacks_only_totals(period: Period, history: History, top: Int, settings: Settings) -> Bool {
+  period.step_activity() == :missing_totals
     and period.end.index < history.readings.size
     and every i in period.start.index + 1..=period.end.index {
       history.readings[i - 1].depth <= top

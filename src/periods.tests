@@ -54,7 +54,7 @@ test "a delivery from before the first reading may still be settling" {
 test "a total that's missing or reset spoils the periods beside it" {
   history = history_of([(900, 0), (850, none), (800, 10_000), (750, 15_000), (700, 0), (650, 5000)])
   expect outline(history)
-    == [(:missing_totals, 2), (:selling, 3), (:missing_totals, 4), (:selling, 5)]
+    == [(:checked_outage, 2), (:selling, 3), (:missing_totals, 4), (:selling, 5)]
 }
 
 test "a rise beyond the noise is treated as a delivery that wasn't marked" {

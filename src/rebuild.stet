@@ -10,7 +10,7 @@ import ./gauge { Gauge }
 import ./losses { Loss, Losses, are_all_reported, mark_rough_periods }
 import ./moving { Known, Misfit, Moved, move_to, sinks_a_calibrated_depth }
 import ./periods {
-  Period, are_in_order, describe_the_log, is_bridged_if_it_can_be, is_calm, is_clear_idle_fall,
+  Period, are_in_order, describe_the_log, is_checked_if_it_can_be, is_calm, is_clear_idle_fall,
   is_quiet_sale, measurable_sale,
 }
 import ./screening { Screened, fits_the_activity, is_gradual, is_judged_fairly }
@@ -144,7 +144,7 @@ pub fn rebuild(gauge: Gauge, settings: Settings, known: Known? = none) -> Rebuil
 
   claim if succeeds {
     every period in result.periods() {
-      is_bridged_if_it_can_be(period, gauge.history, gauge.chart.height(), settings)
+      is_checked_if_it_can_be(period, gauge.history, gauge.chart.height(), settings)
     }
   }
 

@@ -65,17 +65,17 @@ fn history_line(history: History) -> Text {
 }
 
 table period_label(activity: Activity, verdict: Verdict) -> Str {
-  :delivery       | _                                 => "Set aside: a delivery, or settling after one"
-  :missing_totals | _                                 => "Set aside: a pump total is missing or went backward"
-  :off_the_table  | _                                 => "Set aside: a depth above the top of the tank"
-  :unmarked_rise  | _                                 => "Set aside: a rise with no delivery marked, or settling after one"
-  _               | :trusted                          => "Trusted"
-  _               | :small_sale                       => "Set aside: too little sold to measure"
-  _               | :long_fall                        => "Set aside: too long a fall between readings"
-  _               | :fell_too_little or :gradual_gain => "Set aside: the level fell less than the sales call for"
-  _               | :fell_too_far(_)                  => "Set aside: the level fell more than the sales explain"
-  _               | :gradual_loss(_)                  => "Set aside: part of a gradual loss"
-  _               | :steady or :fell_while_idle or :explained or :ruled_out => "Set aside: no sales"
+  :delivery                          | _                                 => "Set aside: a delivery, or settling after one"
+  :missing_totals or :checked_outage | _                                 => "Set aside: a pump total is missing or went backward"
+  :off_the_table                     | _                                 => "Set aside: a depth above the top of the tank"
+  :unmarked_rise                     | _                                 => "Set aside: a rise with no delivery marked, or settling after one"
+  _                                  | :trusted                          => "Trusted"
+  _                                  | :small_sale                       => "Set aside: too little sold to measure"
+  _                                  | :long_fall                        => "Set aside: too long a fall between readings"
+  _                                  | :fell_too_little or :gradual_gain => "Set aside: the level fell less than the sales call for"
+  _                                  | :fell_too_far(_)                  => "Set aside: the level fell more than the sales explain"
+  _                                  | :gradual_loss(_)                  => "Set aside: part of a gradual loss"
+  _                                  | :steady or :fell_while_idle or :explained or :ruled_out => "Set aside: no sales"
 }
 
 fn periods_section(rebuilt: Rebuilt) -> Text {

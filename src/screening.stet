@@ -27,7 +27,7 @@ pub type Verdict =
   | gradual_gain                // The same, for a run that fell too little.
   | steady                      // Nothing was sold, and the level fell by no more than the noise.
   | fell_while_idle
-  | explained  // Totals are missing, but the first and last readings agree with each other.
+  | explained  // It's a checked outage, and its first and last readings agree with each other.
   | ruled_out  // The level or the sales aren't known.
 
 // How much more fuel left the tank in a period than was sold. `least` and `most` allow for the
@@ -100,7 +100,7 @@ fn judge(period: Period, usual: [Band], old_chart: Chart, settings: Settings) ->
   proved require are_stacked(usual)
   claim is_verdict(result, period, usual, old_chart, settings)
   claim not is_gradual(result) and result is not :steady | :fell_while_idle | :ruled_out
-  claim if period.activity == :missing_totals {
+  claim if period.activity == :checked_outage {
     result is not :trusted | :small_sale | :long_fall
   } else {
     result != :explained
@@ -111,9 +111,9 @@ fn judge(period: Period, usual: [Band], old_chart: Chart, settings: Settings) ->
   if by_size == :fell_too_little { by_size } else { passing(period, by_size) }
 }
 
-// A period with missing totals that passes is never evidence, nor part of a slow leak.
+// An outage that passes is never evidence, nor part of a slow leak.
 fn passing(period: Period, with_totals: Verdict) -> Verdict {
-  if period.activity == :missing_totals { :explained } else { with_totals }
+  if period.activity == :checked_outage { :explained } else { with_totals }
 }
 
 pub fn trusted_periods(rows: [Screened]) -> List<Period> {
@@ -272,7 +272,7 @@ pub spec fn fits_the_activity(row: Screened, noise: Int) -> Bool {
     :idle if row.period.start.depth - row.period.end.depth > noise =>
       row.verdict is :fell_while_idle | :gradual_loss(_)
     :idle => row.verdict == :steady or is_gradual(row.verdict)
-    :missing_totals if row.period.is_bridged => if row.period.sold != 0 {
+    :checked_outage => if row.period.sold != 0 {
       row.verdict is :explained | :fell_too_little | :fell_too_far(_) or is_gradual(row.verdict)
     } else if row.period.start.depth - row.period.end.depth > noise {
       row.verdict is :fell_while_idle | :gradual_loss(_)
@@ -329,7 +329,7 @@ spec fn follows_the_majority(
   allowed = margin(period, most, noise)
 
   (if is_good {
-    row.verdict == if period.activity == :missing_totals { :explained } else { :trusted }
+    row.verdict == if period.activity == :checked_outage { :explained } else { :trusted }
   })
     and (if is_outvoted and lost_at_most < -allowed { row.verdict == :fell_too_little })
     and if is_outvoted and lost_at_least > allowed {

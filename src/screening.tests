@@ -85,7 +85,7 @@ test "a pass counts by how far it fell, and not by how many readings it took" {
 }
 
 test "periods with missing totals are judged by the median, but have no say in it" {
-  outage = Period { ..sale(5000, 4900, 9000), activity: :missing_totals, is_bridged: true }
+  outage = Period { ..sale(5000, 4900, 9000), activity: :checked_outage }
   expect verdicts([sale(5000, 4900, 12_000), outage, outage, Period { ..outage, sold: 12_000 }])
     == [:trusted, :fell_too_far(3000), :fell_too_far(3000), :explained]
 }

@@ -154,8 +154,7 @@ spec fn spans_the_checked(stretch: Stretch, rows: [Screened], matched: Matched) 
 }
 
 spec fn is_checkable(period: Period, matched: Matched) -> Bool {
-  (period.activity is :selling | :idle or period.activity == :missing_totals and period.is_bridged)
-    and not is_in_a_delivery(period, matched)
+  period.activity is :selling | :idle | :checked_outage and not is_in_a_delivery(period, matched)
 }
 
 spec fn is_in(inner: Stretch, outer: Stretch) -> Bool {

@@ -1,6 +1,15 @@
 // Why measuring each rise from the lowest depth so far doesn't miss any.
 part of periods
 
+// All that `split` needs to know of a draft.
+spec fn is_a_true_draft(draft: Draft, history: History, top: Int, settings: Settings) -> Bool {
+  period = draft.period
+  period.activity != :checked_outage
+    and is_as_recorded(period, history, top, settings)
+    and (if period.activity == :selling { is_quiet_sale(period, history, settings.settle) })
+    and draft.lacks_only_totals == lacks_only_totals(period, history, top, settings)
+}
+
 // The watch is up to date as of the reading at `index`.
 spec fn has_followed(
   watch: RiseWatch,
@@ -94,7 +103,8 @@ pub proof fn clear_fall_is_in_one_period(
     period = periods[at]
     prove activity_at(first + 1, history, top, settings) == period.activity
     if period.end.index < last {
-      prove activity_at(period.end.index + 1, history, top, settings) == periods[at + 1].activity
+      prove activity_at(period.end.index + 1, history, top, settings)
+        == periods[at + 1].step_activity()
     }
 
     never_rises_within(period.start.index, first, period, history, top, settings)

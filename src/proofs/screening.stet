@@ -172,7 +172,7 @@ spec fn is_verdict(
       and here - 500_000 <= missing * 1_000_000 <= here + 500_000
   }
 
-  verdict == (if period.activity == :missing_totals { :explained } else { :trusted })
+  verdict == (if period.activity == :checked_outage { :explained } else { :trusted })
     or not is_measurable(period, old_chart, settings)
 }
 
