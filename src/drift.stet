@@ -113,12 +113,12 @@ fn missing_in(row: Screened) -> Int {
 }
 
 // What a period adds to a gradual loss, or none if it can't be part of one. A loss that shows by
-// itself adds nothing, so that a sudden theft doesn't draw in the honest periods around it. Nor
-// does a period with missing totals.
+// itself adds nothing, so that a sudden theft doesn't draw in the honest periods around it.
 fn toward_a_loss(row: Screened) -> Int? {
   match row.verdict {
-    :trusted | :small_sale | :long_fall | :steady => (try row.balance).least
-    :fell_too_far(_) | :fell_while_idle | :explained if row.balance is not none => 0
+    :trusted | :small_sale | :long_fall | :steady | :explained =>
+      unless_an_outage(row, (try row.balance).least)
+    :fell_too_far(_) | :fell_while_idle if row.balance is not none => 0
     else => none
   }
 }
@@ -127,13 +127,16 @@ fn toward_a_loss(row: Screened) -> Int? {
 // A stuck float counts in full, which draws in the idle periods between its sales.
 fn toward_a_gain(row: Screened) -> Int? {
   match row.verdict {
-    :trusted | :small_sale | :long_fall | :steady | :fell_too_little | :explained => {
-      balance = try row.balance
-      if row.period.activity == :checked_outage { 0 } else { -balance.most }
-    }
+    :trusted | :small_sale | :long_fall | :steady | :explained | :fell_too_little =>
+      unless_an_outage(row, -(try row.balance).most)
     :ruled_out if row.period.activity == :unmarked_rise => 0
     else => none
   }
+}
+
+// A checked outage doesn't end a run, but adds nothing to its sum.
+fn unless_an_outage(row: Screened, amount: Int) -> Int {
+  if row.period.activity == :checked_outage { 0 } else { amount }
 }
 
 // Follows the running total of the amounts. A run begins at a low from which the total climbs by
@@ -199,13 +202,10 @@ spec fn has_passed(row: Screened) -> Bool {
 
 spec fn out_by(drift: Drift, row: Screened) -> Int {
   balance = row.balance else return 0
+  if row.period.activity == :checked_outage { return 0 }
   match drift {
-    :loss => if has_passed(row) and row.verdict != :explained { balance.least } else { 0 }
-    :gain => if row.verdict == :ruled_out or row.period.activity == :checked_outage {
-      0
-    } else {
-      -balance.most
-    }
+    :loss => if has_passed(row) { balance.least } else { 0 }
+    :gain => if row.verdict == :ruled_out { 0 } else { -balance.most }
   }
 }
 
