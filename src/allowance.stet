@@ -10,8 +10,8 @@ const meter_parts = 200
 const uncalibrated_parts = 10
 
 // The chart is the new table before it's moved or cut to the point limit. The moved one would give
-// other differences, where it bottoms out. `noise` is the fuel in four times --noise.
-pub data Tank { chart: Chart, uncalibrated: List<Span>, noise: Int, moved_by: Int = 0 }
+// other differences, where it bottoms out. `noise_volume` is the fuel in four times --noise.
+pub data Tank { chart: Chart, uncalibrated: List<Span>, noise_volume: Int, moved_by: Int = 0 }
 
 pub type Outcome = agrees | short | over
 
@@ -25,7 +25,7 @@ pub fn judge(short: Int, metered: Int, stretch: Stretch, tank: Tank) -> Comparis
 
   between = stretch.span()
   uncalibrated = tank.uncalibrated.sum(span => fuel_in_both(span, between, tank.chart))
-  allowed = metered / meter_parts + uncalibrated / uncalibrated_parts + tank.noise
+  allowed = metered / meter_parts + uncalibrated / uncalibrated_parts + tank.noise_volume
   Comparison {
     short,
     allowed,
@@ -51,7 +51,7 @@ pub spec fn is_judged(
   (low, high) =
     (min(stretch.start.depth, stretch.end.depth), max(stretch.start.depth, stretch.end.depth))
   uncalibrated = uncalibrated_fuel(low, high, tank)
-  allowed = metered * 5 / 1000 + uncalibrated / 10 + tank.noise
+  allowed = metered * 5 / 1000 + uncalibrated / 10 + tank.noise_volume
 
   comparison.short == short
     and comparison.allowed == allowed

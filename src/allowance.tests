@@ -10,7 +10,7 @@ fn judged(short: Int, metered: Int, from: Depth, to: Depth) -> Comparison {
     end: Mark { index: 1, time: 600, depth: to },
   }
 
-  judge(short, metered, stretch, Tank { chart: box_chart(), uncalibrated, noise: 4000 })
+  judge(short, metered, stretch, Tank { chart: box_chart(), uncalibrated, noise_volume: 4000 })
 }
 
 test "the allowance has three parts, whichever way the level moved" {

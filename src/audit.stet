@@ -1,6 +1,6 @@
 // Checks a finished rebuild against the delivery notes. Nothing here feeds back into it.
 import ./allowance { Tank }
-import ./deliveries { Checked, can_be_measured, is_checked }
+import ./deliveries { Assessed, can_be_measured, is_assessed }
 import ./gauge { Gauge, History }
 import ./losses { has_unchecked_hours }
 import ./matching { Matched, has_a_note_near, is_matched, match_up }
@@ -14,9 +14,9 @@ import ./stretch { Stretch }
 import ./totals { sales_at }
 
 pub data Audit {
-  deliveries: List<Checked>,
-  unmarked: List<Note>,  // The notes within the log that belong to no delivery.
-  outside: Int,          // How many other notes belong to none.
+  deliveries: List<Assessed>,
+  strays_in_the_log: List<Note>,  // The notes within the log that belong to no delivery.
+  strays_outside: Int,            // How many other notes belong to none.
   stock: Stock,
 }
 
@@ -36,7 +36,7 @@ pub fn check(notes: [Note], gauge: Gauge, rebuilt: Rebuilt, settings: Settings) 
   }
 
   claim every delivery in result.deliveries {
-    is_checked(delivery, gauge, tank_of(gauge, rebuilt, settings))
+    is_assessed(delivery, gauge, tank_of(gauge, rebuilt, settings))
   }
 
   // A delivery with no note, or that can't be measured, never agrees.
@@ -65,16 +65,16 @@ pub fn check(notes: [Note], gauge: Gauge, rebuilt: Rebuilt, settings: Settings) 
   tank = Tank {
     chart: rebuilt.detailed,
     uncalibrated: rebuilt.proposal.uncalibrated,
-    noise: measurable_sale(gauge.chart, settings),
+    noise_volume: measurable_sale(gauge.chart, settings),
     moved_by: rebuilt.moved?.by else 0,
   }
 
   matched = match_up(rebuilt.rows, notes)
-  unmarked = matched.strays.filter(note => is_within(note.time, gauge.history))
+  strays_in_the_log = matched.strays.filter(note => is_within(note.time, gauge.history))
   Audit {
-    deliveries: matched.deliveries.map(delivery => deliveries.check(delivery, gauge, tank)),
-    unmarked,
-    outside: matched.strays.size - unmarked.size,
+    deliveries: matched.deliveries.map(delivery => deliveries.assess(delivery, gauge, tank)),
+    strays_in_the_log,
+    strays_outside: matched.strays.size - strays_in_the_log.size,
     stock: stock.balance(rebuilt.rows, matched, rebuilt.losses, gauge.history, tank),
   }
 }
@@ -99,8 +99,8 @@ pub proof fn only_the_stock_moves(
 
 spec fn is_moved(moved: Audit, plain: Audit, by: Int) -> Bool {
   moved.deliveries == plain.deliveries
-    and moved.unmarked == plain.unmarked
-    and moved.outside == plain.outside
+    and moved.strays_in_the_log == plain.strays_in_the_log
+    and moved.strays_outside == plain.strays_outside
     and if plain.stock is :balanced(was) {
       moved.stock is :balanced(account)
         and account.opening == was.opening + by
@@ -118,9 +118,14 @@ fn is_within(time: Int, history: History) -> Bool {
 }
 
 spec fn tank_of(gauge: Gauge, rebuilt: Rebuilt, settings: Settings) -> Tank {
-  noise = 4 * settings.noise * gauge.chart.capacity() / gauge.chart.height()
+  noise_volume = 4 * settings.noise * gauge.chart.capacity() / gauge.chart.height()
   moved_by = if rebuilt.moved is some(moved) { moved.by } else { 0 }
-  Tank { chart: rebuilt.detailed, uncalibrated: rebuilt.proposal.uncalibrated, noise, moved_by }
+  Tank {
+    chart: rebuilt.detailed,
+    uncalibrated: rebuilt.proposal.uncalibrated,
+    noise_volume,
+    moved_by,
+  }
 }
 
 // Each delivery has a row, and so does each other note that's within the log. The rest are counted.
@@ -129,8 +134,9 @@ spec fn has_a_row_for_each(audited: Audit, matched: Matched, history: History) -
     and (every i, row in audited.deliveries {
       row.stretch == matched.deliveries[i].stretch and row.noted == matched.deliveries[i].noted
     })
-    and audited.unmarked == matched.strays.filter(note => is_in_the_log(note.time, history))
-    and audited.unmarked.size + audited.outside == matched.strays.size
+    and audited.strays_in_the_log
+      == matched.strays.filter(note => is_in_the_log(note.time, history))
+    and audited.strays_in_the_log.size + audited.strays_outside == matched.strays.size
 }
 
 spec fn has_checked_neighbors(stretch: Stretch, rows: [Screened]) -> Bool {

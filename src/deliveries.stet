@@ -12,11 +12,11 @@ pub data Arrived { by_old: Int, by_new: Int }
 pub type Finding = no_note | unmeasured | judged(Comparison)
 
 // `noted` is 0 if there's no note, and `arrived` is none if it can't be measured.
-pub data Checked { stretch: Stretch, noted: Int, arrived: Arrived?, finding: Finding }
+pub data Assessed { stretch: Stretch, noted: Int, arrived: Arrived?, finding: Finding }
 
-pub fn check(delivery: Noted, gauge: Gauge, tank: Tank) -> Checked {
+pub fn assess(delivery: Noted, gauge: Gauge, tank: Tank) -> Assessed {
   claim result.stretch == delivery.stretch and result.noted == delivery.noted
-  claim is_checked(result, gauge, tank)
+  claim is_assessed(result, gauge, tank)
 
   (stretch, noted) = (delivery.stretch, delivery.noted)
   arrived = measure(stretch, gauge, tank.chart)
@@ -28,7 +28,7 @@ pub fn check(delivery: Noted, gauge: Gauge, tank: Tank) -> Checked {
     :unmeasured
   }
 
-  Checked { stretch, noted, arrived, finding }
+  Assessed { stretch, noted, arrived, finding }
 }
 
 fn measure(stretch: Stretch, gauge: Gauge, new_chart: Chart) -> Arrived? {
@@ -51,7 +51,7 @@ fn rise(stretch: Stretch, chart: Chart) -> Int {
 
 // ## What has to be found
 
-pub spec fn is_checked(delivery: Checked, gauge: Gauge, tank: Tank) -> Bool {
+pub spec fn is_assessed(delivery: Assessed, gauge: Gauge, tank: Tank) -> Bool {
   (stretch, noted) = (delivery.stretch, delivery.noted)
   is_measured(delivery.arrived, stretch, gauge, tank.chart) and match delivery.finding {
     :no_note => noted == 0

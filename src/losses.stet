@@ -14,7 +14,7 @@ pub data Loss {
   end: Mark,
   volume: Int,
   is_during_sales: Bool,
-  is_rough: Bool,               // It's at an uncalibrated depth, so the volume is only a guide.
+  is_uncertain: Bool,           // It's at an uncalibrated depth, so the volume is only a guide.
   may_be_faulty: Bool = false,  // The readings around it suggest that the probe made it up.
 }
 
@@ -40,7 +40,7 @@ pub data Losses {
 pub fn find(rows: [Screened], fitted: Calibration, history: History, settings: Settings) -> Losses {
   proved require every row in rows { row.period.start.index <= row.period.end.index }
   claim are_all_reported(result, rows, fitted.chart, settings.noise)
-  claim mark_rough_periods(result.events, rows, fitted.uncalibrated)
+  claim mark_the_uncertain(result.events, rows, fitted.uncalibrated)
 
   events = find_events(rows, fitted).map(loss => {
     may_be_faulty = probe.may_be_at_fault(loss.start, loss.end, loss.volume, history, settings)
@@ -72,7 +72,7 @@ fn find_events(rows: [Screened], fitted: Calibration) -> List<Loss> {
   proved require every row in rows { row.period.start.index <= row.period.end.index }
   claim lists_idle_falls(result, rows, fitted.chart)
   claim cover_just_the_losses(result, rows) and keep_periods_whole(result, rows)
-  claim mark_rough_periods(result, rows, fitted.uncalibrated)
+  claim mark_the_uncertain(result, rows, fitted.uncalibrated)
   claim result.sum(loss => loss.volume) == rows.sum(row => missing_in(row, fitted.chart))
 
   var events = List<Loss>()
@@ -88,7 +88,7 @@ fn find_events(rows: [Screened], fitted: Calibration) -> List<Loss> {
         and loss.is_during_sales {
       latest.end = loss.end
       latest.volume += loss.volume
-      latest.is_rough = latest.is_rough or loss.is_rough
+      latest.is_uncertain = latest.is_uncertain or loss.is_uncertain
     } else {
       events.push(loss)
     }
@@ -148,7 +148,7 @@ fn loss_in(row: Screened, fitted: Calibration) -> Loss? {
     end: row.period.end,
     volume,
     is_during_sales: row.verdict != :fell_while_idle,
-    is_rough: fitted.uncalibrated.any(span => span.overlap(row.period.span()) > 0),
+    is_uncertain: fitted.uncalibrated.any(span => span.overlap(row.period.span()) > 0),
   }
 }
 
@@ -218,12 +218,12 @@ spec fn keep_periods_whole(events: [Loss], rows: [Screened]) -> Bool {
 }
 
 // A loss is uncertain if any period in it fell through an uncalibrated depth.
-pub spec fn mark_rough_periods(events: [Loss], rows: [Screened], uncalibrated: [Span]) -> Bool {
+pub spec fn mark_the_uncertain(events: [Loss], rows: [Screened], uncalibrated: [Span]) -> Bool {
   every row in rows {
     if has_lost_fuel(row)
         and any span in uncalibrated { row.period.fall_between(span.low, span.high) > 0 } {
       any loss in events {
-        loss.is_rough
+        loss.is_uncertain
           and loss.start.index <= row.period.start.index
           and row.period.end.index <= loss.end.index
       }

@@ -40,7 +40,7 @@ test "a theft while a pump isn't answering is listed" {
   rebuilt = outage(0, 2800)
   [loss] = rebuilt.losses.events else panic("expected one loss, but got {rebuilt.losses.events}")
   expect (loss.start.time, loss.end.time, loss.volume) == (0, 7200, 200_000)
-  expect loss.is_during_sales and loss.is_rough
+  expect loss.is_during_sales and loss.is_uncertain
   expect rebuilt.losses.unchecked_seconds == 0 and rebuilt.evidence.is_empty()
 }
 
@@ -176,7 +176,7 @@ test "a theft is listed, or its time is counted as unchecked, whatever fault hid
 test "losses are listed in order of time, and one that runs on is listed once" {
   history = history_of([(5000, 0), (4700, 5000), (4400, 10_000), (4300, 10_000)])
   expect outline(history) == [(0, 2, 50_000, true), (2, 3, 10_000, false)]
-  expect losses_in(history).events.all(loss => loss.is_rough)
+  expect losses_in(history).events.all(loss => loss.is_uncertain)
 }
 
 // Idle for ten minutes and then selling 50 L for ten, a hundred times over.

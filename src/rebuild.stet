@@ -7,7 +7,7 @@ import ./calibration {
 import ./chart { Chart }
 import ./drift { hide_no }
 import ./gauge { Gauge }
-import ./losses { Loss, Losses, are_all_reported, mark_rough_periods }
+import ./losses { Loss, Losses, are_all_reported, mark_the_uncertain }
 import ./moving { Known, Misfit, Moved, move_to, sinks_a_calibrated_depth }
 import ./periods {
   Period, are_in_order, describe_the_log, is_checked_if_it_can_be, is_calm, is_clear_idle_fall,
@@ -188,7 +188,7 @@ pub fn rebuild(gauge: Gauge, settings: Settings, known: Known? = none) -> Rebuil
   }
 
   claim if succeeds {
-    mark_rough_periods(result.losses.events, result.rows, result.proposal.uncalibrated)
+    mark_the_uncertain(result.losses.events, result.rows, result.proposal.uncalibrated)
   }
 
   // However the log was cut up, a clear fall while nothing was sold lies within a reported loss.

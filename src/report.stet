@@ -3,7 +3,7 @@ import unicode
 import ./allowance { Comparison }
 import ./audit { Audit }
 import ./chart { Chart }
-import ./deliveries { Checked }
+import ./deliveries { Assessed }
 import ./gauge { Gauge, History }
 import ./losses { Loss, Losses }
 import ./moving { Moved }
@@ -188,7 +188,7 @@ fn losses_section(losses: Losses) -> Text {
 
 fn loss_row(loss: Loss) -> List<Text> {
   circumstances = if loss.is_during_sales { "during sales" } else { "with no sales" }
-  caveat = if loss.is_rough { uncertain } else { "" }
+  caveat = if loss.is_uncertain { uncertain } else { "" }
   doubt = if loss.may_be_faulty { ", may be a faulty reading" } else { "" }
   [
     date_and_time(loss.start.time),
@@ -202,7 +202,7 @@ fn loss_row(loss: Loss) -> List<Text> {
 
 fn deliveries_section(audited: Audit) -> Text {
   timed = audited.deliveries.map(found => (Int(found.stretch.start.time), delivery_row(found)))
-    + audited.unmarked.map(note => (note.time, unmarked_row(note)))
+    + audited.strays_in_the_log.map(note => (note.time, stray_row(note)))
   rows = timed.sorted_by(((time, _)) => time).map(((_, row)) => row)
 
   var text = "Deliveries: none\n"
@@ -212,14 +212,14 @@ fn deliveries_section(audited: Audit) -> Text {
       + columns(headings, rows, [:left, :left, :right, :right, :right, :right, :right])
   }
 
-  if audited.outside > 0 {
-    text += "  Notes outside the log: {audited.outside.with_commas()}\n"
+  if audited.strays_outside > 0 {
+    text += "  Notes outside the log: {audited.strays_outside.with_commas()}\n"
   }
 
   text
 }
 
-fn delivery_row(delivery: Checked) -> List<Text> {
+fn delivery_row(delivery: Assessed) -> List<Text> {
   figures: List<Text> = [
     date_and_time(delivery.stretch.start.time),
     date_and_time(delivery.stretch.end.time),
@@ -234,7 +234,7 @@ fn delivery_row(delivery: Checked) -> List<Text> {
   }
 }
 
-fn unmarked_row(note: Note) -> List<Text> {
+fn stray_row(note: Note) -> List<Text> {
   [date_and_time(note.time), "-", litres(note.volume), "-", "-", "-", "-", "no delivery marked"]
 }
 

@@ -57,8 +57,8 @@ fn balance_over(
   })
 
   if delivered.any(delivery => delivery.noted == 0) { return :lacks_a_note }
-  unmarked = matched.strays.filter(note => start.time <= note.time <= end.time)
-  noted = delivered.sum(delivery => delivery.noted) + unmarked.sum(note => Int(note.volume))
+  strays = matched.strays.filter(note => start.time <= note.time <= end.time)
+  noted = delivered.sum(delivery => delivery.noted) + strays.sum(note => Int(note.volume))
 
   opening = tank.chart.volume_at(start.depth) + tank.moved_by
   closing = tank.chart.volume_at(end.depth) + tank.moved_by
@@ -164,13 +164,12 @@ spec fn is_in(inner: Stretch, outer: Stretch) -> Bool {
 spec fn adds_up(account: Account, matched: Matched, history: History, tank: Tank) -> Bool {
   (start, end) = (account.stretch.start, account.stretch.end)
   delivered = matched.deliveries.filter(delivery => is_in(delivery.stretch, account.stretch))
-  unmarked = matched.strays.filter(note => start.time <= note.time <= end.time)
+  strays = matched.strays.filter(note => start.time <= note.time <= end.time)
   short = account.opening + account.noted - account.sold - account.closing
 
   account.opening == tank.chart.reads(start.depth) + tank.moved_by
     and account.closing == tank.chart.reads(end.depth) + tank.moved_by
-    and account.noted
-      == delivered.sum(delivery => delivery.noted) + unmarked.sum(note => note.volume)
+    and account.noted == delivered.sum(delivery => delivery.noted) + strays.sum(note => note.volume)
     and account.sold == sales_at(end.index, history) - sales_at(start.index, history)
     and is_judged(account.comparison, short, account.sold, account.stretch, tank)
 }
