@@ -3,6 +3,7 @@ part proofs/calibration
 
 import ./bands { count_in, edge }
 import ./chart { Chart, Point, rises }
+import ./gauge_file { fits_in_the_file }
 import ./periods { Period }
 import ./settings { Passes }
 import ./units { Depth, Span, Volume, VolumeTooLarge, unscaled }
@@ -166,7 +167,7 @@ pub spec fn lists_just_the_short_bands(
 }
 
 pub spec fn is_too_large(old_chart: Chart, evidence: [Period], passes: Int) -> Bool {
-  volume_below(count_in(old_chart.height()), old_chart, evidence, passes) > 0xffff_ffff
+  not fits_in_the_file(volume_below(count_in(old_chart.height()), old_chart, evidence, passes))
 }
 
 spec fn volume_below(band: Int, old_chart: Chart, evidence: [Period], passes: Int) -> Int {

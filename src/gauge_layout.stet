@@ -12,6 +12,9 @@ pub spec fn has_room_for(gauge: Gauge) -> Bool {
     and gauge.history.readings.size <= max_count
 }
 
+// A volume has four bytes.
+pub spec fn fits_in_the_file(volume: Int) -> Bool { volume <= 0xffff_ffff }
+
 spec fn body_bytes(gauge: Gauge) -> [u8] { ['T', 'A', 'N', 'K', 1] + content_bytes(gauge) }
 
 spec fn content_bytes(gauge: Gauge) -> [u8] {

@@ -1,6 +1,7 @@
 // Moves a detailed table up or down, so that it holds a volume that the owner knows.
-import ./calibration { is_listed }
+import ./calibration { Calibration, is_listed }
 import ./chart { Chart, Point }
+import ./gauge_file { fits_in_the_file }
 import ./units { Depth, Span, Volume, litres, max_volume, millimetres, parse_decimal }
 
 // The true volume at one depth.
@@ -33,38 +34,42 @@ pub table Misfit | message: Str {
   too_low        | "is too low for the sales, since it takes a calibrated depth below zero"
 }
 
-pub fn move_to(known: Known, detailed: Chart) -> Moved {
-  require known.depth <= detailed.height()
+pub fn move_to(known: Known, fitted: Calibration) -> Moved {
+  require known.depth <= fitted.chart.height()
 
   // The table still covers the whole tank, and reads exactly the known volume.
-  claim if succeeds { result.chart.height() == detailed.height() }
+  claim if succeeds { result.chart.height() == fitted.chart.height() }
   claim if succeeds {
     result.known == known and result.chart.reads(known.depth) == known.volume
   }
 
-  // One amount moves all of it.
-  claim if succeeds { result.by == known.volume - detailed.reads(known.depth) }
+  // One amount moves all of it, and takes no calibrated depth below zero.
+  claim if succeeds { result.by == amount_for(known, fitted.chart) }
   claim if succeeds {
-    keeps_the_points_above_zero(result.chart, detailed, result.by)
+    keeps_the_points_above_zero(result.chart, fitted.chart, result.by)
   }
 
-  claim if succeeds { reads_moved(result.chart, detailed, result.by) }
-  claim if succeeds { bottoms_out(result.chart, detailed, result.by) }
-  claim if succeeds { has_only_moved_points(result.chart, detailed, result.by) }
+  claim if succeeds { reads_moved(result.chart, fitted.chart, result.by) }
+  claim if succeeds { bottoms_out(result.chart, fitted.chart, result.by) }
+  claim if succeeds { has_only_moved_points(result.chart, fitted.chart, result.by) }
+  claim if succeeds {
+    not sinks_a_calibrated_depth(result.by, fitted.chart, fitted.uncalibrated)
+  }
 
-  // Nothing else is refused.
-  claim (fails Misfit.too_large)
-    == (detailed.capacity() + known.volume - detailed.reads(known.depth) > 0xffff_ffff)
-  claim never fails Misfit.too_low
-  claim if fails Misfit.empty { known.volume == 0 and known.depth > 0 }
+  // Each refusal is for the reason that it gives.
+  claim (fails Misfit.too_large) == applies(:too_large, known, fitted)
+  claim if fails Misfit(misfit) { applies(misfit, known, fitted) }
 
+  detailed = fitted.chart
   by = known.volume - detailed.volume_at(known.depth)
   if detailed.capacity() + by > max_volume { fail Misfit.too_large }
 
   // Bottoming out bends the line up to the first point above zero, which may then miss the mark.
   shifted = shift(detailed, by)
-  if shifted.volume_at(known.depth) == known.volume { return Moved { known, by, chart: shifted } }
-  if known.volume == 0 { fail Misfit.empty }
+  is_on_the_line = shifted.volume_at(known.depth) == known.volume
+  if not is_on_the_line and known.volume == 0 { fail Misfit.empty }
+  if is_too_low(by, fitted) { fail Misfit.too_low }
+  if is_on_the_line { return Moved { known, by, chart: shifted } }
 
   prove every point in detailed.points {
     if point.volume + by > 0 { known.depth < point.depth }
@@ -73,18 +78,27 @@ pub fn move_to(known: Known, detailed: Chart) -> Moved {
   Moved { known, by, chart: with_point(known, shifted) }
 }
 
-// Only uncalibrated depths may bottom out, since the sales show that the others hold fuel.
-pub fn refuse_too_low(by: Int, detailed: Chart, uncalibrated: [Span]) {
-  claim fails == sinks_a_calibrated_depth(by, detailed, uncalibrated)
+// Only uncalibrated depths may bottom out, since the sales show that the others hold fuel. The
+// table rises, so the lowest calibrated depth is the first to go below zero.
+fn is_too_low(by: Int, fitted: Calibration) -> Bool {
+  claim result == sinks_a_calibrated_depth(by, fitted.chart, fitted.uncalibrated)
+
+  lowest = lowest_outside(fitted.uncalibrated)
+  lowest < fitted.chart.height() and fitted.chart.volume_at(lowest) + by < 0
+}
+
+// The lowest depth that's in none of the spans. It climbs from 0 to the top of each that it's in.
+fn lowest_outside(spans: [Span]) -> Depth {
+  claim not is_listed(spans, result) and every depth in 0..result { is_listed(spans, depth) }
 
   var lowest: Depth = 0
-  while uncalibrated.first_where(span => span.low <= lowest < span.high) is some(span) {
-    invariant every depth in 0..lowest { is_listed(uncalibrated, depth) }
+  while spans.first_where(span => span.low <= lowest < span.high) is some(span) {
+    invariant every depth in 0..lowest { is_listed(spans, depth) }
 
     lowest = span.high
   }
 
-  if lowest < detailed.height() and detailed.volume_at(lowest) + by < 0 { fail Misfit.too_low }
+  lowest
 }
 
 // The bottom can't be flat, since each point has to hold more than the one before. So one line,
@@ -145,6 +159,20 @@ fn with_point(known: Known, chart: Chart) -> Chart {
 }
 
 // ## What the moved table has to be
+
+spec fn amount_for(known: Known, detailed: Chart) -> Int {
+  known.volume - detailed.reads(known.depth)
+}
+
+// Whether this is a true reason to refuse the known volume.
+pub spec fn applies(misfit: Misfit, known: Known, fitted: Calibration) -> Bool {
+  by = amount_for(known, fitted.chart)
+  match misfit {
+    :too_large => not fits_in_the_file(fitted.chart.capacity() + by)
+    :empty => known.volume == 0 and known.depth > 0
+    :too_low => sinks_a_calibrated_depth(by, fitted.chart, fitted.uncalibrated)
+  }
+}
 
 pub spec fn sinks_a_calibrated_depth(by: Int, detailed: Chart, uncalibrated: [Span]) -> Bool {
   opaque

@@ -4,13 +4,18 @@ fn ramp() -> Chart {
   chart_of([(0, 0), (10, 100), (20, 200), (30, 300), (40, 500)])
 }
 
+// With no calibrated depth, any part of the table may bottom out.
+fn all_uncalibrated(chart: Chart) -> Calibration {
+  Calibration { chart, uncalibrated: [Span { low: 0, high: chart.height() }] }
+}
+
 fn ramp_with(depth: Depth, volume: Volume) -> Chart {
-  move_to(Known { depth, volume }, ramp()).chart
+  move_to(Known { depth, volume }, all_uncalibrated(ramp())).chart
 }
 
 test "every volume moves by the same amount" {
   expect ramp_with(35, 407) == chart_of([(0, 7), (10, 107), (20, 207), (30, 307), (40, 507)])
-  expect move_to(Known { depth: 35, volume: 407 }, ramp_with(0, 57)).by == -50
+  expect move_to(Known { depth: 35, volume: 407 }, all_uncalibrated(ramp_with(0, 57))).by == -50
   expect ramp_with(0, 0) == ramp()
 }
 
@@ -44,8 +49,9 @@ test "the move is too low once the lowest calibrated depth is below zero" {
     ([Span { low: 0, high: 10 }, Span { low: 20, high: 40 }], 100),
     ([Span { low: 0, high: 30 }], 300),
   )
-  refuse_too_low(-held, ramp(), uncalibrated)
-  expect refuse_too_low(-held - 1, ramp(), uncalibrated) fails Misfit.too_low
+  fitted = Calibration { chart: ramp(), uncalibrated }
+  expect move_to(Known { depth: 40, volume: 500 - held }, fitted).by == -held
+  expect move_to(Known { depth: 40, volume: 499 - held }, fitted) fails Misfit.too_low
 }
 
 type Steps = List<(u8, u8)> where 1 <= it.size <= 8
@@ -66,7 +72,7 @@ test "any table reads the known volume, and is what the model says" (
   detailed = Chart.of(points) else panic("each step rises")
   known = Known { depth: at % (detailed.height() + 1), volume: amount >> (scale % 16) }
   by = known.volume - detailed.volume_at(known.depth)
-  moved = move_to(known, detailed) catch misfit {
+  moved = move_to(known, all_uncalibrated(detailed)) catch misfit {
     expect misfit == :empty and known.volume == 0 and known.depth > 0
     return
   }

@@ -42,7 +42,7 @@ pub fn rebuild(gauge: Gauge, settings: Settings, known: Known? = none) -> Rebuil
 
   claim if succeeds {
     if known is some(given) and result.is_any_depth_calibrated() {
-      result.moved == move_to(given, result.detailed)
+      result.moved == move_to(given, fit(gauge.chart, result.evidence, settings.passes))
     } else {
       result.moved is none
     }
@@ -63,17 +63,11 @@ pub fn rebuild(gauge: Gauge, settings: Settings, known: Known? = none) -> Rebuil
   }
 
   // A known volume is only refused if there's a table to move, and it can't be moved there.
-  claim if fails Misfit(_) {
+  claim if fails Misfit(misfit) {
     fitted = fit(gauge.chart, evidence_in(gauge, settings), settings.passes)
     known is some(given)
       and fitted.uncalibrated != [Span { low: 0, high: gauge.chart.height() }]
-      and (given.volume == 0 and given.depth > 0
-        or fitted.chart.capacity() + given.volume - fitted.chart.reads(given.depth) > 0xffff_ffff
-        or sinks_a_calibrated_depth(
-          given.volume - fitted.chart.reads(given.depth),
-          fitted.chart,
-          fitted.uncalibrated,
-        ))
+      and moving.applies(misfit, given, fitted)
   }
 
   // Each point has the volume that the evidence calls for, apart from that move, and in between the
@@ -214,9 +208,7 @@ pub fn rebuild(gauge: Gauge, settings: Settings, known: Known? = none) -> Rebuil
   detailed = fit(gauge.chart, evidence, settings.passes)
   var moved: Moved? = none
   if known is some(given) and leaves_any_depth(detailed.uncalibrated, gauge.chart.height()) {
-    found = move_to(given, detailed.chart)
-    moving.refuse_too_low(found.by, detailed.chart, detailed.uncalibrated)
-    moved = found
+    moved = move_to(given, detailed)
   }
 
   // Only the proposal is moved. Losses are measured by the table as the sales gave it.
