@@ -44,7 +44,11 @@ Options is cli.Cli {
 
 SampleOptions is cli.Cli { out as "-o --out" }
 
-type Failure = no_evidence | bad_input(Text) | write_failed(Text)
+type Failure = bad_input(Text) | write_failed(Text)
+
+// The report was printed, but there was no table to save. Unlike a Failure, this can only come at
+// the end of a rebuild.
+data NoEvidence {}
 
 // A file is only ever written by saving a proposal, or by creating a sample under a free name.
 claim never uses files except [files.read, save_proposal, io.save_new]
@@ -105,7 +109,7 @@ fn rebuild_file(file: cli.File, options: Options) {
   claim if succeeds { save_proposal returned _ }
   claim rebuild.rebuild.calls.size <= 1
   claim before rebuild.rebuild(_, _, known) { known == options.known }
-  claim if succeeds or fails Failure.no_evidence {
+  claim if succeeds or fails NoEvidence(_) {
     any io.read(from, _) returned input {
       from == file.path() and any rebuild.rebuild(gauge, chosen, _) returned rebuilt {
         input == file_bytes(gauge)
@@ -145,7 +149,7 @@ fn rebuild_file(file: cli.File, options: Options) {
 
   // The claim on the report is slow to find this.
   prove io.printed() == report_on(gauge, rebuilt, noted, chosen)
-  if not has_table { fail Failure.no_evidence }
+  if not has_table { fail NoEvidence {} }
 }
 
 // Notes can only add to the end of the report.
@@ -163,7 +167,6 @@ fn save_proposal(out: Path, contents: [u8]) {
   claim before io.save(path, saved, _) { path == out and saved == contents }
   claim before io.save_new(path, saved, _) { path == out and saved == contents }
   claim if succeeds { io.save returned _ or io.save_new returned _ }
-  claim never fails Failure.no_evidence
 
   // A file may have appeared since the first check, and may take a free name at any moment.
   if not io.exists(out) {
@@ -179,7 +182,6 @@ fn save_proposal(out: Path, contents: [u8]) {
 
 fn refuse_above_the_top(known: Known?, top: Depth) {
   claim fails == (known is some(given) and given.depth > top)
-  claim never fails Failure.no_evidence
 
   if known is some(given) and given.depth > top {
     fail Failure.bad_input(
@@ -195,8 +197,6 @@ fn refuse_an_input(input: cli.File, out: Path, message: Str) {
 
 // Only a plain file is read, since a pipe or a terminal could keep the command waiting.
 fn refuse_to_destroy(out: Path) {
-  claim never fails Failure.no_evidence
-
   if io.stat(out)?.kind != :file { return }
   file = io.open(out)
   if file.size() == 0 { return }
@@ -267,9 +267,9 @@ fn main() -> u8 {
   command = cli.read<Command>("tankchart", reject_repeats: true) catch e { return cli.report(e) }
   run(command) catch failure {
     return match failure {
-      :no_evidence => report_error(1, "no depth has enough evidence, so no table was written")
-      :bad_input(message) => report_error(2, message)
-      :write_failed(message) => report_error(3, message)
+      NoEvidence(_) => report_error(1, "no depth has enough evidence, so no table was written")
+      Failure(:bad_input(message)) => report_error(2, message)
+      Failure(:write_failed(message)) => report_error(3, message)
     }
   }
 
