@@ -64,23 +64,11 @@ fn mark_each(drift: Drift, rows: [Screened], allowed: Int) -> List<Screened> {
   runs = find_runs(amounts, allowed)
   var marked = copy rows
   for n, run in runs {
-    invariant marked.size == rows.size
     invariant every i, row in marked {
       if is_in_a_run(i, runs[..n]) { is_marked(drift, row, rows[i]) } else { row == rows[i] }
     }
 
-    for at in run.from..run.to {
-      invariant marked.size == rows.size
-      invariant every i, row in marked {
-        if is_in_a_run(i, runs[..n]) or run.from <= i < at {
-          is_marked(drift, row, rows[i])
-        } else {
-          row == rows[i]
-        }
-      }
-
-      marked[at].verdict = verdict_in(drift, rows[at])
-    }
+    for at in run.from..run.to { marked[at].verdict = verdict_in(drift, rows[at]) }
   }
 
   prove every to in 0..=marked.size {
@@ -96,8 +84,6 @@ fn mark_each(drift: Drift, rows: [Screened], allowed: Int) -> List<Screened> {
 
   prove every run in runs {
     rows[run.from..run.to].sum(other => out_by(drift, other)) > allowed
-  } by {
-    adds_up(drift, run.from, run.to, rows, amounts)
   }
 
   marked

@@ -93,8 +93,6 @@ fn lowest_outside(spans: [Span]) -> Depth {
 
   var lowest: Depth = 0
   while spans.first_where(span => span.low <= lowest < span.high) is some(span) {
-    invariant every depth in 0..lowest { is_listed(spans, depth) }
-
     lowest = span.high
   }
 
